@@ -1,0 +1,113 @@
+// A shape as a grid of cells, with one bit for each. x grows to the right, and y grows downward.
+
+pub const word_bits = 64
+
+// A word holds 64 cells of one row, with the leftmost in its lowest bit. The words are stored in
+// strips that run from top to bottom, so that a search can read several rows in one vector. The
+// bits past `width` are always 0.
+pub type Mask { pub readonly width: Size, pub readonly height: Size, strips: List<List<u64>> }
+  claim every strip in @strips { strip.size == @height }
+
+Mask is Equal
+
+// A rectangle of cells, whose top left cell is (x, y).
+pub data Bounds { x: Int, y: Int, width: Size, height: Size }
+
+// Returns a mask with no cells occupied.
+pub fn Mask.empty(width: Size, height: Size) -> Mask {
+  strips = List.filled(width.ceil_div(word_bits), List.filled(height, u64(0)))
+  Mask { width, height, strips }
+}
+
+// Returns the mask of the cells for which `is_occupied(x, y)` is true.
+pub fn Mask.of(width: Size, height: Size, is_occupied: fn(Int, Int) -> Bool) -> Mask {
+  var mask = Mask.empty(width, height)
+  for y in 0..height {
+    for x in 0..width {
+      if is_occupied(x, y) { mask.set(x, y) }
+    }
+  }
+
+  mask
+}
+
+pub fn Mask.rectangle(width: Size, height: Size) -> Mask { Mask.of(width, height, (_, _) => true) }
+
+pub fn Mask.ellipse(width: Size, height: Size) -> Mask {
+  Mask.of(width, height, (x, y) => {
+    across = F64(2 * x + 1 - width) / F64(width)
+    down = F64(2 * y + 1 - height) / F64(height)
+    across * across + down * down <= 1.0
+  })
+}
+
+// Reads a picture with a line for each row and a character for each cell. A space or a dot is a
+// free cell, and any other character is an occupied one.
+pub fn Mask.of_picture(picture: Str) -> Mask {
+  rows = picture.lines().map(line => line.char_list())
+  width = rows.map(row => row.size).max() else 0
+  Mask.of(width, rows.size, (x, y) => rows[y].get(x) is some(cell) and cell is not ' ' | '.')
+}
+
+// Returns a line for each row, with # for an occupied cell and a dot for a free one.
+pub fn Mask.picture(self) -> Text {
+  var picture = ""
+  for y in 0..@height {
+    if y > 0 { picture.push('\n') }
+    for x in 0..@width {
+      picture.push(if @has(x, y) { '#' } else { '.' })
+    }
+  }
+
+  picture
+}
+
+// Occupies a cell.
+pub fn Mask.set(edit self, x: Int, y: Int) {
+  require 0 <= x < @width, 0 <= y < @height
+
+  @strips[x / word_bits][y] |= u64(1) << (x % word_bits)
+}
+
+// Whether a cell is occupied. No cell outside the mask's width and height is.
+pub fn Mask.has(self, x: Int, y: Int) -> Bool {
+  (@word(x.floor_div(word_bits), y) >> x.floor_mod(word_bits)) & 1 == 1
+}
+
+// Returns one row of a strip, or 0 if it's outside the mask.
+inline fn Mask.word(self, strip: Int, y: Int) -> u64 {
+  if 0 <= strip < @strips.size and 0 <= y < @height { @strips[strip][y] } else { 0 }
+}
+
+// Returns the number of occupied cells.
+pub fn Mask.count(self) -> Int { @strips.sum(strip => strip.sum(word => word.count_ones())) }
+
+// Returns the smallest rectangle around the occupied cells, or none if there aren't any.
+pub fn Mask.bounds(self) -> Bounds? {
+  var left = @width, right = 0, top = @height, bottom = 0
+  for index, strip in @strips {
+    for y, word in strip {
+      if word == 0 { continue }
+      left = min(left, index * word_bits + word.trailing_zeros())
+      right = max(right, index * word_bits + word.bit_width())
+      top = min(top, y)
+      bottom = max(bottom, y + 1)
+    }
+  }
+
+  if bottom == 0 { return none }
+  Bounds { x: left, y: top, width: right - left, height: bottom - top }
+}
+
+// Returns the mask turned clockwise by a multiple of 90 degrees. For any other angle, a drawing
+// function has to turn the shape before it becomes cells.
+pub fn Mask.turned(self, degrees: Int) -> Mask {
+  require degrees % 90 == 0
+
+  match degrees.floor_mod(360) {
+    90 => Mask.of(@height, @width, (x, y) => @has(y, @height - 1 - x))
+    180 => Mask.of(@width, @height, (x, y) => @has(@width - 1 - x, @height - 1 - y))
+    270 => Mask.of(@height, @width, (x, y) => @has(@width - 1 - y, x))
+    else => self
+  }
+}
