@@ -1,6 +1,6 @@
 // A shape as a grid of cells, with one bit for each. x grows to the right, and y grows downward.
 
-pub const word_bits = 64
+internal const word_bits = 64
 
 // A word holds 64 cells of one row, with the leftmost in its lowest bit. The words are stored in
 // strips that run from top to bottom, so that a search can read several rows in one vector. The
@@ -9,6 +9,8 @@ pub type Mask { pub readonly width: Size, pub readonly height: Size, strips: Lis
   claim every strip in @strips { strip.size == @height }
 
 Mask is Equal
+
+internal data Cell { x: Int, y: Int }
 
 // A rectangle of cells, whose top left cell is (x, y).
 pub data Bounds { x: Int, y: Int, width: Size, height: Size }
@@ -110,4 +112,71 @@ pub fn Mask.turned(self, degrees: Int) -> Mask {
     270 => Mask.of(@height, @width, (x, y) => @has(@width - 1 - y, x))
     else => self
   }
+}
+
+// Returns the 64 cells from (x, y) rightward, wherever they fall among the stored words.
+fn Mask.word_at(self, x: Int, y: Int) -> u64 {
+  strip = x.floor_div(word_bits)
+  spliced(@word(strip, y), @word(strip + 1, y), x.floor_mod(word_bits))
+}
+
+// Returns 64 bits of two neighboring words, starting `shift` bits into the left one.
+inline fn spliced(left: u64, right: u64, shift: Int) -> u64 {
+  require 0 <= shift < word_bits
+
+  // The right word moves in two steps, since no single shift can be by 64.
+  (left >> shift) | ((right <<% 1) <<% (word_bits - 1 - shift))
+}
+
+// Lays `shape` over this mask with its top left corner at (left, top). Returns a cell of the shape
+// that lands on none of this mask's, counted from that corner, or none if the whole shape is
+// inside.
+internal fn Mask.stray_cell(self, shape: Mask, left: Int, top: Int) -> Cell? {
+  for index, strip in shape.strips {
+    for y, word in strip {
+      strays = word & ~@word_at(left + index * word_bits, top + y)
+      if strays != 0 {
+        return Cell { x: index * word_bits + strays.trailing_zeros(), y }
+      }
+    }
+  }
+
+  none
+}
+
+// Frees the cells under `shape`, with its top left corner at (left, top).
+pub fn Mask.erase(edit self, shape: Mask, left: Int, top: Int) {
+  first_strip = max(left.floor_div(word_bits), 0)
+  end_strip = min(left.floor_div(word_bits) + shape.strips.size + 1, @strips.size)
+  for index in first_strip..end_strip {
+    for y in max(top, 0)..min(top + shape.height, @height) {
+      @strips[index][y] &= ~shape.word_at(index * word_bits - left, y - top)
+    }
+  }
+}
+
+// Returns the mask with every cell grown into a square that reaches `margin` cells further on each
+// side. The result's top left corner is `margin` cells above and to the left of this mask's.
+pub fn Mask.grown(self, margin: Size) -> Mask {
+  var grown = copy self, side = 1
+  while side <= 2 * margin {
+    // Each pass can double the squares' side, so a wide margin takes few of them.
+    step = min(side, 2 * margin + 1 - side)
+    grown = grown.smeared(step, 0).smeared(0, step)
+    side += step
+  }
+
+  grown
+}
+
+// Returns the cells of this mask together with those of a copy that's moved right and down.
+fn Mask.smeared(self, right: Size, down: Size) -> Mask {
+  var smeared = Mask.empty(@width + right, @height + down)
+  for index in 0..smeared.strips.size {
+    for y in 0..smeared.height {
+      smeared.strips[index][y] = @word(index, y) | @word_at(index * word_bits - right, y - down)
+    }
+  }
+
+  smeared
 }

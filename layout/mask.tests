@@ -40,3 +40,47 @@ test "a mask turns clockwise" {
   expect hook.turned(270).picture() == "#.\n#.\n##"
   expect hook.turned(-90) == hook.turned(270)
 }
+
+type Left = Int where -150 <= it <= 150
+type Top = Int where -45 <= it <= 45
+
+test "stray_cell finds a cell that's outside" (a: Speckles, b: Speckles, left: Left, top: Top) {
+  (room, shape) = (a.mask(), b.mask())
+  strays = cells_of(shape).filter(((x, y)) => not room.has(left + x, top + y))
+  match room.stray_cell(shape, left, top) {
+    some(cell) => expect strays.has((cell.x, cell.y))
+    none => expect strays.is_empty()
+  }
+}
+
+test "one missing cell stops a shape, at every shift within a word" {
+  var room = Mask.rectangle(200, 1)
+  room.erase(Mask.rectangle(1, 1), 130, 0)
+  bar = Mask.rectangle(65, 1)
+  for left in -2..200 {
+    expect (room.stray_cell(bar, left, 0) is none) == (left is 0..=65 | 131..=135)
+  }
+}
+
+test "erase frees just the cells under a shape" (a: Speckles, b: Speckles, left: Left, top: Top) {
+  (before, shape) = (a.mask(), b.mask())
+  var after = copy before
+  after.erase(shape, left, top)
+  expect after
+    == Mask.of(a.width, a.height, (x, y) => before.has(x, y) and not shape.has(x - left, y - top))
+}
+
+test "a grown mask has a square around each cell" (speckles: Speckles) {
+  mask = Speckles { ..speckles, height: speckles.height / 4, percent: speckles.percent / 10 }.mask()
+  margin = each(0, 1, 2, 5)
+  var expected = Mask.empty(mask.width + 2 * margin, mask.height + 2 * margin)
+  for (left, top) in cells_of(mask) {
+    for y in top..=top + 2 * margin {
+      for x in left..=left + 2 * margin { expected.set(x, y) }
+    }
+  }
+
+  expect mask.grown(margin) == expected
+}
+
+expect Mask.rectangle(1, 1).grown(70) == Mask.rectangle(141, 141)

@@ -1,0 +1,80 @@
+// The order in which an item tries the silhouette's cells. The spiral starts at the silhouette's
+// center of mass, and is stretched to its proportions. Every cell has a place on it, so no gap is
+// stepped over.
+
+import random
+import ./mask { Bounds, Cell, Mask }
+
+// Angles and radii are both counted in small fractions of a turn, so that they compare exactly.
+const one_turn = 1 << 16
+
+// How far the spiral moves outward in one turn, along the silhouette's shorter side.
+const cells_per_turn = 4.0
+
+internal type Spiral { center: Cell, x_scale: F64, y_scale: F64 }
+
+// Each item starts at an angle of its own, and goes one way round or the other.
+internal data Heading { start_angle: Int, is_clockwise: Bool }
+
+// A cell's place on the spiral. Of two stops, the lesser is reached first.
+internal data Stop { progress: Int, radius: Int, y: Int, x: Int }
+
+pub Stop is Ordered
+
+internal fn Heading.random(edit rng: random.Rng) -> Heading {
+  Heading { start_angle: rng.below(one_turn), is_clockwise: rng.below(2) == 0 }
+}
+
+// `bounds` are the silhouette's, so it has at least one cell.
+internal fn Spiral.new(silhouette: Mask, bounds: Bounds) -> Spiral {
+  var x_total = 0, y_total = 0, count = 0
+  for y in bounds.y..bounds.y + bounds.height {
+    for x in bounds.x..bounds.x + bounds.width {
+      if silhouette.has(x, y) {
+        (x_total, y_total, count) = (x_total + x, y_total + y, count + 1)
+      }
+    }
+  }
+
+  scale = F64(min(bounds.width, bounds.height)) * F64(one_turn) / cells_per_turn
+  Spiral {
+    center: Cell { x: (x_total + count / 2) / count, y: (y_total + count / 2) / count },
+    x_scale: scale / F64(bounds.width),
+    y_scale: scale / F64(bounds.height),
+  }
+}
+
+// The spiral reaches a cell when it first points at the cell and is at least as far out. So a
+// stop's progress is never less than its radius, and less than one turn more.
+internal fn Spiral.stop_at(self, x: Int, y: Int, heading: Heading) -> Stop {
+  radius = @radius_at(x, y)
+  clockwise = @angle_at(x, y) - heading.start_angle
+  angle = if heading.is_clockwise { clockwise } else { -clockwise }
+  Stop { progress: radius + (angle - radius).floor_mod(one_turn), radius, y, x }
+}
+
+// Returns the radius of the cell in `area` that's nearest to the center.
+internal fn Spiral.least_radius(self, area: Bounds) -> Int {
+  @radius_at(
+    @center.x.clamp(area.x, area.x + area.width - 1),
+    @center.y.clamp(area.y, area.y + area.height - 1),
+  )
+}
+
+fn Spiral.offset_of(self, x: Int, y: Int) -> (F64, F64) {
+  (F64(x - @center.x) * @x_scale, F64(y - @center.y) * @y_scale)
+}
+
+fn Spiral.radius_at(self, x: Int, y: Int) -> Int {
+  (across, down) = @offset_of(x, y)
+  (across * across + down * down).sqrt().to_int() else panic("a cell is a finite distance away")
+}
+
+// Measures the angle along a diamond, which orders cells as a circle does without trigonometry.
+fn Spiral.angle_at(self, x: Int, y: Int) -> Int {
+  if x == @center.x and y == @center.y { return 0 }
+  (across, down) = @offset_of(x, y)
+  cosine = across / (across.abs() + down.abs())
+  quarters = if down >= 0.0 { 1.0 - cosine } else { 3.0 + cosine }
+  (quarters * F64(one_turn / 4)).to_int() else panic("an angle is at most one turn")
+}
