@@ -1,6 +1,10 @@
 // A shape as a grid of cells, with one bit for each. x grows to the right, and y grows downward.
 
 internal const word_bits = 64
+internal const block_rows = 16
+
+// A patch of cells that's one word wide.
+internal type Block = [u64; block_rows]
 
 // A word holds 64 cells of one row, with the leftmost in its lowest bit. The words are stored in
 // strips that run from top to bottom, so that a search can read several rows in one vector. The
@@ -179,4 +183,43 @@ fn Mask.smeared(self, right: Size, down: Size) -> Mask {
   }
 
   smeared
+}
+
+// Returns `count` occupied cells from all over the mask, with repeats if it's small. The list is
+// empty if the mask has none.
+internal fn Mask.scattered_cells(self, count: Size) -> List<Cell> {
+  var word_starts = List<Cell>()
+  for index, strip in @strips {
+    for y, word in strip {
+      if word != 0 { word_starts.push(Cell { x: index * word_bits, y }) }
+    }
+  }
+
+  if word_starts.is_empty() { return [] }
+
+  // 633/1024 and 39/64 are near the golden ratio, so each pick lands far from the earlier ones.
+  List.filled_by(count, i => {
+    start = word_starts[i * 633 % 1024 * word_starts.size / 1024]
+    skipped = i * 39 % word_bits
+    distance = @word_at(start.x, start.y).rotate_right(skipped).trailing_zeros()
+    Cell { x: start.x + (skipped + distance) % word_bits, y: start.y }
+  })
+}
+
+// Clears each bit of `block` whose cell this mask lacks, where the block's top left cell is (x, y).
+// Returns whether any bit is still set.
+internal inline fn Mask.intersect_block(self, edit block: Block, x: Int, y: Int) -> Bool {
+  strip = x.floor_div(word_bits)
+  if 0 <= strip < @strips.size - 1 and 0 <= y <= @height - block_rows {
+    left = @strips[strip][y..y + block_rows]
+    right = @strips[strip + 1][y..y + block_rows]
+    shift = x.floor_mod(word_bits)
+    for row in 0..block_rows { block[row] &= spliced(left[row], right[row], shift) }
+  } else {
+    for row in 0..block_rows { block[row] &= @word_at(x, y + row) }
+  }
+
+  var remaining: u64 = 0
+  for row in 0..block_rows { remaining |= block[row] }
+  remaining != 0
 }

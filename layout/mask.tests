@@ -84,3 +84,10 @@ test "a grown mask has a square around each cell" (speckles: Speckles) {
 }
 
 expect Mask.rectangle(1, 1).grown(70) == Mask.rectangle(141, 141)
+
+test "scattered cells are occupied ones" (speckles: Speckles) {
+  mask = speckles.mask()
+  cells = mask.scattered_cells(64)
+  expect cells.size == if mask.count() == 0 { 0 } else { 64 }
+  expect cells.all(cell => mask.has(cell.x, cell.y))
+}
