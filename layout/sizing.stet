@@ -1,0 +1,47 @@
+// Turns weights into the sizes that items are drawn at.
+
+// A size is in whatever unit the caller's drawing function uses, such as a font's height in cells.
+pub type ItemSize = Int where it >= 1
+
+// How an item's size follows its weight. With `square_root`, its area is in proportion to its
+// weight. `logarithmic` suits counts that differ by thousands of times.
+pub type Growth = linear | square_root | logarithmic
+
+// Returns the indexes of the weights, with the heaviest first. Ties stay in their order.
+pub fn heaviest_first(weights: [F64]) -> List<Size> {
+  var order = List.filled_by(weights.size, index => Size(index))
+  order.sort_with((a, b) => weights[a] > weights[b])
+  order
+}
+
+// Returns a size for each weight, where the weights are finite, not negative, and heaviest first.
+// The first gets `scale`, and the others a share of it, but never less than `min_size`.
+pub fn sizes_of(
+  weights: [F64],
+  growth: Growth,
+  scale: ItemSize,
+  min_size: ItemSize,
+) -> List<ItemSize> {
+  require min_size <= scale
+
+  var sizes = List<ItemSize>(), size = scale
+  for weight in weights {
+    // The previous size is the upper limit, so no rounding in a log can put two sizes out of order.
+    size =
+      (share_of(weight, weights[0], growth) * F64(scale)).round().to_int_clamped(min_size, size)
+    sizes.push(size)
+  }
+
+  sizes
+}
+
+fn share_of(weight: F64, heaviest: F64, growth: Growth) -> F64 {
+  // This also covers weights that are all 0.
+  if weight == heaviest { return 1.0 }
+
+  match growth {
+    :linear => weight / heaviest
+    :square_root => (weight / heaviest).sqrt()
+    :logarithmic => weight.log1p() / heaviest.log1p()
+  }
+}
