@@ -3,7 +3,52 @@
 
 pub module
 
+import random
+import ./layout/board
+import ./layout/cloud
 import ./layout/mask
+import ./layout/sizing
 
-pub type Mask = mask.Mask
 pub type Bounds = mask.Bounds
+pub type Cloud = cloud.Cloud
+pub type Growth = sizing.Growth
+pub type ItemSize = sizing.ItemSize
+pub type LeftOut = cloud.LeftOut
+pub type Mask = mask.Mask
+pub type Options = cloud.Options
+pub type Placement = board.Placement
+pub type Reason = cloud.Reason
+
+// `value` is whatever your drawing function needs, such as a word or the name of an icon.
+pub data Item<T> { value: T, weight: F64 }
+
+// The item at this index has a weight that's negative, infinite or NaN.
+pub data BadWeight { item: Size }
+
+BadWeight is Shown {
+  fn text(self) -> Text {
+    "the weight of item {@item} isn't a finite number of 0 or more"
+  }
+}
+
+// Arranges the items on the occupied cells of `silhouette`. The result refers to each item by its
+// index in `items`.
+//
+// `shape_of` returns the cells that a value occupies at a size, when it's turned by one of
+// `options.rotations`. It may be called many times for one item. If it fails, so does this call.
+pub fn arrange<T, E>(
+  items: [Item<T>],
+  silhouette: Mask,
+  edit rng: random.Rng,
+  shape_of: fn(T, ItemSize, Int) -> Mask fails E,
+  options: Options = Options {},
+) -> Cloud fails BadWeight | E {
+  if items.find_where(item => not (item.weight.is_finite() and item.weight >= 0.0)) is some(item) {
+    fail BadWeight { item }
+  }
+
+  weights = items.map(item => item.weight)
+  cloud.lay_out(weights, silhouette, edit rng, options, (item, size, rotation) => {
+    shape_of(items[item].value, size, rotation)
+  })
+}

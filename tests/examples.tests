@@ -1,0 +1,117 @@
+import random
+import wordcloud { BadWeight, Cloud, Item, LeftOut, Mask, Options, arrange }
+import ./shapes { Icon, draw, items_of }
+
+fn cloud_of(weighted: [(Icon, Int)], silhouette: Mask, options: Options, seed: Int = 1) -> Cloud {
+  var rng = random.new(seed)
+  arrange(items_of(weighted), silhouette, edit rng, draw, options)
+}
+
+// Draws each item's cells as its index.
+fn picture_of(cloud: Cloud, silhouette: Mask) -> Text {
+  rows = List.filled_by(silhouette.height, y => {
+    List
+      .filled_by(silhouette.width, x => {
+        cloud.placed.first_where(placed => placed.occupies(x, y)).map(placed => "{placed.item}")
+          else "."
+      })
+      .join("")
+  })
+
+  rows.join("\n")
+}
+
+fn fixed_size(size: Int) -> Options { Options { min_size: size, max_size: size } }
+
+test "small items nest inside large ones, heaviest first" {
+  room = Mask.rectangle(7, 7)
+  cloud = cloud_of([(:square, 1), (:frame, 7), (:frame, 3)], room, Options {
+    min_size: 1,
+    growth: :linear,
+  })
+
+  expect cloud.placed.map(placed => (placed.item, placed.size)) == [(1, 7), (2, 3), (0, 1)]
+  expect picture_of(cloud, room) == """
+    1111111
+    1.....1
+    1.222.1
+    1.202.1
+    1.222.1
+    1.....1
+    1111111
+    """
+}
+
+test "an item that has no room is left out, and a lighter one still gets a gap" {
+  cloud = cloud_of([(:square, 9), (:square, 9), (:hook, 1)], Mask.rectangle(4, 4), fixed_size(3))
+  expect cloud.placed.map(placed => placed.item) == [0, 2]
+  expect cloud.left_out == [LeftOut { item: 1, reason: :no_room }]
+}
+
+test "an item turns if that's the only way that it fits" (seed: u16) {
+  options = Options { ..fixed_size(2), rotations: [0, 0, 180, 90] }
+  cloud = cloud_of([(:bar, 1)], Mask.rectangle(2, 6), options, seed)
+  expect cloud.placed.map(placed => (placed.x, placed.y, placed.rotation)) == [(0, 0, 90)]
+}
+
+test "a repeated angle is chosen more often" {
+  options = Options { ..fixed_size(1), rotations: [0, 0, 0, 90] }
+  cloud = cloud_of(List.filled(400, (Icon.square, 1)), Mask.rectangle(20, 20), options)
+  expect cloud.placed.size == 400
+  expect 70 < cloud.placed.count(placed => placed.rotation == 90) < 130
+}
+
+test "padding parts the items, but isn't needed at the silhouette's edge" {
+  room = Mask.rectangle(7, 1)
+  cloud = cloud_of(List.filled(4, (Icon.square, 1)), room, Options { ..fixed_size(1), padding: 2 })
+  expect picture_of(cloud, room) is "1..0..2" | "2..0..1"
+}
+
+test "padding that's wider than the silhouette leaves room for one item" {
+  options = Options { ..fixed_size(1), padding: 1 << 50 }
+  expect cloud_of([(:square, 1), (:square, 1)], Mask.rectangle(9, 5), options).placed.size == 1
+}
+
+test "a blank item is listed as blank" {
+  cloud = cloud_of([(:nothing, 2), (:square, 1)], Mask.rectangle(9, 9), fixed_size(2))
+  expect cloud.left_out == [LeftOut { item: 0, reason: :blank }] and cloud.placed.size == 1
+}
+
+test "an empty silhouette leaves everything out" {
+  side = each(0, 9)
+  cloud = cloud_of([(:square, 1), (:bar, 2)], Mask.empty(side, side), Options {})
+  expect cloud.placed.is_empty() and cloud.left_out.map(left => left.item) == [1, 0]
+}
+
+test "no items make an empty cloud" {
+  expect cloud_of([], Mask.rectangle(30, 20), Options {})
+    == Cloud { placed: [], left_out: [], scale: 20 }
+}
+
+test "the random numbers decide the cloud" {
+  weighted = List.filled_by(12, i => (Icon.hook, i))
+  (room, options) = (Mask.ellipse(40, 30), Options { min_size: 2, max_size: 8, rotations: [0, 90] })
+  expect cloud_of(weighted, room, options, 1) == cloud_of(weighted, room, options, 1)
+  expect cloud_of(weighted, room, options, 1) != cloud_of(weighted, room, options, 2)
+}
+
+test "a weight that can't be ranked or sized is refused" {
+  var rng = random.new(1)
+  weight = each(-1.0, F64.nan(), F64.infinity())
+  items = [Item { value: Icon.square, weight: 0.0 }, Item { value: Icon.square, weight }]
+  expect arrange(items, Mask.rectangle(9, 9), edit rng, draw) fails BadWeight { item: 1 }
+  expect "{BadWeight { item: 1 }}" == "the weight of item 1 isn't a finite number of 0 or more"
+}
+
+data NoGlyph {}
+
+test "the drawing function's failure is passed on" {
+  var rng = random.new(1)
+  items = items_of([(:square, 1)])
+  expect arrange(
+    items,
+    Mask.rectangle(9, 9),
+    edit rng,
+    (_, _, _) => fail NoGlyph {},
+  ) fails NoGlyph {}
+}
