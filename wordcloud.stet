@@ -12,12 +12,14 @@ import ./layout/sizing
 pub type Bounds = mask.Bounds
 pub type Cloud = cloud.Cloud
 pub type Growth = sizing.Growth
+pub type Important = cloud.Important
 pub type ItemSize = sizing.ItemSize
 pub type LeftOut = cloud.LeftOut
 pub type Mask = mask.Mask
 pub type Options = cloud.Options
 pub type Placement = board.Placement
 pub type Reason = cloud.Reason
+pub type ShrinkPercent = cloud.ShrinkPercent
 
 // `value` is whatever your drawing function needs, such as a word or the name of an icon.
 pub data Item<T> { value: T, weight: F64 }

@@ -1,4 +1,5 @@
-// Places the items in order of weight.
+// Places the items in order of weight, and starts again at a smaller scale if an important one
+// fails.
 
 import random
 import ./board { Board, Placement }
@@ -7,11 +8,17 @@ import ./search { Route }
 import ./sizing { Growth, ItemSize, heaviest_first, sizes_of }
 import ./spiral { Heading }
 
+// The items that the scale shrinks to make room for. With `above_min_size`, only items that are
+// already as small as they can be go without room. `heaviest(0)` never shrinks.
+pub type Important = above_min_size | heaviest(Size) | all
+
+pub type ShrinkPercent = Int where 1 <= it <= 99
+
 pub data Options {
   // No item is drawn smaller than this.
   min_size: ItemSize = 8,
-  // The heaviest item's size. By default it's the silhouette's shorter side, or `min_size` if
-  // that's more.
+  // The heaviest item's size before any shrinking. By default it's the silhouette's shorter side,
+  // or `min_size` if that's more.
   max_size: ItemSize? = none,
   growth: Growth = :square_root,
   // The angles that are passed to the drawing function. Each item tries a random one first, and
@@ -19,6 +26,10 @@ pub data Options {
   rotations: List<Int> = [0],
   // How many cells to keep clear between two items, across, down or diagonally.
   padding: Size = 0,
+  important: Important = :above_min_size,
+  // How much each new attempt takes off the scale. Smaller steps fill the silhouette more fully,
+  // and take longer.
+  shrink_percent: ShrinkPercent = 5,
 } where not rotations.is_empty() and (max_size else min_size) >= min_size
 
 // An item is `blank` if the drawing function gave it no cells, as it might for a space.
@@ -37,6 +48,17 @@ fn Choices.random(rotations: [Int], edit rng: random.Rng) -> Choices {
   Choices { rotations: order, heading: Heading.random(edit rng) }
 }
 
+// What stays the same from one attempt to the next. `order` and `choices` have the heaviest item
+// first.
+type Job {
+  weights: [F64],
+  silhouette: read Mask,
+  options: read Options,
+  route: Route,
+  order: List<Size>,
+  choices: List<Choices>,
+}
+
 // The weights are finite and not negative. `shape_of` gets an item's index, a size and a rotation.
 pub fn lay_out<E>(
   weights: [F64],
@@ -47,22 +69,65 @@ pub fn lay_out<E>(
 ) -> Cloud fails E {
   order = heaviest_first(weights)
   choices = order.map(_ => Choices.random(options.rotations, edit rng))
-  scale = options.max_size else max(min(silhouette.width, silhouette.height), options.min_size)
-  route = Route.of(silhouette) else return Cloud {
-    placed: [],
-    left_out: order.map(item => LeftOut { item, reason: :no_room }),
-    scale,
+  var scale = options.max_size else max(min(silhouette.width, silhouette.height), options.min_size)
+  route = Route.of(silhouette) else {
+    left_out = order.map(item => LeftOut { item, reason: :no_room })
+    return Cloud { placed: [], left_out, scale }
   }
 
-  sizes = sizes_of(order.map(item => weights[item]), options.growth, scale, options.min_size)
-  var board = Board.new(silhouette, options.padding), left_out = List<LeftOut>()
-  for rank, item in order {
-    if place_item(edit board, route, item, sizes[rank], choices[rank], shape_of) is some(reason) {
-      left_out.push(LeftOut { item, reason })
-    }
+  job = Job { weights, silhouette, options, route, order, choices }
+  loop {
+    decreases scale
+
+    if job.attempt(scale, shape_of) is some(cloud) { return cloud }
+    scale = shrunk(scale, options)
+  }
+}
+
+fn shrunk(scale: ItemSize, options: Options) -> ItemSize {
+  step = scale.mul_div(options.shrink_percent, 100, :ceiling) else panic("a part of the scale fits")
+  max(scale - step, options.min_size)
+}
+
+// Lays out all the items at one scale. Returns none as soon as it's clear that the scale must
+// shrink.
+fn Job.attempt<E>(
+  self,
+  scale: ItemSize,
+  shape_of: fn(Size, ItemSize, Int) -> Mask fails E,
+) -> Cloud? fails E {
+  sizes = sizes_of(@order.map(item => @weights[item]), @options.growth, scale, @options.min_size)
+  var board = Board.new(@silhouette, @options.padding), left_out = List<LeftOut>()
+  for rank, item in @order {
+    size = sizes[rank]
+    reason = place_item(edit board, @route, item, size, @choices[rank], shape_of) else continue
+    must_shrink = reason is :no_room
+      and scale > @options.min_size
+      and is_important(rank, size, @options)
+      and not @is_hopeless(rank, shape_of)
+
+    if must_shrink { return none }
+    left_out.push(LeftOut { item, reason })
   }
 
   Cloud { placed: board.placed, left_out, scale }
+}
+
+fn is_important(rank: Size, size: ItemSize, options: Options) -> Bool {
+  match options.important {
+    :above_min_size => size > options.min_size
+    :heaviest(count) => rank < count
+    :all => true
+  }
+}
+
+// Whether an item is too large even at the minimum size, with the silhouette to itself. Shrinking
+// for it would only flatten the rest of the cloud, as one long sentence among survey answers would.
+fn Job.is_hopeless<E>(self, rank: Size, shape_of: fn(Size, ItemSize, Int) -> Mask fails E) -> Bool
+    fails E {
+  var alone = Board.new(@silhouette, 0)
+  reason = place_item(edit alone, @route, @order[rank], @options.min_size, @choices[rank], shape_of)
+  reason == :no_room
 }
 
 // Places an item in the first of its rotations that fits, or returns why it can't.

@@ -47,6 +47,9 @@ internal fn Spiral.new(silhouette: Mask, bounds: Bounds) -> Spiral {
 // The spiral reaches a cell when it first points at the cell and is at least as far out. So a
 // stop's progress is never less than its radius, and less than one turn more.
 internal fn Spiral.stop_at(self, x: Int, y: Int, heading: Heading) -> Stop {
+  // The center has no angle, and comes first on every heading.
+  if x == @center.x and y == @center.y { return Stop { progress: 0, radius: 0, y, x } }
+
   radius = @radius_at(x, y)
   clockwise = @angle_at(x, y) - heading.start_angle
   angle = if heading.is_clockwise { clockwise } else { -clockwise }
@@ -72,7 +75,6 @@ fn Spiral.radius_at(self, x: Int, y: Int) -> Int {
 
 // Measures the angle along a diamond, which orders cells as a circle does without trigonometry.
 fn Spiral.angle_at(self, x: Int, y: Int) -> Int {
-  if x == @center.x and y == @center.y { return 0 }
   (across, down) = @offset_of(x, y)
   cosine = across / (across.abs() + down.abs())
   quarters = if down >= 0.0 { 1.0 - cosine } else { 3.0 + cosine }

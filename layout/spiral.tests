@@ -17,6 +17,11 @@ test "the spiral starts at the center, and goes round from the starting angle" {
     == [(1, 1), (1, 0), (0, 1), (1, 2), (2, 1)]
 }
 
+test "the center comes first on every heading" (seed: u16) {
+  var rng = random.new(seed)
+  expect walk(Mask.rectangle(9, 9), Heading.random(edit rng))[0] == (4, 4)
+}
+
 test "the center is the center of mass" {
   expect spiral_of(Mask.of_picture(".......\n.##....\n.##...#\n.##....")).center
     == Cell { x: 2, y: 2 }

@@ -1,5 +1,5 @@
 import random
-import wordcloud { BadWeight, Cloud, Item, LeftOut, Mask, Options, arrange }
+import wordcloud { BadWeight, Cloud, Important, Item, LeftOut, Mask, Options, Reason, arrange }
 import ./shapes { Icon, draw, items_of }
 
 fn cloud_of(weighted: [(Icon, Int)], silhouette: Mask, options: Options, seed: Int = 1) -> Cloud {
@@ -114,4 +114,73 @@ test "the drawing function's failure is passed on" {
     edit rng,
     (_, _, _) => fail NoGlyph {},
   ) fails NoGlyph {}
+}
+
+test "the whole scale shrinks until the important items fit" {
+  options = Options { min_size: 1, max_size: 40, growth: :linear, shrink_percent: 50 }
+  cloud = cloud_of([(:square, 1), (:square, 2)], Mask.rectangle(24, 12), options)
+  expect cloud.scale == 10 and cloud.placed.map(placed => placed.size) == [10, 5]
+}
+
+test "the scale shrinks for just the items that are important" {
+  (important, scale, placed) = each(
+    (Important.heaviest(0), 16, 0),
+    (Important.heaviest(1), 8, 1),
+    (Important.heaviest(2), 2, 3),
+    (Important.all, 2, 3),
+  )
+
+  // A square of 4 in the middle leaves no room for another.
+  options = Options { min_size: 1, max_size: 16, important, shrink_percent: 50 }
+  cloud = cloud_of(List.filled(3, (Icon.square, 1)), Mask.rectangle(8, 8), options)
+  expect cloud.scale == scale and cloud.placed.size == placed
+}
+
+test "by default, the scale doesn't shrink for an item that's at the minimum size" {
+  (weighted, room) = ([(Icon.square, 100), (Icon.square, 1)], Mask.rectangle(10, 10))
+  cloud = cloud_of(weighted, room, Options { min_size: 2 })
+  expect cloud.scale == 10 and cloud.left_out == [LeftOut { item: 1, reason: :no_room }]
+
+  // A square of 7 around the center, (5, 5), leaves two columns free at its left.
+  roomier = cloud_of(weighted, room, Options { min_size: 2, important: :all })
+  expect roomier.scale == 7 and roomier.left_out.is_empty()
+}
+
+test "shrinking stops at the minimum size" {
+  options = Options { min_size: 3, important: :all, shrink_percent: each(1, 99) }
+  cloud = cloud_of(List.filled(12, (Icon.square, 1)), Mask.rectangle(7, 7), options)
+  expect cloud.scale == 3 and cloud.placed.size == 1 and cloud.left_out.size == 11
+}
+
+test "an item that could never fit doesn't shrink the others" {
+  options = Options { min_size: 4, important: :all }
+  cloud = cloud_of([(:bar, 9), (:nothing, 9), (:square, 9)], Mask.rectangle(10, 10), options)
+  expect cloud.scale == 10 and cloud.placed.map(placed => placed.item) == [2]
+  expect cloud.left_out.map(left => left.reason) == [Reason.no_room, :blank]
+}
+
+test "an icon that vanishes at the minimum size still gets room" {
+  var rng = random.new(1)
+  cloud = arrange(
+    items_of([(:square, 1)]),
+    Mask.rectangle(5, 5),
+    edit rng,
+    (icon, size, rotation) => draw(icon, size - 1, rotation),
+    Options { min_size: 1, max_size: 9 },
+  )
+
+  expect cloud.scale == 6 and cloud.placed.size == 1
+}
+
+test "the largest scale shrinks without overflow" {
+  var rng = random.new(1)
+  cloud = arrange(
+    items_of([(:square, 1)]),
+    Mask.rectangle(9, 9),
+    edit rng,
+    (icon, size, rotation) => draw(icon, min(size, 10), rotation),
+    Options { max_size: Int.max_value() },
+  )
+
+  expect cloud.scale == 9
 }
