@@ -52,6 +52,12 @@ internal simd fn Route.first_fit(self, free: Mask, shape: Mask, heading: Heading
     }
 
     for row in 0..block_rows {
+      // A tile on the cloud's rim is mostly open, but little of it is near enough to beat the best.
+      if open[row] != 0 and best is some(stop) {
+        (first, last) = @spiral.span_within(tile.y + row, stop.progress)
+        open[row] &= bits_below(last + 1 - tile.x) & ~bits_below(first - tile.x)
+      }
+
       while open[row] != 0 {
         column = open[row].trailing_zeros()
         open[row] &= open[row] - 1
@@ -69,4 +75,8 @@ internal simd fn Route.first_fit(self, free: Mask, shape: Mask, heading: Heading
 
   stop = try best
   Cell { x: stop.x - middle.x, y: stop.y - middle.y }
+}
+
+inline fn bits_below(end: Int) -> u64 {
+  if end <= 0 { 0 } else if end >= word_bits { u64.max_value() } else { (u64(1) << end) - 1 }
 }

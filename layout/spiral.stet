@@ -64,6 +64,17 @@ internal fn Spiral.least_radius(self, area: Bounds) -> Int {
   )
 }
 
+// Returns the first and last x of a stretch of row `y` that has all its cells of at most `radius`.
+internal fn Spiral.span_within(self, y: Int, radius: Int) -> (Int, Int) {
+  (_, down) = @offset_of(@center.x, y)
+
+  // Radii are rounded down, and a second unit allows for the rounding here.
+  squared = F64(radius + 2).powi(2) - down * down
+  if squared < 0.0 { return (@center.x + 1, @center.x) }
+  reach = (squared.sqrt() / @x_scale).to_int() else panic("a radius is finite")
+  (@center.x - reach, @center.x + reach)
+}
+
 fn Spiral.offset_of(self, x: Int, y: Int) -> (F64, F64) {
   (F64(x - @center.x) * @x_scale, F64(y - @center.y) * @y_scale)
 }

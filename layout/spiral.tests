@@ -51,3 +51,15 @@ test "no stop in an area comes before its least radius" (x: u8, y: u8, seed: u16
   expect stops.map(stop => stop.radius).min() == spiral.least_radius(area)
   expect stops.all(stop => stop.progress >= spiral.least_radius(area))
 }
+
+test "a span has every cell within the radius, and little else" (x: u8, y: u8) {
+  spiral = spiral_of(Mask.rectangle(90, 37))
+  radius = spiral.radius_at(x % 90, y % 37)
+  for row in 0..37 {
+    (first, last) = spiral.span_within(row, radius)
+    for column in 0..90 {
+      if spiral.radius_at(column, row) <= radius { expect first <= column <= last }
+      if first <= column <= last { expect spiral.radius_at(column, row) <= radius + 2 }
+    }
+  }
+}
