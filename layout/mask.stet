@@ -77,6 +77,8 @@ pub fn Mask.set(edit self, x: Int, y: Int) {
 
 // Whether a cell is occupied. No cell outside the mask's width and height is.
 pub fn Mask.has(self, x: Int, y: Int) -> Bool {
+  claim result == @is_set(x, y)
+
   (@word(x.floor_div(word_bits), y) >> x.floor_mod(word_bits)) & 1 == 1
 }
 
@@ -120,6 +122,8 @@ pub fn Mask.turned(self, degrees: Int) -> Mask {
 
 // Returns the 64 cells from (x, y) rightward, wherever they fall among the stored words.
 fn Mask.word_at(self, x: Int, y: Int) -> u64 {
+  claim every bit in 0..word_bits { has_bit(result, bit) == @is_set(x + bit, y) }
+
   strip = x.floor_div(word_bits)
   spliced(@word(strip, y), @word(strip + 1, y), x.floor_mod(word_bits))
 }
@@ -127,6 +131,14 @@ fn Mask.word_at(self, x: Int, y: Int) -> u64 {
 // Returns 64 bits of two neighboring words, starting `shift` bits into the left one.
 inline fn spliced(left: u64, right: u64, shift: Int) -> u64 {
   require 0 <= shift < word_bits
+  claim every bit in 0..64 {
+    has_bit(result, bit)
+      == if bit + shift < 64 {
+        has_bit(left, bit + shift)
+      } else {
+        has_bit(right, bit + shift - 64)
+      }
+  }
 
   // The right word moves in two steps, since no single shift can be by 64.
   (left >> shift) | ((right <<% 1) <<% (word_bits - 1 - shift))
@@ -136,6 +148,8 @@ inline fn spliced(left: u64, right: u64, shift: Int) -> u64 {
 // that lands on none of this mask's, counted from that corner, or none if the whole shape is
 // inside.
 internal fn Mask.stray_cell(self, shape: Mask, left: Int, top: Int) -> Cell? {
+  claim if result is none { @contains(shape, left, top) }
+
   for index, strip in shape.strips {
     for y, word in strip {
       strays = word & ~@word_at(left + index * word_bits, top + y)
@@ -150,10 +164,20 @@ internal fn Mask.stray_cell(self, shape: Mask, left: Int, top: Int) -> Cell? {
 
 // Frees the cells under `shape`, with its top left corner at (left, top).
 pub fn Mask.erase(edit self, shape: Mask, left: Int, top: Int) {
+  claim every x: Int {
+    every y: Int {
+      @is_set(x, y) == ((old self).is_set(x, y) and not shape.is_set(x - left, y - top))
+    }
+  }
+
   first_strip = max(left.floor_div(word_bits), 0)
   end_strip = min(left.floor_div(word_bits) + shape.strips.size + 1, @strips.size)
   for index in first_strip..end_strip {
+    invariant @is_erased_before(index, 0, old self, shape, left, top)
+
     for y in max(top, 0)..min(top + shape.height, @height) {
+      invariant @is_erased_before(index, y, old self, shape, left, top)
+
       @strips[index][y] &= ~shape.word_at(index * word_bits - left, y - top)
     }
   }
@@ -222,4 +246,40 @@ internal inline fn Mask.intersect_block(self, edit block: Block, x: Int, y: Int)
   var remaining: u64 = 0
   for row in 0..block_rows { remaining |= block[row] }
   remaining != 0
+}
+
+// The claims are written in terms of these definitions, which are never compiled.
+
+// What `has` returns, for numbers of any size.
+pub spec fn Mask.is_set(self, x: Int, y: Int) -> Bool {
+  0 <= x < word_bits * @strips.size
+    and 0 <= y < @height
+    and has_bit(@strips[x / word_bits][y], x % word_bits)
+}
+
+// Whether every cell of `shape` lands on one of this mask's, with its corner at (left, top).
+pub spec fn Mask.contains(self, shape: Mask, left: Int, top: Int) -> Bool {
+  every x: Int {
+    every y: Int {
+      if shape.is_set(x - left, y - top) { @is_set(x, y) }
+    }
+  }
+}
+
+// Whether this is `before` with the shape erased from each word up to row `row` of strip `strip`.
+spec fn Mask.is_erased_before(
+  self,
+  strip: Int,
+  row: Int,
+  before: Mask,
+  shape: Mask,
+  left: Int,
+  top: Int,
+) -> Bool {
+  every x: Int {
+    every y: Int {
+      is_done = x / word_bits < strip or (x / word_bits == strip and y < row)
+      @is_set(x, y) == (before.is_set(x, y) and not (is_done and shape.is_set(x - left, y - top)))
+    }
+  }
 }
