@@ -45,6 +45,10 @@ pub fn arrange<T, E>(
   shape_of: fn(T, ItemSize, Int) -> Mask fails E,
   options: Options = Options {},
 ) -> Cloud fails BadWeight | E {
+  // No cell is occupied by two items, and none is outside the silhouette.
+  claim if succeeds { board.are_apart(result.placed) }
+  claim if succeeds { board.are_inside(result.placed, silhouette) }
+
   if items.find_where(item => not (item.weight.is_finite() and item.weight >= 0.0)) is some(item) {
     fail BadWeight { item }
   }

@@ -11,14 +11,38 @@ import ./spiral { Heading }
 pub data Placement { item: Size, x: Int, y: Int, size: ItemSize, rotation: Int, mask: Mask }
 
 // Whether the item occupies this cell of the silhouette.
-pub fn Placement.occupies(self, x: Int, y: Int) -> Bool { @mask.has(x - @x, y - @y) }
+pub fn Placement.occupies(self, x: Int, y: Int) -> Bool {
+  claim result == @covers(x, y)
 
-internal type Board { free: Mask, padding: Size, internal readonly placed: List<Placement> }
+  @mask.has(x - @x, y - @y)
+}
+
+internal type Board {
+  internal readonly silhouette: ProofOnly<Mask>,
+  internal readonly placed: List<Placement>,
+  free: Mask,
+  padding: Size,
+}
+  claim are_apart(@placed) and are_inside(@placed, @silhouette)
+  // A free cell is in the silhouette, and has no item on it.
+  claim @silhouette.contains(@free, 0, 0)
+  claim every placement in @placed {
+    every x: Int {
+      every y: Int { not (placement.covers(x, y) and @free.is_set(x, y)) }
+    }
+  }
 
 internal fn Board.new(silhouette: Mask, padding: Size) -> Board {
+  claim result.placed.is_empty() and result.silhouette == silhouette
+
   // Any more padding than this would keep the same cells clear, with a larger mask.
   widest = max(silhouette.width, silhouette.height)
-  Board { free: silhouette, padding: min(padding, widest), placed: [] }
+  Board {
+    silhouette: proof_only(silhouette),
+    placed: [],
+    free: silhouette,
+    padding: min(padding, widest),
+  }
 }
 
 // Places an item at its first fit along the route. Returns false if there's no room for it.
@@ -39,4 +63,27 @@ internal fn Board.place(
 
   @placed.push(Placement { item, x: corner.x, y: corner.y, size, rotation, mask })
   true
+}
+
+// The claims are written in terms of these definitions, which are never compiled.
+
+// What `occupies` returns, for numbers of any size.
+pub spec fn Placement.covers(self, x: Int, y: Int) -> Bool { @mask.is_set(x - @x, y - @y) }
+
+// No cell is occupied by two items.
+pub spec fn are_apart(placed: [Placement]) -> Bool {
+  every j in 0..placed.size {
+    every i in 0..j {
+      every x: Int {
+        every y: Int { not (placed[i].covers(x, y) and placed[j].covers(x, y)) }
+      }
+    }
+  }
+}
+
+// No item has a cell outside the silhouette.
+pub spec fn are_inside(placed: [Placement], silhouette: Mask) -> Bool {
+  every placement in placed {
+    silhouette.contains(placement.mask, placement.x, placement.y)
+  }
 }

@@ -2,7 +2,7 @@
 // fails.
 
 import random
-import ./board { Board, Placement }
+import ./board { Board, Placement, are_apart, are_inside }
 import ./mask { Mask }
 import ./search { Route }
 import ./sizing { Growth, ItemSize, heaviest_first, sizes_of }
@@ -67,6 +67,10 @@ pub fn lay_out<E>(
   options: Options,
   shape_of: fn(Size, ItemSize, Int) -> Mask fails E,
 ) -> Cloud fails E {
+  claim if succeeds {
+    are_apart(result.placed) and are_inside(result.placed, silhouette)
+  }
+
   order = heaviest_first(weights)
   choices = order.map(_ => Choices.random(options.rotations, edit rng))
   var scale = options.max_size else max(min(silhouette.width, silhouette.height), options.min_size)
@@ -96,6 +100,10 @@ fn Job.attempt<E>(
   scale: ItemSize,
   shape_of: fn(Size, ItemSize, Int) -> Mask fails E,
 ) -> Cloud? fails E {
+  claim if succeeds and result is some(cloud) {
+    are_apart(cloud.placed) and are_inside(cloud.placed, @silhouette)
+  }
+
   sizes = sizes_of(@order.map(item => @weights[item]), @options.growth, scale, @options.min_size)
   var board = Board.new(@silhouette, @options.padding), left_out = List<LeftOut>()
   for rank, item in @order {

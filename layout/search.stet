@@ -35,6 +35,8 @@ internal fn Route.of(silhouette: Mask) -> Route? {
 // Returns where the shape's top left corner goes, or none if it fits nowhere or has no cells. It's
 // the middle of the shape's occupied cells that follows the spiral, so blank margins don't matter.
 internal simd fn Route.first_fit(self, free: Mask, shape: Mask, heading: Heading) -> Cell? {
+  claim if result is some(corner) { free.contains(shape, corner.x, corner.y) }
+
   ink = try shape.bounds()
   if ink.width > @bounds.width or ink.height > @bounds.height { return none }
   middle = Cell { x: ink.x + ink.width / 2, y: ink.y + ink.height / 2 }

@@ -1,0 +1,25 @@
+// This file is only here for its proofs. The claims of a function that takes a closure are proved
+// for the closures that it's given, so this gives `arrange` one that may return any mask, or fail.
+import random
+import ./wordcloud { Cloud, Item, ItemSize, Mask, Options }
+
+pub port Painter {
+  shape_of(word: Str, size: ItemSize, rotation: Int) -> Mask?
+}
+
+pub data CannotPaint {}
+
+pub fn arrange_any_shapes(
+  items: [Item<Text>],
+  silhouette: Mask,
+  edit rng: random.Rng,
+  options: Options,
+) -> Cloud {
+  wordcloud.arrange(
+    items,
+    silhouette,
+    edit rng,
+    (word, size, rotation) => Painter.shape_of(word, size, rotation) else fail CannotPaint {},
+    options,
+  )
+}
