@@ -49,6 +49,12 @@ pub fn arrange<T, E>(
   claim if succeeds { board.are_apart(result.placed) }
   claim if succeeds { board.are_inside(result.placed, silhouette) }
 
+  // A heavier item is never drawn smaller than a lighter one.
+  claim if succeeds { result.sizes_follow(items.map(item => item.weight)) }
+
+  // Every item is either placed once or listed as left out.
+  claim if succeeds { result.lists_each_once(items.size) }
+
   if items.find_where(item => not (item.weight.is_finite() and item.weight >= 0.0)) is some(item) {
     fail BadWeight { item }
   }

@@ -5,7 +5,7 @@ import random
 import ./board { Board, Placement, are_apart, are_inside }
 import ./mask { Mask }
 import ./search { Route }
-import ./sizing { Growth, ItemSize, heaviest_first, sizes_of }
+import ./sizing { Growth, ItemSize, heaviest_first, is_ranking, sizes_of }
 import ./spiral { Heading }
 
 // The items that the scale shrinks to make room for. With `above_min_size`, only items that are
@@ -58,6 +58,7 @@ type Job {
   order: List<Size>,
   choices: List<Choices>,
 }
+  claim is_ranking(@order, @weights)
 
 // The weights are finite and not negative. `shape_of` gets an item's index, a size and a rotation.
 pub fn lay_out<E>(
@@ -67,6 +68,11 @@ pub fn lay_out<E>(
   options: Options,
   shape_of: fn(Size, ItemSize, Int) -> Mask fails E,
 ) -> Cloud fails E {
+  proved require every weight in weights { weight.is_finite() }
+  claim if succeeds {
+    result.lists_each_once(weights.size) and result.sizes_follow(weights)
+  }
+
   claim if succeeds {
     are_apart(result.placed) and are_inside(result.placed, silhouette)
   }
@@ -101,12 +107,27 @@ fn Job.attempt<E>(
   shape_of: fn(Size, ItemSize, Int) -> Mask fails E,
 ) -> Cloud? fails E {
   claim if succeeds and result is some(cloud) {
+    cloud.lists_each_once(@weights.size) and cloud.sizes_follow(@weights)
+  }
+
+  claim if succeeds and result is some(cloud) {
     are_apart(cloud.placed) and are_inside(cloud.placed, @silhouette)
   }
 
   sizes = sizes_of(@order.map(item => @weights[item]), @options.growth, scale, @options.min_size)
   var board = Board.new(@silhouette, @options.padding), left_out = List<LeftOut>()
   for rank, item in @order {
+    invariant board.placed.size + left_out.size == rank
+    invariant every other in 0..@weights.size {
+      times_listed(other, board.placed, left_out) == @order[..rank].count(listed => listed == other)
+    }
+
+    invariant every placed in board.placed {
+      any earlier in 0..rank {
+        placed.item == @order[earlier] and placed.size == sizes[earlier]
+      }
+    }
+
     size = sizes[rank]
     reason = place_item(edit board, @route, item, size, @choices[rank], shape_of) else continue
     must_shrink = reason is :no_room
@@ -156,4 +177,25 @@ fn place_item<E>(
   }
 
   reason
+}
+
+// The claims are written in terms of these definitions, which are never compiled.
+
+// Each of `count` items is either placed once or left out once, and nothing else is listed.
+pub spec fn Cloud.lists_each_once(self, count: Int) -> Bool {
+  @placed.size + @left_out.size == count
+    and every item in 0..count { times_listed(item, @placed, @left_out) == 1 }
+}
+
+spec fn times_listed(item: Int, placed: [Placement], left_out: [LeftOut]) -> Int {
+  placed.count(placement => placement.item == item) + left_out.count(left => left.item == item)
+}
+
+// A heavier item is never drawn smaller than a lighter one.
+pub spec fn Cloud.sizes_follow(self, weights: [F64]) -> Bool {
+  (every placement in @placed { placement.item < weights.size }) and every a in @placed {
+    every b in @placed {
+      if weights[a.item] > weights[b.item] { a.size >= b.size }
+    }
+  }
 }

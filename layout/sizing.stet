@@ -9,6 +9,9 @@ pub type Growth = linear | square_root | logarithmic
 
 // Returns the indexes of the weights, with the heaviest first. Ties stay in their order.
 pub fn heaviest_first(weights: [F64]) -> List<Size> {
+  proved require every weight in weights { weight.is_finite() }
+  claim is_ranking(result, weights)
+
   var order = List.filled_by(weights.size, index => Size(index))
   order.sort_with((a, b) => weights[a] > weights[b])
   order
@@ -23,6 +26,10 @@ pub fn sizes_of(
   min_size: ItemSize,
 ) -> List<ItemSize> {
   require min_size <= scale
+  claim result.size == weights.size
+  claim every j in 0..result.size {
+    every i in 0..j { result[i] >= result[j] }
+  }
 
   var sizes = List<ItemSize>(), size = scale
   for weight in weights {
@@ -44,4 +51,14 @@ fn share_of(weight: F64, heaviest: F64, growth: Growth) -> F64 {
     :square_root => (weight / heaviest).sqrt()
     :logarithmic => weight.log1p() / heaviest.log1p()
   }
+}
+
+// Whether `order` has each index of `weights` once, with no lighter one before a heavier one.
+pub spec fn is_ranking(order: [Size], weights: [F64]) -> Bool {
+  order.size == weights.size
+    and (every item in order { item < weights.size })
+    and (every item in 0..weights.size { order.count(listed => listed == item) == 1 })
+    and every j in 0..order.size {
+      every i in 0..j { weights[order[i]] >= weights[order[j]] }
+    }
 }
