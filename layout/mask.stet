@@ -173,8 +173,6 @@ pub fn Mask.erase(edit self, shape: Mask, left: Int, top: Int) {
   first_strip = max(left.floor_div(word_bits), 0)
   end_strip = min(left.floor_div(word_bits) + shape.strips.size + 1, @strips.size)
   for index in first_strip..end_strip {
-    invariant @is_erased_before(index, 0, old self, shape, left, top)
-
     for y in max(top, 0)..min(top + shape.height, @height) {
       invariant @is_erased_before(index, y, old self, shape, left, top)
 
