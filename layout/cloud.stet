@@ -95,6 +95,8 @@ pub fn lay_out<E>(
 }
 
 fn shrunk(scale: ItemSize, options: Options) -> ItemSize {
+  claim if scale > options.min_size { options.min_size <= result < scale }
+
   step = scale.mul_div(options.shrink_percent, 100, :ceiling) else panic("a part of the scale fits")
   max(scale - step, options.min_size)
 }
@@ -109,6 +111,9 @@ fn Job.attempt<E>(
   claim if succeeds and result is some(cloud) {
     cloud.lists_each_once(@weights.size) and cloud.sizes_follow(@weights)
   }
+
+  // The smallest scale always gives a cloud, so the shrinking comes to an end.
+  claim if succeeds and result is none { scale > @options.min_size }
 
   claim if succeeds and result is some(cloud) {
     are_apart(cloud.placed) and are_inside(cloud.placed, @silhouette)
