@@ -10,6 +10,16 @@
 2. No item has a cell outside the silhouette.
 3. A heavier item is never drawn smaller than a lighter one.
 4. Every item is either placed once or listed as left out.
-5. An item isn't left out if there's room for it, even in a gap inside another item.
-6. An important item isn't left out for lack of room while the scale can still shrink.
+5. An item isn't left out if there's room for it when its turn comes, even in a gap inside another item.
+6. An important item isn't left out for lack of room while the scale can still shrink, unless it wouldn't fit even alone at the minimum size.
 7. The same items, shapes and random numbers give the same cloud.
+
+## Other rules
+- Items of equal weight get the same size, and are placed in the order that they were given.
+- A weight of 0 gets the minimum size. If all the weights are 0, each gets the full scale.
+- The spiral starts at the silhouette's center of mass, and is stretched to the silhouette's proportions. The middle of a shape's occupied cells follows it.
+- A mask's blank margin may hang outside the silhouette, so a placement's x or y can be negative.
+- Padding applies between items, diagonally too, and not at the silhouette's edge.
+- The scale never grows past `max_size`, so a few small items cluster in the middle.
+- A blank item never shrinks the scale. In a silhouette with no cells, nothing is drawn, and every item is left out as `no_room`.
+- A placed item is never moved to make room for a later one.
