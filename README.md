@@ -89,7 +89,8 @@ and a `turned` that isn't by right angles are checked at run time, and panic.
 
 ## Speed
 
-test/large.stet times these on one core, including drawing the words.
+test/large.stet and slow/largest.stet time these. The figures are for an optimized build on one core,
+and include drawing the words.
 
 | Words | Silhouette | Time |
 |-|-|-|
