@@ -13,8 +13,12 @@ pub data Placement { item: Size, x: Int, y: Int, size: ItemSize, rotation: Int, 
 // Whether the item occupies this cell of the silhouette.
 pub fn Placement.occupies(self, x: Int, y: Int) -> Bool {
   claim result == @covers(x, y)
+  claim never panics
 
-  @mask.has(x - @x, y - @y)
+  // No mask reaches a cell whose distance from its corner is too large for an Int.
+  column = x.checked_sub(@x) else return false
+  row = y.checked_sub(@y) else return false
+  @mask.has(column, row)
 }
 
 internal type Board {

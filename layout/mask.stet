@@ -170,6 +170,11 @@ pub fn Mask.erase(edit self, shape: Mask, left: Int, top: Int) {
     }
   }
 
+  claim never panics
+
+  // Below the mask there's nothing to free, and the shape's last row might not fit in an Int.
+  if top >= @height { return }
+
   first_strip = max(left.floor_div(word_bits), 0)
   end_strip = min(left.floor_div(word_bits) + shape.strips.size + 1, @strips.size)
   for index in first_strip..end_strip {

@@ -70,6 +70,14 @@ test "erase frees just the cells under a shape" (a: Speckles, b: Speckles, left:
     == Mask.of(a.width, a.height, (x, y) => before.has(x, y) and not shape.has(x - left, y - top))
 }
 
+test "erasing at the ends of Int frees nothing" {
+  far = each(Int.min_value(), Int.min_value() + 1, Int.max_value() - 1, Int.max_value())
+  (left, top) = each((far, 0), (0, far), (far, far))
+  var mask = Mask.rectangle(3, 3)
+  mask.erase(Mask.rectangle(2, 2), left, top)
+  expect mask == Mask.rectangle(3, 3)
+}
+
 test "a grown mask has a square around each cell" (speckles: Speckles) {
   mask = Speckles { ..speckles, height: speckles.height / 4, percent: speckles.percent / 10 }.mask()
   margin = each(0, 1, 2, 5)

@@ -54,6 +54,16 @@ test "an item turns if that's the only way that it fits" (seed: u16) {
   expect cloud.placed.map(placed => (placed.x, placed.y, placed.rotation)) == [(0, 0, 90)]
 }
 
+test "a click at the ends of Int hits nothing" {
+  // A hook's blank margin puts its corner left of the silhouette.
+  icon = each(Icon.square, Icon.hook)
+  placed = cloud_of([(icon, 1)], Mask.rectangle(3, 3), fixed_size(1)).placed[0]
+  expect placed.occupies(1, 1) and placed.x == if icon is :square { 1 } else { -2 }
+
+  far = each(Int.min_value(), Int.max_value())
+  expect not placed.occupies(far, 1) and not placed.occupies(1, far)
+}
+
 test "a repeated angle is chosen more often" {
   options = Options { ..fixed_size(1), rotations: [0, 0, 0, 90] }
   cloud = cloud_of(List.filled(400, (Icon.square, 1)), Mask.rectangle(20, 20), options)
