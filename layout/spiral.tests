@@ -22,6 +22,16 @@ test "the center comes first on every heading" (seed: u16) {
   expect walk(Mask.rectangle(9, 9), Heading.random(edit rng))[0] == (4, 4)
 }
 
+test "random headings start in every quarter, and go both ways" {
+  var rng = random.new(1), counts = Map<(Int, Bool), Int>()
+  for _ in 0..800 {
+    heading = Heading.random(edit rng)
+    counts.increment((heading.start_angle * 4 / one_turn, heading.is_clockwise))
+  }
+
+  expect counts.size == 8 and counts.all((_, count) => 70 < count < 130)
+}
+
 test "the center is the center of mass" {
   expect spiral_of(Mask.of_picture(".......\n.##....\n.##...#\n.##....")).center
     == Cell { x: 2, y: 2 }

@@ -54,6 +54,16 @@ test "an item turns if that's the only way that it fits" (seed: u16) {
   expect cloud.placed.map(placed => (placed.x, placed.y, placed.rotation)) == [(0, 0, 90)]
 }
 
+test "an item that's blank at one angle tries the others" (seed: u16) {
+  options = Options { ..fixed_size(2), rotations: [0, 0, 0, 180, 90] }
+  cloud = cloud_of([(:hairline, 1)], Mask.rectangle(4, 4), options, seed)
+  expect cloud.placed.map(placed => placed.rotation) == [90]
+
+  // It isn't called blank if it has cells at any angle, whichever one it tries last.
+  cramped = cloud_of([(:hairline, 1)], Mask.rectangle(3, 3), options, seed)
+  expect cramped.left_out == [LeftOut { item: 0, reason: :no_room }]
+}
+
 test "a click at the ends of Int hits nothing" {
   // A hook's blank margin puts its corner left of the silhouette.
   icon = each(Icon.square, Icon.hook)
@@ -105,6 +115,32 @@ test "the random numbers decide the cloud" {
   expect cloud_of(weighted, room, options, 1) != cloud_of(weighted, room, options, 2)
 }
 
+// With one rotation, it's only an item's heading that the random numbers can change.
+test "the random numbers decide which side of the first item the second one takes" {
+  var corners = Set<(Int, Int)>()
+  for seed in 0..100 {
+    cloud = cloud_of([(:square, 1), (:square, 1)], Mask.rectangle(3, 3), fixed_size(1), seed)
+    corners.add((cloud.placed[1].x, cloud.placed[1].y))
+  }
+
+  expect corners.has_all(Set.of([(1, 0), (2, 1), (1, 2), (0, 1)]))
+}
+
+test "each item sets off on a heading of its own" {
+  // On one shared heading, each of these would take the next stop of the same spiral, and the
+  // walk would never turn back.
+  cloud = cloud_of(List.filled(200, (Icon.square, 1)), Mask.rectangle(41, 41), fixed_size(1))
+  var clockwise = 0, counterclockwise = 0
+  for i in 1..cloud.placed.size {
+    (from, to) = (cloud.placed[i - 1], cloud.placed[i])
+    turn = (from.x - 20) * (to.y - 20) - (from.y - 20) * (to.x - 20)
+    if turn > 0 { clockwise += 1 }
+    if turn < 0 { counterclockwise += 1 }
+  }
+
+  expect clockwise > 70 and counterclockwise > 70
+}
+
 test "a weight that can't be ranked or sized is refused" {
   var rng = random.new(1)
   weight = each(-1.0, F64.nan(), F64.infinity())
@@ -130,6 +166,28 @@ test "the whole scale shrinks until the important items fit" {
   options = Options { min_size: 1, max_size: 40, growth: :linear, shrink_percent: 50 }
   cloud = cloud_of([(:square, 1), (:square, 2)], Mask.rectangle(24, 12), options)
   expect cloud.scale == 10 and cloud.placed.map(placed => placed.size) == [10, 5]
+}
+
+test "each attempt takes `shrink_percent` off the scale, rounded up" {
+  (options, scales): (Options, List<Int>) = each(
+    (Options {}, [100, 95, 90, 85, 80, 76, 72]),
+    (Options { shrink_percent: 15 }, [100, 85, 72]),
+    (Options { shrink_percent: 60 }, [100, 40]),
+  )
+
+  var rng = random.new(1), tried = List<Int>()
+  cloud = arrange(
+    items_of([(:square, 1)]),
+    Mask.rectangle(75, 75),
+    edit rng,
+    (icon, size, rotation) => {
+      if size > options.min_size { tried.push(size) }
+      draw(icon, size, rotation)
+    },
+    Options { ..options, max_size: 100 },
+  )
+
+  expect tried == scales and cloud.scale == scales.last()
 }
 
 test "the scale shrinks for just the items that are important" {
@@ -167,6 +225,18 @@ test "an item that could never fit doesn't shrink the others" {
   cloud = cloud_of([(:bar, 9), (:nothing, 9), (:square, 9)], Mask.rectangle(10, 10), options)
   expect cloud.scale == 10 and cloud.placed.map(placed => placed.item) == [2]
   expect cloud.left_out.map(left => left.reason) == [Reason.no_room, :blank]
+}
+
+test "nor does one that fits the silhouette's rectangle, but never the silhouette" {
+  ring = Mask.of(12, 12, (x, y) => min(x, y) < 2 or max(x, y) >= 10)
+  cloud = cloud_of([(:frame, 9), (:square, 9)], ring, Options { min_size: 3 })
+  expect cloud.scale == 12 and cloud.placed.map(placed => placed.item) == [0]
+  expect cloud.left_out == [LeftOut { item: 1, reason: :no_room }]
+}
+
+test "an item that only fits when it's turned still shrinks the scale" (seed: u16) {
+  options = Options { min_size: 2, max_size: 9, rotations: [0, 0, 0, 90] }
+  expect cloud_of([(:bar, 1)], Mask.rectangle(4, 30), options, seed).scale == 4
 }
 
 test "an icon that vanishes at the minimum size still gets room" {
