@@ -42,6 +42,10 @@ test "a wide silhouette's ends are as far out as its top" {
   expect spiral.radius_at(31 + 30, 10) == spiral.radius_at(31, 10 - 10)
 }
 
+test "a turn moves four cells along the shorter side" {
+  expect spiral_of(Mask.rectangle(63, 21)).radius_at(31, 10 + 4) == one_turn
+}
+
 test "the walk never falls back by more than a turn" (seed: u16) {
   var rng = random.new(seed), farthest = 0.0
   for (x, y) in walk(Mask.rectangle(31, 31), Heading.random(edit rng)) {

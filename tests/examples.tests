@@ -101,6 +101,7 @@ test "an empty silhouette leaves everything out" {
   side = each(0, 9)
   cloud = cloud_of([(:square, 1), (:bar, 2)], Mask.empty(side, side), Options {})
   expect cloud.placed.is_empty() and cloud.left_out.map(left => left.item) == [1, 0]
+  expect cloud.left_out.all(left => left.reason is :no_room)
 }
 
 test "no items make an empty cloud" {
@@ -143,7 +144,7 @@ test "each item sets off on a heading of its own" {
 
 test "a weight that can't be ranked or sized is refused" {
   var rng = random.new(1)
-  weight = each(-1.0, F64.nan(), F64.infinity())
+  weight = each(-1.0, -5e-324, F64.nan(), F64.infinity())
   items = [Item { value: Icon.square, weight: 0.0 }, Item { value: Icon.square, weight }]
   expect arrange(items, Mask.rectangle(9, 9), edit rng, draw) fails BadWeight { item: 1 }
   expect "{BadWeight { item: 1 }}" == "the weight of item 1 isn't a finite number of 0 or more"

@@ -1,6 +1,7 @@
 // Checks the rules in NOTES.md on generated clouds, one cell at a time.
 import random
-import wordcloud { Cloud, Growth, Important, Item, Mask, Options, arrange }
+import wordcloud { Cloud, Growth, Important, Item, Mask, Options, ShrinkPercent, arrange }
+import /layout/model { plain_cloud, plain_size }
 import /layout/plain { every_fit }
 import /layout/samples { cells_of }
 import ./shapes { Icon, draw, items_of }
@@ -8,6 +9,7 @@ import ./shapes { Icon, draw, items_of }
 type Outline = rectangle | ellipse | ring | islands | sieve
 type Turning = upright | two_ways | four_ways
 type Small = Int where 0 <= it <= 3
+type Headroom = Int where 0 <= it <= 20
 
 data Case {
   weighted: List<(Icon, u8)>,
@@ -15,6 +17,9 @@ data Case {
   width: Int,
   height: Int,
   min_size: Small,
+  // How far `max_size` is above `min_size`, if it's set.
+  headroom: Headroom?,
+  shrink_percent: ShrinkPercent,
   growth: Growth,
   turning: Turning,
   padding: Small,
@@ -36,6 +41,7 @@ fn Case.silhouette(self) -> Mask {
 fn Case.options(self) -> Options {
   Options {
     min_size: @min_size + 1,
+    max_size: @headroom.map(headroom => @min_size + 1 + headroom),
     growth: @growth,
     rotations: match @turning {
       :upright => [0]
@@ -44,7 +50,7 @@ fn Case.options(self) -> Options {
     },
     padding: @padding,
     important: @important,
-    shrink_percent: 25,
+    shrink_percent: @shrink_percent,
   }
 }
 
@@ -57,18 +63,17 @@ fn Case.cloud(self) -> Cloud {
   arrange(@items(), @silhouette(), edit rng, draw, @options())
 }
 
-// The size that README.md gives an item.
-fn Case.size_of(self, item: Int, scale: Int) -> Int {
-  weight = F64(@weighted[item].1)
-  heaviest = F64(@weighted.map(pair => pair.1).max() else 0)
-  share = match @growth {
-    _ if heaviest == 0.0 => 1.0
-    :linear => weight / heaviest
-    :square_root => (weight / heaviest).sqrt()
-    :logarithmic => weight.log1p() / heaviest.log1p()
-  }
+fn Case.weights(self) -> List<F64> { @weighted.map(pair => F64(pair.1)) }
 
-  max((share * F64(scale)).round().to_int() else panic("sizes are small"), @min_size + 1)
+fn Case.plain_cloud(self) -> Cloud {
+  var rng = random.new(@seed)
+  plain_cloud(@weights(), @silhouette(), edit rng, @options(), (item, size, rotation) => {
+    draw(@weighted[item].0, size, rotation)
+  })
+}
+
+fn Case.size_of(self, item: Int, scale: Int) -> Int {
+  plain_size(@weights(), item, scale, @options())
 }
 
 fn Case.has_room(self, free: Mask, item: Int, size: Int) -> Bool {
@@ -135,4 +140,55 @@ test "an item is only left out if it had no room, and shrinking couldn't help" (
       expect cloud.scale == min_size or not case.has_room(silhouette, item, min_size)
     }
   }
+}
+
+test "the cloud is the one that a plain layout gives" (case: Case) {
+  expect case.cloud() == case.plain_cloud()
+}
+
+// Generated cases tend to be tiny or roomy. These are crowded, so that the scale has to shrink.
+fn Case.crowded(seed: u16) -> Case {
+  var rng = random.new(seed)
+  Case {
+    weighted: List.filled_by(rng.between(2, 8), _ => {
+      (one_of(Icon.all, edit rng), u8(rng.below(6).pow(2)))
+    }),
+    outline: one_of(Outline.all, edit rng),
+    width: rng.between(4, 20),
+    height: rng.between(4, 16),
+    min_size: rng.below(4),
+    headroom: if rng.below(2) == 0 { none } else { rng.below(12) },
+    shrink_percent: one_of([5, 15, 30, 60], edit rng),
+    growth: one_of(Growth.all, edit rng),
+    turning: one_of(Turning.all, edit rng),
+    padding: rng.below(4),
+    important: one_of([Important.above_min_size, :heaviest(rng.below(5)), :all], edit rng),
+    seed,
+  }
+}
+
+fn one_of<T: Copy>(choices: [T], edit rng: random.Rng) -> T { choices[rng.below(choices.size)] }
+
+test "so are crowded clouds, which end in each way that a cloud can" {
+  set_time_limit(120s)
+
+  var unshrunk = 0, partly_shrunk = 0, fully_shrunk = 0, with_no_room = 0, with_blanks = 0
+  for seed in 0..300 {
+    case = Case.crowded(u16(seed))
+    (cloud, options) = (case.cloud(), case.options())
+    expect (seed, cloud) == (seed, case.plain_cloud())
+
+    if cloud.scale == (options.max_size else min(case.width, case.height)) {
+      unshrunk += 1
+    } else if cloud.scale > options.min_size {
+      partly_shrunk += 1
+    } else {
+      fully_shrunk += 1
+    }
+
+    if cloud.left_out.any(left => left.reason is :no_room) { with_no_room += 1 }
+    if cloud.left_out.any(left => left.reason is :blank) { with_blanks += 1 }
+  }
+
+  expect [unshrunk, partly_shrunk, fully_shrunk, with_no_room, with_blanks].all(count => count > 30)
 }
