@@ -1,5 +1,7 @@
 // A shape as a grid of cells, with one bit for each. x grows to the right, and y grows downward.
 
+part lemmas/mask
+
 internal const word_bits = 64
 internal const block_rows = 16
 
@@ -7,10 +9,16 @@ internal const block_rows = 16
 internal type Block = [u64; block_rows]
 
 // A word holds 64 cells of one row, with the leftmost in its lowest bit. The words are stored in
-// strips that run from top to bottom, so that a search can read several rows in one vector. The
-// bits past `width` are always 0.
+// strips that run from top to bottom, so that a search can read several rows in one vector.
 pub type Mask { pub readonly width: Size, pub readonly height: Size, strips: List<List<u64>> }
+  claim @strips.size == @width.ceil_div(word_bits)
   claim every strip in @strips { strip.size == @height }
+  // The bits past `width` are always 0, so a caller who reads up to it sees every cell.
+  claim every x: Int {
+    every y: Int {
+      if @is_set(x, y) { x < @width }
+    }
+  }
 
 Mask is Equal
 
@@ -21,15 +29,30 @@ pub data Bounds { x: Int, y: Int, width: Size, height: Size }
 
 // Returns a mask with no cells occupied.
 pub fn Mask.empty(width: Size, height: Size) -> Mask {
+  claim result.width == width and result.height == height and result.is_blank()
+
   strips = List.filled(width.ceil_div(word_bits), List.filled(height, u64(0)))
   Mask { width, height, strips }
 }
 
 // Returns the mask of the cells for which `is_occupied(x, y)` is true.
 pub fn Mask.of(width: Size, height: Size, is_occupied: fn(Int, Int) -> Bool) -> Mask {
+  claim result.width == width and result.height == height
+  claim every x in 0..width {
+    every y in 0..height { result.is_set(x, y) == is_occupied(x, y) }
+  }
+
   var mask = Mask.empty(width, height)
   for y in 0..height {
     for x in 0..width {
+      invariant mask.width == width and mask.height == height
+      invariant every column in 0..width {
+        every row in 0..height {
+          mask.is_set(column, row)
+            == ((row < y or (row == y and column < x)) and is_occupied(column, row))
+        }
+      }
+
       if is_occupied(x, y) { mask.set(x, y) }
     }
   }
@@ -71,6 +94,11 @@ pub fn Mask.picture(self) -> Text {
 // Occupies a cell.
 pub fn Mask.set(edit self, x: Int, y: Int) {
   require 0 <= x < @width, 0 <= y < @height
+  claim every column: Int {
+    every row: Int {
+      @is_set(column, row) == ((old self).is_set(column, row) or (column == x and row == y))
+    }
+  }
 
   @strips[x / word_bits][y] |= u64(1) << (x % word_bits)
 }
@@ -88,14 +116,47 @@ inline fn Mask.word(self, strip: Int, y: Int) -> u64 {
 }
 
 // Returns the number of occupied cells.
-pub fn Mask.count(self) -> Int { @strips.sum(strip => strip.sum(word => word.count_ones())) }
+pub fn Mask.count(self) -> Int {
+  claim (result == 0) == @is_blank()
+
+  proof blank_has_no_bits(self)
+  prove every strip in @strips {
+    (strip.sum(word => word.count_ones()) == 0) == every word in strip { word == 0 }
+  } by {
+    no_ones(strip)
+  }
+
+  prove if @strips.sum(strip => strip.sum(word => word.count_ones())) == 0 {
+    every strip in @strips { strip.sum(word => word.count_ones()) == 0 }
+  }
+
+  @strips.sum(strip => strip.sum(word => word.count_ones()))
+}
 
 // Returns the smallest rectangle around the occupied cells, or none if there aren't any.
 pub fn Mask.bounds(self) -> Bounds? {
+  claim (result is none) == @is_blank()
+  claim if result is some(bounds) { @is_within(bounds) and @touches_sides(bounds) }
+
   var left = @width, right = 0, top = @height, bottom = 0
   for index, strip in @strips {
     for y, word in strip {
+      invariant every column: Int {
+        every row: Int {
+          if @is_set(column, row) and is_before(column, row, index, y) {
+            left <= column < right and top <= row < bottom
+          }
+        }
+      }
+
+      invariant if bottom == 0 {
+        left == @width and right == 0 and top == @height
+      } else {
+        @uses_column(left) and @uses_column(right - 1) and @uses_row(top) and @uses_row(bottom - 1)
+      }
+
       if word == 0 { continue }
+      proof end_cells(self, index, y)
       left = min(left, index * word_bits + word.trailing_zeros())
       right = max(right, index * word_bits + word.bit_width())
       top = min(top, y)
@@ -260,6 +321,42 @@ pub spec fn Mask.is_set(self, x: Int, y: Int) -> Bool {
     and has_bit(@strips[x / word_bits][y], x % word_bits)
 }
 
+// Whether no cell is occupied.
+pub spec fn Mask.is_blank(self) -> Bool {
+  every x: Int {
+    every y: Int { not @is_set(x, y) }
+  }
+}
+
+// Whether every occupied cell is in this rectangle.
+pub spec fn Mask.is_within(self, bounds: Bounds) -> Bool {
+  every x: Int {
+    every y: Int {
+      if @is_set(x, y) { bounds.has(x, y) }
+    }
+  }
+}
+
+pub spec fn Bounds.has(self, x: Int, y: Int) -> Bool {
+  @x <= x < @x + @width and @y <= y < @y + @height
+}
+
+// Whether each of the rectangle's outermost columns and rows has an occupied cell.
+pub spec fn Mask.touches_sides(self, bounds: Bounds) -> Bool {
+  @uses_column(bounds.x)
+    and @uses_column(bounds.x + bounds.width - 1)
+    and @uses_row(bounds.y)
+    and @uses_row(bounds.y + bounds.height - 1)
+}
+
+pub spec fn Mask.uses_column(self, x: Int) -> Bool {
+  any y: Int { @is_set(x, y) }
+}
+
+pub spec fn Mask.uses_row(self, y: Int) -> Bool {
+  any x: Int { @is_set(x, y) }
+}
+
 // Whether every cell of `shape` lands on one of this mask's, with its corner at (left, top).
 pub spec fn Mask.contains(self, shape: Mask, left: Int, top: Int) -> Bool {
   every x: Int {
@@ -267,6 +364,11 @@ pub spec fn Mask.contains(self, shape: Mask, left: Int, top: Int) -> Bool {
       if shape.is_set(x - left, y - top) { @is_set(x, y) }
     }
   }
+}
+
+// Whether a cell's word is stored before the one in row `row` of strip `strip`.
+spec fn is_before(x: Int, y: Int, strip: Int, row: Int) -> Bool {
+  x / word_bits < strip or (x / word_bits == strip and y < row)
 }
 
 // Whether this is `before` with the shape erased from each word up to row `row` of strip `strip`.
@@ -281,7 +383,7 @@ spec fn Mask.is_erased_before(
 ) -> Bool {
   every x: Int {
     every y: Int {
-      is_done = x / word_bits < strip or (x / word_bits == strip and y < row)
+      is_done = is_before(x, y, strip, row)
       @is_set(x, y) == (before.is_set(x, y) and not (is_done and shape.is_set(x - left, y - top)))
     }
   }

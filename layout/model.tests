@@ -1,0 +1,115 @@
+// The plain version of the whole layout, written from README.md and NOTES.md. It works one cell at
+// a time, and all that it shares with the real one is the spiral, which spiral.tests covers.
+import random
+import ./board { Placement }
+import ./cloud { Cloud, LeftOut, Options, Reason }
+import ./mask { Mask }
+import ./plain { every_fit }
+import ./samples { cells_of }
+import ./spiral { Heading, Spiral }
+
+type Turn { item: Size, rotations: List<Int>, heading: Heading }
+
+pub fn plain_cloud(
+  weights: [F64],
+  silhouette: Mask,
+  edit rng: random.Rng,
+  options: Options,
+  shape_of: fn(Int, Int, Int) -> Mask,
+) -> Cloud {
+  order = List.filled_by(weights.size, item => Size(item)).sorted_by(item => -weights[item])
+  turns = order.map(item => {
+    first = options.rotations[rng.below(options.rotations.size)]
+    others = options.rotations.filter(rotation => rotation != first)
+    Turn { item, rotations: [first] + others, heading: Heading.random(edit rng) }
+  })
+
+  var scale = options.max_size else max(min(silhouette.width, silhouette.height), options.min_size)
+  if cells_of(silhouette).is_empty() {
+    left_out = order.map(item => LeftOut { item, reason: :no_room })
+    return Cloud { placed: [], left_out, scale }
+  }
+
+  loop {
+    var cloud = Cloud { placed: [], left_out: [], scale }, free = copy silhouette, is_good = true
+    for rank, turn in turns {
+      size = plain_size(weights, turn.item, scale, options)
+      match take_turn(turn, size, silhouette, free, shape_of) {
+        :placed(placement) => {
+          free = without(free, placement, options.padding)
+          cloud.placed.push(placement)
+        }
+        :left_out(reason) => {
+          cloud.left_out.push(LeftOut { item: turn.item, reason })
+          alone = take_turn(turn, options.min_size, silhouette, silhouette, shape_of)
+          if reason is :no_room and is_important(rank, size, options) {
+            if alone is not :left_out(:no_room) { is_good = false }
+          }
+        }
+      }
+    }
+
+    if is_good or scale == options.min_size { return cloud }
+    scale = max(scale * (100 - options.shrink_percent) / 100, options.min_size)
+  }
+}
+
+// The size that README.md gives an item.
+pub fn plain_size(weights: [F64], item: Int, scale: Int, options: Options) -> Int {
+  (weight, heaviest) = (weights[item], weights.max_by(weight => weight) else 0.0)
+  share = match options.growth {
+    _ if heaviest == 0.0 => 1.0
+    :linear => weight / heaviest
+    :square_root => (weight / heaviest).sqrt()
+    :logarithmic => weight.log1p() / heaviest.log1p()
+  }
+
+  max((share * F64(scale)).round().to_int() else panic("sizes are small"), options.min_size)
+}
+
+fn is_important(rank: Int, size: Int, options: Options) -> Bool {
+  match options.important {
+    :above_min_size => size > options.min_size
+    :heaviest(count) => rank < count
+    :all => true
+  }
+}
+
+type Outcome = placed(Placement) | left_out(Reason)
+
+fn take_turn(
+  turn: Turn,
+  size: Int,
+  silhouette: Mask,
+  free: Mask,
+  shape_of: fn(Int, Int, Int) -> Mask,
+) -> Outcome {
+  spiral = Spiral.new(silhouette, silhouette.bounds() else panic("the silhouette has cells"))
+  var reason = Reason.blank
+  for rotation in turn.rotations {
+    mask = shape_of(turn.item, size, rotation)
+    ink = mask.bounds() else continue
+    reason = :no_room
+    first = every_fit(free, mask).min_by(((x, y)) => {
+      spiral.stop_at(x + ink.x + ink.width / 2, y + ink.y + ink.height / 2, turn.heading)
+    })
+
+    if first is some((x, y)) {
+      return :placed(Placement { item: turn.item, x, y, size, rotation, mask })
+    }
+  }
+
+  :left_out(reason)
+}
+
+// The free cells that are further than `padding` from all of a placement's.
+fn without(free: Mask, placement: Placement, padding: Int) -> Mask {
+  var taken = Mask.empty(free.width, free.height)
+  for (x, y) in cells_of(placement.mask, placement.x, placement.y) {
+    for row in max(y - padding, 0)..min(y + padding + 1, free.height) {
+      for column in max(x - padding, 0)..min(x + padding + 1, free.width) { taken.set(column, row) }
+    }
+  }
+
+  Mask.of(free.width, free.height, (x, y) => free.has(x, y) and not taken.has(x, y))
+}
