@@ -49,6 +49,9 @@ pub fn arrange<T, E>(
   claim if succeeds { board.are_apart(result.placed) }
   claim if succeeds { board.are_inside(result.placed, silhouette) }
 
+  // At least `padding` cells are clear between any two items.
+  claim if succeeds { board.are_spaced(result.placed, options.padding) }
+
   // A heavier item is never drawn smaller than a lighter one.
   claim if succeeds { result.sizes_follow(items.map(item => item.weight)) }
 

@@ -25,28 +25,24 @@ internal type Board {
   internal readonly silhouette: ProofOnly<Mask>,
   internal readonly placed: List<Placement>,
   free: Mask,
-  padding: Size,
+  internal readonly padding: Size,
 }
   claim are_apart(@placed) and are_inside(@placed, @silhouette)
-  // A free cell is in the silhouette, and has no item on it.
-  claim @silhouette.contains(@free, 0, 0)
-  claim every placement in @placed {
-    every x: Int {
-      every y: Int { not (placement.covers(x, y) and @free.is_set(x, y)) }
+  claim are_spaced(@placed, @padding)
+  claim @free.width == @silhouette.width and @free.height == @silhouette.height
+  // The free cells are just those of the silhouette that are clear of each item and its padding.
+  claim every x: Int {
+    every y: Int {
+      @free.is_set(x, y)
+        == (@silhouette.is_set(x, y)
+          and not @placed.any(placement => placement.is_near(x, y, @padding)))
     }
   }
 
 internal fn Board.new(silhouette: Mask, padding: Size) -> Board {
-  claim result.placed.is_empty() and result.silhouette == silhouette
+  claim result.placed.is_empty() and result.silhouette == silhouette and result.padding == padding
 
-  // Any more padding than this would keep the same cells clear, with a larger mask.
-  widest = max(silhouette.width, silhouette.height)
-  Board {
-    silhouette: proof_only(silhouette),
-    placed: [],
-    free: silhouette,
-    padding: min(padding, widest),
-  }
+  Board { silhouette: proof_only(silhouette), placed: [], free: silhouette, padding }
 }
 
 // Places an item at its first fit along the route. Returns false if there's no room for it.
@@ -60,19 +56,53 @@ internal fn Board.place(
   heading: Heading,
 ) -> Bool {
   corner = route.first_fit(@free, mask, heading) else return false
-  @free.erase(mask, corner.x, corner.y)
-  if @padding > 0 {
-    @free.erase(mask.grown(@padding), corner.x - @padding, corner.y - @padding)
+  placement = Placement { item, x: corner.x, y: corner.y, size, rotation, mask }
+  clear_around(edit @free, placement, @padding)
+  @placed.push(placement)
+  true
+}
+
+// Takes an item's cells and its padding out of the free cells.
+fn clear_around(edit free: Mask, placement: Placement, padding: Size) {
+  proved require free.contains(placement.mask, placement.x, placement.y)
+  claim free.width == old free.width and free.height == old free.height
+  claim every x: Int {
+    every y: Int {
+      free.is_set(x, y) == ((old free).is_set(x, y) and not placement.is_near(x, y, padding))
+    }
   }
 
-  @placed.push(Placement { item, x: corner.x, y: corner.y, size, rotation, mask })
-  true
+  // Any more padding than this would keep the same cells clear, with a larger mask.
+  margin = min(padding, max(free.width, free.height))
+  if margin == 0 {
+    free.erase(placement.mask, placement.x, placement.y)
+  } else {
+    free.erase(placement.mask.grown(margin), placement.x - margin, placement.y - margin)
+  }
 }
 
 // The claims are written in terms of these definitions, which are never compiled.
 
 // What `occupies` returns, for numbers of any size.
 pub spec fn Placement.covers(self, x: Int, y: Int) -> Bool { @mask.is_set(x - @x, y - @y) }
+
+// Whether a cell is one of the item's or within `padding` of one, across, down or diagonally.
+pub spec fn Placement.is_near(self, x: Int, y: Int, padding: Int) -> Bool {
+  @mask.is_near(x - @x, y - @y, padding)
+}
+
+// No cell of one item is within `padding` of another item.
+pub spec fn are_spaced(placed: [Placement], padding: Int) -> Bool {
+  every j in 0..placed.size {
+    every i in 0..j {
+      every x: Int {
+        every y: Int {
+          not (placed[j].covers(x, y) and placed[i].is_near(x, y, padding))
+        }
+      }
+    }
+  }
+}
 
 // No cell is occupied by two items.
 pub spec fn are_apart(placed: [Placement]) -> Bool {

@@ -2,7 +2,7 @@
 // fails.
 
 import random
-import ./board { Board, Placement, are_apart, are_inside }
+import ./board { Board, Placement, are_apart, are_inside, are_spaced }
 import ./mask { Mask }
 import ./search { Route }
 import ./sizing { Growth, ItemSize, heaviest_first, is_ranking, sizes_of }
@@ -77,6 +77,8 @@ pub fn lay_out<E>(
     are_apart(result.placed) and are_inside(result.placed, silhouette)
   }
 
+  claim if succeeds { are_spaced(result.placed, options.padding) }
+
   order = heaviest_first(weights)
   choices = order.map(_ => Choices.random(options.rotations, edit rng))
   var scale = options.max_size else max(min(silhouette.width, silhouette.height), options.min_size)
@@ -118,6 +120,8 @@ fn Job.attempt<E>(
   claim if succeeds and result is some(cloud) {
     are_apart(cloud.placed) and are_inside(cloud.placed, @silhouette)
   }
+
+  claim if succeeds and result is some(cloud) { are_spaced(cloud.placed, @options.padding) }
 
   sizes = sizes_of(@order.map(item => @weights[item]), @options.growth, scale, @options.min_size)
   var board = Board.new(@silhouette, @options.padding), left_out = List<LeftOut>()

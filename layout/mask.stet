@@ -250,11 +250,25 @@ pub fn Mask.erase(edit self, shape: Mask, left: Int, top: Int) {
 // Returns the mask with every cell grown into a square that reaches `margin` cells further on each
 // side. The result's top left corner is `margin` cells above and to the left of this mask's.
 pub fn Mask.grown(self, margin: Size) -> Mask {
+  claim result.width == @width + 2 * margin and result.height == @height + 2 * margin
+  claim every x: Int {
+    every y: Int {
+      result.is_set(x, y) == @is_near(x - margin, y - margin, margin)
+    }
+  }
+
   var grown = copy self, side = 1
   while side <= 2 * margin {
+    invariant 1 <= side <= 2 * margin + 1
+    invariant grown.width == @width + side - 1 and grown.height == @height + side - 1
+    invariant grown.has_squares_of(self, side)
+
     // Each pass can double the squares' side, so a wide margin takes few of them.
     step = min(side, 2 * margin + 1 - side)
-    grown = grown.smeared(step, 0).smeared(0, step)
+    spec before = grown
+    wider = grown.smeared(step, 0)
+    grown = wider.smeared(0, step)
+    proof squares_grow(self, before, wider, grown, side, step)
     side += step
   }
 
@@ -263,9 +277,19 @@ pub fn Mask.grown(self, margin: Size) -> Mask {
 
 // Returns the cells of this mask together with those of a copy that's moved right and down.
 fn Mask.smeared(self, right: Size, down: Size) -> Mask {
+  claim result.width == @width + right and result.height == @height + down
+  claim result.is_smear_of(self, right, down)
+
   var smeared = Mask.empty(@width + right, @height + down)
   for index in 0..smeared.strips.size {
     for y in 0..smeared.height {
+      invariant every x: Int {
+        every row: Int {
+          smeared.is_set(x, row)
+            == (is_before(x, row, index, y) and (@is_set(x, row) or @is_set(x - right, row - down)))
+        }
+      }
+
       smeared.strips[index][y] = @word(index, y) | @word_at(index * word_bits - right, y - down)
     }
   }
@@ -361,7 +385,36 @@ pub spec fn Mask.uses_row(self, y: Int) -> Bool {
 pub spec fn Mask.contains(self, shape: Mask, left: Int, top: Int) -> Bool {
   every x: Int {
     every y: Int {
-      if shape.is_set(x - left, y - top) { @is_set(x, y) }
+      if shape.is_set(x, y) { @is_set(left + x, top + y) }
+    }
+  }
+}
+
+// Whether (x, y) is within `margin` cells of an occupied one, across, down or diagonally.
+pub spec fn Mask.is_near(self, x: Int, y: Int, margin: Int) -> Bool {
+  @has_any_in(x - margin, y - margin, x + margin, y + margin)
+}
+
+// Whether the rectangle from (left, top) to (right, bottom), inclusive, has an occupied cell.
+pub spec fn Mask.has_any_in(self, left: Int, top: Int, right: Int, bottom: Int) -> Bool {
+  any x: Int {
+    any y: Int { @is_set(x, y) and left <= x <= right and top <= y <= bottom }
+  }
+}
+
+// Whether this is `seed` with each cell grown right and down into a square.
+spec fn Mask.has_squares_of(self, seed: Mask, side: Int) -> Bool {
+  every x: Int {
+    every y: Int {
+      @is_set(x, y) == seed.has_any_in(x - side + 1, y - side + 1, x, y)
+    }
+  }
+}
+
+spec fn Mask.is_smear_of(self, before: Mask, right: Int, down: Int) -> Bool {
+  every x: Int {
+    every y: Int {
+      @is_set(x, y) == (before.is_set(x, y) or before.is_set(x - right, y - down))
     }
   }
 }

@@ -47,3 +47,16 @@ proof fn no_ones(strip: [u64]) {
 
   if strip.size > 0 { no_ones(strip[..strip.size - 1]) }
 }
+
+// Four squares that overlap or touch make a larger one.
+proof fn squares_grow(seed: Mask, before: Mask, wider: Mask, after: Mask, side: Int, step: Int) {
+  require 0 < step <= side, before.has_squares_of(seed, side)
+  require wider.is_smear_of(before, step, 0), after.is_smear_of(wider, 0, step)
+  claim after.has_squares_of(seed, side + step)
+
+  prove every x: Int {
+    every y: Int {
+      wider.is_set(x, y) == seed.has_any_in(x - side - step + 1, y - side + 1, x, y)
+    }
+  }
+}
