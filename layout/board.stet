@@ -55,6 +55,8 @@ internal fn Board.place(
   route: Route,
   heading: Heading,
 ) -> Bool {
+  proved require @silhouette.is_within(route.bounds)
+
   corner = route.first_fit(@free, mask, heading) else return false
   placement = Placement { item, x: corner.x, y: corner.y, size, rotation, mask }
   clear_around(edit @free, placement, @padding)

@@ -59,6 +59,7 @@ type Job {
   choices: List<Choices>,
 }
   claim is_ranking(@order, @weights)
+  claim @silhouette.is_within(@route.bounds)
 
 // The weights are finite and not negative. `shape_of` gets an item's index, a size and a rotation.
 pub fn lay_out<E>(
@@ -177,6 +178,8 @@ fn place_item<E>(
   choices: Choices,
   shape_of: fn(Size, ItemSize, Int) -> Mask fails E,
 ) -> Reason? fails E {
+  proved require board.silhouette.is_within(route.bounds)
+
   var reason = Reason.blank
   for rotation in choices.rotations {
     mask = shape_of(item, size, rotation)

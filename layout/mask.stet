@@ -210,11 +210,15 @@ inline fn spliced(left: u64, right: u64, shift: Int) -> u64 {
 // inside.
 internal fn Mask.stray_cell(self, shape: Mask, left: Int, top: Int) -> Cell? {
   claim if result is none { @contains(shape, left, top) }
+  claim if result is some(cell) {
+    shape.is_set(cell.x, cell.y) and not @is_set(left + cell.x, top + cell.y)
+  }
 
   for index, strip in shape.strips {
     for y, word in strip {
       strays = word & ~@word_at(left + index * word_bits, top + y)
       if strays != 0 {
+        proof end_bits(strays)
         return Cell { x: index * word_bits + strays.trailing_zeros(), y }
       }
     }
@@ -300,9 +304,15 @@ fn Mask.smeared(self, right: Size, down: Size) -> Mask {
 // Returns `count` occupied cells from all over the mask, with repeats if it's small. The list is
 // empty if the mask has none.
 internal fn Mask.scattered_cells(self, count: Size) -> List<Cell> {
+  claim every cell in result { @is_set(cell.x, cell.y) }
+
   var word_starts = List<Cell>()
   for index, strip in @strips {
     for y, word in strip {
+      invariant every start in word_starts {
+        start.x % word_bits == 0 and @word(start.x / word_bits, start.y) != 0
+      }
+
       if word != 0 { word_starts.push(Cell { x: index * word_bits, y }) }
     }
   }
@@ -313,14 +323,33 @@ internal fn Mask.scattered_cells(self, count: Size) -> List<Cell> {
   List.filled_by(count, i => {
     start = word_starts[i * 633 % 1024 * word_starts.size / 1024]
     skipped = i * 39 % word_bits
-    distance = @word_at(start.x, start.y).rotate_right(skipped).trailing_zeros()
-    Cell { x: start.x + (skipped + distance) % word_bits, y: start.y }
+    Cell { x: start.x + next_bit(@word(start.x / word_bits, start.y), skipped), y: start.y }
   })
+}
+
+// Returns the first bit that's set from `from` on, going round to bit 0 after the last.
+inline fn next_bit(word: u64, from: Int) -> Int {
+  require 0 <= from < word_bits
+  claim if word != 0 { has_bit(word, result) }
+
+  rotated = word.rotate_right(from)
+  prove (rotated == 0) == (word == 0) by bits
+  prove every bit in 0..64 { has_bit(rotated, bit) == has_bit(word, (from + bit) % 64) } by bits
+  proof if rotated != 0 { end_bits(rotated) }
+  (from + rotated.trailing_zeros()) % word_bits
 }
 
 // Clears each bit of `block` whose cell this mask lacks, where the block's top left cell is (x, y).
 // Returns whether any bit is still set.
 internal inline fn Mask.intersect_block(self, edit block: Block, x: Int, y: Int) -> Bool {
+  claim every row in 0..block_rows {
+    every bit in 0..word_bits {
+      has_bit(block[row], bit) == (has_bit((old block)[row], bit) and @is_set(x + bit, y + row))
+    }
+  }
+
+  claim result == any row in 0..block_rows { block[row] != 0 }
+
   strip = x.floor_div(word_bits)
   if 0 <= strip < @strips.size - 1 and 0 <= y <= @height - block_rows {
     left = @strips[strip][y..y + block_rows]
@@ -387,6 +416,13 @@ pub spec fn Mask.contains(self, shape: Mask, left: Int, top: Int) -> Bool {
     every y: Int {
       if shape.is_set(x, y) { @is_set(left + x, top + y) }
     }
+  }
+}
+
+// Whether `shape` has cells, and there's somewhere that they all land on this mask's.
+pub spec fn Mask.has_room_for(self, shape: Mask) -> Bool {
+  not shape.is_blank() and any left: Int {
+    any top: Int { @contains(shape, left, top) }
   }
 }
 

@@ -14,15 +14,31 @@ const probe_count = 64
 type Tile { x: Int, y: Int, least_radius: Int }
 
 // One silhouette's spiral, and its tiles with the innermost first.
-internal type Route { spiral: Spiral, bounds: Bounds, tiles: List<Tile> }
+internal type Route { spiral: Spiral, internal readonly bounds: Bounds, tiles: List<Tile> }
+  claim every x: Int {
+    every y: Int {
+      if @bounds.has(x, y) { is_tiled(x, y, @tiles) }
+    }
+  }
 
 // Returns none if the silhouette has no cells.
 internal fn Route.of(silhouette: Mask) -> Route? {
+  claim (result is none) == silhouette.is_blank()
+  claim if result is some(route) { silhouette.is_within(route.bounds) }
+
   bounds = try silhouette.bounds()
   spiral = Spiral.new(silhouette, bounds)
   var tiles = List<Tile>()
   for y in bounds.y..bounds.y + bounds.height by block_rows {
     for x in bounds.x..bounds.x + bounds.width by word_bits {
+      invariant every column: Int {
+        every row: Int {
+          if bounds.has(column, row) and (row < y or (row < y + block_rows and column < x)) {
+            is_tiled(column, row, tiles)
+          }
+        }
+      }
+
       area = Bounds { x, y, width: word_bits, height: block_rows }
       tiles.push(Tile { x, y, least_radius: spiral.least_radius(area) })
     }
@@ -35,25 +51,48 @@ internal fn Route.of(silhouette: Mask) -> Route? {
 // Returns where the shape's top left corner goes, or none if it fits nowhere or has no cells. It's
 // the middle of the shape's occupied cells that follows the spiral, so blank margins don't matter.
 internal simd fn Route.first_fit(self, free: Mask, shape: Mask, heading: Heading) -> Cell? {
+  proved require free.is_within(@bounds)
   claim if result is some(corner) { free.contains(shape, corner.x, corner.y) }
+  claim (result is not none) == free.has_room_for(shape)
 
   ink = try shape.bounds()
+  prove every left: Int {
+    every top: Int {
+      if free.contains(shape, left, top) {
+        @bounds.has(left + ink.x, top + ink.y)
+          and @bounds.has(left + ink.x + ink.width - 1, top + ink.y + ink.height - 1)
+      }
+    }
+  }
+
   if ink.width > @bounds.width or ink.height > @bounds.height { return none }
   middle = Cell { x: ink.x + ink.width / 2, y: ink.y + ink.height / 2 }
   probes = shape.scattered_cells(probe_count)
 
   var best: Stop? = none
-  for tile in @tiles {
+  for done, tile in @tiles {
+    invariant if best is none {
+      every earlier in @tiles[..done] {
+        has_no_fit(free, shape, earlier.x - middle.x, earlier.y - middle.y)
+      }
+    }
+
     if best is some(stop) and stop.progress < tile.least_radius { break }
 
     // Bit x of row y stands for the shape with its corner at (left + x, top + y).
     (left, top) = (tile.x - middle.x, tile.y - middle.y)
     var open: Block = [u64.max_value(); block_rows]
-    if not probes.all(cell => free.intersect_block(edit open, left + cell.x, top + cell.y)) {
+    if not probe(edit open, free, proof_only(shape), probes, left, top) {
+      prove has_no_fit(free, shape, left, top)
       continue
     }
 
     for row in 0..block_rows {
+      invariant if best is none { keeps_fits(open, free, shape, left, top) }
+      invariant if best is none {
+        every earlier in 0..row { open[earlier] == 0 }
+      }
+
       // A tile on the cloud's rim is mostly open, but little of it is near enough to beat the best.
       if open[row] != 0 and best is some(stop) {
         (first, last) = @spiral.span_within(tile.y + row, stop.progress)
@@ -61,17 +100,34 @@ internal simd fn Route.first_fit(self, free: Mask, shape: Mask, heading: Heading
       }
 
       while open[row] != 0 {
-        column = open[row].trailing_zeros()
-        open[row] &= open[row] - 1
+        invariant if best is none { keeps_fits(open, free, shape, left, top) }
+        invariant if best is none {
+          every earlier in 0..row { open[earlier] == 0 }
+        }
+
+        column = take_lowest_bit(edit open[row])
         stop = @spiral.stop_at(tile.x + column, tile.y + row, heading)
         if best is some(earlier) and earlier < stop { continue }
 
         match free.stray_cell(shape, left + column, top + row) {
           // What blocks this stop is likely to block its neighbors too.
-          some(cell) => _ = free.intersect_block(edit open, left + cell.x, top + cell.y)
+          some(cell) => {
+            prove not free.contains(shape, left + column, top + row)
+            prove if best is none { keeps_fits(open, free, shape, left, top) }
+            _ = free.intersect_block(edit open, left + cell.x, top + cell.y)
+          }
           none => best = stop
         }
       }
+    }
+
+    prove if best is none { has_no_fit(free, shape, left, top) }
+  }
+
+  // The middle of any fit is in the silhouette's bounds, and so in one of the tiles.
+  prove every left: Int {
+    every top: Int {
+      if free.contains(shape, left, top) { is_tiled(left + middle.x, top + middle.y, @tiles) }
     }
   }
 
@@ -79,6 +135,73 @@ internal simd fn Route.first_fit(self, free: Mask, shape: Mask, heading: Heading
   Cell { x: stop.x - middle.x, y: stop.y - middle.y }
 }
 
+// Closes the stops at which a probe lands on no free cell. Returns whether any is still open.
+inline fn probe(
+  edit open: Block,
+  free: Mask,
+  shape: ProofOnly<Mask>,
+  probes: [Cell],
+  left: Int,
+  top: Int,
+) -> Bool {
+  proved require every cell in probes { shape.is_set(cell.x, cell.y) }
+  proved require keeps_fits(open, free, shape, left, top)
+  claim keeps_fits(open, free, shape, left, top)
+  claim result or every row in 0..block_rows { open[row] == 0 }
+
+  for cell in probes {
+    invariant keeps_fits(open, free, shape, left, top)
+
+    if not free.intersect_block(edit open, left + cell.x, top + cell.y) { return false }
+  }
+
+  true
+}
+
+// Clears the lowest bit that's set, and returns which it was.
+inline fn take_lowest_bit(edit word: u64) -> Int {
+  require word != 0
+  claim 0 <= result < word_bits
+  claim every bit in 0..64 {
+    has_bit(word, bit) == (has_bit(old word, bit) and bit != result)
+  }
+
+  lowest = word.trailing_zeros()
+  word &= word - 1
+  lowest
+}
+
 inline fn bits_below(end: Int) -> u64 {
   if end <= 0 { 0 } else if end >= word_bits { u64.max_value() } else { (u64(1) << end) - 1 }
+}
+
+// The claims are written in terms of these definitions, which are never compiled.
+
+spec fn is_tiled(x: Int, y: Int, tiles: [Tile]) -> Bool {
+  any tile in tiles {
+    tile.x <= x < tile.x + word_bits and tile.y <= y < tile.y + block_rows
+  }
+}
+
+// Whether each stop of a tile at which the shape fits is still open.
+spec fn keeps_fits(open: Block, free: Mask, shape: Mask, left: Int, top: Int) -> Bool {
+  every x: Int {
+    every y: Int {
+      if left <= x < left + word_bits
+          and top <= y < top + block_rows
+          and free.contains(shape, x, y) {
+        has_bit(open[y - top], x - left)
+      }
+    }
+  }
+}
+
+spec fn has_no_fit(free: Mask, shape: Mask, left: Int, top: Int) -> Bool {
+  every x: Int {
+    every y: Int {
+      if left <= x < left + word_bits and top <= y < top + block_rows {
+        not free.contains(shape, x, y)
+      }
+    }
+  }
 }
