@@ -23,3 +23,24 @@ pub fn arrange_any_shapes(
     options,
   )
 }
+
+// A claim can only call a drawing function that gives the same answer each time. This one may
+// still give any mask, or fail.
+pub port SteadyPainter {
+  shape_of(word: Str, size: ItemSize, rotation: Int) pure -> Mask?
+}
+
+pub fn arrange_steady_shapes(
+  items: [Item<Text>],
+  silhouette: Mask,
+  edit rng: random.Rng,
+  options: Options,
+) -> Cloud {
+  wordcloud.arrange(
+    items,
+    silhouette,
+    edit rng,
+    (word, size, rotation) => SteadyPainter.shape_of(word, size, rotation) else fail CannotPaint {},
+    options,
+  )
+}

@@ -52,6 +52,16 @@ pub fn arrange<T, E>(
   // At least `padding` cells are clear between any two items.
   claim if succeeds { board.are_spaced(result.placed, options.padding) }
 
+  // A placed item's mask is the one that's drawn for it, at its size and one of the rotations.
+  claim if succeeds {
+    every placed in result.placed {
+      placed.item < items.size
+        and options.rotations.has(placed.rotation)
+        and shape_of(items[placed.item].value, placed.size, placed.rotation) returns mask
+        and mask == placed.mask
+    }
+  }
+
   // A heavier item is never drawn smaller than a lighter one.
   claim if succeeds { result.sizes_follow(items.map(item => item.weight)) }
 

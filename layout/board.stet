@@ -56,6 +56,15 @@ internal fn Board.place(
   heading: Heading,
 ) -> Bool {
   proved require @silhouette.is_within(route.bounds)
+  claim if result {
+    @placed.last() is some(last)
+      and @placed == old @placed + [last]
+      and (last.item, last.size, last.rotation) == (item, size, rotation)
+      and last.mask == mask
+      and not mask.is_blank()
+  } else {
+    identical(self, old self)
+  }
 
   corner = route.first_fit(@free, mask, heading) else return false
   placement = Placement { item, x: corner.x, y: corner.y, size, rotation, mask }

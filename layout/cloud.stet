@@ -43,6 +43,8 @@ pub data Cloud { placed: List<Placement>, left_out: List<LeftOut>, scale: ItemSi
 type Choices { rotations: List<Int>, heading: Heading }
 
 fn Choices.random(rotations: [Int], edit rng: random.Rng) -> Choices {
+  claim every rotation: Int { result.rotations.has(rotation) == rotations.has(rotation) }
+
   var order: List<Int> = [rotations[rng.below(rotations.size)]]
   for rotation in rotations { order.push_unique(rotation) }
   Choices { rotations: order, heading: Heading.random(edit rng) }
@@ -60,6 +62,12 @@ type Job {
 }
   claim is_ranking(@order, @weights)
   claim @silhouette.is_within(@route.bounds)
+  claim @choices.size == @order.size
+  claim every choice in @choices {
+    every rotation: Int {
+      choice.rotations.has(rotation) == @options.rotations.has(rotation)
+    }
+  }
 
 // The weights are finite and not negative. `shape_of` gets an item's index, a size and a rotation.
 pub fn lay_out<E>(
@@ -79,6 +87,9 @@ pub fn lay_out<E>(
   }
 
   claim if succeeds { are_spaced(result.placed, options.padding) }
+  claim if succeeds {
+    every placed in result.placed { is_as_drawn(placed, options.rotations, shape_of) }
+  }
 
   order = heaviest_first(weights)
   choices = order.map(_ => Choices.random(options.rotations, edit rng))
@@ -123,6 +134,9 @@ fn Job.attempt<E>(
   }
 
   claim if succeeds and result is some(cloud) { are_spaced(cloud.placed, @options.padding) }
+  claim if succeeds and result is some(cloud) {
+    every placed in cloud.placed { is_as_drawn(placed, @options.rotations, shape_of) }
+  }
 
   sizes = sizes_of(@order.map(item => @weights[item]), @options.growth, scale, @options.min_size)
   var board = Board.new(@silhouette, @options.padding), left_out = List<LeftOut>()
@@ -137,6 +151,8 @@ fn Job.attempt<E>(
         placed.item == @order[earlier] and placed.size == sizes[earlier]
       }
     }
+
+    invariant every placed in board.placed { is_as_drawn(placed, @options.rotations, shape_of) }
 
     size = sizes[rank]
     reason = place_item(edit board, @route, item, size, @choices[rank], shape_of) else continue
@@ -179,6 +195,18 @@ fn place_item<E>(
   shape_of: fn(Size, ItemSize, Int) -> Mask fails E,
 ) -> Reason? fails E {
   proved require board.silhouette.is_within(route.bounds)
+  claim board.silhouette == old board.silhouette and board.padding == old board.padding
+  claim if succeeds and result is not none { identical(board, old board) }
+  claim if succeeds and result is none {
+    board.placed.last() is some(last)
+      and board.placed == old board.placed + [last]
+      and last.item == item
+      and last.size == size
+  }
+
+  claim if succeeds and result is none {
+    board.placed.last() is some(last) and is_as_drawn(last, choices.rotations, shape_of)
+  }
 
   var reason = Reason.blank
   for rotation in choices.rotations {
@@ -210,4 +238,16 @@ pub spec fn Cloud.sizes_follow(self, weights: [F64]) -> Bool {
       if weights[a.item] > weights[b.item] { a.size >= b.size }
     }
   }
+}
+
+// The mask has cells, and is what `shape_of` gives for this item, its size and an allowed angle.
+pub spec fn is_as_drawn<E>(
+  placed: Placement,
+  rotations: [Int],
+  shape_of: fn(Size, ItemSize, Int) -> Mask fails E,
+) -> Bool {
+  rotations.has(placed.rotation)
+    and not placed.mask.is_blank()
+    and shape_of(placed.item, placed.size, placed.rotation) returns mask
+    and mask == placed.mask
 }
