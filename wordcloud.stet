@@ -45,6 +45,8 @@ pub fn arrange<T, E>(
   shape_of: fn(T, ItemSize, Int) -> Mask fails E,
   options: Options = Options {},
 ) -> Cloud fails BadWeight | E {
+  spec item_weights = items.map(item => item.weight)
+
   // No cell is occupied by two items, and none is outside the silhouette.
   claim if succeeds { board.are_apart(result.placed) }
   claim if succeeds { board.are_inside(result.placed, silhouette) }
@@ -63,7 +65,15 @@ pub fn arrange<T, E>(
   }
 
   // A heavier item is never drawn smaller than a lighter one.
-  claim if succeeds { result.sizes_follow(items.map(item => item.weight)) }
+  claim if succeeds { result.sizes_follow(item_weights) }
+
+  // The items are taken heaviest first, and each has the size that its weight gives it.
+  claim if succeeds { result.is_in_order(item_weights) }
+  claim if succeeds {
+    any order: List<Size> {
+      sizing.is_ranking(order, item_weights) and result.has_sizes(order, item_weights, options)
+    }
+  }
 
   // Every item is either placed once or listed as left out.
   claim if succeeds { result.lists_each_once(items.size) }

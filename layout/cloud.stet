@@ -5,7 +5,9 @@ import random
 import ./board { Board, Placement, are_apart, are_inside, are_spaced }
 import ./mask { Mask }
 import ./search { Route }
-import ./sizing { Growth, ItemSize, heaviest_first, is_ranking, sizes_of }
+import ./sizing {
+  Growth, ItemSize, goes_before, heaviest_first, is_ranking, size_by_formula, sizes_of,
+}
 import ./spiral { Heading }
 
 // The items that the scale shrinks to make room for. With `above_min_size`, only items that are
@@ -91,6 +93,13 @@ pub fn lay_out<E>(
     every placed in result.placed { is_as_drawn(placed, options.rotations, shape_of) }
   }
 
+  claim if succeeds { result.is_in_order(weights) }
+  claim if succeeds {
+    any ranking: List<Size> {
+      is_ranking(ranking, weights) and result.has_sizes(ranking, weights, options)
+    }
+  }
+
   order = heaviest_first(weights)
   choices = order.map(_ => Choices.random(options.rotations, edit rng))
   var scale = options.max_size else max(min(silhouette.width, silhouette.height), options.min_size)
@@ -138,7 +147,17 @@ fn Job.attempt<E>(
     every placed in cloud.placed { is_as_drawn(placed, @options.rotations, shape_of) }
   }
 
+  claim if succeeds and result is some(cloud) {
+    cloud.scale == scale
+      and cloud.is_in_order(@weights)
+      and cloud.has_sizes(@order, @weights, @options)
+  }
+
   sizes = sizes_of(@order.map(item => @weights[item]), @options.growth, scale, @options.min_size)
+  prove every rank in 0..sizes.size {
+    sizes[rank] == size_at(rank, @order, @weights, scale, @options)
+  }
+
   var board = Board.new(@silhouette, @options.padding), left_out = List<LeftOut>()
   for rank, item in @order {
     invariant board.placed.size + left_out.size == rank
@@ -153,6 +172,20 @@ fn Job.attempt<E>(
     }
 
     invariant every placed in board.placed { is_as_drawn(placed, @options.rotations, shape_of) }
+
+    invariant every left in left_out {
+      any earlier in 0..rank { left.item == @order[earlier] }
+    }
+
+    invariant every j in 0..board.placed.size {
+      every i in 0..j {
+        goes_before(board.placed[i].item, board.placed[j].item, @weights)
+      }
+    }
+
+    invariant every j in 0..left_out.size {
+      every i in 0..j { goes_before(left_out[i].item, left_out[j].item, @weights) }
+    }
 
     size = sizes[rank]
     reason = place_item(edit board, @route, item, size, @choices[rank], shape_of) else continue
@@ -250,4 +283,47 @@ pub spec fn is_as_drawn<E>(
     and not placed.mask.is_blank()
     and shape_of(placed.item, placed.size, placed.rotation) returns mask
     and mask == placed.mask
+}
+
+// Both lists have the heaviest item first, and items of equal weight in the order they were given.
+pub spec fn Cloud.is_in_order(self, weights: [F64]) -> Bool {
+  (every j in 0..@placed.size {
+    every i in 0..j { goes_before(@placed[i].item, @placed[j].item, weights) }
+  })
+    and every j in 0..@left_out.size {
+      every i in 0..j { goes_before(@left_out[i].item, @left_out[j].item, weights) }
+    }
+}
+
+// The size of the item at `rank`. It follows the formula, but is never more than the one before.
+pub spec fn size_at(
+  rank: Int,
+  order: [Size],
+  weights: [F64],
+  scale: ItemSize,
+  options: Options,
+) -> ItemSize {
+  require 0 <= rank < order.size, every item in order { item < weights.size }
+  decreases rank
+
+  limit = if rank == 0 { scale } else { size_at(rank - 1, order, weights, scale, options) }
+  size_by_formula(
+    weights[order[rank]],
+    weights[order[0]],
+    options.growth,
+    scale,
+    options.min_size,
+    limit,
+  )
+}
+
+// Each placed item has the size that its weight gives it at this cloud's scale.
+pub spec fn Cloud.has_sizes(self, order: [Size], weights: [F64], options: Options) -> Bool {
+  require every item in order { item < weights.size }
+
+  every placed in @placed {
+    any rank in 0..order.size {
+      placed.item == order[rank] and placed.size == size_at(rank, order, weights, @scale, options)
+    }
+  }
 }

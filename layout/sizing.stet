@@ -31,8 +31,31 @@ pub fn sizes_of(
     every i in 0..j { result[i] >= result[j] }
   }
 
+  claim every rank in 0..result.size {
+    result[rank] == size_by_formula(
+      weights[rank],
+      weights[0],
+      growth,
+      scale,
+      min_size,
+      if rank == 0 { scale } else { result[rank - 1] },
+    )
+  }
+
   var sizes = List<ItemSize>(), size = scale
-  for weight in weights {
+  for rank, weight in weights {
+    invariant sizes.size == rank and size == if rank == 0 { scale } else { sizes[rank - 1] }
+    invariant every i in 0..rank {
+      sizes[i] == size_by_formula(
+        weights[i],
+        weights[0],
+        growth,
+        scale,
+        min_size,
+        if i == 0 { scale } else { sizes[i - 1] },
+      )
+    }
+
     // The previous size is the upper limit, so no rounding in a log can put two sizes out of order.
     size =
       (share_of(weight, weights[0], growth) * F64(scale)).round().to_int_clamped(min_size, size)
@@ -53,12 +76,41 @@ fn share_of(weight: F64, heaviest: F64, growth: Growth) -> F64 {
   }
 }
 
-// Whether `order` has each index of `weights` once, with no lighter one before a heavier one.
+// The claims are written in terms of these definitions, which are never compiled.
+
+// Whether item `a` has its turn before item `b`: it's heavier, or as heavy and was given earlier.
+pub spec fn goes_before(a: Int, b: Int, weights: [F64]) -> Bool {
+  0 <= a < weights.size
+    and 0 <= b < weights.size
+    and (weights[a] > weights[b] or (weights[a] == weights[b] and a < b))
+}
+
+// Whether `order` has each index of `weights` once, in the order of their turns. Only one list
+// does.
 pub spec fn is_ranking(order: [Size], weights: [F64]) -> Bool {
   order.size == weights.size
     and (every item in order { item < weights.size })
     and (every item in 0..weights.size { order.count(listed => listed == item) == 1 })
     and every j in 0..order.size {
-      every i in 0..j { weights[order[i]] >= weights[order[j]] }
+      every i in 0..j { goes_before(order[i], order[j], weights) }
     }
+}
+
+// README.md's formula for a size, kept between `min_size` and `limit`.
+pub spec fn size_by_formula(
+  weight: F64,
+  heaviest: F64,
+  growth: Growth,
+  scale: ItemSize,
+  min_size: ItemSize,
+  limit: ItemSize,
+) -> ItemSize {
+  share = match growth {
+    _ if weight == heaviest => 1.0
+    :linear => weight / heaviest
+    :square_root => (weight / heaviest).sqrt()
+    :logarithmic => weight.log1p() / heaviest.log1p()
+  }
+
+  max(min((share * F64(scale)).round().to_int_clamped(), limit), min_size)
 }
