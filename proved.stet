@@ -1,6 +1,8 @@
 // This file is only here for its proofs. The claims of a function that takes a closure are proved
 // for the closures that it's given, so this gives `arrange` one that may return any mask, or fail.
 import random
+import ./layout/cloud
+import ./layout/sizing { heaviest_first }
 import ./wordcloud { Cloud, Item, ItemSize, Mask, Options }
 
 pub port Painter {
@@ -30,17 +32,38 @@ pub port SteadyPainter {
   shape_of(word: Str, size: ItemSize, rotation: Int) pure -> Mask?
 }
 
+fn paint(word: Text, size: ItemSize, rotation: Int) -> Mask {
+  SteadyPainter.shape_of(word, size, rotation) else fail CannotPaint {}
+}
+
 pub fn arrange_steady_shapes(
   items: [Item<Text>],
   silhouette: Mask,
   edit rng: random.Rng,
   options: Options,
 ) -> Cloud {
-  wordcloud.arrange(
-    items,
-    silhouette,
-    edit rng,
-    (word, size, rotation) => SteadyPainter.shape_of(word, size, rotation) else fail CannotPaint {},
-    options,
-  )
+  spec weights = items.map(item => item.weight)
+
+  // An item is only left out if it's blank, or had no room at any angle when its turn came.
+  claim if succeeds {
+    every left in result.left_out {
+      every rank, item in heaviest_first(weights) {
+        if item == left.item {
+          size = cloud.size_at(rank, heaviest_first(weights), weights, result.scale, options)
+          earlier = cloud.placed_before(item, result.placed, weights)
+          cloud.had_no_room(
+            left.reason,
+            items[item].value,
+            size,
+            earlier,
+            silhouette,
+            options,
+            paint,
+          )
+        }
+      }
+    }
+  }
+
+  wordcloud.arrange(items, silhouette, edit rng, paint, options)
 }

@@ -70,9 +70,7 @@ pub fn arrange<T, E>(
   // The items are taken heaviest first, and each has the size that its weight gives it.
   claim if succeeds { result.is_in_order(item_weights) }
   claim if succeeds {
-    any order: List<Size> {
-      sizing.is_ranking(order, item_weights) and result.has_sizes(order, item_weights, options)
-    }
+    result.has_sizes(sizing.heaviest_first(item_weights), item_weights, options)
   }
 
   // Every item is either placed once or listed as left out.

@@ -33,9 +33,7 @@ internal type Board {
   // The free cells are just those of the silhouette that are clear of each item and its padding.
   claim every x: Int {
     every y: Int {
-      @free.is_set(x, y)
-        == (@silhouette.is_set(x, y)
-          and not @placed.any(placement => placement.is_near(x, y, @padding)))
+      @free.is_set(x, y) == is_free(x, y, @silhouette, @placed, @padding)
     }
   }
 
@@ -56,6 +54,7 @@ internal fn Board.place(
   heading: Heading,
 ) -> Bool {
   proved require @silhouette.is_within(route.bounds)
+  claim result == has_room(mask, @silhouette, old @placed, @padding)
   claim if result {
     @placed.last() is some(last)
       and @placed == old @placed + [last]
@@ -64,6 +63,12 @@ internal fn Board.place(
       and not mask.is_blank()
   } else {
     identical(self, old self)
+  }
+
+  prove every left: Int {
+    every top: Int {
+      @free.contains(mask, left, top) == fits_at(mask, left, top, @silhouette, @placed, @padding)
+    }
   }
 
   corner = route.first_fit(@free, mask, heading) else return false
@@ -130,5 +135,33 @@ pub spec fn are_apart(placed: [Placement]) -> Bool {
 pub spec fn are_inside(placed: [Placement], silhouette: Mask) -> Bool {
   every placement in placed {
     silhouette.contains(placement.mask, placement.x, placement.y)
+  }
+}
+
+// Whether a cell is in the silhouette, and clear of these items and their padding.
+pub spec fn is_free(x: Int, y: Int, silhouette: Mask, placed: [Placement], padding: Int) -> Bool {
+  silhouette.is_set(x, y) and not placed.any(placement => placement.is_near(x, y, padding))
+}
+
+// Whether each of the mask's cells is free, with its top left corner at (left, top).
+pub spec fn fits_at(
+  mask: Mask,
+  left: Int,
+  top: Int,
+  silhouette: Mask,
+  placed: [Placement],
+  padding: Int,
+) -> Bool {
+  every x: Int {
+    every y: Int {
+      if mask.is_set(x, y) { is_free(left + x, top + y, silhouette, placed, padding) }
+    }
+  }
+}
+
+// Whether the mask has cells, and fits anywhere at all among these items.
+pub spec fn has_room(mask: Mask, silhouette: Mask, placed: [Placement], padding: Int) -> Bool {
+  not mask.is_blank() and any left: Int {
+    any top: Int { fits_at(mask, left, top, silhouette, placed, padding) }
   }
 }

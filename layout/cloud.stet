@@ -1,8 +1,10 @@
 // Places the items in order of weight, and starts again at a smaller scale if an important one
 // fails.
 
+part lemmas/cloud
+
 import random
-import ./board { Board, Placement, are_apart, are_inside, are_spaced }
+import ./board { Board, Placement, are_apart, are_inside, are_spaced, has_room }
 import ./mask { Mask }
 import ./search { Route }
 import ./sizing {
@@ -64,7 +66,7 @@ type Job {
 }
   claim is_ranking(@order, @weights)
   claim @silhouette.is_within(@route.bounds)
-  claim @choices.size == @order.size
+  claim not @silhouette.is_blank() and @choices.size == @order.size
   claim every choice in @choices {
     every rotation: Int {
       choice.rotations.has(rotation) == @options.rotations.has(rotation)
@@ -94,9 +96,22 @@ pub fn lay_out<E>(
   }
 
   claim if succeeds { result.is_in_order(weights) }
+  claim if succeeds { result.has_sizes(heaviest_first(weights), weights, options) }
   claim if succeeds {
-    any ranking: List<Size> {
-      is_ranking(ranking, weights) and result.has_sizes(ranking, weights, options)
+    every left in result.left_out {
+      every rank, item in heaviest_first(weights) {
+        if item == left.item {
+          had_no_room(
+            left.reason,
+            item,
+            size_at(rank, heaviest_first(weights), weights, result.scale, options),
+            placed_before(item, result.placed, weights),
+            silhouette,
+            options,
+            shape_of,
+          )
+        }
+      }
     }
   }
 
@@ -153,6 +168,24 @@ fn Job.attempt<E>(
       and cloud.has_sizes(@order, @weights, @options)
   }
 
+  claim if succeeds and result is some(cloud) {
+    every left in cloud.left_out {
+      every rank, item in @order {
+        if item == left.item {
+          had_no_room(
+            left.reason,
+            item,
+            size_at(rank, @order, @weights, scale, @options),
+            placed_before(item, cloud.placed, @weights),
+            @silhouette,
+            @options,
+            shape_of,
+          )
+        }
+      }
+    }
+  }
+
   sizes = sizes_of(@order.map(item => @weights[item]), @options.growth, scale, @options.min_size)
   prove every rank in 0..sizes.size {
     sizes[rank] == size_at(rank, @order, @weights, scale, @options)
@@ -187,8 +220,50 @@ fn Job.attempt<E>(
       every i in 0..j { goes_before(left_out[i].item, left_out[j].item, @weights) }
     }
 
+    invariant every left in left_out {
+      every earlier, other in @order {
+        if other == left.item {
+          had_no_room(
+            left.reason,
+            other,
+            sizes[earlier],
+            placed_before(other, board.placed, @weights),
+            @silhouette,
+            @options,
+            shape_of,
+          )
+        }
+      }
+    }
+
     size = sizes[rank]
-    reason = place_item(edit board, @route, item, size, @choices[rank], shape_of) else continue
+    prove placed_before(item, board.placed, @weights) == board.placed
+    prove every left in left_out { not goes_before(item, left.item, @weights) }
+    prove every other in 0..@order.size {
+      if @order[other] == item { other == rank }
+    }
+
+    spec before = board.placed
+    reason = place_item(edit board, @route, item, size, @choices[rank], shape_of) else {
+      prove every left in left_out {
+        placed_before(left.item, board.placed, @weights)
+          == placed_before(left.item, before, @weights)
+      }
+
+      continue
+    }
+
+    proof same_angles(
+      item,
+      size,
+      @choices[rank].rotations,
+      @options.rotations,
+      @silhouette,
+      board.placed,
+      @options.padding,
+      shape_of,
+    )
+    prove had_no_room(reason, item, size, board.placed, @silhouette, @options, shape_of)
     must_shrink = reason is :no_room
       and scale > @options.min_size
       and is_important(rank, size, @options)
@@ -241,8 +316,31 @@ fn place_item<E>(
     board.placed.last() is some(last) and is_as_drawn(last, choices.rotations, shape_of)
   }
 
+  claim if succeeds and result is not none {
+    fits_nowhere(
+      item, size, choices.rotations, board.silhouette, board.placed, board.padding, shape_of,
+    )
+  }
+
+  claim if succeeds and result is some(reason) {
+    (reason is :blank) == is_always_blank(item, size, choices.rotations, shape_of)
+  }
+
   var reason = Reason.blank
-  for rotation in choices.rotations {
+  for tried, rotation in choices.rotations {
+    invariant identical(board, old board)
+    invariant fits_nowhere(
+      item,
+      size,
+      choices.rotations[..tried],
+      board.silhouette,
+      board.placed,
+      board.padding,
+      shape_of,
+    )
+    invariant (reason is :blank)
+      == is_always_blank(item, size, choices.rotations[..tried], shape_of)
+
     mask = shape_of(item, size, rotation)
     if mask.count() == 0 { continue }
     if board.place(item, size, rotation, mask, route, choices.heading) { return none }
@@ -325,5 +423,57 @@ pub spec fn Cloud.has_sizes(self, order: [Size], weights: [F64], options: Option
     any rank in 0..order.size {
       placed.item == order[rank] and placed.size == size_at(rank, order, weights, @scale, options)
     }
+  }
+}
+
+// The item fits nowhere among those that were placed before its turn, and it's listed as blank just
+// if it has no cells at any angle. In a silhouette with no cells, nothing is drawn.
+pub spec fn had_no_room<T, E>(
+  reason: Reason,
+  value: T,
+  size: ItemSize,
+  earlier: [Placement],
+  silhouette: Mask,
+  options: Options,
+  shape_of: fn(T, ItemSize, Int) -> Mask fails E,
+) -> Bool {
+  opaque
+
+  if silhouette.is_blank() { return reason is :no_room }
+  fits_nowhere(value, size, options.rotations, silhouette, earlier, options.padding, shape_of)
+    and (reason is :blank) == is_always_blank(value, size, options.rotations, shape_of)
+}
+
+pub spec fn placed_before(item: Int, placed: [Placement], weights: [F64]) -> [Placement] {
+  placed.filter(placement => goes_before(placement.item, item, weights))
+}
+
+// Whether there's no room for the item at this size, at any of the angles.
+pub spec fn fits_nowhere<T, E>(
+  value: T,
+  size: ItemSize,
+  rotations: [Int],
+  silhouette: Mask,
+  placed: [Placement],
+  padding: Int,
+  shape_of: fn(T, ItemSize, Int) -> Mask fails E,
+) -> Bool {
+  every rotation in rotations {
+    draw(value, size, rotation, shape_of) returns _
+      and shape_of(value, size, rotation) returns mask
+      and not has_room(mask, silhouette, placed, padding)
+  }
+}
+
+pub spec fn is_always_blank<T, E>(
+  value: T,
+  size: ItemSize,
+  rotations: [Int],
+  shape_of: fn(T, ItemSize, Int) -> Mask fails E,
+) -> Bool {
+  every rotation in rotations {
+    draw(value, size, rotation, shape_of) returns _
+      and shape_of(value, size, rotation) returns mask
+      and mask.is_blank()
   }
 }
