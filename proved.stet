@@ -65,5 +65,18 @@ pub fn arrange_steady_shapes(
     }
   }
 
+  // An important item isn't left out while the scale could shrink, unless it could never fit.
+  claim if succeeds and result.scale > options.min_size {
+    every left in result.left_out {
+      every rank, item in heaviest_first(weights) {
+        if item == left.item
+            and left.reason is :no_room
+            and cloud.matters(rank, heaviest_first(weights), weights, result.scale, options) {
+          cloud.never_fits(items[item].value, silhouette, options, paint)
+        }
+      }
+    }
+  }
+
   wordcloud.arrange(items, silhouette, edit rng, paint, options)
 }

@@ -73,6 +73,10 @@ pub fn arrange<T, E>(
     result.has_sizes(sizing.heaviest_first(item_weights), item_weights, options)
   }
 
+  claim if succeeds {
+    options.min_size <= result.scale <= cloud.first_scale(silhouette, options)
+  }
+
   // Every item is either placed once or listed as left out.
   claim if succeeds { result.lists_each_once(items.size) }
 

@@ -115,6 +115,22 @@ pub fn lay_out<E>(
     }
   }
 
+  claim if succeeds and result.scale > options.min_size {
+    every left in result.left_out {
+      every rank, item in heaviest_first(weights) {
+        if item == left.item
+            and left.reason is :no_room
+            and matters(rank, heaviest_first(weights), weights, result.scale, options) {
+          never_fits(item, silhouette, options, shape_of)
+        }
+      }
+    }
+  }
+
+  claim if succeeds {
+    options.min_size <= result.scale <= first_scale(silhouette, options)
+  }
+
   order = heaviest_first(weights)
   choices = order.map(_ => Choices.random(options.rotations, edit rng))
   var scale = options.max_size else max(min(silhouette.width, silhouette.height), options.min_size)
@@ -125,6 +141,7 @@ pub fn lay_out<E>(
 
   job = Job { weights, silhouette, options, route, order, choices }
   loop {
+    invariant options.min_size <= scale <= first_scale(silhouette, options)
     decreases scale
 
     if job.attempt(scale, shape_of) is some(cloud) { return cloud }
@@ -134,6 +151,7 @@ pub fn lay_out<E>(
 
 fn shrunk(scale: ItemSize, options: Options) -> ItemSize {
   claim if scale > options.min_size { options.min_size <= result < scale }
+  claim result == max(scale * (100 - options.shrink_percent) / 100, options.min_size)
 
   step = scale.mul_div(options.shrink_percent, 100, :ceiling) else panic("a part of the scale fits")
   max(scale - step, options.min_size)
@@ -181,6 +199,18 @@ fn Job.attempt<E>(
             @options,
             shape_of,
           )
+        }
+      }
+    }
+  }
+
+  claim if succeeds and result is some(cloud) and scale > @options.min_size {
+    every left in cloud.left_out {
+      every rank, item in @order {
+        if item == left.item
+            and left.reason is :no_room
+            and matters(rank, @order, @weights, scale, @options) {
+          never_fits(item, @silhouette, @options, shape_of)
         }
       }
     }
@@ -236,6 +266,17 @@ fn Job.attempt<E>(
       }
     }
 
+    invariant every left in left_out {
+      every earlier, other in @order {
+        if other == left.item
+            and left.reason is :no_room
+            and scale > @options.min_size
+            and matters(earlier, @order, @weights, scale, @options) {
+          never_fits(other, @silhouette, @options, shape_of)
+        }
+      }
+    }
+
     size = sizes[rank]
     prove placed_before(item, board.placed, @weights) == board.placed
     prove every left in left_out { not goes_before(item, left.item, @weights) }
@@ -269,6 +310,7 @@ fn Job.attempt<E>(
       and is_important(rank, size, @options)
       and not @is_hopeless(rank, shape_of)
 
+    prove is_important(rank, size, @options) == matters(rank, @order, @weights, scale, @options)
     if must_shrink { return none }
     left_out.push(LeftOut { item, reason })
   }
@@ -288,8 +330,37 @@ fn is_important(rank: Size, size: ItemSize, options: Options) -> Bool {
 // for it would only flatten the rest of the cloud, as one long sentence among survey answers would.
 fn Job.is_hopeless<E>(self, rank: Size, shape_of: fn(Size, ItemSize, Int) -> Mask fails E) -> Bool
     fails E {
+  proved require rank < @order.size
+  claim if succeeds {
+    result
+      == (never_fits(@order[rank], @silhouette, @options, shape_of)
+        and not is_always_blank(@order[rank], @options.min_size, @options.rotations, shape_of))
+  }
+
   var alone = Board.new(@silhouette, 0)
   reason = place_item(edit alone, @route, @order[rank], @options.min_size, @choices[rank], shape_of)
+  proof same_angles(
+    @order[rank],
+    @options.min_size,
+    @choices[rank].rotations,
+    @options.rotations,
+    @silhouette,
+    [],
+    0,
+    shape_of,
+  )
+  prove if reason is none {
+    not fits_nowhere(
+      @order[rank],
+      @options.min_size,
+      @choices[rank].rotations,
+      @silhouette,
+      [],
+      0,
+      shape_of,
+    )
+  }
+
   reason == :no_room
 }
 
@@ -310,6 +381,7 @@ fn place_item<E>(
       and board.placed == old board.placed + [last]
       and last.item == item
       and last.size == size
+      and has_room(last.mask, board.silhouette, old board.placed, board.padding)
   }
 
   claim if succeeds and result is none {
@@ -442,6 +514,41 @@ pub spec fn had_no_room<T, E>(
   if silhouette.is_blank() { return reason is :no_room }
   fits_nowhere(value, size, options.rotations, silhouette, earlier, options.padding, shape_of)
     and (reason is :blank) == is_always_blank(value, size, options.rotations, shape_of)
+}
+
+// Whether the item at `rank` is important at this scale.
+pub spec fn matters(
+  rank: Int,
+  order: [Size],
+  weights: [F64],
+  scale: ItemSize,
+  options: Options,
+) -> Bool {
+  require 0 <= rank < order.size, every item in order { item < weights.size }
+
+  match options.important {
+    :above_min_size => size_at(rank, order, weights, scale, options) > options.min_size
+    :heaviest(count) => rank < count
+    :all => true
+  }
+}
+
+// Whether the item wouldn't fit even at the minimum size, with the silhouette to itself.
+pub spec fn never_fits<T, E>(
+  value: T,
+  silhouette: Mask,
+  options: Options,
+  shape_of: fn(T, ItemSize, Int) -> Mask fails E,
+) -> Bool {
+  opaque
+
+  silhouette.is_blank()
+    or fits_nowhere(value, options.min_size, options.rotations, silhouette, [], 0, shape_of)
+}
+
+// The scale before any shrinking.
+pub spec fn first_scale(silhouette: Mask, options: Options) -> Int {
+  options.max_size else max(min(silhouette.width, silhouette.height), options.min_size)
 }
 
 pub spec fn placed_before(item: Int, placed: [Placement], weights: [F64]) -> [Placement] {
