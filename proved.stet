@@ -17,6 +17,8 @@ pub fn arrange_any_shapes(
   edit rng: random.Rng,
   options: Options,
 ) -> Cloud {
+  claim terminates
+
   wordcloud.arrange(
     items,
     silhouette,

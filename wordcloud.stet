@@ -44,7 +44,7 @@ pub fn arrange<T, E>(
   edit rng: random.Rng,
   shape_of: fn(T, ItemSize, Int) -> Mask fails E,
   options: Options = Options {},
-) -> Cloud fails BadWeight | E {
+) -> Cloud fails BadWeight | E uses nothing {
   spec item_weights = items.map(item => item.weight)
 
   // No cell is occupied by two items, and none is outside the silhouette.
@@ -79,6 +79,9 @@ pub fn arrange<T, E>(
 
   // Every item is either placed once or listed as left out.
   claim if succeeds { result.lists_each_once(items.size) }
+
+  // Bad weights are refused, and nothing else is.
+  claim (fails BadWeight) == not item_weights.all(weight => 0.0 <= weight < F64.infinity())
 
   if items.find_where(item => not (item.weight.is_finite() and item.weight >= 0.0)) is some(item) {
     fail BadWeight { item }

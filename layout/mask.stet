@@ -106,6 +106,7 @@ pub fn Mask.set(edit self, x: Int, y: Int) {
 // Whether a cell is occupied. No cell outside the mask's width and height is.
 pub fn Mask.has(self, x: Int, y: Int) -> Bool {
   claim result == @is_set(x, y)
+  claim never panics
 
   (@word(x.floor_div(word_bits), y) >> x.floor_mod(word_bits)) & 1 == 1
 }
@@ -137,6 +138,7 @@ pub fn Mask.count(self) -> Int {
 pub fn Mask.bounds(self) -> Bounds? {
   claim (result is none) == @is_blank()
   claim if result is some(bounds) { @is_within(bounds) and @touches_sides(bounds) }
+  claim never panics
 
   var left = @width, right = 0, top = @height, bottom = 0
   for index, strip in @strips {
@@ -348,6 +350,7 @@ internal inline fn Mask.intersect_block(self, edit block: Block, x: Int, y: Int)
     }
   }
 
+  claim every row in 0..block_rows { block[row] <= (old block)[row] }
   claim result == any row in 0..block_rows { block[row] != 0 }
 
   strip = x.floor_div(word_bits)

@@ -105,6 +105,8 @@ internal simd fn Route.first_fit(self, free: Mask, shape: Mask, heading: Heading
           every earlier in 0..row { open[earlier] == 0 }
         }
 
+        decreases open[row]
+
         column = take_lowest_bit(edit open[row])
         stop = @spiral.stop_at(tile.x + column, tile.y + row, heading)
         if best is some(earlier) and earlier < stop { continue }
@@ -161,7 +163,7 @@ inline fn probe(
 // Clears the lowest bit that's set, and returns which it was.
 inline fn take_lowest_bit(edit word: u64) -> Int {
   require word != 0
-  claim 0 <= result < word_bits
+  claim 0 <= result < word_bits and word < old word
   claim every bit in 0..64 {
     has_bit(word, bit) == (has_bit(old word, bit) and bit != result)
   }
