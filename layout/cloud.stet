@@ -400,16 +400,6 @@ fn place_item<E>(
 
   var reason = Reason.blank
   for tried, rotation in choices.rotations {
-    invariant identical(board, old board)
-    invariant fits_nowhere(
-      item,
-      size,
-      choices.rotations[..tried],
-      board.silhouette,
-      board.placed,
-      board.padding,
-      shape_of,
-    )
     invariant (reason is :blank)
       == is_always_blank(item, size, choices.rotations[..tried], shape_of)
 

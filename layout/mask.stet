@@ -45,7 +45,6 @@ pub fn Mask.of(width: Size, height: Size, is_occupied: fn(Int, Int) -> Bool) -> 
   var mask = Mask.empty(width, height)
   for y in 0..height {
     for x in 0..width {
-      invariant mask.width == width and mask.height == height
       invariant every column in 0..width {
         every row in 0..height {
           mask.is_set(column, row)
@@ -220,7 +219,6 @@ internal fn Mask.stray_cell(self, shape: Mask, left: Int, top: Int) -> Cell? {
     for y, word in strip {
       strays = word & ~@word_at(left + index * word_bits, top + y)
       if strays != 0 {
-        proof end_bits(strays)
         return Cell { x: index * word_bits + strays.trailing_zeros(), y }
       }
     }
@@ -265,8 +263,9 @@ pub fn Mask.grown(self, margin: Size) -> Mask {
 
   var grown = copy self, side = 1
   while side <= 2 * margin {
-    invariant 1 <= side <= 2 * margin + 1
     invariant grown.width == @width + side - 1 and grown.height == @height + side - 1
+
+    // So far, each cell has grown into a square of this side.
     invariant grown.has_squares_of(self, side)
 
     // Each pass can double the squares' side, so a wide margin takes few of them.
@@ -337,7 +336,6 @@ inline fn next_bit(word: u64, from: Int) -> Int {
   rotated = word.rotate_right(from)
   prove (rotated == 0) == (word == 0) by bits
   prove every bit in 0..64 { has_bit(rotated, bit) == has_bit(word, (from + bit) % 64) } by bits
-  proof if rotated != 0 { end_bits(rotated) }
   (from + rotated.trailing_zeros()) % word_bits
 }
 

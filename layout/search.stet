@@ -56,6 +56,8 @@ internal simd fn Route.first_fit(self, free: Mask, shape: Mask, heading: Heading
   claim (result is not none) == free.has_room_for(shape)
 
   ink = try shape.bounds()
+
+  // Wherever the shape fits, the rectangle around its cells is inside the silhouette's.
   prove every left: Int {
     every top: Int {
       if free.contains(shape, left, top) {
@@ -152,8 +154,6 @@ inline fn probe(
   claim result or every row in 0..block_rows { open[row] == 0 }
 
   for cell in probes {
-    invariant keeps_fits(open, free, shape, left, top)
-
     if not free.intersect_block(edit open, left + cell.x, top + cell.y) { return false }
   }
 

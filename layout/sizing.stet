@@ -45,16 +45,6 @@ pub fn sizes_of(
   var sizes = List<ItemSize>(), size = scale
   for rank, weight in weights {
     invariant sizes.size == rank and size == if rank == 0 { scale } else { sizes[rank - 1] }
-    invariant every i in 0..rank {
-      sizes[i] == size_by_formula(
-        weights[i],
-        weights[0],
-        growth,
-        scale,
-        min_size,
-        if i == 0 { scale } else { sizes[i - 1] },
-      )
-    }
 
     // The previous size is the upper limit, so no rounding in a log can put two sizes out of order.
     size =
