@@ -1,5 +1,5 @@
 // This file is only here for its proofs. The claims of a function that takes a closure are proved
-// for the closures that it's given, so this gives `arrange` one that may return any mask, or fail.
+// for the closures that it's given, so this gives `arrange` two that may return any mask, or fail.
 import random
 import ./layout/cloud
 import ./layout/sizing { heaviest_first }

@@ -73,11 +73,13 @@ pub fn arrange<T, E>(
     result.has_sizes(sizing.heaviest_first(item_weights), item_weights, options)
   }
 
+  // The scale never grows, and never falls below the minimum size.
   claim if succeeds {
     options.min_size <= result.scale <= cloud.first_scale(silhouette, options)
   }
 
-  // Every item is either placed once or listed as left out.
+  // Every item is either placed once or listed as left out. proved.stet has the claims about when
+  // an item may be left out.
   claim if succeeds { result.lists_each_once(items.size) }
 
   // Bad weights are refused, and nothing else is.

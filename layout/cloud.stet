@@ -1,7 +1,7 @@
 // Places the items in order of weight, and starts again at a smaller scale if an important one
 // fails.
 
-part lemmas/cloud
+part terms, lemmas/cloud
 
 import random
 import ./board { Board, Placement, are_apart, are_inside, are_spaced, has_room }
@@ -97,6 +97,8 @@ pub fn lay_out<E>(
 
   claim if succeeds { result.is_in_order(weights) }
   claim if succeeds { result.has_sizes(heaviest_first(weights), weights, options) }
+
+  // An item is only left out if it's blank, or had no room at any angle when its turn came.
   claim if succeeds {
     every left in result.left_out {
       every rank, item in heaviest_first(weights) {
@@ -115,6 +117,7 @@ pub fn lay_out<E>(
     }
   }
 
+  // An important item isn't left out while the scale could shrink, unless it could never fit.
   claim if succeeds and result.scale > options.min_size {
     every left in result.left_out {
       every rank, item in heaviest_first(weights) {
@@ -286,6 +289,7 @@ fn Job.attempt<E>(
 
     spec before = board.placed
     reason = place_item(edit board, @route, item, size, @choices[rank], shape_of) else {
+      // This item came after those that are left out, so it isn't why they had no room.
       prove every left in left_out {
         placed_before(left.item, board.placed, @weights)
           == placed_before(left.item, before, @weights)
@@ -410,167 +414,4 @@ fn place_item<E>(
   }
 
   reason
-}
-
-// The claims are written in terms of these definitions, which are never compiled.
-
-// Each of `count` items is either placed once or left out once, and nothing else is listed.
-pub spec fn Cloud.lists_each_once(self, count: Int) -> Bool {
-  @placed.size + @left_out.size == count
-    and every item in 0..count { times_listed(item, @placed, @left_out) == 1 }
-}
-
-spec fn times_listed(item: Int, placed: [Placement], left_out: [LeftOut]) -> Int {
-  placed.count(placement => placement.item == item) + left_out.count(left => left.item == item)
-}
-
-// A heavier item is never drawn smaller than a lighter one.
-pub spec fn Cloud.sizes_follow(self, weights: [F64]) -> Bool {
-  (every placement in @placed { placement.item < weights.size }) and every a in @placed {
-    every b in @placed {
-      if weights[a.item] > weights[b.item] { a.size >= b.size }
-    }
-  }
-}
-
-// The mask has cells, and is what `shape_of` gives for this item, its size and an allowed angle.
-pub spec fn is_as_drawn<E>(
-  placed: Placement,
-  rotations: [Int],
-  shape_of: fn(Size, ItemSize, Int) -> Mask fails E,
-) -> Bool {
-  rotations.has(placed.rotation)
-    and not placed.mask.is_blank()
-    and shape_of(placed.item, placed.size, placed.rotation) returns mask
-    and mask == placed.mask
-}
-
-// Both lists have the heaviest item first, and items of equal weight in the order they were given.
-pub spec fn Cloud.is_in_order(self, weights: [F64]) -> Bool {
-  (every j in 0..@placed.size {
-    every i in 0..j { goes_before(@placed[i].item, @placed[j].item, weights) }
-  })
-    and every j in 0..@left_out.size {
-      every i in 0..j { goes_before(@left_out[i].item, @left_out[j].item, weights) }
-    }
-}
-
-// The size of the item at `rank`. It follows the formula, but is never more than the one before.
-pub spec fn size_at(
-  rank: Int,
-  order: [Size],
-  weights: [F64],
-  scale: ItemSize,
-  options: Options,
-) -> ItemSize {
-  require 0 <= rank < order.size, every item in order { item < weights.size }
-  decreases rank
-
-  limit = if rank == 0 { scale } else { size_at(rank - 1, order, weights, scale, options) }
-  size_by_formula(
-    weights[order[rank]],
-    weights[order[0]],
-    options.growth,
-    scale,
-    options.min_size,
-    limit,
-  )
-}
-
-// Each placed item has the size that its weight gives it at this cloud's scale.
-pub spec fn Cloud.has_sizes(self, order: [Size], weights: [F64], options: Options) -> Bool {
-  require every item in order { item < weights.size }
-
-  every placed in @placed {
-    any rank in 0..order.size {
-      placed.item == order[rank] and placed.size == size_at(rank, order, weights, @scale, options)
-    }
-  }
-}
-
-// The item fits nowhere among those that were placed before its turn, and it's listed as blank just
-// if it has no cells at any angle. In a silhouette with no cells, nothing is drawn.
-pub spec fn had_no_room<T, E>(
-  reason: Reason,
-  value: T,
-  size: ItemSize,
-  earlier: [Placement],
-  silhouette: Mask,
-  options: Options,
-  shape_of: fn(T, ItemSize, Int) -> Mask fails E,
-) -> Bool {
-  opaque
-
-  if silhouette.is_blank() { return reason is :no_room }
-  fits_nowhere(value, size, options.rotations, silhouette, earlier, options.padding, shape_of)
-    and (reason is :blank) == is_always_blank(value, size, options.rotations, shape_of)
-}
-
-// Whether the item at `rank` is important at this scale.
-pub spec fn matters(
-  rank: Int,
-  order: [Size],
-  weights: [F64],
-  scale: ItemSize,
-  options: Options,
-) -> Bool {
-  require 0 <= rank < order.size, every item in order { item < weights.size }
-
-  match options.important {
-    :above_min_size => size_at(rank, order, weights, scale, options) > options.min_size
-    :heaviest(count) => rank < count
-    :all => true
-  }
-}
-
-// Whether the item wouldn't fit even at the minimum size, with the silhouette to itself.
-pub spec fn never_fits<T, E>(
-  value: T,
-  silhouette: Mask,
-  options: Options,
-  shape_of: fn(T, ItemSize, Int) -> Mask fails E,
-) -> Bool {
-  opaque
-
-  silhouette.is_blank()
-    or fits_nowhere(value, options.min_size, options.rotations, silhouette, [], 0, shape_of)
-}
-
-// The scale before any shrinking.
-pub spec fn first_scale(silhouette: Mask, options: Options) -> Int {
-  options.max_size else max(min(silhouette.width, silhouette.height), options.min_size)
-}
-
-pub spec fn placed_before(item: Int, placed: [Placement], weights: [F64]) -> [Placement] {
-  placed.filter(placement => goes_before(placement.item, item, weights))
-}
-
-// Whether there's no room for the item at this size, at any of the angles.
-pub spec fn fits_nowhere<T, E>(
-  value: T,
-  size: ItemSize,
-  rotations: [Int],
-  silhouette: Mask,
-  placed: [Placement],
-  padding: Int,
-  shape_of: fn(T, ItemSize, Int) -> Mask fails E,
-) -> Bool {
-  every rotation in rotations {
-    draw(value, size, rotation, shape_of) returns _
-      and shape_of(value, size, rotation) returns mask
-      and not has_room(mask, silhouette, placed, padding)
-  }
-}
-
-pub spec fn is_always_blank<T, E>(
-  value: T,
-  size: ItemSize,
-  rotations: [Int],
-  shape_of: fn(T, ItemSize, Int) -> Mask fails E,
-) -> Bool {
-  every rotation in rotations {
-    draw(value, size, rotation, shape_of) returns _
-      and shape_of(value, size, rotation) returns mask
-      and mask.is_blank()
-  }
 }
