@@ -22,4 +22,5 @@
 - Padding applies between items, diagonally too, and not at the silhouette's edge.
 - The scale never grows past `max_size`, so a few small items cluster in the middle.
 - A blank item never shrinks the scale. In a silhouette with no cells, nothing is drawn, and every item is left out as `no_room`.
+- An item that has no room at its own size, but is blank at the minimum size, still shrinks the scale if it's important.
 - A placed item is never moved to make room for a later one.

@@ -68,24 +68,56 @@ This writes an SVG of survey answers in the shape of a heart, using a small font
 ## What's proved
 
 Whenever `arrange` returns a cloud, whatever masks the drawing function gave it:
-- No cell is in the masks of two placed items.
+- No cell is in the masks of two placed items, and at least `padding` cells are clear between them.
 - No placed item's mask has a cell outside the silhouette.
 - Of two placed items, the heavier never has the smaller `size`.
 - Every item is either placed once or listed once as left out, and nothing else is listed.
+- Both lists have the heaviest first, and items of equal weight in the order that they were given.
+- A placed item's `size` is what the `growth` formula gives at the cloud's `scale`, but at least
+  `min_size` and at most the size of the item before it. The scale is from `min_size` to `max_size`.
 
-The proofs are checked for items whose values are Text (proved.stet). The layout never reads a value.
+These are proved too if the drawing function has no effects, so that it gives the same mask whenever
+it's asked the same thing. They aren't proved for one that reads a file or edits a cache.
+- A placement's mask is the one that's drawn for its item, at its size and at its rotation, which is
+  one of `rotations`.
+- An item is only left out if, at its size and at every rotation, it has no cells or there's no
+  position for it among the items that came before it and their padding.
+- It's listed as `blank` just when it has no cells at any rotation, and the silhouette has some.
+- An important item is only left out as `no_room` if the scale is at `min_size`, or if it wouldn't
+  fit at `min_size` even with the silhouette to itself.
+
+`arrange` fails with `BadWeight` just when a weight is negative, infinite or NaN, and never runs
+forever unless the drawing function does. The compiler checks that it uses no clock, file or other
+random numbers of its own.
+
+`set`, `erase` and `grown` give exactly the cells that they should, `bounds` is the smallest rectangle
+around them, and no mask has a cell past its width or height. `has`, `bounds`, `erase` and `occupies`
+never panic, whatever numbers they're given.
+
+The proofs of `arrange` are checked for items whose values are Text (proved.stet). The layout never
+reads a value.
 
 ## What's only tested
 
-Those four rules would also hold if everything were left out, so these matter too:
-- An item is only left out if it had no room, and it goes to the first place on the spiral that
-  fits. The search is compared with a plain one that tries every position.
-- A placement's mask is the one that was drawn for its item, size and rotation.
-- The sizes' formula, shrinking, padding, rotations, and that a seed repeats its cloud.
-- Building, growing and turning masks.
+The proofs would allow a scale that shrank further than it had to, and an item at any position that
+fits. So whole clouds are compared with a plain layout that tries every position, one cell at a time
+(layout/model.tests). That tests these:
+- The scale is the first at which the important items fit, so a blank item or one that could never
+  fit doesn't shrink it.
+- Each item takes the first of its rotations that fits, and the first place on the spiral.
+- Each item gets a rotation and a heading of its own from the random numbers, and a seed repeats its
+  cloud.
+- Items of equal weight get the same size.
 
-That a call ends without a panic isn't proved. Options outside their ranges, a `set` outside its mask
-and a `turned` that isn't by right angles are checked at run time, and panic.
+The plain layout uses the real spiral, whose shape has tests of its own. So do `turned`, `count`,
+`picture`, and the shapes that `Mask.of`, `rectangle`, `ellipse` and `of_picture` make.
+
+## What's checked at run time
+
+Options outside their ranges, a `set` outside its mask and a `turned` that isn't by right angles
+panic. A mask that's too large for memory stops the program too, whether it comes from its width and
+height, from `grown` or from `padding`. No other panic is known, but `arrange` isn't proved to have
+none.
 
 ## Speed
 
