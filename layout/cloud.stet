@@ -81,7 +81,7 @@ pub fn lay_out<E>(
   options: Options,
   shape_of: fn(Size, ItemSize, Int) -> Mask fails E,
 ) -> Cloud fails E {
-  proved require every weight in weights { weight.is_finite() }
+  require every weight in weights { weight.is_finite() }
   claim if succeeds {
     result.lists_each_once(weights.size) and result.sizes_follow(weights)
   }

@@ -9,7 +9,7 @@ pub type Growth = linear | square_root | logarithmic
 
 // Returns the indexes of the weights, with the heaviest first. Ties stay in their order.
 pub fn heaviest_first(weights: [F64]) -> List<Size> {
-  proved require every weight in weights { weight.is_finite() }
+  require every weight in weights { weight.is_finite() }
   claim is_ranking(result, weights)
 
   var order = List.filled_by(weights.size, index => Size(index))
