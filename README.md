@@ -95,7 +95,8 @@ around them, and no mask has a cell past its width or height. `has`, `bounds`, `
 never panic, whatever numbers they're given.
 
 The proofs of `arrange` are checked for items whose values are Text (proved.stet). The layout never
-reads a value.
+reads a value. Importing the package proves nothing again. If a claim of your own relies on these,
+they're proved for your drawing function, which took four minutes for the one above.
 
 ## What's only tested
 
