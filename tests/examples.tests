@@ -235,6 +235,27 @@ test "nor does one that fits the silhouette's rectangle, but never the silhouett
   expect cloud.left_out == [LeftOut { item: 1, reason: :no_room }]
 }
 
+test "nor does one that's too long at every size at which it has cells" {
+  var rng = random.new(1)
+  cloud = arrange(
+    items_of([(:square, 1), (:bar, 1)]),
+    Mask.rectangle(100, 100),
+    edit rng,
+    (icon, size, rotation) => {
+      if icon is :bar { Mask.rectangle(40 * size, size / 5) } else { draw(icon, size, rotation) }
+    },
+    Options { min_size: 4, max_size: 30 },
+  )
+
+  expect cloud.scale == 30 and cloud.left_out == [LeftOut { item: 1, reason: :no_room }]
+}
+
+test "a frame shrinks into a ring, though a frame of the minimum size wouldn't fit there" {
+  ring = Mask.of(100, 100, (x, y) => min(x, y) < 6 or max(x, y) >= 94)
+  cloud = cloud_of([(:frame, 1)], ring, Options { max_size: 110 })
+  expect cloud.scale == 98 and cloud.left_out.is_empty()
+}
+
 test "an item that only fits when it's turned still shrinks the scale" (seed: u16) {
   options = Options { min_size: 2, max_size: 9, rotations: [0, 0, 0, 90] }
   expect cloud_of([(:bar, 1)], Mask.rectangle(4, 30), options, seed).scale == 4
