@@ -41,17 +41,26 @@ pub fn plain_cloud(
         }
         :left_out(reason) => {
           cloud.left_out.push(LeftOut { item: turn.item, reason })
-          alone = take_turn(turn, options.min_size, silhouette, silhouette, shape_of)
           if reason is :no_room and is_important(rank, size, options) {
-            if alone is not :left_out(:no_room) { is_good = false }
+            var smaller = scale
+            while is_good and smaller > options.min_size {
+              smaller = next_scale(smaller, options)
+              smaller_size = plain_size(weights, turn.item, smaller, options)
+              alone = take_turn(turn, smaller_size, silhouette, silhouette, shape_of)
+              if alone is :placed(_) { is_good = false }
+            }
           }
         }
       }
     }
 
-    if is_good or scale == options.min_size { return cloud }
-    scale = max(scale * (100 - options.shrink_percent) / 100, options.min_size)
+    if is_good { return cloud }
+    scale = next_scale(scale, options)
   }
+}
+
+pub fn next_scale(scale: Int, options: Options) -> Int {
+  max(scale * (100 - options.shrink_percent) / 100, options.min_size)
 }
 
 // The size that README.md gives an item.
