@@ -11,7 +11,7 @@
 3. A heavier item is never drawn smaller than a lighter one.
 4. Every item is either placed once or listed as left out.
 5. An item isn't left out if there's room for it when its turn comes, even in a gap inside another item.
-6. An important item isn't left out for lack of room while the scale can still shrink, unless it wouldn't fit even alone at the minimum size.
+6. An important item isn't left out for lack of room while the scale can still shrink, unless it wouldn't fit even alone at any of the smaller scales. The scale never shrinks for such an item.
 7. The same items, shapes and random numbers give the same cloud.
 
 ## Other rules
@@ -22,5 +22,4 @@
 - Padding applies between items, diagonally too, and not at the silhouette's edge.
 - The scale never grows past `max_size`, so a few small items cluster in the middle.
 - A blank item never shrinks the scale. In a silhouette with no cells, nothing is drawn, and every item is left out as `no_room`.
-- An item that has no room at its own size, but is blank at the minimum size, still shrinks the scale if it's important.
 - A placed item is never moved to make room for a later one.

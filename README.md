@@ -84,7 +84,8 @@ it's asked the same thing. They aren't proved for one that reads a file or edits
   position for it among the items that came before it and their padding.
 - It's listed as `blank` just when it has no cells at any rotation, and the silhouette has some.
 - An important item is only left out as `no_room` if the scale is at `min_size`, or if it wouldn't
-  fit at `min_size` even with the silhouette to itself.
+  fit even with the silhouette to itself, at the size that the formula gives it at any of the smaller
+  scales that `shrink_percent` leads to.
 
 `arrange` fails with `BadWeight` just when a weight is negative, infinite or NaN, and never runs
 forever unless the drawing function does. The compiler checks that it uses no clock, file or other

@@ -67,14 +67,23 @@ pub fn arrange_steady_shapes(
     }
   }
 
-  // An important item isn't left out while the scale could shrink, unless it could never fit.
+  // An important item isn't left out while a smaller scale has room for it.
   claim if succeeds and result.scale > options.min_size {
     every left in result.left_out {
       every rank, item in heaviest_first(weights) {
         if item == left.item
             and left.reason is :no_room
             and cloud.matters(rank, heaviest_first(weights), weights, result.scale, options) {
-          cloud.never_fits(items[item].value, silhouette, options, paint)
+          cloud.never_fits(
+            items[item].value,
+            weights[item],
+            weights[heaviest_first(weights)[0]],
+            cloud.scales_of(silhouette, options),
+            result.scale,
+            silhouette,
+            options,
+            paint,
+          )
         }
       }
     }

@@ -8,7 +8,7 @@ import ./board { Board, Placement, are_apart, are_inside, are_spaced, has_room }
 import ./mask { Mask }
 import ./search { Route }
 import ./sizing {
-  Growth, ItemSize, goes_before, heaviest_first, is_ranking, size_by_formula, sizes_of,
+  Growth, ItemSize, goes_before, heaviest_first, is_ranking, size_by_formula, size_of, sizes_of,
 }
 import ./spiral { Heading }
 
@@ -61,9 +61,11 @@ type Job {
   silhouette: read Mask,
   options: read Options,
   route: Route,
+  scales: [ItemSize],
   order: List<Size>,
   choices: List<Choices>,
 }
+  claim every scale in @scales { scale >= @options.min_size }
   claim is_ranking(@order, @weights)
   claim @silhouette.is_within(@route.bounds)
   claim not @silhouette.is_blank() and @choices.size == @order.size
@@ -117,14 +119,23 @@ pub fn lay_out<E>(
     }
   }
 
-  // An important item isn't left out while the scale could shrink, unless it could never fit.
+  // An important item isn't left out while a smaller scale has room for it.
   claim if succeeds and result.scale > options.min_size {
     every left in result.left_out {
       every rank, item in heaviest_first(weights) {
         if item == left.item
             and left.reason is :no_room
             and matters(rank, heaviest_first(weights), weights, result.scale, options) {
-          never_fits(item, silhouette, options, shape_of)
+          never_fits(
+            item,
+            weights[item],
+            weights[heaviest_first(weights)[0]],
+            scales_of(silhouette, options),
+            result.scale,
+            silhouette,
+            options,
+            shape_of,
+          )
         }
       }
     }
@@ -136,20 +147,46 @@ pub fn lay_out<E>(
 
   order = heaviest_first(weights)
   choices = order.map(_ => Choices.random(options.rotations, edit rng))
-  var scale = options.max_size else max(min(silhouette.width, silhouette.height), options.min_size)
+  scales = scales_of(silhouette, options)
   route = Route.of(silhouette) else {
     left_out = order.map(item => LeftOut { item, reason: :no_room })
-    return Cloud { placed: [], left_out, scale }
+    return Cloud { placed: [], left_out, scale: scales[0] }
   }
 
-  job = Job { weights, silhouette, options, route, order, choices }
-  loop {
-    invariant options.min_size <= scale <= first_scale(silhouette, options)
+  job = Job { weights, silhouette, options, route, scales, order, choices }
+  var hopeless = Set<Size>()
+  for at, scale in scales {
+    invariant at < scales.size and job.are_hopeless(hopeless, scales[at], shape_of)
+
+    if job.attempt(scale, edit hopeless, shape_of) is some(cloud) { return cloud }
+  }
+
+  panic("the smallest scale always gives a cloud")
+}
+
+// Returns the scales to try, from the first down to the minimum size.
+pub fn scales_of(silhouette: Mask, options: Options) -> List<ItemSize> {
+  claim result.first() == first_scale(silhouette, options) and result.last() == options.min_size
+  claim every scale in result {
+    options.min_size <= scale <= first_scale(silhouette, options)
+  }
+
+  claim every at in 1..result.size {
+    result[at] < result[at - 1]
+      and result[at] == max(result[at - 1] * (100 - options.shrink_percent) / 100, options.min_size)
+  }
+
+  var scale = options.max_size else max(min(silhouette.width, silhouette.height), options.min_size)
+  var scales: List<ItemSize> = [scale]
+  while scale > options.min_size {
+    invariant scales.last() == scale
     decreases scale
 
-    if job.attempt(scale, shape_of) is some(cloud) { return cloud }
     scale = shrunk(scale, options)
+    scales.push(scale)
   }
+
+  scales
 }
 
 fn shrunk(scale: ItemSize, options: Options) -> ItemSize {
@@ -161,10 +198,12 @@ fn shrunk(scale: ItemSize, options: Options) -> ItemSize {
 }
 
 // Lays out all the items at one scale. Returns none as soon as it's clear that the scale must
-// shrink.
+// shrink. `hopeless` has the ranks of the items that are known not to be worth shrinking for, since
+// finding that out means drawing one at every smaller scale.
 fn Job.attempt<E>(
   self,
   scale: ItemSize,
+  edit hopeless: Set<Size>,
   shape_of: fn(Size, ItemSize, Int) -> Mask fails E,
 ) -> Cloud? fails E {
   claim if succeeds and result is some(cloud) {
@@ -207,13 +246,17 @@ fn Job.attempt<E>(
     }
   }
 
+  claim if succeeds and @are_hopeless(old hopeless, scale, shape_of) {
+    @are_hopeless(hopeless, scale, shape_of)
+  }
+
   claim if succeeds and result is some(cloud) and scale > @options.min_size {
     every left in cloud.left_out {
       every rank, item in @order {
         if item == left.item
             and left.reason is :no_room
             and matters(rank, @order, @weights, scale, @options) {
-          never_fits(item, @silhouette, @options, shape_of)
+          hopeless.has(rank)
         }
       }
     }
@@ -275,9 +318,13 @@ fn Job.attempt<E>(
             and left.reason is :no_room
             and scale > @options.min_size
             and matters(earlier, @order, @weights, scale, @options) {
-          never_fits(other, @silhouette, @options, shape_of)
+          hopeless.has(earlier)
         }
       }
+    }
+
+    invariant if @are_hopeless(old hopeless, scale, shape_of) {
+      @are_hopeless(hopeless, scale, shape_of)
     }
 
     size = sizes[rank]
@@ -309,13 +356,13 @@ fn Job.attempt<E>(
       shape_of,
     )
     prove had_no_room(reason, item, size, board.placed, @silhouette, @options, shape_of)
-    must_shrink = reason is :no_room
-      and scale > @options.min_size
-      and is_important(rank, size, @options)
-      and not @is_hopeless(rank, shape_of)
-
     prove is_important(rank, size, @options) == matters(rank, @order, @weights, scale, @options)
-    if must_shrink { return none }
+    wants_room = reason is :no_room and is_important(rank, size, @options)
+    if wants_room and scale > @options.min_size and not hopeless.has(rank) {
+      if not @is_hopeless(rank, scale, shape_of) { return none }
+      hopeless.add(rank)
+    }
+
     left_out.push(LeftOut { item, reason })
   }
 
@@ -330,42 +377,57 @@ fn is_important(rank: Size, size: ItemSize, options: Options) -> Bool {
   }
 }
 
-// Whether an item is too large even at the minimum size, with the silhouette to itself. Shrinking
-// for it would only flatten the rest of the cloud, as one long sentence among survey answers would.
-fn Job.is_hopeless<E>(self, rank: Size, shape_of: fn(Size, ItemSize, Int) -> Mask fails E) -> Bool
-    fails E {
+// Whether no smaller scale has room for an item, even with the silhouette to itself. Shrinking for
+// it would only flatten the rest of the cloud, as one long sentence among survey answers would.
+//
+// No one size can answer that, since a hollow shape may clear an obstacle that a smaller one hits,
+// and a thin one may vanish. The smallest comes first, as it's quick to draw and nearly always
+// fits.
+fn Job.is_hopeless<E>(
+  self,
+  rank: Size,
+  scale: ItemSize,
+  shape_of: fn(Size, ItemSize, Int) -> Mask fails E,
+) -> Bool fails E {
   proved require rank < @order.size
-  claim if succeeds {
-    result
-      == (never_fits(@order[rank], @silhouette, @options, shape_of)
-        and not is_always_blank(@order[rank], @options.min_size, @options.rotations, shape_of))
-  }
+  claim if succeeds { result == @never_fits(rank, scale, shape_of) }
 
-  var alone = Board.new(@silhouette, 0)
-  reason = place_item(edit alone, @route, @order[rank], @options.min_size, @choices[rank], shape_of)
-  proof same_angles(
-    @order[rank],
-    @options.min_size,
-    @choices[rank].rotations,
-    @options.rotations,
-    @silhouette,
-    [],
-    0,
-    shape_of,
-  )
-  prove if reason is none {
-    not fits_nowhere(
-      @order[rank],
-      @options.min_size,
+  (item, weight, heaviest) = (@order[rank], @weights[@order[rank]], @weights[@order[0]])
+  var alone = Board.new(@silhouette, 0), last_size: ItemSize? = none
+  for at, smaller in reverse @scales {
+    invariant alone.placed.is_empty() and alone.silhouette == @silhouette and alone.padding == 0
+    invariant if last_size is some(size) {
+      fits_nowhere(item, size, @options.rotations, @silhouette, [], 0, shape_of)
+    }
+
+    invariant every done in @scales[at..] {
+      size = size_by_formula(weight, heaviest, @options.growth, done, @options.min_size, done)
+      done >= scale or fits_nowhere(item, size, @options.rotations, @silhouette, [], 0, shape_of)
+    }
+
+    size = size_of(weight, heaviest, @options.growth, smaller, @options.min_size, smaller)
+    if smaller >= scale or size == last_size { continue }
+
+    reason = place_item(edit alone, @route, item, size, @choices[rank], shape_of)
+    proof same_angles(
+      item,
+      size,
       @choices[rank].rotations,
+      @options.rotations,
       @silhouette,
       [],
       0,
       shape_of,
     )
+    prove if reason is none {
+      not fits_nowhere(item, size, @choices[rank].rotations, @silhouette, [], 0, shape_of)
+    }
+
+    if reason is none { return false }
+    last_size = size
   }
 
-  reason == :no_room
+  true
 }
 
 // Places an item in the first of its rotations that fits, or returns why it can't.

@@ -47,12 +47,26 @@ pub fn sizes_of(
     invariant sizes.size == rank and size == if rank == 0 { scale } else { sizes[rank - 1] }
 
     // The previous size is the upper limit, so no rounding in a log can put two sizes out of order.
-    size =
-      (share_of(weight, weights[0], growth) * F64(scale)).round().to_int_clamped(min_size, size)
+    size = size_of(weight, weights[0], growth, scale, min_size, size)
     sizes.push(size)
   }
 
   sizes
+}
+
+// Returns one weight's share of the scale, kept between `min_size` and `limit`.
+pub fn size_of(
+  weight: F64,
+  heaviest: F64,
+  growth: Growth,
+  scale: ItemSize,
+  min_size: ItemSize,
+  limit: ItemSize,
+) -> ItemSize {
+  require min_size <= limit
+  claim result == size_by_formula(weight, heaviest, growth, scale, min_size, limit)
+
+  (share_of(weight, heaviest, growth) * F64(scale)).round().to_int_clamped(min_size, limit)
 }
 
 fn share_of(weight: F64, heaviest: F64, growth: Growth) -> F64 {

@@ -111,17 +111,47 @@ pub spec fn matters(
   }
 }
 
-// Whether the item wouldn't fit even at the minimum size, with the silhouette to itself.
+// Whether the item wouldn't fit at any of the `scales` below `scale`, with the silhouette to
+// itself.
 pub spec fn never_fits<T, E>(
   value: T,
+  weight: F64,
+  heaviest: F64,
+  scales: [ItemSize],
+  scale: ItemSize,
   silhouette: Mask,
   options: Options,
   shape_of: fn(T, ItemSize, Int) -> Mask fails E,
 ) -> Bool {
   opaque
 
-  silhouette.is_blank()
-    or fits_nowhere(value, options.min_size, options.rotations, silhouette, [], 0, shape_of)
+  silhouette.is_blank() or every smaller in scales {
+    size = size_by_formula(weight, heaviest, options.growth, smaller, options.min_size, smaller)
+    smaller >= scale or fits_nowhere(value, size, options.rotations, silhouette, [], 0, shape_of)
+  }
+}
+
+spec fn Job.never_fits<E>(
+  self,
+  rank: Int,
+  scale: ItemSize,
+  shape_of: fn(Size, ItemSize, Int) -> Mask fails E,
+) -> Bool {
+  require 0 <= rank < @order.size
+
+  (item, weight, heaviest) = (@order[rank], @weights[@order[rank]], @weights[@order[0]])
+  never_fits(item, weight, heaviest, @scales, scale, @silhouette, @options, shape_of)
+}
+
+spec fn Job.are_hopeless<E>(
+  self,
+  ranks: Set<Size>,
+  scale: ItemSize,
+  shape_of: fn(Size, ItemSize, Int) -> Mask fails E,
+) -> Bool {
+  every rank in 0..@order.size {
+    if ranks.has(rank) { @never_fits(rank, scale, shape_of) }
+  }
 }
 
 // The scale before any shrinking.

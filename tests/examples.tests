@@ -250,6 +250,23 @@ test "nor does one that's too long at every size at which it has cells" {
   expect cloud.scale == 30 and cloud.left_out == [LeftOut { item: 1, reason: :no_room }]
 }
 
+test "an item that could never fit is only checked once, however often the scale shrinks" {
+  var rng = random.new(1), drawings = Map<Int, Int>()
+  cloud = arrange(
+    items_of([(:bar, 1), (:square, 1)]),
+    Mask.rectangle(10, 10),
+    edit rng,
+    (icon, size, rotation) => {
+      if icon is :bar { drawings.increment(size) }
+      draw(icon, size, rotation)
+    },
+    Options { min_size: 4, max_size: 40 },
+  )
+
+  // A size is drawn for that check, and again if an attempt gets down to it.
+  expect cloud.scale == 10 and drawings.all((_, count) => count <= 2)
+}
+
 test "a frame shrinks into a ring, though a frame of the minimum size wouldn't fit there" {
   ring = Mask.of(100, 100, (x, y) => min(x, y) < 6 or max(x, y) >= 94)
   cloud = cloud_of([(:frame, 1)], ring, Options { max_size: 110 })
