@@ -1,0 +1,19 @@
+// Checks that odd input doesn't cost far more than ordinary input of its size. A test counts CPU
+// time in steps, so the machine's speed doesn't matter.
+import random
+import tasks { Limits }
+import wordcloud { Cloud, Mask, Options, arrange }
+import ./shapes { Icon, draw, items_of }
+
+fn cloud_within(limits: Limits, icons: [Icon], silhouette: Mask, options: Options) -> Cloud {
+  tasks.isolated(limits, f: () => {
+    var rng = random.new(1)
+    arrange(items_of(icons.map(icon => (icon, 1))), silhouette, edit rng, draw, options)
+  })
+}
+
+test "one pinhole in the silhouette doesn't hold up a solid icon" {
+  room = Mask.of(1200, 1200, (x, y) => x != 600 or y != 600)
+  cloud = cloud_within(Limits { cpu: :total(2s) }, [:square], room, Options { max_size: 700 })
+  expect cloud.scale == 599 and cloud.placed.size == 1
+}
