@@ -17,3 +17,19 @@ test "one pinhole in the silhouette doesn't hold up a solid icon" {
   cloud = cloud_within(Limits { cpu: :total(2s) }, [:square], room, Options { max_size: 700 })
   expect cloud.scale == 599 and cloud.placed.size == 1
 }
+
+// A silhouette that's traced from a picture has specks and scratches, too small for the probes to
+// find.
+test "flaws in the silhouette don't hold up any icon" (seed: u16) {
+  var rng = random.new(seed), room = Mask.rectangle(600, 600)
+  for _ in 0..rng.between(1, 6) {
+    (width, height) = rng.choice([(1, 1), (2, 2), (1, 40), (40, 1)]) else panic("there are four")
+    room.erase(Mask.rectangle(width, height), rng.between(150, 450), rng.between(150, 450))
+  }
+
+  options = Options { max_size: 360, rotations: [0, 90], shrink_percent: 20 }
+  for icon in Icon.all {
+    cloud = cloud_within(Limits { cpu: :total(600ms) }, [icon], room, options)
+    expect cloud.left_out.all(left => left.reason is :blank)
+  }
+}
