@@ -129,7 +129,7 @@ and include drawing the words.
 | Words | Silhouette | Time |
 |-|-|-|
 | 200 | 800 × 600 | 0.1 s |
-| 2,000 | 1920 × 1080 | 0.6 s, or 5 s if it's riddled with pinholes |
+| 2,000 | 1920 × 1080 | 0.6 s, even if it's riddled with pinholes |
 | 20,000 | 1920 × 1080 | 5 s |
 | 20,000 | 3840 × 2160 | 20 s |
 

@@ -366,6 +366,28 @@ internal inline fn Mask.intersect_block(self, edit block: Block, x: Int, y: Int)
   remaining != 0
 }
 
+// Clears each bit of `block` that puts a cell of this mask on (x, y), counted from the block's top
+// left cell. A bit stands for the mask with its top left corner on that bit.
+internal inline fn Mask.avoid_cell(self, edit block: Block, x: Int, y: Int) {
+  claim every row in 0..block_rows {
+    every bit in 0..word_bits {
+      has_bit(block[row], bit) == (has_bit((old block)[row], bit) and not @is_set(x - bit, y - row))
+    }
+  }
+
+  claim every row in 0..block_rows { block[row] <= (old block)[row] }
+
+  for row in 0..block_rows {
+    block[row] &= ~mirrored(@word_at(x - (word_bits - 1), y - row))
+  }
+}
+
+inline fn mirrored(word: u64) -> u64 {
+  claim every bit in 0..64 { has_bit(result, bit) == has_bit(word, 63 - bit) }
+
+  word.reverse_bits()
+}
+
 // The claims are written in terms of these definitions, which are never compiled.
 
 // What `has` returns, for numbers of any size.

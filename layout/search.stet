@@ -114,11 +114,13 @@ internal simd fn Route.first_fit(self, free: Mask, shape: Mask, heading: Heading
         if best is some(earlier) and earlier < stop { continue }
 
         match free.stray_cell(shape, left + column, top + row) {
-          // What blocks this stop is likely to block its neighbors too.
+          // What blocks this stop is likely to block its neighbors too. At a wall, this same cell
+          // of the shape hits it. At a pinhole, the shape's other cells hit the same hole.
           some(cell) => {
             prove not free.contains(shape, left + column, top + row)
             prove if best is none { keeps_fits(open, free, shape, left, top) }
             _ = free.intersect_block(edit open, left + cell.x, top + cell.y)
+            shape.avoid_cell(edit open, column + cell.x, row + cell.y)
           }
           none => best = stop
         }
