@@ -33,3 +33,15 @@ test "flaws in the silhouette don't hold up any icon" (seed: u16) {
     expect cloud.left_out.all(left => left.reason is :blank)
   }
 }
+
+test "wide padding on a long strip doesn't fill the memory" {
+  options = Options { min_size: 1, max_size: 1, padding: 40_000 }
+  cloud = cloud_within(
+    Limits { memory: 16 << 20 },
+    List.filled(4, Icon.square),
+    Mask.rectangle(100_000, 1),
+    options,
+  )
+
+  expect cloud.placed.size == 3 and cloud.left_out.size == 1
+}
