@@ -45,3 +45,16 @@ test "wide padding on a long strip doesn't fill the memory" {
 
   expect cloud.placed.size == 3 and cloud.left_out.size == 1
 }
+
+// None of these silhouettes takes more than 200 KB.
+test "the memory that padding takes follows the silhouette's area, whatever its proportions" (
+  padding_bits: u8,
+  short_side: u8,
+  is_wide: Bool,
+) {
+  (long, short) = (20_000, 1 + short_side % 12)
+  room = if is_wide { Mask.rectangle(long, short) } else { Mask.rectangle(short, long) }
+  options = Options { min_size: 1, max_size: 1, padding: 1 << (padding_bits % 56) }
+  cloud = cloud_within(Limits { memory: 16 << 20 }, [:square, :square], room, options)
+  expect cloud.placed.size == if options.padding < long / 2 { 2 } else { 1 }
+}
