@@ -118,8 +118,7 @@ The plain layout uses the real spiral, whose shape has tests of its own. So do `
 
 Options outside their ranges, a `set` outside its mask and a `turned` that isn't by right angles
 panic. A mask that's too large for memory stops the program too, whether it comes from its width and
-height, from `grown` or from `padding`. No other panic is known, but `arrange` isn't proved to have
-none.
+height or from `grown`. No other panic is known, but `arrange` isn't proved to have none.
 
 ## Speed
 

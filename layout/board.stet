@@ -89,11 +89,11 @@ fn clear_around(edit free: Mask, placement: Placement, padding: Size) {
   }
 
   // Any more padding than this would keep the same cells clear, with a larger mask.
-  margin = min(padding, max(free.width, free.height))
-  if margin == 0 {
+  (across, down) = (min(padding, free.width), min(padding, free.height))
+  if padding == 0 {
     free.erase(placement.mask, placement.x, placement.y)
   } else {
-    free.erase(placement.mask.grown(margin), placement.x - margin, placement.y - margin)
+    free.erase(placement.mask.grown_by(across, down), placement.x - across, placement.y - down)
   }
 }
 

@@ -261,20 +261,30 @@ pub fn Mask.grown(self, margin: Size) -> Mask {
     }
   }
 
-  var grown = copy self, side = 1
-  while side <= 2 * margin {
-    invariant grown.width == @width + side - 1 and grown.height == @height + side - 1
+  @grown_by(margin, margin)
+}
 
-    // So far, each cell has grown into a square of this side.
-    invariant grown.has_squares_of(self, side)
+// The same, with one margin for the left and right, and another for the top and bottom.
+internal fn Mask.grown_by(self, across: Size, down: Size) -> Mask {
+  claim result.width == @width + 2 * across and result.height == @height + 2 * down
+  claim result.has_boxes_of(self, 2 * across + 1, 2 * down + 1)
 
-    // Each pass can double the squares' side, so a wide margin takes few of them.
-    step = min(side, 2 * margin + 1 - side)
+  var grown = copy self, wide = 1, tall = 1
+  while wide <= 2 * across or tall <= 2 * down {
+    invariant 1 <= wide <= 2 * across + 1 and 1 <= tall <= 2 * down + 1
+    invariant grown.width == @width + wide - 1 and grown.height == @height + tall - 1
+
+    // So far, each cell has grown into a box of this size.
+    invariant grown.has_boxes_of(self, wide, tall)
+    decreases 2 * across + 2 * down + 2 - wide - tall
+
+    // Each pass can double the boxes' sides, so a wide margin takes few of them.
+    (right, below) = (min(wide, 2 * across + 1 - wide), min(tall, 2 * down + 1 - tall))
     spec before = grown
-    wider = grown.smeared(step, 0)
-    grown = wider.smeared(0, step)
-    proof squares_grow(self, before, wider, grown, side, step)
-    side += step
+    wider = grown.smeared(right, 0)
+    grown = wider.smeared(0, below)
+    proof boxes_grow(self, before, wider, grown, wide, tall, right, below)
+    (wide, tall) = (wide + right, tall + below)
   }
 
   grown
@@ -461,11 +471,11 @@ pub spec fn Mask.has_any_in(self, left: Int, top: Int, right: Int, bottom: Int) 
   }
 }
 
-// Whether this is `seed` with each cell grown right and down into a square.
-spec fn Mask.has_squares_of(self, seed: Mask, side: Int) -> Bool {
+// Whether this is `seed` with each cell grown right and down into a box.
+internal spec fn Mask.has_boxes_of(self, seed: Mask, wide: Int, tall: Int) -> Bool {
   every x: Int {
     every y: Int {
-      @is_set(x, y) == seed.has_any_in(x - side + 1, y - side + 1, x, y)
+      @is_set(x, y) == seed.has_any_in(x - wide + 1, y - tall + 1, x, y)
     }
   }
 }

@@ -48,15 +48,20 @@ proof fn no_ones(strip: [u64]) {
   if strip.size > 0 { no_ones(strip[..strip.size - 1]) }
 }
 
-// Four squares that overlap or touch make a larger one.
-proof fn squares_grow(seed: Mask, before: Mask, wider: Mask, after: Mask, side: Int, step: Int) {
-  require 0 < step <= side, before.has_squares_of(seed, side)
-  require wider.is_smear_of(before, step, 0), after.is_smear_of(wider, 0, step)
-  claim after.has_squares_of(seed, side + step)
+// Four boxes that overlap or touch make a larger one.
+proof fn boxes_grow(
+  seed: Mask,
+  before: Mask,
+  wider: Mask,
+  after: Mask,
+  wide: Int,
+  tall: Int,
+  right: Int,
+  below: Int,
+) {
+  require 0 <= right <= wide, 0 <= below <= tall, before.has_boxes_of(seed, wide, tall)
+  require wider.is_smear_of(before, right, 0), after.is_smear_of(wider, 0, below)
+  claim after.has_boxes_of(seed, wide + right, tall + below)
 
-  prove every x: Int {
-    every y: Int {
-      wider.is_set(x, y) == seed.has_any_in(x - side - step + 1, y - side + 1, x, y)
-    }
-  }
+  prove wider.has_boxes_of(seed, wide + right, tall)
 }
