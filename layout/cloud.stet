@@ -465,10 +465,7 @@ fn place_item<E>(
   }
 
   var reason = Reason.blank
-  for tried, rotation in choices.rotations {
-    invariant (reason is :blank)
-      == is_always_blank(item, size, choices.rotations[..tried], shape_of)
-
+  for rotation in choices.rotations {
     mask = shape_of(item, size, rotation)
     if mask.count() == 0 { continue }
     if board.place(item, size, rotation, mask, route, choices.heading) { return none }

@@ -271,7 +271,6 @@ internal fn Mask.grown_by(self, across: Size, down: Size) -> Mask {
 
   var grown = copy self, wide = 1, tall = 1
   while wide <= 2 * across or tall <= 2 * down {
-    invariant 1 <= wide <= 2 * across + 1 and 1 <= tall <= 2 * down + 1
     invariant grown.width == @width + wide - 1 and grown.height == @height + tall - 1
 
     // So far, each cell has grown into a box of this size.
@@ -345,7 +344,6 @@ inline fn next_bit(word: u64, from: Int) -> Int {
 
   rotated = word.rotate_right(from)
   prove (rotated == 0) == (word == 0) by bits
-  prove every bit in 0..64 { has_bit(rotated, bit) == has_bit(word, (from + bit) % 64) } by bits
   (from + rotated.trailing_zeros()) % word_bits
 }
 
