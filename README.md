@@ -87,9 +87,10 @@ it's asked the same thing. They aren't proved for one that reads a file or edits
   fit even with the silhouette to itself, at the size that the formula gives it at any of the smaller
   scales that `shrink_percent` leads to.
 
-`arrange` fails with `BadWeight` just when a weight is negative, infinite or NaN, and never runs
-forever unless the drawing function does. The compiler checks that it uses no clock, file or other
-random numbers of its own.
+`arrange` fails with `BadWeight` just when a weight is negative, infinite or NaN, unless the drawing
+function fails with one too, as it might if it arranges a cloud of its own. It never runs forever
+unless the drawing function does. The compiler checks that it uses no clock, file or other random
+numbers of its own.
 
 `set`, `erase` and `grown` give exactly the cells that they should, `bounds` is the smallest rectangle
 around them, and no mask has a cell past its width or height. `has`, `bounds`, `erase` and `occupies`
@@ -97,15 +98,15 @@ never panic, whatever numbers they're given.
 
 The proofs of `arrange` are checked for items whose values are Text (proved.stet). The layout never
 reads a value. Importing the package proves nothing again. If a claim of your own relies on these,
-they're proved for your drawing function, which took four minutes for the one above.
+they're proved for your drawing function, which took five minutes for the one above.
 
 ## What's only tested
 
 The proofs would allow a scale that shrank further than it had to, and an item at any position that
 fits. So whole clouds are compared with a plain layout that tries every position, one cell at a time
 (layout/model.tests). That tests these:
-- The scale is the first at which the important items fit, so a blank item or one that could never
-  fit doesn't shrink it.
+- The scale is the first at which the important items fit, so a blank item or one that fits at no
+  smaller scale doesn't shrink it.
 - Each item takes the first of its rotations that fits, and the first place on the spiral.
 - Each item gets a rotation and a heading of its own from the random numbers, and a seed repeats its
   cloud.
@@ -113,6 +114,9 @@ fits. So whole clouds are compared with a plain layout that tries every position
 
 The plain layout uses the real spiral, whose shape has tests of its own. So do `turned`, `count`,
 `picture`, and the shapes that `Mask.of`, `rectangle`, `ellipse` and `of_picture` make.
+
+Nothing is proved about time or memory. tests/costs.tests limits them for silhouettes with specks
+and scratches, and for wide padding.
 
 ## What's checked at run time
 
@@ -133,4 +137,5 @@ and include drawing the words.
 | 20,000 | 3840 × 2160 | 20 s |
 
 Each shrink starts the layout again. So `important: :all` with far more items than can fit is slow,
-and ends with everything at `min_size`.
+and ends with everything at `min_size`. An important item that never fits is also drawn at each of
+the smaller scales, to find that out.

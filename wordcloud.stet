@@ -82,7 +82,7 @@ pub fn arrange<T, E>(
   // an item may be left out.
   claim if succeeds { result.lists_each_once(items.size) }
 
-  // Bad weights are refused, and nothing else is.
+  // Bad weights are refused, and nothing else is, if `shape_of` doesn't fail with a BadWeight.
   claim (fails BadWeight) == not item_weights.all(weight => 0.0 <= weight < F64.infinity())
 
   if items.find_where(item => not (item.weight.is_finite() and item.weight >= 0.0)) is some(item) {
