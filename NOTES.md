@@ -1,8 +1,10 @@
 # Notes
 
 ## Open questions about the spec
-- **Which items are "important"?** The spec doesn't say. By default they're the items that would be drawn larger than the minimum size. The caller can choose the heaviest few, or all of them, instead.
+- **Which items are "important"?** The spec doesn't say. By default they're the items that would be drawn larger than the minimum size, at the scale that's being tried. So an item stops being important once shrinking has brought it down to the minimum. The caller can choose the heaviest few, or all of them, instead.
 - **May a lighter item be drawn when a heavier one is left out?** Here it may, since that's how small items fill the gaps. An item that's left out has no size, so rule 3 doesn't compare it.
+- **Should an item that can't be drawn set the sizes of the others?** Here every size is a share of the heaviest weight, even if that item is blank or never fits. So if a survey's commonest answer is the empty one, the real answers come out small. The alternative is to measure from the heaviest item that can be placed.
+- **Should the scale stay shrunk when shrinking didn't help?** An important item that fits alone, but never beside the heavier ones, takes the scale down and is still left out. The alternative is to go back to a larger scale without it, which takes more attempts.
 - **What does "smaller" measure?** Here it's the size that's passed to the caller's drawing function, and not the number of cells. A long light word can cover more cells than a short heavy one.
 
 ## Rules that must always hold
