@@ -17,23 +17,24 @@ pub fn plain_cloud(
   options: Options,
   shape_of: fn(Int, Int, Int) -> Mask,
 ) -> Cloud {
-  order = List.filled_by(weights.size, item => Size(item)).sorted_by(item => -weights[item])
-  turns = order.map(item => {
+  (set_aside, kept) = plain_order(weights, silhouette, options, shape_of)
+  turns = kept.map(item => {
     first = options.rotations[rng.below(options.rotations.size)]
     others = options.rotations.filter(rotation => rotation != first)
     Turn { item, rotations: [first] + others, heading: Heading.random(edit rng) }
   })
 
-  var scale = options.max_size else max(min(silhouette.width, silhouette.height), options.min_size)
-  if cells_of(silhouette).is_empty() {
-    left_out = order.map(item => LeftOut { item, reason: :no_room })
-    return Cloud { placed: [], left_out, scale }
-  }
-
+  var scale = largest_scale(silhouette, options)
   loop {
-    var cloud = Cloud { placed: [], left_out: [], scale }, free = copy silhouette, is_good = true
+    left_out = set_aside.map(item => {
+      is_blank = not cells_of(silhouette).is_empty()
+        and options.rotations.all(angle => cells_of(shape_of(item, scale, angle)).is_empty())
+      LeftOut { item, reason: if is_blank { :blank } else { :no_room } }
+    })
+
+    var cloud = Cloud { placed: [], left_out, scale }, free = copy silhouette, is_good = true
     for rank, turn in turns {
-      size = plain_size(weights, turn.item, scale, options)
+      size = plain_size(weights, kept, turn.item, scale, options)
       match take_turn(turn, size, silhouette, free, shape_of) {
         :placed(placement) => {
           free = without(free, placement, options.padding)
@@ -45,7 +46,7 @@ pub fn plain_cloud(
             var smaller = scale
             while is_good and smaller > options.min_size {
               smaller = next_scale(smaller, options)
-              smaller_size = plain_size(weights, turn.item, smaller, options)
+              smaller_size = plain_size(weights, kept, turn.item, smaller, options)
               alone = take_turn(turn, smaller_size, silhouette, silhouette, shape_of)
               if alone is :placed(_) { is_good = false }
             }
@@ -59,13 +60,39 @@ pub fn plain_cloud(
   }
 }
 
+// Returns the items that are set aside, and then the others. Both have the heaviest first.
+pub fn plain_order(
+  weights: [F64],
+  silhouette: Mask,
+  options: Options,
+  shape_of: fn(Int, Int, Int) -> Mask,
+) -> (List<Size>, List<Size>) {
+  var scales: List<Int> = [largest_scale(silhouette, options)]
+  while scales[0] > options.min_size { scales.insert(0, next_scale(scales[0], options)) }
+
+  order = List.filled_by(weights.size, item => Size(item)).sorted_by(item => -weights[item])
+  first = order.find_where(item => scales.any(scale => {
+    options.rotations.any(
+      angle => not every_fit(silhouette, shape_of(item, scale, angle)).is_empty()
+    )
+  })) else order.size
+
+  (order[..first], order[first..])
+}
+
+fn largest_scale(silhouette: Mask, options: Options) -> Int {
+  options.max_size else max(min(silhouette.width, silhouette.height), options.min_size)
+}
+
 pub fn next_scale(scale: Int, options: Options) -> Int {
   max(scale * (100 - options.shrink_percent) / 100, options.min_size)
 }
 
-// The size that README.md gives an item.
-pub fn plain_size(weights: [F64], item: Int, scale: Int, options: Options) -> Int {
-  (weight, heaviest) = (weights[item], weights.max_by(weight => weight) else 0.0)
+// The size that README.md gives an item. `kept` has those that aren't set aside, and any other is
+// judged at the scale itself.
+pub fn plain_size(weights: [F64], kept: [Size], item: Size, scale: Int, options: Options) -> Int {
+  if not kept.has(item) { return scale }
+  (weight, heaviest) = (weights[item], weights[kept[0]])
   share = match options.growth {
     _ if heaviest == 0.0 => 1.0
     :linear => weight / heaviest

@@ -1,7 +1,7 @@
 // Checks the rules in NOTES.md on generated clouds, one cell at a time.
 import random
 import wordcloud { Cloud, Growth, Important, Item, Mask, Options, ShrinkPercent, arrange }
-import /layout/model { plain_cloud, plain_size }
+import /layout/model { plain_cloud, plain_order, plain_size }
 import /layout/plain { every_fit }
 import /layout/samples { cells_of }
 import ./shapes { Icon, draw, items_of }
@@ -72,8 +72,15 @@ fn Case.plain_cloud(self) -> Cloud {
   })
 }
 
-fn Case.size_of(self, item: Int, scale: Int) -> Int {
-  plain_size(@weights(), item, scale, @options())
+// The items that aren't set aside, with the heaviest first.
+fn Case.kept(self) -> List<Size> {
+  plain_order(@weights(), @silhouette(), @options(), (item, size, rotation) => {
+    draw(@weighted[item].0, size, rotation)
+  }).1
+}
+
+fn Case.size_of(self, kept: [Size], item: Size, scale: Int) -> Int {
+  plain_size(@weights(), kept, item, scale, @options())
 }
 
 fn Case.has_room(self, free: Mask, item: Int, size: Int) -> Bool {
@@ -101,12 +108,12 @@ test "items stay inside the silhouette, and clear of each other" (case: Case) {
 }
 
 test "each item is listed once, and its size follows its weight" (case: Case) {
-  cloud = case.cloud()
+  (cloud, kept) = (case.cloud(), case.kept())
   listed = cloud.placed.map(placed => placed.item) + cloud.left_out.map(left => left.item)
   expect listed.sorted() == List.filled_by(case.weighted.size, item => Size(item))
 
   for rank, placed in cloud.placed {
-    expect placed.size == case.size_of(placed.item, cloud.scale)
+    expect placed.size == case.size_of(kept, placed.item, cloud.scale)
     for later in cloud.placed[rank + 1..] {
       expect case.weighted[later.item].1 <= case.weighted[placed.item].1
       expect later.size <= placed.size
@@ -116,16 +123,15 @@ test "each item is listed once, and its size follows its weight" (case: Case) {
 
 test "an item is only left out if it had no room, and shrinking couldn't help" (case: Case) {
   (silhouette, cloud, min_size) = (case.silhouette(), case.cloud(), case.options().min_size)
-  order =
-    List.filled_by(case.weighted.size, item => item).sorted_by(item => -Int(case.weighted[item].1))
+  kept = case.kept()
   var taken = Set<(Int, Int)>()
-  for rank, item in order {
+  for rank, item in kept {
     if cloud.placed.first_where(placed => placed.item == item) is some(placed) {
       taken.extend(case.padded(cells_of(placed.mask, placed.x, placed.y)))
       continue
     }
 
-    size = case.size_of(item, cloud.scale)
+    size = case.size_of(kept, item, cloud.scale)
     free =
       Mask.of(case.width, case.height, (x, y) => silhouette.has(x, y) and not taken.has((x, y)))
     expect not case.has_room(free, item, size)

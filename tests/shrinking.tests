@@ -1,9 +1,9 @@
-// Checks when the scale shrinks, for items whose shape at one size says nothing about their shape
-// at another. A hollow icon can miss an obstacle that a smaller one hits, and a thin one can
-// vanish.
+// Checks when the scale shrinks and which items are set aside, for items whose shape at one size
+// says nothing about their shape at another. A hollow icon can miss an obstacle that a smaller one
+// hits, and a thin one can vanish.
 import random
-import wordcloud { Cloud, Growth, Item, Mask, Options, arrange }
-import /layout/model { next_scale, plain_cloud, plain_size }
+import wordcloud { Cloud, Growth, Important, Item, Mask, Options, arrange }
+import /layout/model { next_scale, plain_cloud, plain_order, plain_size }
 
 const room_side = 6
 const max_size = 16
@@ -63,16 +63,53 @@ fn Case.of(seed: u16) -> Case {
 
 fn Case.weights(self) -> List<F64> { @items.map(item => item.weight) }
 
+fn room() -> Mask { Mask.rectangle(room_side, room_side) }
+
 fn Case.cloud(self) -> Cloud {
   var rng = random.new(1)
-  arrange(@items, Mask.rectangle(room_side, room_side), edit rng, draw, @options)
+  arrange(@items, room(), edit rng, draw, @options)
+}
+
+fn Case.size_of(self, item: Size, scale: Int) -> Int {
+  (_, kept) = plain_order(@weights(), room(), @options, (other, size, angle) => {
+    draw(@items[other].value, size, angle)
+  })
+
+  plain_size(@weights(), kept, item, scale, @options)
+}
+
+// The sizes that the scale can have.
+fn Case.scales(self) -> List<Int> {
+  var scales: List<Int> = [max_size]
+  while scales[0] > @options.min_size { scales.insert(0, next_scale(scales[0], @options)) }
+  scales
+}
+
+// The same case, with any choice of important items.
+fn Case.with_any_importance(self) -> Case {
+  important = each(Important.above_min_size, :heaviest(0), :heaviest(1), :heaviest(2), :all)
+  Case { ..self, options: Options { ..@options, important } }
+}
+
+// Returns an item that can't be drawn, though it may fit at sizes that the scale never has.
+fn Case.misfit(self, edit rng: random.Rng) -> Fickle {
+  var fickle = Fickle.random(edit rng)
+  for scale in @scales() {
+    for edit look in fickle.looks[scale] {
+      if look.fits_alone() {
+        look = if rng.below(2) == 0 { :blank } else { :too_long }
+      }
+    }
+  }
+
+  fickle
 }
 
 // Whether the item would fit by itself at any of the scales that shrinking leads to from `scale`.
-fn Case.fits_below(self, item: Int, scale: Int) -> Bool {
+fn Case.fits_below(self, item: Size, scale: Int) -> Bool {
   if scale == @options.min_size { return false }
   next = next_scale(scale, @options)
-  looks = @items[item].value.looks[plain_size(@weights(), item, next, @options)]
+  looks = @items[item].value.looks[@size_of(item, next)]
   @options.rotations.any(angle => looks[angle].fits_alone()) or @fits_below(item, next)
 }
 
@@ -80,7 +117,7 @@ test "no important item is given up on while a smaller scale has room for it" (s
   case = Case.of(seed)
   cloud = case.cloud()
   for left in cloud.left_out {
-    size = plain_size(case.weights(), left.item, cloud.scale, case.options)
+    size = case.size_of(left.item, cloud.scale)
     if left.reason is :no_room
         and (case.options.important is :all or size > case.options.min_size) {
       expect not case.fits_below(left.item, cloud.scale)
@@ -92,10 +129,8 @@ test "an item that no smaller scale has room for costs the others nothing" (seed
   case = Case.of(seed)
   var without = copy case
   for index, edit item in without.items {
-    fits_at_first = case.items[index].value.looks[
-      plain_size(case.weights(), index, max_size, case.options)
-    ].any(look => look.fits_alone())
-
+    fits_at_first =
+      case.items[index].value.looks[case.size_of(index, max_size)].any(look => look.fits_alone())
     if not fits_at_first and not case.fits_below(index, max_size) {
       item.value.looks = List.filled(max_size + 1, [Look.blank, :blank])
     }
@@ -105,12 +140,56 @@ test "an item that no smaller scale has room for costs the others nothing" (seed
   expect cloud.scale == expected.scale and cloud.placed == expected.placed
 }
 
+test "heavier items that can't be drawn change nothing for the others" (seed: u16) {
+  case = Case.of(seed).with_any_importance()
+
+  // `indexes` says where each of the case's own items is in the longer list.
+  var rng = random.stream(seed, 1), items = copy case.items
+  var indexes = List.filled_by(items.size, index => Size(index))
+  for _ in 0..rng.between(1, 3) {
+    at = rng.between(0, items.size)
+    items.insert(at, Item { value: case.misfit(edit rng), weight: F64(rng.between(10, 99)) })
+    for edit index in indexes {
+      if index >= at { index += 1 }
+    }
+  }
+
+  var with_rng = copy rng, without_rng = copy rng
+  cloud = arrange(items, room(), edit with_rng, draw, case.options)
+  var expected = arrange(case.items, room(), edit without_rng, draw, case.options)
+  for edit placed in expected.placed { placed.item = indexes[placed.item] }
+  for edit left in expected.left_out { left.item = indexes[left.item] }
+
+  expect cloud.scale == expected.scale and cloud.placed == expected.placed
+  expect cloud.left_out[items.size - case.items.size..] == expected.left_out
+  expect with_rng.next() == without_rng.next()
+}
+
+test "an item that fits at just one scale and angle isn't set aside" (seed: u16, is_first: Bool) {
+  case = Case.of(seed).with_any_importance()
+  var rng = random.stream(seed, 1), rare = case.misfit(edit rng)
+  (scales, angles) = (case.scales(), case.options.rotations)
+  rare.looks[scales[rng.below(scales.size)]][angles[rng.below(angles.size)]] = :small
+
+  dot = Fickle { looks: List.filled(max_size + 1, [Look.small, :small]) }
+  var items: List<Item<Fickle>> = [
+    Item { value: dot, weight: 0.0 },
+    Item { value: rare, weight: 1.0 },
+  ]
+  if not is_first {
+    items.push(Item { value: case.misfit(edit rng), weight: 2.0 })
+  }
+
+  // The dot would have the full scale if it came first.
+  cloud = Case { ..case, items }.cloud()
+  expect cloud.placed.any(placed => placed.item == 0 and placed.size == case.options.min_size)
+}
+
 test "the cloud is the one that a plain layout gives" (seed: u16) {
-  case = Case.of(seed)
+  case = Case.of(seed).with_any_importance()
   var rng = random.new(1)
-  room = Mask.rectangle(room_side, room_side)
   expect case.cloud()
-    == plain_cloud(case.weights(), room, edit rng, case.options, (item, size, angle) => {
+    == plain_cloud(case.weights(), room(), edit rng, case.options, (item, size, angle) => {
       draw(case.items[item].value, size, angle)
     })
 }
