@@ -45,13 +45,34 @@ pub fn arrange_steady_shapes(
   options: Options,
 ) -> Cloud {
   spec weights = items.map(item => item.weight)
+  spec scales = cloud.scales_of(silhouette, options)
+  spec count = heaviest_first(weights).find_where(item => {
+    cloud.can_be_drawn(items[item].value, weights[item], scales, silhouette, options, paint)
+  }) else items.size
 
-  // An item is only left out if it's blank, or had no room at any angle when its turn came.
+  spec set_aside = heaviest_first(weights)[..count]
+  spec kept = heaviest_first(weights)[count..]
+
+  // The items before the first that can be drawn are left out, and the sizes are measured from it.
+  claim if succeeds {
+    result.leaves_out_first(set_aside) and result.has_sizes(kept, weights, options)
+  }
+
+  claim if succeeds {
+    every left in result.left_out[..count] {
+      value = items[left.item].value
+      cloud.is_set_aside_as(left.reason, value, result.scale, silhouette, options, paint)
+    }
+  }
+
+  claim if succeeds and kept.is_empty() { result.scale == cloud.first_scale(silhouette, options) }
+
+  // Any other item is only left out if it's blank, or had no room at any angle when its turn came.
   claim if succeeds {
     every left in result.left_out {
-      every rank, item in heaviest_first(weights) {
+      every rank, item in kept {
         if item == left.item {
-          size = cloud.size_at(rank, heaviest_first(weights), weights, result.scale, options)
+          size = cloud.size_at(rank, kept, weights, result.scale, options)
           earlier = cloud.placed_before(item, result.placed, weights)
           cloud.had_no_room(
             left.reason,
@@ -70,15 +91,15 @@ pub fn arrange_steady_shapes(
   // An important item isn't left out while a smaller scale has room for it.
   claim if succeeds and result.scale > options.min_size {
     every left in result.left_out {
-      every rank, item in heaviest_first(weights) {
+      every rank, item in kept {
         if item == left.item
             and left.reason is :no_room
-            and cloud.matters(rank, heaviest_first(weights), weights, result.scale, options) {
+            and cloud.matters(rank, kept, weights, result.scale, options) {
           cloud.never_fits(
             items[item].value,
             weights[item],
-            weights[heaviest_first(weights)[0]],
-            cloud.scales_of(silhouette, options),
+            weights[kept[0]],
+            scales,
             result.scale,
             silhouette,
             options,

@@ -34,7 +34,8 @@ BadWeight is Shown {
 }
 
 // Arranges the items on the occupied cells of `silhouette`. The result refers to each item by its
-// index in `items`.
+// index in `items`. Sizes are measured from the heaviest item that can be drawn, and the items
+// before it are left out with no effect on the rest.
 //
 // `shape_of` returns the cells that a value occupies at a size, when it's turned by one of
 // `options.rotations`. It may be called many times for one item. If it fails, so does this call.
@@ -67,10 +68,15 @@ pub fn arrange<T, E>(
   // A heavier item is never drawn smaller than a lighter one.
   claim if succeeds { result.sizes_follow(item_weights) }
 
-  // The items are taken heaviest first, and each has the size that its weight gives it.
+  // The items are taken heaviest first. Those that are set aside are left out, and each of the rest
+  // has the size that its weight gives it among them. proved.stet says which are set aside.
   claim if succeeds { result.is_in_order(item_weights) }
   claim if succeeds {
-    result.has_sizes(sizing.heaviest_first(item_weights), item_weights, options)
+    order = sizing.heaviest_first(item_weights)
+    any count in 0..=items.size {
+      result.leaves_out_first(order[..count])
+        and result.has_sizes(order[count..], item_weights, options)
+    }
   }
 
   // The scale never grows, and never falls below the minimum size.

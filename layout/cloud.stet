@@ -1,5 +1,5 @@
 // Places the items in order of weight, and starts again at a smaller scale if an important one
-// fails.
+// fails. The items before the first one that can be drawn are set aside, and take no part in that.
 
 part terms, lemmas/cloud
 
@@ -8,12 +8,13 @@ import ./board { Board, Placement, are_apart, are_inside, are_spaced, has_room }
 import ./mask { Mask }
 import ./search { Route }
 import ./sizing {
-  Growth, ItemSize, goes_before, heaviest_first, is_ranking, size_by_formula, size_of, sizes_of,
+  Growth, ItemSize, goes_before, heaviest_first, is_ranked, size_by_formula, size_of, sizes_of,
 }
 import ./spiral { Heading }
 
 // The items that the scale shrinks to make room for. With `above_min_size`, only items that are
-// already as small as they can be go without room. `heaviest(0)` never shrinks.
+// already as small as they can be go without room. `heaviest` counts from the first item that can
+// be drawn, and `heaviest(0)` never shrinks.
 pub type Important = above_min_size | heaviest(Size) | all
 
 pub type ShrinkPercent = Int where 1 <= it <= 99
@@ -21,8 +22,8 @@ pub type ShrinkPercent = Int where 1 <= it <= 99
 pub data Options {
   // No item is drawn smaller than this.
   min_size: ItemSize = 8,
-  // The heaviest item's size before any shrinking. By default it's the silhouette's shorter side,
-  // or `min_size` if that's more.
+  // The scale before any shrinking. By default it's the silhouette's shorter side, or `min_size` if
+  // that's more.
   max_size: ItemSize? = none,
   growth: Growth = :square_root,
   // The angles that are passed to the drawing function. Each item tries a random one first, and
@@ -40,7 +41,8 @@ pub data Options {
 pub type Reason = no_room | blank
 pub data LeftOut { item: Size, reason: Reason }
 
-// Both lists have the heaviest item first. `scale` is the size that the heaviest item was given.
+// Both lists have the heaviest item first. `scale` is the size that was given to the heaviest item
+// that can be drawn, or the first scale if none can.
 pub data Cloud { placed: List<Placement>, left_out: List<LeftOut>, scale: ItemSize }
 
 // An item's random choices.
@@ -54,19 +56,21 @@ fn Choices.random(rotations: [Int], edit rng: random.Rng) -> Choices {
   Choices { rotations: order, heading: Heading.random(edit rng) }
 }
 
-// What stays the same from one attempt to the next. `order` and `choices` have the heaviest item
-// first.
+// What stays the same from one attempt to the next. `order` and `choices` are for the items that
+// haven't been set aside, with the heaviest first.
 type Job {
   weights: [F64],
   silhouette: read Mask,
   options: read Options,
-  route: Route,
+  route: read Route,
   scales: [ItemSize],
-  order: List<Size>,
+  order: [Size],
   choices: List<Choices>,
 }
-  claim every scale in @scales { scale >= @options.min_size }
-  claim is_ranking(@order, @weights)
+  claim @scales.last() == @options.min_size
+  claim every scale in @scales { @options.min_size <= scale <= @scales[0] }
+  claim every at in 1..@scales.size { @scales[at] < @scales[at - 1] }
+  claim is_ranked(@order, @weights)
   claim @silhouette.is_within(@route.bounds)
   claim not @silhouette.is_blank() and @choices.size == @order.size
   claim every choice in @choices {
@@ -98,47 +102,40 @@ pub fn lay_out<E>(
   }
 
   claim if succeeds { result.is_in_order(weights) }
-  claim if succeeds { result.has_sizes(heaviest_first(weights), weights, options) }
-
-  // An item is only left out if it's blank, or had no room at any angle when its turn came.
   claim if succeeds {
-    every left in result.left_out {
-      every rank, item in heaviest_first(weights) {
-        if item == left.item {
-          had_no_room(
-            left.reason,
-            item,
-            size_at(rank, heaviest_first(weights), weights, result.scale, options),
-            placed_before(item, result.placed, weights),
-            silhouette,
-            options,
-            shape_of,
-          )
-        }
-      }
+    any count in 0..=weights.size {
+      result.leaves_out_first(heaviest_first(weights)[..count])
+        and result.has_sizes(heaviest_first(weights)[count..], weights, options)
     }
   }
 
-  // An important item isn't left out while a smaller scale has room for it.
-  claim if succeeds and result.scale > options.min_size {
-    every left in result.left_out {
-      every rank, item in heaviest_first(weights) {
-        if item == left.item
-            and left.reason is :no_room
-            and matters(rank, heaviest_first(weights), weights, result.scale, options) {
-          never_fits(
-            item,
-            weights[item],
-            weights[heaviest_first(weights)[0]],
-            scales_of(silhouette, options),
-            result.scale,
-            silhouette,
-            options,
-            shape_of,
-          )
-        }
-      }
-    }
+  // The items that are set aside are just those before the first that can be drawn.
+  claim if succeeds {
+    order = heaviest_first(weights)
+    count = set_aside_count(weights, silhouette, options, shape_of)
+    result.leaves_out_first(order[..count])
+      and result.has_sizes(order[count..], weights, options)
+      and (every left in result.left_out[..count] {
+        is_set_aside_as(left.reason, left.item, result.scale, silhouette, options, shape_of)
+      })
+      and (count < order.size or result.scale == first_scale(silhouette, options))
+  }
+
+  claim if succeeds {
+    kept = heaviest_first(weights)[set_aside_count(weights, silhouette, options, shape_of)..]
+    result.had_no_room_for(kept, weights, silhouette, options, shape_of)
+  }
+
+  claim if succeeds {
+    kept = heaviest_first(weights)[set_aside_count(weights, silhouette, options, shape_of)..]
+    result.shrank_enough(
+      kept,
+      weights,
+      scales_of(silhouette, options),
+      silhouette,
+      options,
+      shape_of,
+    )
   }
 
   claim if succeeds {
@@ -146,22 +143,42 @@ pub fn lay_out<E>(
   }
 
   order = heaviest_first(weights)
-  choices = order.map(_ => Choices.random(options.rotations, edit rng))
   scales = scales_of(silhouette, options)
   route = Route.of(silhouette) else {
     left_out = order.map(item => LeftOut { item, reason: :no_room })
     return Cloud { placed: [], left_out, scale: scales[0] }
   }
 
-  job = Job { weights, silhouette, options, route, scales, order, choices }
-  var hopeless = Set<Size>()
-  for at, scale in scales {
-    invariant at < scales.size and job.are_hopeless(hopeless, scales[at], shape_of)
+  // The heaviest item can nearly always be drawn, and the first attempt shows that at no cost. So
+  // nothing is set aside until a job has given up, and then its random numbers are taken back.
+  unspent = copy rng
+  var first = 0
+  loop {
+    decreases order.size - first
 
-    if job.attempt(scale, edit hopeless, shape_of) is some(cloud) { return cloud }
+    choices = order[first..].map(_ => Choices.random(options.rotations, edit rng))
+    job = Job { weights, silhouette, options, route, scales, order: order[first..], choices }
+    if job.run(shape_of) is some(cloud) {
+      set_aside = leave_out(order[..first], cloud.scale, options.rotations, shape_of)
+      return Cloud { ..cloud, left_out: set_aside + cloud.left_out }
+    }
+
+    first += job.next_that_can_be_drawn(shape_of)
+    rng = unspent
   }
+}
 
-  panic("the smallest scale always gives a cloud")
+// Lists items that are set aside, each with the reason that its shape at `scale` gives.
+fn leave_out<E>(
+  items: [Size],
+  scale: ItemSize,
+  rotations: [Int],
+  shape_of: fn(Size, ItemSize, Int) -> Mask fails E,
+) -> List<LeftOut> fails E {
+  items.map(item => {
+    is_blank = rotations.all(rotation => shape_of(item, scale, rotation).count() == 0)
+    LeftOut { item, reason: if is_blank { :blank } else { :no_room } }
+  })
 }
 
 // Returns the scales to try, from the first down to the minimum size.
@@ -197,60 +214,75 @@ fn shrunk(scale: ItemSize, options: Options) -> ItemSize {
   max(scale - step, options.min_size)
 }
 
-// Lays out all the items at one scale. Returns none as soon as it's clear that the scale must
-// shrink. `hopeless` has the ranks of the items that are known not to be worth shrinking for, since
+// Shrinks the scale until an attempt succeeds. Returns none if the first item can't be drawn.
+fn Job.run<E>(self, shape_of: fn(Size, ItemSize, Int) -> Mask fails E) -> Cloud? fails E {
+  var hopeless = Set<Size>()
+  for at, scale in @scales {
+    invariant at < @scales.size and @are_hopeless(hopeless, @scales[at], shape_of)
+
+    match @attempt(scale, edit hopeless, shape_of) {
+      :done(cloud) => return cloud
+      :first_cannot_be_drawn => return none
+      :must_shrink => {}
+    }
+  }
+
+  panic("the smallest scale never has to shrink")
+}
+
+// Returns the rank of the first item after the heaviest that can be drawn, or else the number of
+// items. Each is judged as if it were the heaviest, so that its size is the scale.
+fn Job.next_that_can_be_drawn<E>(self, shape_of: fn(Size, ItemSize, Int) -> Mask fails E) -> Size
+    fails E {
+  for rank in 1..@order.size {
+    if not @is_hopeless(rank, @weights[@order[rank]], @scales[0], shape_of) { return rank }
+  }
+
+  @order.size
+}
+
+type Attempt = done(Cloud) | must_shrink | first_cannot_be_drawn
+
+// Lays out all the items at one scale, and stops as soon as it's clear that this can't be the
+// cloud. `hopeless` has the ranks of the items that are known not to be worth shrinking for, since
 // finding that out means drawing one at every smaller scale.
 fn Job.attempt<E>(
   self,
   scale: ItemSize,
   edit hopeless: Set<Size>,
   shape_of: fn(Size, ItemSize, Int) -> Mask fails E,
-) -> Cloud? fails E {
-  claim if succeeds and result is some(cloud) {
-    cloud.lists_each_once(@weights.size) and cloud.sizes_follow(@weights)
+) -> Attempt fails E {
+  claim if succeeds and result is :done(cloud) {
+    cloud.lists_just(@order, @weights.size) and cloud.sizes_follow(@weights)
   }
 
   // The smallest scale always gives a cloud, so the shrinking comes to an end.
-  claim if succeeds and result is none { scale > @options.min_size }
+  claim if succeeds and result is :must_shrink { scale > @options.min_size }
 
-  claim if succeeds and result is some(cloud) {
+  claim if succeeds and result is :done(cloud) {
     are_apart(cloud.placed) and are_inside(cloud.placed, @silhouette)
   }
 
-  claim if succeeds and result is some(cloud) { are_spaced(cloud.placed, @options.padding) }
-  claim if succeeds and result is some(cloud) {
+  claim if succeeds and result is :done(cloud) { are_spaced(cloud.placed, @options.padding) }
+  claim if succeeds and result is :done(cloud) {
     every placed in cloud.placed { is_as_drawn(placed, @options.rotations, shape_of) }
   }
 
-  claim if succeeds and result is some(cloud) {
+  claim if succeeds and result is :done(cloud) {
     cloud.scale == scale
       and cloud.is_in_order(@weights)
       and cloud.has_sizes(@order, @weights, @options)
   }
 
-  claim if succeeds and result is some(cloud) {
-    every left in cloud.left_out {
-      every rank, item in @order {
-        if item == left.item {
-          had_no_room(
-            left.reason,
-            item,
-            size_at(rank, @order, @weights, scale, @options),
-            placed_before(item, cloud.placed, @weights),
-            @silhouette,
-            @options,
-            shape_of,
-          )
-        }
-      }
-    }
+  claim if succeeds and result is :done(cloud) {
+    cloud.had_no_room_for(@order, @weights, @silhouette, @options, shape_of)
   }
 
   claim if succeeds and @are_hopeless(old hopeless, scale, shape_of) {
     @are_hopeless(hopeless, scale, shape_of)
   }
 
-  claim if succeeds and result is some(cloud) and scale > @options.min_size {
+  claim if succeeds and result is :done(cloud) and scale > @options.min_size {
     every left in cloud.left_out {
       every rank, item in @order {
         if item == left.item
@@ -357,16 +389,24 @@ fn Job.attempt<E>(
     )
     prove had_no_room(reason, item, size, board.placed, @silhouette, @options, shape_of)
     prove is_important(rank, size, @options) == matters(rank, @order, @weights, scale, @options)
-    wants_room = reason is :no_room and is_important(rank, size, @options)
-    if wants_room and scale > @options.min_size and not hopeless.has(rank) {
-      if not @is_hopeless(rank, scale, shape_of) { return none }
-      hopeless.add(rank)
+    wants_room =
+      reason is :no_room and is_important(rank, size, @options) and scale > @options.min_size
+
+    // Important or not, the first item has to fit at some scale, since it sets the others' sizes.
+    is_first_try = rank == 0 and scale == @scales[0]
+    if is_first_try or (wants_room and not hopeless.has(rank)) {
+      if @is_hopeless(rank, @weights[@order[0]], scale - 1, shape_of) {
+        if is_first_try { return :first_cannot_be_drawn }
+        hopeless.add(rank)
+      } else if wants_room {
+        return :must_shrink
+      }
     }
 
     left_out.push(LeftOut { item, reason })
   }
 
-  Cloud { placed: board.placed, left_out, scale }
+  :done(Cloud { placed: board.placed, left_out, scale })
 }
 
 fn is_important(rank: Size, size: ItemSize, options: Options) -> Bool {
@@ -377,8 +417,9 @@ fn is_important(rank: Size, size: ItemSize, options: Options) -> Bool {
   }
 }
 
-// Whether no smaller scale has room for an item, even with the silhouette to itself. Shrinking for
-// it would only flatten the rest of the cloud, as one long sentence among survey answers would.
+// Whether no scale up to `largest` has room for an item, even with the silhouette to itself, when
+// sizes are measured from the weight `heaviest`. Shrinking for such an item would only flatten the
+// rest of the cloud, as one long sentence among survey answers would.
 //
 // No one size can answer that, since a hollow shape may clear an obstacle that a smaller one hits,
 // and a thin one may vanish. The smallest comes first, as it's quick to draw and nearly always
@@ -386,13 +427,14 @@ fn is_important(rank: Size, size: ItemSize, options: Options) -> Bool {
 fn Job.is_hopeless<E>(
   self,
   rank: Size,
-  scale: ItemSize,
+  heaviest: F64,
+  largest: Int,
   shape_of: fn(Size, ItemSize, Int) -> Mask fails E,
 ) -> Bool fails E {
   proved require rank < @order.size
-  claim if succeeds { result == @never_fits(rank, scale, shape_of) }
+  claim if succeeds { result == @never_fits(rank, heaviest, largest + 1, shape_of) }
 
-  (item, weight, heaviest) = (@order[rank], @weights[@order[rank]], @weights[@order[0]])
+  (item, weight) = (@order[rank], @weights[@order[rank]])
   var alone = Board.new(@silhouette, 0), last_size: ItemSize? = none
   for at, smaller in reverse @scales {
     invariant alone.placed.is_empty() and alone.silhouette == @silhouette and alone.padding == 0
@@ -402,11 +444,11 @@ fn Job.is_hopeless<E>(
 
     invariant every done in @scales[at..] {
       size = size_by_formula(weight, heaviest, @options.growth, done, @options.min_size, done)
-      done >= scale or fits_nowhere(item, size, @options.rotations, @silhouette, [], 0, shape_of)
+      done > largest or fits_nowhere(item, size, @options.rotations, @silhouette, [], 0, shape_of)
     }
 
     size = size_of(weight, heaviest, @options.growth, smaller, @options.min_size, smaller)
-    if smaller >= scale or size == last_size { continue }
+    if smaller > largest or size == last_size { continue }
 
     reason = place_item(edit alone, @route, item, size, @choices[rank], shape_of)
     proof same_angles(

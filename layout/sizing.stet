@@ -93,11 +93,15 @@ pub spec fn goes_before(a: Int, b: Int, weights: [F64]) -> Bool {
 // does.
 pub spec fn is_ranking(order: [Size], weights: [F64]) -> Bool {
   order.size == weights.size
-    and (every item in order { item < weights.size })
     and (every item in 0..weights.size { order.count(listed => listed == item) == 1 })
-    and every j in 0..order.size {
-      every i in 0..j { goes_before(order[i], order[j], weights) }
-    }
+    and is_ranked(order, weights)
+}
+
+// Whether `order` has some of the indexes of `weights`, in the order of their turns.
+pub spec fn is_ranked(order: [Size], weights: [F64]) -> Bool {
+  (every item in order { item < weights.size }) and every j in 0..order.size {
+    every i in 0..j { goes_before(order[i], order[j], weights) }
+  }
 }
 
 // README.md's formula for a size, kept between `min_size` and `limit`.

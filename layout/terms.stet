@@ -8,6 +8,18 @@ pub spec fn Cloud.lists_each_once(self, count: Int) -> Bool {
     and every item in 0..count { times_listed(item, @placed, @left_out) == 1 }
 }
 
+// The cloud lists the items in `order`, and no others of the `count` that there are.
+spec fn Cloud.lists_just(self, order: [Size], count: Int) -> Bool {
+  @placed.size + @left_out.size == order.size and every item in 0..count {
+    times_listed(item, @placed, @left_out) == order.count(listed => listed == item)
+  }
+}
+
+// These items come first in `left_out`.
+pub spec fn Cloud.leaves_out_first(self, items: [Size]) -> Bool {
+  items.size <= @left_out.size and every at, item in items { @left_out[at].item == item }
+}
+
 spec fn times_listed(item: Int, placed: [Placement], left_out: [LeftOut]) -> Int {
   placed.count(placement => placement.item == item) + left_out.count(left => left.item == item)
 }
@@ -118,7 +130,7 @@ pub spec fn never_fits<T, E>(
   weight: F64,
   heaviest: F64,
   scales: [ItemSize],
-  scale: ItemSize,
+  scale: Int,
   silhouette: Mask,
   options: Options,
   shape_of: fn(T, ItemSize, Int) -> Mask fails E,
@@ -131,15 +143,112 @@ pub spec fn never_fits<T, E>(
   }
 }
 
+// Whether the item fits by itself at one of the `scales`, at the size that it would have there if
+// it were the heaviest.
+pub spec fn can_be_drawn<T, E>(
+  value: T,
+  weight: F64,
+  scales: [ItemSize],
+  silhouette: Mask,
+  options: Options,
+  shape_of: fn(T, ItemSize, Int) -> Mask fails E,
+) -> Bool {
+  not scales.is_empty()
+    and not never_fits(value, weight, weight, scales, scales[0] + 1, silhouette, options, shape_of)
+}
+
+// How many items come before the first one that can be drawn.
+pub spec fn set_aside_count<E>(
+  weights: [F64],
+  silhouette: Mask,
+  options: Options,
+  shape_of: fn(Size, ItemSize, Int) -> Mask fails E,
+) -> Int {
+  require every weight in weights { weight.is_finite() }
+
+  scales = scales_of(silhouette, options)
+  heaviest_first(weights).find_where(item => {
+    can_be_drawn(item, weights[item], scales, silhouette, options, shape_of)
+  }) else weights.size
+}
+
+// A set-aside item is listed as blank just if it has no cells at any angle at the cloud's scale,
+// and the silhouette has some.
+pub spec fn is_set_aside_as<T, E>(
+  reason: Reason,
+  value: T,
+  scale: ItemSize,
+  silhouette: Mask,
+  options: Options,
+  shape_of: fn(T, ItemSize, Int) -> Mask fails E,
+) -> Bool {
+  (reason is :blank)
+    == (not silhouette.is_blank() and is_always_blank(value, scale, options.rotations, shape_of))
+}
+
+// An item in `order` is only left out if it's blank, or had no room at any angle when its turn
+// came.
+pub spec fn Cloud.had_no_room_for<E>(
+  self,
+  order: [Size],
+  weights: [F64],
+  silhouette: Mask,
+  options: Options,
+  shape_of: fn(Size, ItemSize, Int) -> Mask fails E,
+) -> Bool {
+  require every item in order { item < weights.size }
+
+  every left in @left_out {
+    every rank, item in order {
+      if item == left.item {
+        had_no_room(
+          left.reason,
+          item,
+          size_at(rank, order, weights, @scale, options),
+          placed_before(item, @placed, weights),
+          silhouette,
+          options,
+          shape_of,
+        )
+      }
+    }
+  }
+}
+
+// An important item in `order` isn't left out while a smaller scale has room for it.
+pub spec fn Cloud.shrank_enough<E>(
+  self,
+  order: [Size],
+  weights: [F64],
+  scales: [ItemSize],
+  silhouette: Mask,
+  options: Options,
+  shape_of: fn(Size, ItemSize, Int) -> Mask fails E,
+) -> Bool {
+  require every item in order { item < weights.size }
+
+  @scale <= options.min_size or every left in @left_out {
+    every rank, item in order {
+      if item == left.item
+          and left.reason is :no_room
+          and matters(rank, order, weights, @scale, options) {
+        (weight, heaviest) = (weights[item], weights[order[0]])
+        never_fits(item, weight, heaviest, scales, @scale, silhouette, options, shape_of)
+      }
+    }
+  }
+}
+
 spec fn Job.never_fits<E>(
   self,
   rank: Int,
-  scale: ItemSize,
+  heaviest: F64,
+  scale: Int,
   shape_of: fn(Size, ItemSize, Int) -> Mask fails E,
 ) -> Bool {
   require 0 <= rank < @order.size
 
-  (item, weight, heaviest) = (@order[rank], @weights[@order[rank]], @weights[@order[0]])
+  (item, weight) = (@order[rank], @weights[@order[rank]])
   never_fits(item, weight, heaviest, @scales, scale, @silhouette, @options, shape_of)
 }
 
@@ -150,7 +259,7 @@ spec fn Job.are_hopeless<E>(
   shape_of: fn(Size, ItemSize, Int) -> Mask fails E,
 ) -> Bool {
   every rank in 0..@order.size {
-    if ranks.has(rank) { @never_fits(rank, scale, shape_of) }
+    if ranks.has(rank) { @never_fits(rank, @weights[@order[0]], scale, shape_of) }
   }
 }
 

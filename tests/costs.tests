@@ -58,3 +58,10 @@ test "the memory that padding takes follows the silhouette's area, whatever its 
   cloud = cloud_within(Limits { memory: 16 << 20 }, [:square, :square], room, options)
   expect cloud.placed.size == if options.padding < long / 2 { 2 } else { 1 }
 }
+
+test "thousands of items that are set aside don't each start a layout" {
+  icons = List.filled(5_000, Icon.nothing) + [Icon.square]
+  options = Options { min_size: 4, max_size: 6 }
+  cloud = cloud_within(Limits { cpu: :total(200ms) }, icons, Mask.rectangle(9, 9), options)
+  expect cloud.placed.size == 1 and cloud.left_out.size == 5_000
+}

@@ -91,3 +91,45 @@ test "if no item can be drawn, all are left out at the first scale" (seed: u16) 
 test "a bad weight is refused on an item that would be set aside" (seed: u16) {
   expect cloud_of([(:square, 10.0), (:space, F64.infinity())], seed) fails BadWeight { item: 1 }
 }
+
+test "a set-aside item's reason goes by its shape at the cloud's scale" {
+  (has_cells_from, reason) = each((29, Reason.blank), (28, Reason.no_room))
+  var rng = random.new(1)
+  cloud = arrange(
+    [Item { value: Shape.bar, weight: 9.0 }, Item { value: Shape.square, weight: 1.0 }],
+    Mask.rectangle(30, 30),
+    edit rng,
+    (shape, size, rotation) => {
+      draw(if shape is :bar and size < has_cells_from { :space } else { shape }, size, rotation)
+    },
+    Options { ..usual(), max_size: 40, shrink_percent: 10 },
+  )
+
+  expect cloud.scale == 28 and reasons_in(cloud) == [(0, reason)]
+}
+
+test "a cloud with nothing to draw takes no random numbers" {
+  side = each(0, 100)
+  var rng = random.new(1), unused = random.new(1)
+  items = [Item { value: Shape.space, weight: 3.0 }, Item { value: Shape.bar, weight: 2.0 }]
+  _ = arrange(items, Mask.rectangle(side, side), edit rng, draw, usual())
+  expect rng.next() == unused.next()
+}
+
+test "finding that the heaviest item can be drawn takes no drawings of its own" {
+  // When the square doesn't fit, it's drawn at the minimum size to see whether shrinking will help.
+  (side, sizes): (Size, List<Int>) = each((40, [40]), (32, [40, 4, 36, 4, 32]))
+  var rng = random.new(1), drawn = List<Int>()
+  _ = arrange(
+    [Item { value: Shape.square, weight: 1.0 }],
+    Mask.rectangle(side, side),
+    edit rng,
+    (shape, size, rotation) => {
+      drawn.push(size)
+      draw(shape, size, rotation)
+    },
+    Options { ..usual(), max_size: 40, shrink_percent: 10 },
+  )
+
+  expect drawn == sizes
+}
