@@ -13,6 +13,7 @@ pub type Bounds = mask.Bounds
 pub type Cloud = cloud.Cloud
 pub type Growth = sizing.Growth
 pub type Important = cloud.Important
+pub type Item<T> = cloud.Item<T>
 pub type ItemSize = sizing.ItemSize
 pub type LeftOut = cloud.LeftOut
 pub type Mask = mask.Mask
@@ -20,9 +21,6 @@ pub type Options = cloud.Options
 pub type Placement = board.Placement
 pub type Reason = cloud.Reason
 pub type ShrinkPercent = cloud.ShrinkPercent
-
-// `value` is whatever your drawing function needs, such as a word or the name of an icon.
-pub data Item<T> { value: T, weight: F64 }
 
 // The item at this index has a weight that's negative, infinite or NaN.
 pub data BadWeight { item: Size }
@@ -69,7 +67,7 @@ pub fn arrange<T, E>(
   claim if succeeds { result.sizes_follow(item_weights) }
 
   // The items are taken heaviest first. Those that are set aside are left out, and each of the rest
-  // has the size that its weight gives it among them. proved.stet says which are set aside.
+  // has the size that its weight gives it among them.
   claim if succeeds { result.is_in_order(item_weights) }
   claim if succeeds {
     order = sizing.heaviest_first(item_weights)
@@ -79,13 +77,40 @@ pub fn arrange<T, E>(
     }
   }
 
+  // The items that are set aside are just those before the first one that can be drawn.
+  claim if succeeds {
+    order = sizing.heaviest_first(item_weights)
+    count = cloud.set_aside_count(items, item_weights, silhouette, options, shape_of)
+    result.leaves_out_first(order[..count])
+      and result.has_sizes(order[count..], item_weights, options)
+      and (every left in result.left_out[..count] {
+        value = items[left.item].value
+        cloud.is_set_aside_as(left.reason, value, result.scale, silhouette, options, shape_of)
+      })
+      and (count < items.size or result.scale == cloud.first_scale(silhouette, options))
+  }
+
+  // Any other item is only left out if it's blank, or had no room at any angle when its turn came.
+  claim if succeeds {
+    count = cloud.set_aside_count(items, item_weights, silhouette, options, shape_of)
+    kept = sizing.heaviest_first(item_weights)[count..]
+    result.had_no_room_for(kept, items, item_weights, silhouette, options, shape_of)
+  }
+
+  // An important item isn't left out while a smaller scale has room for it.
+  claim if succeeds {
+    count = cloud.set_aside_count(items, item_weights, silhouette, options, shape_of)
+    kept = sizing.heaviest_first(item_weights)[count..]
+    scales = cloud.scales_of(silhouette, options)
+    result.shrank_enough(kept, items, item_weights, scales, silhouette, options, shape_of)
+  }
+
   // The scale never grows, and never falls below the minimum size.
   claim if succeeds {
     options.min_size <= result.scale <= cloud.first_scale(silhouette, options)
   }
 
-  // Every item is either placed once or listed as left out. proved.stet has the claims about when
-  // an item may be left out.
+  // Every item is either placed once or listed as left out.
   claim if succeeds { result.lists_each_once(items.size) }
 
   // Bad weights are refused, and nothing else is, if `shape_of` doesn't fail with a BadWeight.
@@ -96,7 +121,5 @@ pub fn arrange<T, E>(
   }
 
   weights = items.map(item => item.weight)
-  cloud.lay_out(weights, silhouette, edit rng, options, (item, size, rotation) => {
-    shape_of(items[item].value, size, rotation)
-  })
+  cloud.lay_out(items, weights, silhouette, edit rng, options, shape_of)
 }

@@ -12,6 +12,9 @@ import ./sizing {
 }
 import ./spiral { Heading }
 
+// `value` is whatever your drawing function needs, such as a word or the name of an icon.
+pub data Item<T> { value: T, weight: F64 }
+
 // The items that the scale shrinks to make room for. With `above_min_size`, only items that are
 // already as small as they can be go without room. `heaviest` counts from the first item that can
 // be drawn, and `heaviest(0)` never shrinks.
@@ -58,7 +61,8 @@ fn Choices.random(rotations: [Int], edit rng: random.Rng) -> Choices {
 
 // What stays the same from one attempt to the next. `order` and `choices` are for the items that
 // haven't been set aside, with the heaviest first.
-type Job {
+type Job<T> {
+  items: [Item<T>],
   weights: [F64],
   silhouette: read Mask,
   options: read Options,
@@ -70,7 +74,7 @@ type Job {
   claim @scales.last() == @options.min_size
   claim every scale in @scales { @options.min_size <= scale <= @scales[0] }
   claim every at in 1..@scales.size { @scales[at] < @scales[at - 1] }
-  claim is_ranked(@order, @weights)
+  claim @items.size == @weights.size and is_ranked(@order, @weights)
   claim @silhouette.is_within(@route.bounds)
   claim not @silhouette.is_blank() and @choices.size == @order.size
   claim every choice in @choices {
@@ -79,15 +83,16 @@ type Job {
     }
   }
 
-// The weights are finite and not negative. `shape_of` gets an item's index, a size and a rotation.
-pub fn lay_out<E>(
+// `weights` has the weight of each item, which is finite and not negative.
+pub fn lay_out<T, E>(
+  items: [Item<T>],
   weights: [F64],
   silhouette: Mask,
   edit rng: random.Rng,
   options: Options,
-  shape_of: fn(Size, ItemSize, Int) -> Mask fails E,
+  shape_of: fn(T, ItemSize, Int) -> Mask fails E,
 ) -> Cloud fails E {
-  require every weight in weights { weight.is_finite() }
+  require items.size == weights.size, every weight in weights { weight.is_finite() }
   claim if succeeds {
     result.lists_each_once(weights.size) and result.sizes_follow(weights)
   }
@@ -98,7 +103,7 @@ pub fn lay_out<E>(
 
   claim if succeeds { are_spaced(result.placed, options.padding) }
   claim if succeeds {
-    every placed in result.placed { is_as_drawn(placed, options.rotations, shape_of) }
+    every placed in result.placed { is_as_drawn(placed, items, options.rotations, shape_of) }
   }
 
   claim if succeeds { result.is_in_order(weights) }
@@ -112,24 +117,32 @@ pub fn lay_out<E>(
   // The items that are set aside are just those before the first that can be drawn.
   claim if succeeds {
     order = heaviest_first(weights)
-    count = set_aside_count(weights, silhouette, options, shape_of)
+    count = set_aside_count(items, weights, silhouette, options, shape_of)
     result.leaves_out_first(order[..count])
       and result.has_sizes(order[count..], weights, options)
       and (every left in result.left_out[..count] {
-        is_set_aside_as(left.reason, left.item, result.scale, silhouette, options, shape_of)
+        is_set_aside_as(
+          left.reason,
+          items[left.item].value,
+          result.scale,
+          silhouette,
+          options,
+          shape_of,
+        )
       })
       and (count < order.size or result.scale == first_scale(silhouette, options))
   }
 
   claim if succeeds {
-    kept = heaviest_first(weights)[set_aside_count(weights, silhouette, options, shape_of)..]
-    result.had_no_room_for(kept, weights, silhouette, options, shape_of)
+    kept = heaviest_first(weights)[set_aside_count(items, weights, silhouette, options, shape_of)..]
+    result.had_no_room_for(kept, items, weights, silhouette, options, shape_of)
   }
 
   claim if succeeds {
-    kept = heaviest_first(weights)[set_aside_count(weights, silhouette, options, shape_of)..]
+    kept = heaviest_first(weights)[set_aside_count(items, weights, silhouette, options, shape_of)..]
     result.shrank_enough(
       kept,
+      items,
       weights,
       scales_of(silhouette, options),
       silhouette,
@@ -157,9 +170,9 @@ pub fn lay_out<E>(
     decreases order.size - first
 
     choices = order[first..].map(_ => Choices.random(options.rotations, edit rng))
-    job = Job { weights, silhouette, options, route, scales, order: order[first..], choices }
+    job = Job { items, weights, silhouette, options, route, scales, order: order[first..], choices }
     if job.run(shape_of) is some(cloud) {
-      set_aside = leave_out(order[..first], cloud.scale, options.rotations, shape_of)
+      set_aside = leave_out(order[..first], items, cloud.scale, options.rotations, shape_of)
       return Cloud { ..cloud, left_out: set_aside + cloud.left_out }
     }
 
@@ -169,14 +182,15 @@ pub fn lay_out<E>(
 }
 
 // Lists items that are set aside, each with the reason that its shape at `scale` gives.
-fn leave_out<E>(
-  items: [Size],
+fn leave_out<T, E>(
+  order: [Size],
+  items: [Item<T>],
   scale: ItemSize,
   rotations: [Int],
-  shape_of: fn(Size, ItemSize, Int) -> Mask fails E,
+  shape_of: fn(T, ItemSize, Int) -> Mask fails E,
 ) -> List<LeftOut> fails E {
-  items.map(item => {
-    is_blank = rotations.all(rotation => shape_of(item, scale, rotation).count() == 0)
+  order.map(item => {
+    is_blank = rotations.all(rotation => shape_of(items[item].value, scale, rotation).count() == 0)
     LeftOut { item, reason: if is_blank { :blank } else { :no_room } }
   })
 }
@@ -215,7 +229,7 @@ fn shrunk(scale: ItemSize, options: Options) -> ItemSize {
 }
 
 // Shrinks the scale until an attempt succeeds. Returns none if the first item can't be drawn.
-fn Job.run<E>(self, shape_of: fn(Size, ItemSize, Int) -> Mask fails E) -> Cloud? fails E {
+fn Job.run<T, E>(self, shape_of: fn(T, ItemSize, Int) -> Mask fails E) -> Cloud? fails E {
   var hopeless = Set<Size>()
   for at, scale in @scales {
     invariant at < @scales.size and @are_hopeless(hopeless, @scales[at], shape_of)
@@ -232,7 +246,7 @@ fn Job.run<E>(self, shape_of: fn(Size, ItemSize, Int) -> Mask fails E) -> Cloud?
 
 // Returns the rank of the first item after the heaviest that can be drawn, or else the number of
 // items. Each is judged as if it were the heaviest, so that its size is the scale.
-fn Job.next_that_can_be_drawn<E>(self, shape_of: fn(Size, ItemSize, Int) -> Mask fails E) -> Size
+fn Job.next_that_can_be_drawn<T, E>(self, shape_of: fn(T, ItemSize, Int) -> Mask fails E) -> Size
     fails E {
   for rank in 1..@order.size {
     if not @is_hopeless(rank, @weights[@order[rank]], @scales[0], shape_of) { return rank }
@@ -246,11 +260,11 @@ type Attempt = done(Cloud) | must_shrink | first_cannot_be_drawn
 // Lays out all the items at one scale, and stops as soon as it's clear that this can't be the
 // cloud. `hopeless` has the ranks of the items that are known not to be worth shrinking for, since
 // finding that out means drawing one at every smaller scale.
-fn Job.attempt<E>(
+fn Job.attempt<T, E>(
   self,
   scale: ItemSize,
   edit hopeless: Set<Size>,
-  shape_of: fn(Size, ItemSize, Int) -> Mask fails E,
+  shape_of: fn(T, ItemSize, Int) -> Mask fails E,
 ) -> Attempt fails E {
   claim if succeeds and result is :done(cloud) {
     cloud.lists_just(@order, @weights.size) and cloud.sizes_follow(@weights)
@@ -265,7 +279,7 @@ fn Job.attempt<E>(
 
   claim if succeeds and result is :done(cloud) { are_spaced(cloud.placed, @options.padding) }
   claim if succeeds and result is :done(cloud) {
-    every placed in cloud.placed { is_as_drawn(placed, @options.rotations, shape_of) }
+    every placed in cloud.placed { is_as_drawn(placed, @items, @options.rotations, shape_of) }
   }
 
   claim if succeeds and result is :done(cloud) {
@@ -275,7 +289,7 @@ fn Job.attempt<E>(
   }
 
   claim if succeeds and result is :done(cloud) {
-    cloud.had_no_room_for(@order, @weights, @silhouette, @options, shape_of)
+    cloud.had_no_room_for(@order, @items, @weights, @silhouette, @options, shape_of)
   }
 
   claim if succeeds and @are_hopeless(old hopeless, scale, shape_of) {
@@ -312,7 +326,9 @@ fn Job.attempt<E>(
       }
     }
 
-    invariant every placed in board.placed { is_as_drawn(placed, @options.rotations, shape_of) }
+    invariant every placed in board.placed {
+      is_as_drawn(placed, @items, @options.rotations, shape_of)
+    }
 
     invariant every left in left_out {
       any earlier in 0..rank { left.item == @order[earlier] }
@@ -333,7 +349,7 @@ fn Job.attempt<E>(
         if other == left.item {
           had_no_room(
             left.reason,
-            other,
+            @items[other].value,
             sizes[earlier],
             placed_before(other, board.placed, @weights),
             @silhouette,
@@ -367,7 +383,7 @@ fn Job.attempt<E>(
     }
 
     spec before = board.placed
-    reason = place_item(edit board, @route, item, size, @choices[rank], shape_of) else {
+    reason = place_item(edit board, @route, @items, item, size, @choices[rank], shape_of) else {
       // This item came after those that are left out, so it isn't why they had no room.
       prove every left in left_out {
         placed_before(left.item, board.placed, @weights)
@@ -378,7 +394,7 @@ fn Job.attempt<E>(
     }
 
     proof same_angles(
-      item,
+      @items[item].value,
       size,
       @choices[rank].rotations,
       @options.rotations,
@@ -387,7 +403,15 @@ fn Job.attempt<E>(
       @options.padding,
       shape_of,
     )
-    prove had_no_room(reason, item, size, board.placed, @silhouette, @options, shape_of)
+    prove had_no_room(
+      reason,
+      @items[item].value,
+      size,
+      board.placed,
+      @silhouette,
+      @options,
+      shape_of,
+    )
     prove is_important(rank, size, @options) == matters(rank, @order, @weights, scale, @options)
     wants_room =
       reason is :no_room and is_important(rank, size, @options) and scale > @options.min_size
@@ -424,12 +448,12 @@ fn is_important(rank: Size, size: ItemSize, options: Options) -> Bool {
 // No one size can answer that, since a hollow shape may clear an obstacle that a smaller one hits,
 // and a thin one may vanish. The smallest comes first, as it's quick to draw and nearly always
 // fits.
-fn Job.is_hopeless<E>(
+fn Job.is_hopeless<T, E>(
   self,
   rank: Size,
   heaviest: F64,
   largest: Int,
-  shape_of: fn(Size, ItemSize, Int) -> Mask fails E,
+  shape_of: fn(T, ItemSize, Int) -> Mask fails E,
 ) -> Bool fails E {
   proved require rank < @order.size
   claim if succeeds { result == @never_fits(rank, heaviest, largest + 1, shape_of) }
@@ -439,20 +463,21 @@ fn Job.is_hopeless<E>(
   for at, smaller in reverse @scales {
     invariant alone.placed.is_empty() and alone.silhouette == @silhouette and alone.padding == 0
     invariant if last_size is some(size) {
-      fits_nowhere(item, size, @options.rotations, @silhouette, [], 0, shape_of)
+      fits_nowhere(@items[item].value, size, @options.rotations, @silhouette, [], 0, shape_of)
     }
 
     invariant every done in @scales[at..] {
       size = size_by_formula(weight, heaviest, @options.growth, done, @options.min_size, done)
-      done > largest or fits_nowhere(item, size, @options.rotations, @silhouette, [], 0, shape_of)
+      done > largest
+        or fits_nowhere(@items[item].value, size, @options.rotations, @silhouette, [], 0, shape_of)
     }
 
     size = size_of(weight, heaviest, @options.growth, smaller, @options.min_size, smaller)
     if smaller > largest or size == last_size { continue }
 
-    reason = place_item(edit alone, @route, item, size, @choices[rank], shape_of)
+    reason = place_item(edit alone, @route, @items, item, size, @choices[rank], shape_of)
     proof same_angles(
-      item,
+      @items[item].value,
       size,
       @choices[rank].rotations,
       @options.rotations,
@@ -462,7 +487,15 @@ fn Job.is_hopeless<E>(
       shape_of,
     )
     prove if reason is none {
-      not fits_nowhere(item, size, @choices[rank].rotations, @silhouette, [], 0, shape_of)
+      not fits_nowhere(
+        @items[item].value,
+        size,
+        @choices[rank].rotations,
+        @silhouette,
+        [],
+        0,
+        shape_of,
+      )
     }
 
     if reason is none { return false }
@@ -473,15 +506,16 @@ fn Job.is_hopeless<E>(
 }
 
 // Places an item in the first of its rotations that fits, or returns why it can't.
-fn place_item<E>(
+fn place_item<T, E>(
   edit board: Board,
   route: Route,
+  items: [Item<T>],
   item: Size,
   size: ItemSize,
   choices: Choices,
-  shape_of: fn(Size, ItemSize, Int) -> Mask fails E,
+  shape_of: fn(T, ItemSize, Int) -> Mask fails E,
 ) -> Reason? fails E {
-  proved require board.silhouette.is_within(route.bounds)
+  proved require item < items.size and board.silhouette.is_within(route.bounds)
   claim board.silhouette == old board.silhouette and board.padding == old board.padding
   claim if succeeds and result is not none { identical(board, old board) }
   claim if succeeds and result is none {
@@ -493,22 +527,28 @@ fn place_item<E>(
   }
 
   claim if succeeds and result is none {
-    board.placed.last() is some(last) and is_as_drawn(last, choices.rotations, shape_of)
+    board.placed.last() is some(last) and is_as_drawn(last, items, choices.rotations, shape_of)
   }
 
   claim if succeeds and result is not none {
     fits_nowhere(
-      item, size, choices.rotations, board.silhouette, board.placed, board.padding, shape_of,
+      items[item].value,
+      size,
+      choices.rotations,
+      board.silhouette,
+      board.placed,
+      board.padding,
+      shape_of,
     )
   }
 
   claim if succeeds and result is some(reason) {
-    (reason is :blank) == is_always_blank(item, size, choices.rotations, shape_of)
+    (reason is :blank) == is_always_blank(items[item].value, size, choices.rotations, shape_of)
   }
 
   var reason = Reason.blank
   for rotation in choices.rotations {
-    mask = shape_of(item, size, rotation)
+    mask = shape_of(items[item].value, size, rotation)
     if mask.count() == 0 { continue }
     if board.place(item, size, rotation, mask, route, choices.heading) { return none }
     reason = :no_room

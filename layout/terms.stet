@@ -34,14 +34,16 @@ pub spec fn Cloud.sizes_follow(self, weights: [F64]) -> Bool {
 }
 
 // The mask has cells, and is what `shape_of` gives for this item, its size and an allowed angle.
-pub spec fn is_as_drawn<E>(
+pub spec fn is_as_drawn<T, E>(
   placed: Placement,
+  items: [Item<T>],
   rotations: [Int],
-  shape_of: fn(Size, ItemSize, Int) -> Mask fails E,
+  shape_of: fn(T, ItemSize, Int) -> Mask fails E,
 ) -> Bool {
-  rotations.has(placed.rotation)
+  placed.item < items.size
+    and rotations.has(placed.rotation)
     and not placed.mask.is_blank()
-    and shape_of(placed.item, placed.size, placed.rotation) returns mask
+    and shape_of(items[placed.item].value, placed.size, placed.rotation) returns mask
     and mask == placed.mask
 }
 
@@ -158,17 +160,18 @@ pub spec fn can_be_drawn<T, E>(
 }
 
 // How many items come before the first one that can be drawn.
-pub spec fn set_aside_count<E>(
+pub spec fn set_aside_count<T, E>(
+  items: [Item<T>],
   weights: [F64],
   silhouette: Mask,
   options: Options,
-  shape_of: fn(Size, ItemSize, Int) -> Mask fails E,
+  shape_of: fn(T, ItemSize, Int) -> Mask fails E,
 ) -> Int {
-  require every weight in weights { weight.is_finite() }
+  require items.size == weights.size, every weight in weights { weight.is_finite() }
 
   scales = scales_of(silhouette, options)
   heaviest_first(weights).find_where(item => {
-    can_be_drawn(item, weights[item], scales, silhouette, options, shape_of)
+    can_be_drawn(items[item].value, weights[item], scales, silhouette, options, shape_of)
   }) else weights.size
 }
 
@@ -188,22 +191,23 @@ pub spec fn is_set_aside_as<T, E>(
 
 // An item in `order` is only left out if it's blank, or had no room at any angle when its turn
 // came.
-pub spec fn Cloud.had_no_room_for<E>(
+pub spec fn Cloud.had_no_room_for<T, E>(
   self,
   order: [Size],
+  items: [Item<T>],
   weights: [F64],
   silhouette: Mask,
   options: Options,
-  shape_of: fn(Size, ItemSize, Int) -> Mask fails E,
+  shape_of: fn(T, ItemSize, Int) -> Mask fails E,
 ) -> Bool {
-  require every item in order { item < weights.size }
+  require items.size == weights.size, every item in order { item < weights.size }
 
   every left in @left_out {
     every rank, item in order {
       if item == left.item {
         had_no_room(
           left.reason,
-          item,
+          items[item].value,
           size_at(rank, order, weights, @scale, options),
           placed_before(item, @placed, weights),
           silhouette,
@@ -216,16 +220,17 @@ pub spec fn Cloud.had_no_room_for<E>(
 }
 
 // An important item in `order` isn't left out while a smaller scale has room for it.
-pub spec fn Cloud.shrank_enough<E>(
+pub spec fn Cloud.shrank_enough<T, E>(
   self,
   order: [Size],
+  items: [Item<T>],
   weights: [F64],
   scales: [ItemSize],
   silhouette: Mask,
   options: Options,
-  shape_of: fn(Size, ItemSize, Int) -> Mask fails E,
+  shape_of: fn(T, ItemSize, Int) -> Mask fails E,
 ) -> Bool {
-  require every item in order { item < weights.size }
+  require items.size == weights.size, every item in order { item < weights.size }
 
   @scale <= options.min_size or every left in @left_out {
     every rank, item in order {
@@ -233,30 +238,39 @@ pub spec fn Cloud.shrank_enough<E>(
           and left.reason is :no_room
           and matters(rank, order, weights, @scale, options) {
         (weight, heaviest) = (weights[item], weights[order[0]])
-        never_fits(item, weight, heaviest, scales, @scale, silhouette, options, shape_of)
+        never_fits(
+          items[item].value,
+          weight,
+          heaviest,
+          scales,
+          @scale,
+          silhouette,
+          options,
+          shape_of,
+        )
       }
     }
   }
 }
 
-spec fn Job.never_fits<E>(
+spec fn Job.never_fits<T, E>(
   self,
   rank: Int,
   heaviest: F64,
   scale: Int,
-  shape_of: fn(Size, ItemSize, Int) -> Mask fails E,
+  shape_of: fn(T, ItemSize, Int) -> Mask fails E,
 ) -> Bool {
   require 0 <= rank < @order.size
 
-  (item, weight) = (@order[rank], @weights[@order[rank]])
-  never_fits(item, weight, heaviest, @scales, scale, @silhouette, @options, shape_of)
+  (value, weight) = (@items[@order[rank]].value, @weights[@order[rank]])
+  never_fits(value, weight, heaviest, @scales, scale, @silhouette, @options, shape_of)
 }
 
-spec fn Job.are_hopeless<E>(
+spec fn Job.are_hopeless<T, E>(
   self,
   ranks: Set<Size>,
   scale: ItemSize,
-  shape_of: fn(Size, ItemSize, Int) -> Mask fails E,
+  shape_of: fn(T, ItemSize, Int) -> Mask fails E,
 ) -> Bool {
   every rank in 0..@order.size {
     if ranks.has(rank) { @never_fits(rank, @weights[@order[0]], scale, shape_of) }

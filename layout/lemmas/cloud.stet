@@ -14,20 +14,20 @@ fn draw<T, E>(
 }
 
 // The order in which an item tries the angles makes no difference to whether one of them fits.
-proof fn same_angles<E>(
-  item: Size,
+proof fn same_angles<T, E>(
+  value: T,
   size: ItemSize,
   tried: [Int],
   allowed: [Int],
   silhouette: Mask,
   placed: [Placement],
   padding: Int,
-  shape_of: fn(Size, ItemSize, Int) -> Mask fails E,
+  shape_of: fn(T, ItemSize, Int) -> Mask fails E,
 ) {
   require every rotation in tried { allowed.has(rotation) }
   require every rotation in allowed { tried.has(rotation) }
-  claim fits_nowhere(item, size, tried, silhouette, placed, padding, shape_of)
-    == fits_nowhere(item, size, allowed, silhouette, placed, padding, shape_of)
-  claim is_always_blank(item, size, tried, shape_of)
-    == is_always_blank(item, size, allowed, shape_of)
+  claim fits_nowhere(value, size, tried, silhouette, placed, padding, shape_of)
+    == fits_nowhere(value, size, allowed, silhouette, placed, padding, shape_of)
+  claim is_always_blank(value, size, tried, shape_of)
+    == is_always_blank(value, size, allowed, shape_of)
 }
