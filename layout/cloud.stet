@@ -8,7 +8,8 @@ import ./board { Board, Placement, are_apart, are_inside, are_spaced, has_room }
 import ./mask { Mask }
 import ./search { Route }
 import ./sizing {
-  Growth, ItemSize, goes_before, heaviest_first, is_ranked, size_by_formula, size_of, sizes_of,
+  Growth, ItemSize, goes_before, heaviest_first, is_ranked, is_ranking, size_by_formula, size_of,
+  sizes_of,
 }
 import ./spiral { Heading }
 
@@ -74,6 +75,7 @@ type Job<T> {
   claim @scales.last() == @options.min_size
   claim every scale in @scales { @options.min_size <= scale <= @scales[0] }
   claim every at in 1..@scales.size { @scales[at] < @scales[at - 1] }
+  claim every weight in @weights { weight.is_finite() }
   claim @items.size == @weights.size and is_ranked(@order, @weights)
   claim @silhouette.is_within(@route.bounds)
   claim not @silhouette.is_blank() and @choices.size == @order.size
@@ -121,14 +123,8 @@ pub fn lay_out<T, E>(
     result.leaves_out_first(order[..count])
       and result.has_sizes(order[count..], weights, options)
       and (every left in result.left_out[..count] {
-        is_set_aside_as(
-          left.reason,
-          items[left.item].value,
-          result.scale,
-          silhouette,
-          options,
-          shape_of,
-        )
+        value = items[left.item].value
+        is_set_aside_as(left.reason, value, result.scale, silhouette, options, shape_of)
       })
       and (count < order.size or result.scale == first_scale(silhouette, options))
   }
@@ -140,15 +136,8 @@ pub fn lay_out<T, E>(
 
   claim if succeeds {
     kept = heaviest_first(weights)[set_aside_count(items, weights, silhouette, options, shape_of)..]
-    result.shrank_enough(
-      kept,
-      items,
-      weights,
-      scales_of(silhouette, options),
-      silhouette,
-      options,
-      shape_of,
-    )
+    all_scales = scales_of(silhouette, options)
+    result.shrank_enough(kept, items, weights, all_scales, silhouette, options, shape_of)
   }
 
   claim if succeeds {
@@ -158,6 +147,11 @@ pub fn lay_out<T, E>(
   order = heaviest_first(weights)
   scales = scales_of(silhouette, options)
   route = Route.of(silhouette) else {
+    prove every mask: Mask { not has_room(mask, silhouette, [], 0) }
+    prove every item in order {
+      not can_be_drawn(items[item].value, scales, silhouette, options, shape_of)
+    }
+
     left_out = order.map(item => LeftOut { item, reason: :no_room })
     return Cloud { placed: [], left_out, scale: scales[0] }
   }
@@ -167,16 +161,37 @@ pub fn lay_out<T, E>(
   unspent = copy rng
   var first = 0
   loop {
+    invariant 0 <= first <= order.size
+    invariant every item in order[..first] {
+      not can_be_drawn(items[item].value, scales, silhouette, options, shape_of)
+    }
+
     decreases order.size - first
 
     choices = order[first..].map(_ => Choices.random(options.rotations, edit rng))
     job = Job { items, weights, silhouette, options, route, scales, order: order[first..], choices }
     if job.run(shape_of) is some(cloud) {
       set_aside = leave_out(order[..first], items, cloud.scale, options.rotations, shape_of)
-      return Cloud { ..cloud, left_out: set_aside + cloud.left_out }
+      spec (rest, front) = (cloud, set_aside)
+      whole = Cloud { ..cloud, left_out: set_aside + cloud.left_out }
+      proof listed_in_front(rest, front, whole, order, weights)
+      prove first == set_aside_count(items, weights, silhouette, options, shape_of)
+      prove whole.shrank_enough(
+        order[first..],
+        items,
+        weights,
+        scales,
+        silhouette,
+        options,
+        shape_of,
+      )
+      prove whole.had_no_room_for(order[first..], items, weights, silhouette, options, shape_of)
+      prove whole.leaves_out_first(order[..first])
+        and whole.has_sizes(order[first..], weights, options)
+      return whole
     }
 
-    first += job.next_that_can_be_drawn(shape_of)
+    first += job.next_drawable(shape_of)
     rng = unspent
   }
 }
@@ -189,10 +204,48 @@ fn leave_out<T, E>(
   rotations: [Int],
   shape_of: fn(T, ItemSize, Int) -> Mask fails E,
 ) -> List<LeftOut> fails E {
-  order.map(item => {
-    is_blank = rotations.all(rotation => shape_of(items[item].value, scale, rotation).count() == 0)
-    LeftOut { item, reason: if is_blank { :blank } else { :no_room } }
-  })
+  proved require every item in order { item < items.size }
+  claim if succeeds {
+    result.size == order.size and every at, left in result { left.item == order[at] }
+  }
+
+  claim if succeeds {
+    every left in result {
+      left.item < items.size
+        and (left.reason is :blank)
+          == is_always_blank(items[left.item].value, scale, rotations, shape_of)
+    }
+  }
+
+  var left_out = List<LeftOut>()
+  for item in order {
+    reason = if is_blank(items[item].value, scale, rotations, shape_of) {
+      Reason.blank
+    } else {
+      :no_room
+    }
+
+    left_out.push(LeftOut { item, reason })
+  }
+
+  left_out
+}
+
+fn is_blank<T, E>(
+  value: T,
+  size: ItemSize,
+  rotations: [Int],
+  shape_of: fn(T, ItemSize, Int) -> Mask fails E,
+) -> Bool fails E {
+  claim if succeeds { result == is_always_blank(value, size, rotations, shape_of) }
+
+  for at, rotation in rotations {
+    invariant is_always_blank(value, size, rotations[..at], shape_of)
+
+    if shape_of(value, size, rotation).count() > 0 { return false }
+  }
+
+  true
 }
 
 // Returns the scales to try, from the first down to the minimum size.
@@ -230,9 +283,48 @@ fn shrunk(scale: ItemSize, options: Options) -> ItemSize {
 
 // Shrinks the scale until an attempt succeeds. Returns none if the first item can't be drawn.
 fn Job.run<T, E>(self, shape_of: fn(T, ItemSize, Int) -> Mask fails E) -> Cloud? fails E {
+  claim if succeeds {
+    (result is none) == (not @order.is_empty() and not @can_draw(0, shape_of))
+  }
+
+  claim if succeeds and result is some(cloud) {
+    cloud.lists_just(@order, @weights.size) and cloud.sizes_follow(@weights)
+  }
+
+  claim if succeeds and result is some(cloud) {
+    are_apart(cloud.placed)
+      and are_inside(cloud.placed, @silhouette)
+      and are_spaced(cloud.placed, @options.padding)
+  }
+
+  claim if succeeds and result is some(cloud) {
+    every placed in cloud.placed { is_as_drawn(placed, @items, @options.rotations, shape_of) }
+  }
+
+  claim if succeeds and result is some(cloud) {
+    cloud.is_in_order(@weights) and cloud.has_sizes(@order, @weights, @options)
+  }
+
+  claim if succeeds and result is some(cloud) {
+    every left in cloud.left_out { @order.has(left.item) }
+  }
+
+  claim if succeeds and result is some(cloud) {
+    cloud.had_no_room_for(@order, @items, @weights, @silhouette, @options, shape_of)
+  }
+
+  claim if succeeds and result is some(cloud) {
+    cloud.shrank_enough(@order, @items, @weights, @scales, @silhouette, @options, shape_of)
+  }
+
+  claim if succeeds and result is some(cloud) { @options.min_size <= cloud.scale <= @scales[0] }
+  claim if succeeds and @order.is_empty() { result is some(cloud) and cloud.scale == @scales[0] }
+
   var hopeless = Set<Size>()
   for at, scale in @scales {
     invariant at < @scales.size and @are_hopeless(hopeless, @scales[at], shape_of)
+    invariant if at > 0 { not @order.is_empty() }
+    invariant if at > 0 { @can_draw(0, shape_of) }
 
     match @attempt(scale, edit hopeless, shape_of) {
       :done(cloud) => return cloud
@@ -246,9 +338,16 @@ fn Job.run<T, E>(self, shape_of: fn(T, ItemSize, Int) -> Mask fails E) -> Cloud?
 
 // Returns the rank of the first item after the heaviest that can be drawn, or else the number of
 // items. Each is judged as if it were the heaviest, so that its size is the scale.
-fn Job.next_that_can_be_drawn<T, E>(self, shape_of: fn(T, ItemSize, Int) -> Mask fails E) -> Size
-    fails E {
+fn Job.next_drawable<T, E>(self, shape_of: fn(T, ItemSize, Int) -> Mask fails E) -> Size fails E {
+  proved require not @order.is_empty()
+  claim if succeeds { 1 <= result <= @order.size }
+  claim if succeeds {
+    every rank in 1..result { not @can_draw(rank, shape_of) }
+  }
+
   for rank in 1..@order.size {
+    invariant every earlier in 1..rank { not @can_draw(earlier, shape_of) }
+
     if not @is_hopeless(rank, @weights[@order[rank]], @scales[0], shape_of) { return rank }
   }
 
@@ -270,8 +369,19 @@ fn Job.attempt<T, E>(
     cloud.lists_just(@order, @weights.size) and cloud.sizes_follow(@weights)
   }
 
-  // The smallest scale always gives a cloud, so the shrinking comes to an end.
+  // The smallest scale never has to shrink, so the shrinking comes to an end.
   claim if succeeds and result is :must_shrink { scale > @options.min_size }
+  claim if succeeds and @order.is_empty() { result is :done(_) }
+
+  // The first attempt finds out whether the first item can be drawn.
+  claim if succeeds and result is :first_cannot_be_drawn { scale == @scales[0] }
+  claim if succeeds and scale == @scales[0] and not @order.is_empty() {
+    (result is :first_cannot_be_drawn) == not @can_draw(0, shape_of)
+  }
+
+  claim if succeeds and result is :done(cloud) {
+    every left in cloud.left_out { @order.has(left.item) }
+  }
 
   claim if succeeds and result is :done(cloud) {
     are_apart(cloud.placed) and are_inside(cloud.placed, @silhouette)
@@ -375,6 +485,8 @@ fn Job.attempt<T, E>(
       @are_hopeless(hopeless, scale, shape_of)
     }
 
+    invariant if rank > 0 and scale == @scales[0] { @can_draw(0, shape_of) }
+
     size = sizes[rank]
     prove placed_before(item, board.placed, @weights) == board.placed
     prove every left in left_out { not goes_before(item, left.item, @weights) }
@@ -383,16 +495,6 @@ fn Job.attempt<T, E>(
     }
 
     spec before = board.placed
-    reason = place_item(edit board, @route, @items, item, size, @choices[rank], shape_of) else {
-      // This item came after those that are left out, so it isn't why they had no room.
-      prove every left in left_out {
-        placed_before(left.item, board.placed, @weights)
-          == placed_before(left.item, before, @weights)
-      }
-
-      continue
-    }
-
     proof same_angles(
       @items[item].value,
       size,
@@ -403,6 +505,23 @@ fn Job.attempt<T, E>(
       @options.padding,
       shape_of,
     )
+    proof first_or_smaller(self, shape_of)
+    reason = place_item(edit board, @route, @items, item, size, @choices[rank], shape_of) else {
+      // This item came after those that are left out, so it isn't why they had no room.
+      prove every left in left_out {
+        placed_before(left.item, board.placed, @weights)
+          == placed_before(left.item, before, @weights)
+      }
+
+      prove if rank == 0 {
+        fits_alone(@items[item].value, size, @options.rotations, @silhouette, shape_of)
+      }
+
+      prove if rank == 0 and scale == @scales[0] { @can_draw(0, shape_of) }
+
+      continue
+    }
+
     prove had_no_room(
       reason,
       @items[item].value,
@@ -418,6 +537,15 @@ fn Job.attempt<T, E>(
 
     // Important or not, the first item has to fit at some scale, since it sets the others' sizes.
     is_first_try = rank == 0 and scale == @scales[0]
+    prove fits_nowhere(
+      @items[item].value,
+      size,
+      @options.rotations,
+      @silhouette,
+      before,
+      @options.padding,
+      shape_of,
+    )
     if is_first_try or (wants_room and not hopeless.has(rank)) {
       if @is_hopeless(rank, @weights[@order[0]], scale - 1, shape_of) {
         if is_first_try { return :first_cannot_be_drawn }
@@ -457,6 +585,9 @@ fn Job.is_hopeless<T, E>(
 ) -> Bool fails E {
   proved require rank < @order.size
   claim if succeeds { result == @never_fits(rank, heaviest, largest + 1, shape_of) }
+  claim if succeeds and not result and identical(heaviest, @weights[@order[rank]]) {
+    @can_draw(rank, shape_of)
+  }
 
   (item, weight) = (@order[rank], @weights[@order[rank]])
   var alone = Board.new(@silhouette, 0), last_size: ItemSize? = none
@@ -498,6 +629,10 @@ fn Job.is_hopeless<T, E>(
       )
     }
 
+    prove if reason is none {
+      fits_alone(@items[item].value, size, @options.rotations, @silhouette, shape_of)
+    }
+
     if reason is none { return false }
     last_size = size
   }
@@ -530,6 +665,10 @@ fn place_item<T, E>(
     board.placed.last() is some(last) and is_as_drawn(last, items, choices.rotations, shape_of)
   }
 
+  claim if succeeds and result is none and (old board.placed).is_empty() {
+    fits_alone(items[item].value, size, choices.rotations, board.silhouette, shape_of)
+  }
+
   claim if succeeds and result is not none {
     fits_nowhere(
       items[item].value,
@@ -550,6 +689,11 @@ fn place_item<T, E>(
   for rotation in choices.rotations {
     mask = shape_of(items[item].value, size, rotation)
     if mask.count() == 0 { continue }
+    prove if board.placed.is_empty() {
+      has_room(mask, board.silhouette, board.placed, board.padding)
+        == has_room(mask, board.silhouette, [], 0)
+    }
+
     if board.place(item, size, rotation, mask, route, choices.heading) { return none }
     reason = :no_room
   }

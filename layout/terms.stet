@@ -149,14 +149,37 @@ pub spec fn never_fits<T, E>(
 // it were the heaviest.
 pub spec fn can_be_drawn<T, E>(
   value: T,
-  weight: F64,
   scales: [ItemSize],
   silhouette: Mask,
   options: Options,
   shape_of: fn(T, ItemSize, Int) -> Mask fails E,
 ) -> Bool {
-  not scales.is_empty()
-    and not never_fits(value, weight, weight, scales, scales[0] + 1, silhouette, options, shape_of)
+  any scale in scales {
+    fits_alone(value, full_size(scale, options), options.rotations, silhouette, shape_of)
+  }
+}
+
+// The size that the formula gives the heaviest item, which is the scale as nearly as an F64 holds
+// it.
+pub spec fn full_size(scale: ItemSize, options: Options) -> ItemSize {
+  opaque
+
+  size_by_formula(1.0, 1.0, options.growth, scale, options.min_size, scale)
+}
+
+// Whether the item has cells at one of the angles, and fits there with the silhouette to itself.
+pub spec fn fits_alone<T, E>(
+  value: T,
+  size: ItemSize,
+  rotations: [Int],
+  silhouette: Mask,
+  shape_of: fn(T, ItemSize, Int) -> Mask fails E,
+) -> Bool {
+  any rotation in rotations {
+    draw(value, size, rotation, shape_of) returns _
+      and shape_of(value, size, rotation) returns mask
+      and has_room(mask, silhouette, [], 0)
+  }
 }
 
 // How many items come before the first one that can be drawn.
@@ -171,7 +194,7 @@ pub spec fn set_aside_count<T, E>(
 
   scales = scales_of(silhouette, options)
   heaviest_first(weights).find_where(item => {
-    can_be_drawn(items[item].value, weights[item], scales, silhouette, options, shape_of)
+    can_be_drawn(items[item].value, scales, silhouette, options, shape_of)
   }) else weights.size
 }
 
@@ -264,6 +287,16 @@ spec fn Job.never_fits<T, E>(
 
   (value, weight) = (@items[@order[rank]].value, @weights[@order[rank]])
   never_fits(value, weight, heaviest, @scales, scale, @silhouette, @options, shape_of)
+}
+
+spec fn Job.can_draw<T, E>(
+  self,
+  rank: Int,
+  shape_of: fn(T, ItemSize, Int) -> Mask fails E,
+) -> Bool {
+  require 0 <= rank < @order.size
+
+  can_be_drawn(@items[@order[rank]].value, @scales, @silhouette, @options, shape_of)
 }
 
 spec fn Job.are_hopeless<T, E>(
