@@ -263,7 +263,6 @@ pub fn scales_of(silhouette: Mask, options: Options) -> List<ItemSize> {
   var scale = options.max_size else max(min(silhouette.width, silhouette.height), options.min_size)
   var scales: List<ItemSize> = [scale]
   while scale > options.min_size {
-    invariant scales.last() == scale
     decreases scale
 
     scale = shrunk(scale, options)
@@ -323,7 +322,6 @@ fn Job.run<T, E>(self, shape_of: fn(T, ItemSize, Int) -> Mask fails E) -> Cloud?
   var hopeless = Set<Size>()
   for at, scale in @scales {
     invariant at < @scales.size and @are_hopeless(hopeless, @scales[at], shape_of)
-    invariant if at > 0 { not @order.is_empty() }
     invariant if at > 0 { @can_draw(0, shape_of) }
 
     match @attempt(scale, edit hopeless, shape_of) {

@@ -85,15 +85,4 @@ proof fn listed_in_front(
   require whole.placed == rest.placed and whole.left_out == set_aside + rest.left_out
   claim whole.lists_each_once(weights.size)
   claim whole.is_in_order(weights)
-
-  spec first = set_aside.size
-  prove set_aside.map(left => left.item) == order[..first]
-  prove order == order[..first] + order[first..]
-  prove every item in 0..weights.size {
-    set_aside.count(left => left.item == item) == order[..first].count(listed => listed == item)
-  }
-
-  prove every a in set_aside {
-    every b in rest.left_out { goes_before(a.item, b.item, weights) }
-  }
 }
