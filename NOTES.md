@@ -1,11 +1,7 @@
 # Notes
 
 ## Open questions about the spec
-- **Which items are "important"?** The spec doesn't say. By default they're the items that would be drawn larger than the minimum size, at the scale that's being tried. So an item stops being important once shrinking has brought it down to the minimum. The caller can choose the heaviest few, or all of them, instead.
-- **May a lighter item be drawn when a heavier one is left out?** Here it may, since that's how small items fill the gaps. An item that's left out has no size, so rule 3 doesn't compare it.
-- **Should an item that can't be drawn set the sizes of the others?** Here every size is a share of the heaviest weight, even if that item is blank or never fits. So if a survey's commonest answer is the empty one, the real answers come out small. The alternative is to measure from the heaviest item that can be placed.
-- **Should the scale stay shrunk when shrinking didn't help?** An important item that fits alone, but never beside the heavier ones, takes the scale down and is still left out. The alternative is to go back to a larger scale without it, which takes more attempts.
-- **What does "smaller" measure?** Here it's the size that's passed to the caller's drawing function, and not the number of cells. A long light word can cover more cells than a short heavy one.
+None.
 
 ## Rules that must always hold
 1. No cell is occupied by two items.
@@ -15,10 +11,18 @@
 5. An item isn't left out if there's room for it when its turn comes, even in a gap inside another item.
 6. An important item isn't left out for lack of room while the scale can still shrink, unless it wouldn't fit even alone at any of the smaller scales. The scale never shrinks for such an item.
 7. The same items, shapes and random numbers give the same cloud.
+8. Adding an item that's heavier than all the rest, and can't be drawn, changes nothing about where or how large any other item is drawn.
+9. No item is set aside if it can be drawn. README.md defines both terms.
 
 ## Other rules
+- By default, the important items are those that would be drawn above the minimum size, at the scale that's being tried. So an item stops being important once shrinking has brought it down to the minimum.
+- A lighter item may be placed when a heavier one is left out, since that's how small items fill the gaps. An item that's left out has no size, so rule 3 doesn't compare it.
+- "Smaller" means the size that's passed to the drawing function, and not the number of cells. A long light word can cover more cells than a short heavy one.
+- The scale stays shrunk even if the item that it shrank for is left out in the end.
+- The first item that can be drawn sets the sizes even if it's then left out, as it is when it's blank at the cloud's scale, or too large there and not important.
+- Set-aside items take no random numbers, so a call in which no item can be drawn takes none.
 - Items of equal weight get the same size, and are placed in the order that they were given.
-- A weight of 0 gets the minimum size. If all the weights are 0, each gets the full scale.
+- A weight of 0 gets the minimum size. If all the items that aren't set aside weigh 0, each gets the full scale.
 - The spiral starts at the silhouette's center of mass, and is stretched to the silhouette's proportions. The middle of a shape's occupied cells follows it.
 - A mask's blank margin may hang outside the silhouette, so a placement's x or y can be negative.
 - Padding applies between items, diagonally too, and not at the silhouette's edge.

@@ -45,14 +45,26 @@ mask's top left corner. `placed.occupies(x, y)` says whether a click hit it. An 
 `no_room`, or as `blank` if its mask has no cells. `arrange` fails with `BadWeight` for a weight
 that's negative, infinite or NaN, and passes on any failure of your drawing function.
 
+An item *can be drawn* if, at some rotation, it has cells and fits in the silhouette by itself when
+its size is one of the scales that `shrink_percent` leads through, from `max_size` to `min_size`.
+Taking the heaviest first, the items before the first one that can be drawn are *set aside*. So an
+empty answer or an overlong sentence doesn't set the sizes, however common it is: the others get the
+cloud that they'd get from the same seed without it. Set-aside items come first in `left_out`, as
+`blank` if they have no cells at any rotation at the cloud's scale, and otherwise as `no_room`.
+
+The cloud's `scale` is the size that was given to the first item that can be drawn, after any
+shrinking. If no item can be drawn, it's the first scale, `max_size`. The scale stays shrunk even if
+the item that it shrank for is left out in the end, as one that fits alone but never beside the
+heavier ones is. To avoid that, set `important` so that it doesn't include that item.
+
 | Option | Default | Meaning |
 |-|-|-|
-| `max_size` | The silhouette's shorter side | The heaviest item's size before any shrinking. Set it lower to skip attempts that can't succeed. It can't be below `min_size` |
+| `max_size` | The silhouette's shorter side | The scale before any shrinking. Set it lower to skip attempts that can't succeed. It can't be below `min_size` |
 | `min_size` | 8 | No item is drawn smaller |
-| `growth` | `:square_root` | An item's size is the scale times `f(weight) / f(heaviest weight)`, rounded. `f` can also be `:linear`, or `:logarithmic`, which is ln(1 + weight) |
+| `growth` | `:square_root` | An item's size is the scale times `f(weight) / f(heaviest weight)`, rounded, where the heaviest is the first item that can be drawn. `f` can also be `:linear`, or `:logarithmic`, which is ln(1 + weight) |
 | `rotations` | `[0]` | One or more angles. Each item tries a random one, and then the others. Repeat an angle to make it likelier |
 | `padding` | 0 | Cells to keep clear between items |
-| `important` | `:above_min_size` | Which items the scale shrinks for: those drawn larger than `min_size`, the `:heaviest(n)`, or `:all` |
+| `important` | `:above_min_size` | Which items the scale shrinks for: those drawn larger than `min_size`, the `:heaviest(n)` counting from the first that can be drawn, or `:all` |
 | `shrink_percent` | 5 | How much each new attempt takes off the scale |
 
 Make a silhouette or a shape with `Mask.of(width, height, (x, y) => …)`, `Mask.rectangle`,
@@ -74,15 +86,21 @@ Whenever `arrange` returns a cloud, whatever masks the drawing function gave it:
 - Every item is either placed once or listed once as left out, and nothing else is listed.
 - Both lists have the heaviest first, and items of equal weight in the order that they were given.
 - A placed item's `size` is what the `growth` formula gives at the cloud's `scale`, but at least
-  `min_size` and at most the size of the item before it. The scale is from `min_size` to `max_size`.
+  `min_size` and at most the size of the item before it. The formula measures from one item, and
+  all those before that one are left out. The scale is from `min_size` to `max_size`.
 
 These are proved too if the drawing function has no effects, so that it gives the same mask whenever
 it's asked the same thing. They aren't proved for one that reads a file or edits a cache.
 - A placement's mask is the one that's drawn for its item, at its size and at its rotation, which is
   one of `rotations`.
-- An item is only left out if, at its size and at every rotation, it has no cells or there's no
-  position for it among the items that came before it and their padding.
-- It's listed as `blank` just when it has no cells at any rotation, and the silhouette has some.
+- The item that sizes are measured from is the first that can be drawn, so just those before it are
+  set aside. If none can be drawn, all are left out and the scale is the first. Here an item is
+  judged at the size that the formula gives the heaviest. That this is the scale itself is only
+  tested, and past 2^53 it's the scale as nearly as a float holds it.
+- Any other item is only left out if, at its size and at every rotation, it has no cells or there's
+  no position for it among the items that came before it and their padding.
+- An item is listed as `blank` just when it has no cells at any rotation, and the silhouette has
+  some. That's at its size, or at the cloud's scale if it's set aside.
 - An important item is only left out as `no_room` if the scale is at `min_size`, or if it wouldn't
   fit even with the silhouette to itself, at the size that the formula gives it at any of the smaller
   scales that `shrink_percent` leads to.
@@ -98,7 +116,7 @@ never panic, whatever numbers they're given.
 
 The proofs of `arrange` are checked for items whose values are Text (proved.stet). The layout never
 reads a value. Importing the package proves nothing again. If a claim of your own relies on these,
-they're proved for your drawing function, which took five minutes for the one above.
+they're proved for your drawing function, which took six minutes for the one above.
 
 ## What's only tested
 
@@ -112,11 +130,14 @@ fits. So whole clouds are compared with a plain layout that tries every position
   cloud.
 - Items of equal weight get the same size.
 
+That set-aside items change nothing about the others' cloud, and take no random numbers, is only
+tested too. tests/shrinking.tests compares generated clouds with and without them.
+
 The plain layout uses the real spiral, whose shape has tests of its own. So do `turned`, `count`,
 `picture`, and the shapes that `Mask.of`, `rectangle`, `ellipse` and `of_picture` make.
 
 Nothing is proved about time or memory. tests/costs.tests limits them for silhouettes with specks
-and scratches, and for wide padding.
+and scratches, for wide padding and for thousands of set-aside items.
 
 ## What's checked at run time
 
@@ -138,4 +159,7 @@ and include drawing the words.
 
 Each shrink starts the layout again. So `important: :all` with far more items than can fit is slow,
 and ends with everything at `min_size`. An important item that never fits is also drawn at each of
-the smaller scales, to find that out.
+the smaller scales, to find that out, and an item that's set aside is drawn at every scale.
+
+Finding that the heaviest item can be drawn takes no extra drawing, unless at the first scale it's
+blank, or has no room and isn't important. Then it's drawn from `min_size` upward until it fits.
