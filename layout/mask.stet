@@ -27,6 +27,8 @@ internal data Cell { x: Int, y: Int }
 // A rectangle of cells, whose top left cell is (x, y).
 pub data Bounds { x: Int, y: Int, width: Size, height: Size }
 
+internal fn Bounds.middle(self) -> Cell { Cell { x: @x + @width / 2, y: @y + @height / 2 } }
+
 // Returns a mask with no cells occupied.
 pub fn Mask.empty(width: Size, height: Size) -> Mask {
   claim result.width == width and result.height == height and result.is_blank()

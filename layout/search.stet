@@ -1,9 +1,9 @@
-// Finds the first stop on the spiral at which a shape lands on free cells.
+// Finds where a shape lands on free cells: the first stop on the spiral, or the nearest to a home.
 //
 // Trying one stop at a time would take millions of tries for each late item. So the stops are
 // grouped in tiles of 64 by 16, with a bit for each, and the tiles are visited from the center
-// outward. Asking where one cell of the shape would land rules out stops all over a tile at once,
-// and in a crowded tile a few such probes rule out all of them.
+// or the home outward. Asking where one cell of the shape would land rules out stops all over a
+// tile at once, and in a crowded tile a few such probes rule out all of them.
 
 import ./mask { Block, Bounds, Cell, Mask, block_rows, word_bits }
 import ./spiral { Heading, Spiral, Stop }
@@ -68,7 +68,7 @@ internal simd fn Route.first_fit(self, free: Mask, shape: Mask, heading: Heading
   }
 
   if ink.width > @bounds.width or ink.height > @bounds.height { return none }
-  middle = Cell { x: ink.x + ink.width / 2, y: ink.y + ink.height / 2 }
+  middle = ink.middle()
   probes = shape.scattered_cells(probe_count)
 
   var best: Stop? = none
@@ -113,17 +113,7 @@ internal simd fn Route.first_fit(self, free: Mask, shape: Mask, heading: Heading
         stop = @spiral.stop_at(tile.x + column, tile.y + row, heading)
         if best is some(earlier) and earlier < stop { continue }
 
-        match free.stray_cell(shape, left + column, top + row) {
-          // What blocks this stop is likely to block its neighbors too. At a wall, this same cell
-          // of the shape hits it. At a pinhole, the shape's other cells hit the same hole.
-          some(cell) => {
-            prove not free.contains(shape, left + column, top + row)
-            prove if best is none { keeps_fits(open, free, shape, left, top) }
-            _ = free.intersect_block(edit open, left + cell.x, top + cell.y)
-            shape.avoid_cell(edit open, column + cell.x, row + cell.y)
-          }
-          none => best = stop
-        }
+        if try_stop(edit open, free, shape, left, top, column, row) { best = stop }
       }
     }
 
@@ -139,6 +129,109 @@ internal simd fn Route.first_fit(self, free: Mask, shape: Mask, heading: Heading
 
   stop = try best
   Cell { x: stop.x - middle.x, y: stop.y - middle.y }
+}
+
+// A place for a shape. Of two spots, the lesser is nearer, or else higher, or else further left.
+data Spot { squared_distance: i128, y: Int, x: Int }
+
+Spot is Ordered
+
+fn Spot.new(x: Int, y: Int, goal: Cell) -> Spot {
+  Spot { squared_distance: squared_length(x - goal.x, y - goal.y), y, x }
+}
+
+inline fn squared_length(across: Int, down: Int) -> i128 {
+  i128(across) * across + i128(down) * down
+}
+
+// Returns where the shape's top left corner goes for its middle to be as near to `home` as it can,
+// or none if it fits nowhere or has no cells.
+internal simd fn Route.nearest_fit(self, free: Mask, shape: Mask, home: Cell) -> Cell? {
+  proved require free.is_within(@bounds)
+
+  ink = try shape.bounds()
+  goal = Cell { x: home.x - ink.middle().x, y: home.y - ink.middle().y }
+
+  // In an update, many items still fit where they were.
+  if free.stray_cell(shape, goal.x, goal.y) is none { return goal }
+
+  // These tiles have each corner that keeps the shape's cells inside the silhouette's bounds.
+  lefts = spans_near(goal.x, @bounds.x - ink.x, @bounds.width - ink.width + 1, word_bits)
+  tops = spans_near(goal.y, @bounds.y - ink.y, @bounds.height - ink.height + 1, block_rows)
+  probes = shape.scattered_cells(probe_count)
+
+  var best: Spot? = none
+  for top in tops {
+    for left in lefts {
+      least = squared_length(left.gap, top.gap)
+      if best is some(spot) and spot.squared_distance < least { break }
+      search_tile(edit best, free, shape, probes, left.start, top.start, goal)
+    }
+  }
+
+  spot = try best
+  Cell { x: spot.x, y: spot.y }
+}
+
+// A tile's columns or its rows, and how far the nearest of them is from the goal.
+data Span { start: Int, gap: Int }
+
+// Covers the `count` numbers from `first` with spans of `length`, and returns the nearest first.
+fn spans_near(goal: Int, first: Int, count: Int, length: Int) -> List<Span> {
+  require length > 0
+
+  var spans = List<Span>()
+  for start in first..first + count by length {
+    spans.push(Span { start, gap: (goal - goal.clamp(start, start + length - 1)).abs() })
+  }
+
+  spans.sort_by_int(span => span.gap)
+  spans
+}
+
+// Improves on `best` with the fits in the tile of corners that starts at (left, top).
+inline fn search_tile(
+  edit best: Spot?,
+  free: Mask,
+  shape: Mask,
+  probes: [Cell],
+  left: Int,
+  top: Int,
+  goal: Cell,
+) {
+  proved require every cell in probes { shape.is_set(cell.x, cell.y) }
+
+  var open: Block = [u64.max_value(); block_rows]
+  if not probe(edit open, free, proof_only(shape), probes, left, top) { return }
+  for row in 0..block_rows {
+    while open[row] != 0 {
+      decreases open[row]
+
+      column = take_lowest_bit(edit open[row])
+      spot = Spot.new(left + column, top + row, goal)
+      if best is some(nearer) and nearer < spot { continue }
+      if try_stop(edit open, free, shape, left, top, column, row) { best = spot }
+    }
+  }
+}
+
+// Tests one stop of a tile in full. If the shape doesn't fit there, this closes other stops too.
+inline fn try_stop(
+  edit open: Block,
+  free: Mask,
+  shape: Mask,
+  left: Int,
+  top: Int,
+  column: Int,
+  row: Int,
+) -> Bool {
+  cell = free.stray_cell(shape, left + column, top + row) else return true
+
+  // What blocks this stop is likely to block its neighbors too. At a wall, this same cell of the
+  // shape hits it. At a pinhole, the shape's other cells hit the same hole.
+  _ = free.intersect_block(edit open, left + cell.x, top + cell.y)
+  shape.avoid_cell(edit open, column + cell.x, row + cell.y)
+  false
 }
 
 // Closes the stops at which a probe lands on no free cell. Returns whether any is still open.
