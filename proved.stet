@@ -1,7 +1,7 @@
 // This file is only here for its proofs. The claims of a function that takes a closure are proved
 // for the closures that it's given, so this gives `arrange` two that may return any mask, or fail.
 import random
-import ./wordcloud { Cloud, Item, ItemSize, Mask, Options }
+import ./wordcloud { Cloud, Home, Item, ItemSize, Mask, Options }
 
 pub port Painter {
   shape_of(word: Str, size: ItemSize, rotation: Int) -> Mask?
@@ -14,6 +14,7 @@ pub fn arrange_any_shapes(
   silhouette: Mask,
   edit rng: random.Rng,
   options: Options,
+  homes: [Home?],
 ) -> Cloud {
   claim terminates
 
@@ -23,6 +24,7 @@ pub fn arrange_any_shapes(
     edit rng,
     (word, size, rotation) => Painter.shape_of(word, size, rotation) else fail CannotPaint {},
     options,
+    homes,
   )
 }
 
@@ -41,8 +43,9 @@ pub fn arrange_steady_shapes(
   silhouette: Mask,
   edit rng: random.Rng,
   options: Options,
+  homes: [Home?],
 ) -> Cloud {
   claim terminates
 
-  wordcloud.arrange(items, silhouette, edit rng, paint, options)
+  wordcloud.arrange(items, silhouette, edit rng, paint, options, homes)
 }

@@ -6,12 +6,14 @@ pub module
 import random
 import ./layout/board
 import ./layout/cloud
+import ./layout/home
 import ./layout/mask
 import ./layout/sizing
 
 pub type Bounds = mask.Bounds
 pub type Cloud = cloud.Cloud
 pub type Growth = sizing.Growth
+pub type Home = home.Home
 pub type Important = cloud.Important
 pub type Item<T> = cloud.Item<T>
 pub type ItemSize = sizing.ItemSize
@@ -37,13 +39,19 @@ BadWeight is Shown {
 //
 // `shape_of` returns the cells that a value occupies at a size, when it's turned by one of
 // `options.rotations`. It may be called many times for one item. If it fails, so does this call.
+//
+// `homes` says where the items should go. It has an entry for each item, or is empty if none has a
+// home.
 pub fn arrange<T, E>(
   items: [Item<T>],
   silhouette: Mask,
   edit rng: random.Rng,
   shape_of: fn(T, ItemSize, Int) -> Mask fails E,
   options: Options = Options {},
+  homes: [Home?] = [],
 ) -> Cloud fails BadWeight | E uses nothing {
+  require homes.is_empty() or homes.size == items.size
+
   spec item_weights = items.map(item => item.weight)
 
   // No cell is occupied by two items, and none is outside the silhouette.
@@ -121,5 +129,5 @@ pub fn arrange<T, E>(
   }
 
   weights = items.map(item => item.weight)
-  cloud.lay_out(items, weights, silhouette, edit rng, options, shape_of)
+  cloud.lay_out(items, weights, homes, silhouette, edit rng, options, shape_of)
 }

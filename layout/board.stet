@@ -1,6 +1,7 @@
 // The items that have been placed so far, and the cells that are still free.
 
-import ./mask { Mask }
+import ./home { Home }
+import ./mask { Cell, Mask }
 import ./search { Route }
 import ./sizing { ItemSize }
 import ./spiral { Heading }
@@ -20,6 +21,16 @@ pub fn Placement.occupies(self, x: Int, y: Int) -> Bool {
   row = y.checked_sub(@y) else return false
   @mask.has(column, row)
 }
+
+// Returns the home that keeps the item where it is, which has its middle and its rotation.
+pub fn Placement.home(self) -> Home {
+  ink = @mask.bounds() else panic("a placed item has cells")
+  Home { x: @x + ink.middle().x, y: @y + ink.middle().y, rotation: @rotation }
+}
+
+// Where an item's middle goes: to the first stop on the spiral that fits, or the fit nearest a
+// cell.
+internal type Target = spiral(Heading) | near(Cell)
 
 internal type Board {
   internal readonly silhouette: ProofOnly<Mask>,
@@ -43,7 +54,7 @@ internal fn Board.new(silhouette: Mask, padding: Size) -> Board {
   Board { silhouette: proof_only(silhouette), placed: [], free: silhouette, padding }
 }
 
-// Places an item at its first fit along the route. Returns false if there's no room for it.
+// Places an item at the fit that its target asks for. Returns false if there's no room for it.
 internal fn Board.place(
   edit self,
   item: Size,
@@ -51,7 +62,7 @@ internal fn Board.place(
   rotation: Int,
   take mask: Mask,
   route: Route,
-  heading: Heading,
+  target: Target,
 ) -> Bool {
   proved require @silhouette.is_within(route.bounds)
   claim result == has_room(mask, @silhouette, old @placed, @padding)
@@ -71,7 +82,12 @@ internal fn Board.place(
     }
   }
 
-  corner = route.first_fit(@free, mask, heading) else return false
+  fit = match target {
+    :spiral(heading) => route.first_fit(@free, mask, heading)
+    :near(cell) => route.nearest_fit(@free, mask, cell)
+  }
+
+  corner = fit else return false
   placement = Placement { item, x: corner.x, y: corner.y, size, rotation, mask }
   clear_around(edit @free, placement, @padding)
   @placed.push(placement)

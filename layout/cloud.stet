@@ -4,7 +4,8 @@
 part terms, lemmas/cloud
 
 import random
-import ./board { Board, Placement, are_apart, are_inside, are_spaced, has_room }
+import ./board { Board, Placement, Target, are_apart, are_inside, are_spaced, has_room }
+import ./home { Home, home_of }
 import ./mask { Mask }
 import ./search { Route }
 import ./sizing {
@@ -30,8 +31,8 @@ pub data Options {
   // that's more.
   max_size: ItemSize? = none,
   growth: Growth = :square_root,
-  // The angles that are passed to the drawing function. Each item tries a random one first, and
-  // then the others. Repeat an angle to make it likelier.
+  // The angles that are passed to the drawing function. Each item tries its home's or a random one
+  // first, and then the others. Repeat an angle to make it likelier.
   rotations: List<Int> = [0],
   // How many cells to keep clear between two items, across, down or diagonally.
   padding: Size = 0,
@@ -49,15 +50,22 @@ pub data LeftOut { item: Size, reason: Reason }
 // that can be drawn, or the first scale if none can.
 pub data Cloud { placed: List<Placement>, left_out: List<LeftOut>, scale: ItemSize }
 
-// An item's random choices.
-type Choices { rotations: List<Int>, heading: Heading }
+// The angles that an item tries, in order, and where it tries them.
+type Choices { rotations: List<Int>, target: Target }
+
+fn Choices.new(home: Home?, silhouette: Mask, rotations: [Int], edit rng: random.Rng) -> Choices {
+  // An item with a home takes its random numbers too, so that the others get the same ones.
+  by_chance = Choices.random(rotations, edit rng)
+  place = home else return by_chance
+  Choices { rotations: place.rotations_among(rotations), target: :near(place.cell_in(silhouette)) }
+}
 
 fn Choices.random(rotations: [Int], edit rng: random.Rng) -> Choices {
   claim every rotation: Int { result.rotations.has(rotation) == rotations.has(rotation) }
 
   var order: List<Int> = [rotations[rng.below(rotations.size)]]
   for rotation in rotations { order.push_unique(rotation) }
-  Choices { rotations: order, heading: Heading.random(edit rng) }
+  Choices { rotations: order, target: :spiral(Heading.random(edit rng)) }
 }
 
 // What stays the same from one attempt to the next. `order` and `choices` are for the items that
@@ -89,6 +97,7 @@ type Job<T> {
 pub fn lay_out<T, E>(
   items: [Item<T>],
   weights: [F64],
+  homes: [Home?],
   silhouette: Mask,
   edit rng: random.Rng,
   options: Options,
@@ -168,7 +177,10 @@ pub fn lay_out<T, E>(
 
     decreases order.size - first
 
-    choices = order[first..].map(_ => Choices.random(options.rotations, edit rng))
+    choices = order[first..].map(item => {
+      Choices.new(home_of(item, homes), silhouette, options.rotations, edit rng)
+    })
+
     job = Job { items, weights, silhouette, options, route, scales, order: order[first..], choices }
     if job.run(shape_of) is some(cloud) {
       set_aside = leave_out(order[..first], items, cloud.scale, options.rotations, shape_of)
@@ -692,7 +704,7 @@ fn place_item<T, E>(
         == has_room(mask, board.silhouette, [], 0)
     }
 
-    if board.place(item, size, rotation, mask, route, choices.heading) { return none }
+    if board.place(item, size, rotation, mask, route, choices.target) { return none }
     reason = :no_room
   }
 

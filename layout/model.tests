@@ -3,12 +3,25 @@
 import random
 import ./board { Placement }
 import ./cloud { Cloud, LeftOut, Options, Reason }
+import ./home { Home }
 import ./mask { Mask }
-import ./plain { every_fit }
+import ./plain { every_fit, nearest_of_every_fit }
 import ./samples { cells_of }
 import ./spiral { Heading, Spiral }
 
-type Turn { item: Size, rotations: List<Int>, heading: Heading }
+type Turn { item: Size, rotations: List<Int>, heading: Heading, home: Home? }
+
+// Returns the home that counts for an item, which is inside the silhouette and at an allowed angle.
+pub fn plain_home(item: Size, homes: [Home?], silhouette: Mask, options: Options) -> Home? {
+  if homes.is_empty() { return none }
+  var home = try homes[item]
+  if home.x >= silhouette.width { home.x = silhouette.width - 1 }
+  if home.y >= silhouette.height { home.y = silhouette.height - 1 }
+  if home.x < 0 { home.x = 0 }
+  if home.y < 0 { home.y = 0 }
+  if not options.rotations.has(home.rotation) { home.rotation = options.rotations[0] }
+  home
+}
 
 pub fn plain_cloud(
   weights: [F64],
@@ -16,12 +29,15 @@ pub fn plain_cloud(
   edit rng: random.Rng,
   options: Options,
   shape_of: fn(Int, Int, Int) -> Mask,
+  homes: [Home?] = [],
 ) -> Cloud {
   (set_aside, kept) = plain_order(weights, silhouette, options, shape_of)
   turns = kept.map(item => {
-    first = options.rotations[rng.below(options.rotations.size)]
+    home = plain_home(item, homes, silhouette, options)
+    by_chance = options.rotations[rng.below(options.rotations.size)]
+    first = home?.rotation else by_chance
     others = options.rotations.filter(rotation => rotation != first)
-    Turn { item, rotations: [first] + others, heading: Heading.random(edit rng) }
+    Turn { item, rotations: [first] + others, heading: Heading.random(edit rng), home }
   })
 
   var scale = largest_scale(silhouette, options)
@@ -126,9 +142,12 @@ fn take_turn(
     mask = shape_of(turn.item, size, rotation)
     ink = mask.bounds() else continue
     reason = :no_room
-    first = every_fit(free, mask).min_by(((x, y)) => {
-      spiral.stop_at(x + ink.x + ink.width / 2, y + ink.y + ink.height / 2, turn.heading)
-    })
+    first = match turn.home {
+      some(home) => nearest_of_every_fit(free, mask, home.x, home.y)
+      none => every_fit(free, mask).min_by(((x, y)) => {
+        spiral.stop_at(x + ink.x + ink.width / 2, y + ink.y + ink.height / 2, turn.heading)
+      })
+    }
 
     if first is some((x, y)) {
       return :placed(Placement { item: turn.item, x, y, size, rotation, mask })

@@ -1,6 +1,6 @@
 // Checks the rules in NOTES.md on generated clouds, one cell at a time.
 import random
-import wordcloud { Cloud, Growth, Important, Item, Mask, Options, ShrinkPercent, arrange }
+import wordcloud { Cloud, Growth, Home, Important, Item, Mask, Options, ShrinkPercent, arrange }
 import /layout/model { plain_cloud, plain_order, plain_size }
 import /layout/plain { every_fit }
 import /layout/samples { cells_of }
@@ -58,18 +58,39 @@ fn Case.items(self) -> List<Item<Icon>> {
   items_of(@weighted.map(((icon, weight)) => (icon, Int(weight))))
 }
 
-fn Case.cloud(self) -> Cloud {
+fn Case.cloud(self, homes: [Home?] = []) -> Cloud {
   var rng = random.new(@seed)
-  arrange(@items(), @silhouette(), edit rng, draw, @options())
+  arrange(@items(), @silhouette(), edit rng, draw, @options(), homes)
 }
 
 fn Case.weights(self) -> List<F64> { @weighted.map(pair => F64(pair.1)) }
 
-fn Case.plain_cloud(self) -> Cloud {
+fn Case.plain_cloud(self, homes: [Home?] = []) -> Cloud {
   var rng = random.new(@seed)
-  plain_cloud(@weights(), @silhouette(), edit rng, @options(), (item, size, rotation) => {
-    draw(@weighted[item].0, size, rotation)
-  })
+  plain_cloud(
+    @weights(),
+    @silhouette(),
+    edit rng,
+    @options(),
+    homes: homes,
+    shape_of: (item, size, rotation) => { draw(@weighted[item].0, size, rotation) },
+  )
+}
+
+// Gives most of the items homes, of which some are outside the silhouette or at an odd angle.
+fn Case.homes(self) -> List<Home?> {
+  var rng = random.stream(@seed, 1), homes = List<Home?>()
+  for _ in @weighted {
+    home = Home {
+      x: rng.between(-2, @width + 1),
+      y: rng.between(-2, @height + 1),
+      rotation: one_of([0, 0, 90, -90, 45], edit rng),
+    }
+
+    homes.push(if rng.below(4) > 0 { home } else { none })
+  }
+
+  homes
 }
 
 // The items that aren't set aside, with the heaviest first.
@@ -197,4 +218,17 @@ test "so are crowded clouds, which end in each way that a cloud can" {
   }
 
   expect [unshrunk, partly_shrunk, fully_shrunk, with_no_room, with_blanks].all(count => count > 30)
+}
+
+test "with homes, the cloud is the one that a plain layout gives" (case: Case) {
+  expect case.cloud(case.homes()) == case.plain_cloud(case.homes())
+}
+
+test "so are crowded clouds with homes" {
+  set_time_limit(120s)
+
+  for seed in 0..300 {
+    case = Case.crowded(u16(seed))
+    expect (seed, case.cloud(case.homes())) == (seed, case.plain_cloud(case.homes()))
+  }
 }
