@@ -2,7 +2,7 @@
 
 import ./home { Home }
 import ./mask { Cell, Mask }
-import ./search { Route }
+import ./search { Route, exact_fit }
 import ./sizing { ItemSize }
 import ./spiral { Heading }
 
@@ -22,15 +22,16 @@ pub fn Placement.occupies(self, x: Int, y: Int) -> Bool {
   @mask.has(column, row)
 }
 
-// Returns the home that keeps the item where it is, which has its middle and its rotation.
+// Returns the home that keeps the item where it is, which has its middle and its rotation. It
+// isn't pinned.
 pub fn Placement.home(self) -> Home {
   ink = @mask.bounds() else panic("a placed item has cells")
   Home { x: @x + ink.middle().x, y: @y + ink.middle().y, rotation: @rotation }
 }
 
-// Where an item's middle goes: to the first stop on the spiral that fits, or the fit nearest a
-// cell.
-internal type Target = spiral(Heading) | near(Cell)
+// Where an item's middle goes: at its first fit on the spiral, at its nearest fit to a cell, or on
+// a cell and nowhere else.
+internal type Target = spiral(Heading) | near(Cell) | on(Cell)
 
 internal type Board {
   internal readonly silhouette: ProofOnly<Mask>,
@@ -85,6 +86,7 @@ internal fn Board.place(
   fit = match target {
     :spiral(heading) => route.first_fit(@free, mask, heading)
     :near(cell) => route.nearest_fit(@free, mask, cell)
+    :on(cell) => exact_fit(@free, mask, cell)
   }
 
   corner = fit else return false

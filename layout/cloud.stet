@@ -1,16 +1,17 @@
-// Places the items in order of weight, and starts again at a smaller scale if an important one
-// fails. The items before the first one that can be drawn are set aside, and take no part in that.
+// Places the items in order of weight, with the pinned ones first, and starts again at a smaller
+// scale if an important one fails. The items before the first one that can be drawn are set aside,
+// and take no part in that.
 
 part terms, lemmas/cloud
 
 import random
 import ./board { Board, Placement, Target, are_apart, are_inside, are_spaced, has_room }
-import ./home { Home, home_of }
+import ./home { Home, has_pin, home_of }
 import ./mask { Mask }
 import ./search { Route }
 import ./sizing {
-  Growth, ItemSize, goes_before, heaviest_first, is_ranked, is_ranking, size_by_formula, size_of,
-  sizes_of,
+  Growth, ItemSize, goes_before, heaviest_first, is_listed_before, is_ranked, is_ranking,
+  size_by_formula, size_of, sizes_of,
 }
 import ./spiral { Heading }
 
@@ -57,7 +58,11 @@ fn Choices.new(home: Home?, silhouette: Mask, rotations: [Int], edit rng: random
   // An item with a home takes its random numbers too, so that the others get the same ones.
   by_chance = Choices.random(rotations, edit rng)
   place = home else return by_chance
-  Choices { rotations: place.rotations_among(rotations), target: :near(place.cell_in(silhouette)) }
+  cell = place.cell_in(silhouette)
+  Choices {
+    rotations: place.rotations_among(rotations),
+    target: if place.is_pinned { :on(cell) } else { :near(cell) },
+  }
 }
 
 fn Choices.random(rotations: [Int], edit rng: random.Rng) -> Choices {
@@ -69,16 +74,19 @@ fn Choices.random(rotations: [Int], edit rng: random.Rng) -> Choices {
 }
 
 // What stays the same from one attempt to the next. `order` and `choices` are for the items that
-// haven't been set aside, with the heaviest first.
+// haven't been set aside, with the heaviest first. An item's rank is its index in those, and
+// `turns` has the ranks in the order that they're placed.
 type Job<T> {
   items: [Item<T>],
   weights: [F64],
+  homes: [Home?],
   silhouette: read Mask,
   options: read Options,
   route: read Route,
   scales: [ItemSize],
   order: [Size],
   choices: List<Choices>,
+  turns: List<Size>,
 }
   claim @scales.last() == @options.min_size
   claim every scale in @scales { @options.min_size <= scale <= @scales[0] }
@@ -177,13 +185,27 @@ pub fn lay_out<T, E>(
 
     decreases order.size - first
 
-    choices = order[first..].map(item => {
+    kept = order[first..]
+    choices = kept.map(item => {
       Choices.new(home_of(item, homes), silhouette, options.rotations, edit rng)
     })
 
-    job = Job { items, weights, silhouette, options, route, scales, order: order[first..], choices }
+    turns = turns_of(kept, homes)
+    job = Job {
+      items,
+      weights,
+      homes,
+      silhouette,
+      options,
+      route,
+      scales,
+      order: kept,
+      choices,
+      turns,
+    }
+
     if job.run(shape_of) is some(cloud) {
-      set_aside = leave_out(order[..first], items, cloud.scale, options.rotations, shape_of)
+      set_aside = leave_out(order[..first], items, homes, cloud.scale, options.rotations, shape_of)
       spec (rest, front) = (cloud, set_aside)
       whole = Cloud { ..cloud, left_out: set_aside + cloud.left_out }
       proof listed_in_front(rest, front, whole, order, weights)
@@ -208,10 +230,18 @@ pub fn lay_out<T, E>(
   }
 }
 
+// Returns the ranks of these items with the pinned ones first, and otherwise in order.
+fn turns_of(order: [Size], homes: [Home?]) -> List<Size> {
+  var turns = List.filled_by(order.size, rank => Size(rank))
+  turns.sort_with((a, b) => has_pin(order[a], homes) and not has_pin(order[b], homes))
+  turns
+}
+
 // Lists items that are set aside, each with the reason that its shape at `scale` gives.
 fn leave_out<T, E>(
   order: [Size],
   items: [Item<T>],
+  homes: [Home?],
   scale: ItemSize,
   rotations: [Int],
   shape_of: fn(T, ItemSize, Int) -> Mask fails E,
@@ -231,7 +261,8 @@ fn leave_out<T, E>(
 
   var left_out = List<LeftOut>()
   for item in order {
-    reason = if is_blank(items[item].value, scale, rotations, shape_of) {
+    angles = home_of(item, homes).map(home => home.rotations_among(rotations)) else rotations
+    reason = if is_blank(items[item].value, scale, angles, shape_of) {
       Reason.blank
     } else {
       :no_room
@@ -331,19 +362,32 @@ fn Job.run<T, E>(self, shape_of: fn(T, ItemSize, Int) -> Mask fails E) -> Cloud?
   claim if succeeds and result is some(cloud) { @options.min_size <= cloud.scale <= @scales[0] }
   claim if succeeds and @order.is_empty() { result is some(cloud) and cloud.scale == @scales[0] }
 
+  // An attempt only shows whether the first item can be drawn if no pin has its turn earlier.
+  if not @order.is_empty() and @turns[0] != 0 {
+    if @is_hopeless(0, @weights[@order[0]], @scales[0], shape_of) { return none }
+  }
+
   var hopeless = Set<Size>()
   for at, scale in @scales {
     invariant at < @scales.size and @are_hopeless(hopeless, @scales[at], shape_of)
     invariant if at > 0 { @can_draw(0, shape_of) }
 
     match @attempt(scale, edit hopeless, shape_of) {
-      :done(cloud) => return cloud
+      :done(cloud) => return cloud.sorted(@weights)
       :first_cannot_be_drawn => return none
       :must_shrink => {}
     }
   }
 
   panic("the smallest scale never has to shrink")
+}
+
+// Puts both lists in order of weight, from the order of their turns.
+fn Cloud.sorted(take self, weights: [F64]) -> Cloud {
+  var cloud = self
+  cloud.placed.sort_with((a, b) => is_listed_before(a.item, b.item, weights))
+  cloud.left_out.sort_with((a, b) => is_listed_before(a.item, b.item, weights))
+  cloud
 }
 
 // Returns the rank of the first item after the heaviest that can be drawn, or else the number of
@@ -434,14 +478,15 @@ fn Job.attempt<T, E>(
   }
 
   var board = Board.new(@silhouette, @options.padding), left_out = List<LeftOut>()
-  for rank, item in @order {
-    invariant board.placed.size + left_out.size == rank
+  for turn, rank in @turns {
+    invariant board.placed.size + left_out.size == turn
     invariant every other in 0..@weights.size {
-      times_listed(other, board.placed, left_out) == @order[..rank].count(listed => listed == other)
+      times_listed(other, board.placed, left_out)
+        == @turns[..turn].count(done => @order[done] == other)
     }
 
     invariant every placed in board.placed {
-      any earlier in 0..rank {
+      any earlier in @turns[..turn] {
         placed.item == @order[earlier] and placed.size == sizes[earlier]
       }
     }
@@ -451,7 +496,7 @@ fn Job.attempt<T, E>(
     }
 
     invariant every left in left_out {
-      any earlier in 0..rank { left.item == @order[earlier] }
+      any earlier in @turns[..turn] { left.item == @order[earlier] }
     }
 
     invariant every j in 0..board.placed.size {
@@ -495,9 +540,9 @@ fn Job.attempt<T, E>(
       @are_hopeless(hopeless, scale, shape_of)
     }
 
-    invariant if rank > 0 and scale == @scales[0] { @can_draw(0, shape_of) }
+    invariant if turn > 0 and @turns[0] == 0 and scale == @scales[0] { @can_draw(0, shape_of) }
 
-    size = sizes[rank]
+    (item, size) = (@order[rank], sizes[rank])
     prove placed_before(item, board.placed, @weights) == board.placed
     prove every left in left_out { not goes_before(item, left.item, @weights) }
     prove every other in 0..@order.size {
@@ -546,7 +591,7 @@ fn Job.attempt<T, E>(
       reason is :no_room and is_important(rank, size, @options) and scale > @options.min_size
 
     // Important or not, the first item has to fit at some scale, since it sets the others' sizes.
-    is_first_try = rank == 0 and scale == @scales[0]
+    is_first_try = turn == 0 and rank == 0 and scale == @scales[0]
     prove fits_nowhere(
       @items[item].value,
       size,

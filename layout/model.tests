@@ -5,7 +5,7 @@ import ./board { Placement }
 import ./cloud { Cloud, LeftOut, Options, Reason }
 import ./home { Home }
 import ./mask { Mask }
-import ./plain { every_fit, nearest_of_every_fit }
+import ./plain { every_fit, middle_of, nearest_of_every_fit }
 import ./samples { cells_of }
 import ./spiral { Heading, Spiral }
 
@@ -31,25 +31,30 @@ pub fn plain_cloud(
   shape_of: fn(Int, Int, Int) -> Mask,
   homes: [Home?] = [],
 ) -> Cloud {
-  (set_aside, kept) = plain_order(weights, silhouette, options, shape_of)
+  (set_aside, kept) = plain_order(weights, silhouette, options, shape_of, homes)
   turns = kept.map(item => {
     home = plain_home(item, homes, silhouette, options)
     by_chance = options.rotations[rng.below(options.rotations.size)]
     first = home?.rotation else by_chance
-    others = options.rotations.filter(rotation => rotation != first)
+    others = options.rotations.filter(rotation => rotation != first and not is_pin(home))
     Turn { item, rotations: [first] + others, heading: Heading.random(edit rng), home }
   })
+
+  pins_first = turns.filter(turn => is_pin(turn.home)) + turns.filter(turn => not is_pin(turn.home))
+  order = set_aside + kept
 
   var scale = largest_scale(silhouette, options)
   loop {
     left_out = set_aside.map(item => {
+      angles = angles_for(plain_home(item, homes, silhouette, options), options)
       is_blank = not cells_of(silhouette).is_empty()
-        and options.rotations.all(angle => cells_of(shape_of(item, scale, angle)).is_empty())
+        and angles.all(angle => cells_of(shape_of(item, scale, angle)).is_empty())
       LeftOut { item, reason: if is_blank { :blank } else { :no_room } }
     })
 
     var cloud = Cloud { placed: [], left_out, scale }, free = copy silhouette, is_good = true
-    for rank, turn in turns {
+    for turn in pins_first {
+      rank = rank_in(kept, turn.item)
       size = plain_size(weights, kept, turn.item, scale, options)
       match take_turn(turn, size, silhouette, free, shape_of) {
         :placed(placement) => {
@@ -71,9 +76,28 @@ pub fn plain_cloud(
       }
     }
 
+    cloud.placed.sort_by(placed => rank_in(order, placed.item))
+    cloud.left_out.sort_by(left => rank_in(order, left.item))
     if is_good { return cloud }
     scale = next_scale(scale, options)
   }
+}
+
+fn rank_in(order: [Size], item: Size) -> Int { order.find(item) else panic("it's listed") }
+
+pub fn is_pin(home: Home?) -> Bool { home?.is_pinned else false }
+
+fn angles_for(home: Home?, options: Options) -> List<Int> {
+  if home is some(pin) and pin.is_pinned { [pin.rotation] } else { options.rotations }
+}
+
+// Lists the fits that count for an item with this home.
+fn fits_for(home: Home?, free: Mask, shape: Mask) -> List<(Int, Int)> {
+  (middle_x, middle_y) = middle_of(cells_of(shape)) else return []
+  every_fit(free, shape).filter(((left, top)) => match home {
+    some(pin) if pin.is_pinned => left + middle_x == pin.x and top + middle_y == pin.y
+    else => true
+  })
 }
 
 // Returns the items that are set aside, and then the others. Both have the heaviest first.
@@ -82,15 +106,16 @@ pub fn plain_order(
   silhouette: Mask,
   options: Options,
   shape_of: fn(Int, Int, Int) -> Mask,
+  homes: [Home?] = [],
 ) -> (List<Size>, List<Size>) {
   var scales: List<Int> = [largest_scale(silhouette, options)]
   while scales[0] > options.min_size { scales.insert(0, next_scale(scales[0], options)) }
 
   order = List.filled_by(weights.size, item => Size(item)).sorted_by(item => -weights[item])
   first = order.find_where(item => scales.any(scale => {
-    options.rotations.any(
-      angle => not every_fit(silhouette, shape_of(item, scale, angle)).is_empty()
-    )
+    home = plain_home(item, homes, silhouette, options)
+    angles_for(home, options)
+      .any(angle => not fits_for(home, silhouette, shape_of(item, scale, angle)).is_empty())
   })) else order.size
 
   (order[..first], order[first..])
@@ -143,6 +168,7 @@ fn take_turn(
     ink = mask.bounds() else continue
     reason = :no_room
     first = match turn.home {
+      some(home) if home.is_pinned => fits_for(home, free, mask).first()
       some(home) => nearest_of_every_fit(free, mask, home.x, home.y)
       none => every_fit(free, mask).min_by(((x, y)) => {
         spiral.stop_at(x + ink.x + ink.width / 2, y + ink.y + ink.height / 2, turn.heading)

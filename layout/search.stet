@@ -131,6 +131,14 @@ internal simd fn Route.first_fit(self, free: Mask, shape: Mask, heading: Heading
   Cell { x: stop.x - middle.x, y: stop.y - middle.y }
 }
 
+// Returns where the shape's top left corner goes for its middle to be on `cell`, or none if it
+// doesn't fit there or has no cells.
+internal fn exact_fit(free: Mask, shape: Mask, cell: Cell) -> Cell? {
+  middle = (try shape.bounds()).middle()
+  corner = Cell { x: cell.x - middle.x, y: cell.y - middle.y }
+  if free.stray_cell(shape, corner.x, corner.y) is none { corner } else { none }
+}
+
 // A place for a shape. Of two spots, the lesser is nearer, or else higher, or else further left.
 data Spot { squared_distance: i128, y: Int, x: Int }
 
@@ -149,11 +157,11 @@ inline fn squared_length(across: Int, down: Int) -> i128 {
 internal simd fn Route.nearest_fit(self, free: Mask, shape: Mask, home: Cell) -> Cell? {
   proved require free.is_within(@bounds)
 
+  // In an update, many items still fit where they were.
+  if exact_fit(free, shape, home) is some(corner) { return corner }
+
   ink = try shape.bounds()
   goal = Cell { x: home.x - ink.middle().x, y: home.y - ink.middle().y }
-
-  // In an update, many items still fit where they were.
-  if free.stray_cell(shape, goal.x, goal.y) is none { return goal }
 
   // These tiles have each corner that keeps the shape's cells inside the silhouette's bounds.
   lefts = spans_near(goal.x, @bounds.x - ink.x, @bounds.width - ink.width + 1, word_bits)

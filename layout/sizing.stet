@@ -17,6 +17,11 @@ pub fn heaviest_first(weights: [F64]) -> List<Size> {
   order
 }
 
+// Whether `heaviest_first` puts index `a` before index `b`.
+pub fn is_listed_before(a: Size, b: Size, weights: [F64]) -> Bool {
+  weights[a] > weights[b] or (weights[a] == weights[b] and a < b)
+}
+
 // Returns a size for each weight, where the weights are finite, not negative, and heaviest first.
 // The first gets `scale`, and the others a share of it, but never less than `min_size`.
 pub fn sizes_of(

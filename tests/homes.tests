@@ -1,14 +1,16 @@
 // Checks where items go when they have homes.
 import random
-import wordcloud { Cloud, Home, Item, Mask, Options, arrange }
+import wordcloud { Cloud, Home, Item, LeftOut, Mask, Options, arrange }
 
-type Shape = square | square_with_margin | bar
+type Shape = square | square_with_margin | bar | hairline
 
 fn draw(shape: Shape, size: Int, rotation: Int) -> Mask {
   upright = match shape {
     :square => Mask.rectangle(size, size)
     :square_with_margin => Mask.of(20 + size, size, (x, _) => x >= 20)
     :bar => Mask.rectangle(3 * size, size)
+    // It has no cells unless it's turned.
+    :hairline => Mask.of(size, 1, (_, _) => rotation != 0)
   }
 
   upright.turned(rotation)
@@ -28,6 +30,8 @@ fn cloud_of(
 }
 
 fn at(x: Int, y: Int, rotation: Int = 0) -> Home { Home { x, y, rotation } }
+
+fn pin(x: Int, y: Int, rotation: Int = 0) -> Home { Home { x, y, rotation, is_pinned: true } }
 
 // Lists each placed item's index, size, middle and rotation.
 fn places_in(cloud: Cloud) -> List<(Int, Int, Home)> {
@@ -105,4 +109,71 @@ test "an update keeps the cloud as it was, while items come and go" (seed: u16) 
   updated = cloud_of(entries, Int(seed) + 2)
   expect updated.placed[..29] == first.placed.filter(placed => placed.item != 18)
   expect updated.placed[29].item == 18 and updated.placed[29].size == 4
+}
+
+test "a pinned item has its turn first, and is still listed by its weight" (seed: u16) {
+  cloud = cloud_of([(:square, 10.0, at(50, 50)), (:square, 5.0, pin(50, 50))], seed)
+  expect places_in(cloud) == [(0, 20, at(50, 35)), (1, 10, at(50, 50))]
+}
+
+test "the scale shrinks for pins that collide, if they're important" (seed: u16) {
+  entries: List<(Shape, F64, Home?)> = [(:square, 10.0, pin(40, 50)), (:square, 10.0, pin(52, 50))]
+  cloud = cloud_of(entries, seed)
+  expect cloud.scale == 12 and places_in(cloud) == [(0, 12, at(40, 50)), (1, 12, at(52, 50))]
+
+  unshrunk = cloud_of(entries, seed, Options { ..usual(), important: :heaviest(1) })
+  expect unshrunk.scale == 20 and places_in(unshrunk) == [(0, 20, at(40, 50))]
+  expect unshrunk.left_out == [LeftOut { item: 1, reason: :no_room }]
+}
+
+test "a pin near the edge shrinks the scale, or is set aside if it never fits" (seed: u16) {
+  options = Options { ..usual(), shrink_percent: 10 }
+  cloud = cloud_of([(:square, 10.0, pin(7, 50)), (:square, 5.0, at(70, 70))], seed, options)
+  expect cloud.scale == 14 and places_in(cloud) == [(0, 14, at(7, 50)), (1, 7, at(70, 70))]
+
+  without = cloud_of([(:square, 10.0, pin(1, 50)), (:square, 5.0, at(70, 70))], seed, options)
+  expect without.scale == 20 and places_in(without) == [(1, 20, at(70, 70))]
+  expect without.left_out == [LeftOut { item: 0, reason: :no_room }]
+}
+
+test "an item that a pin crowds out still sets the sizes" (seed: u16) {
+  entries: List<(Shape, F64, Home?)> = [(:square, 10.0, at(15, 15)), (:square, 2.0, pin(15, 15))]
+  room = Mask.rectangle(30, 30)
+  cloud = cloud_of(entries, seed, usual(), room)
+  expect cloud.scale == 13 and places_in(cloud) == [(0, 13, at(23, 15)), (1, 4, at(15, 15))]
+
+  unshrunk = cloud_of(entries, seed, Options { ..usual(), important: :heaviest(0) }, room)
+  expect unshrunk.scale == 20 and places_in(unshrunk) == [(1, 4, at(15, 15))]
+  expect unshrunk.left_out == [LeftOut { item: 0, reason: :no_room }]
+}
+
+test "an item that can't be drawn is set aside, even if the pins before it need shrinking" {
+  options = Options { ..usual(), rotations: [0] }
+  pins: List<(Shape, F64, Home?)> = [(:square, 10.0, pin(40, 50)), (:square, 10.0, pin(52, 50))]
+  cloud = cloud_of(pins + [(Shape.hairline, 11.0, none)], 1, options)
+  expect cloud.scale == 12 and cloud.placed == cloud_of(pins, 1, options).placed
+  expect cloud.left_out == [LeftOut { item: 2, reason: :blank }]
+}
+
+test "a pinned item is blank if it has no cells at its own rotation, set aside or not" {
+  entries: List<(Shape, F64, Home?)> = [
+    (:hairline, each(20.0, 5.0), pin(20, 20)),
+    (:square, 10.0, at(70, 70)),
+  ]
+
+  cloud = cloud_of(entries, 1, Options { ..usual(), rotations: [90, 0] })
+  expect places_in(cloud) == [(1, 20, at(70, 70))]
+  expect cloud.left_out == [LeftOut { item: 0, reason: :blank }]
+}
+
+test "a pin's cell and rotation are corrected like any home's" {
+  options = Options { min_size: 1, max_size: 1, rotations: [90, 0] }
+  expect places_in(cloud_of([(:bar, 1.0, pin(500, 7, 45))], 1, options)) == [(0, 1, at(99, 7, 90))]
+}
+
+test "in a silhouette with no cells, items with homes are left out" {
+  room = each(Mask.empty(0, 0), Mask.empty(9, 9))
+  cloud = cloud_of([(:square, 2.0, at(3, 3)), (:square, 1.0, pin(3, 3))], 1, usual(), room)
+  expect cloud.left_out
+    == [LeftOut { item: 0, reason: :no_room }, LeftOut { item: 1, reason: :no_room }]
 }

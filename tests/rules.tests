@@ -77,7 +77,8 @@ fn Case.plain_cloud(self, homes: [Home?] = []) -> Cloud {
   )
 }
 
-// Gives most of the items homes, of which some are outside the silhouette or at an odd angle.
+// Gives most of the items homes, of which some are pinned, outside the silhouette or at an odd
+// angle.
 fn Case.homes(self) -> List<Home?> {
   var rng = random.stream(@seed, 1), homes = List<Home?>()
   for _ in @weighted {
@@ -85,6 +86,7 @@ fn Case.homes(self) -> List<Home?> {
       x: rng.between(-2, @width + 1),
       y: rng.between(-2, @height + 1),
       rotation: one_of([0, 0, 90, -90, 45], edit rng),
+      is_pinned: rng.below(3) == 0,
     }
 
     homes.push(if rng.below(4) > 0 { home } else { none })
