@@ -1,8 +1,8 @@
 // Checks the rules in NOTES.md on generated clouds, one cell at a time.
 import random
 import wordcloud { Cloud, Growth, Home, Important, Item, Mask, Options, ShrinkPercent, arrange }
-import /layout/model { plain_cloud, plain_order, plain_size }
-import /layout/plain { every_fit }
+import /layout/model { is_pin, plain_cloud, plain_home, plain_order, plain_size }
+import /layout/plain { every_fit, middle_of }
 import /layout/samples { cells_of }
 import ./shapes { Icon, draw, items_of }
 
@@ -96,10 +96,14 @@ fn Case.homes(self) -> List<Home?> {
 }
 
 // The items that aren't set aside, with the heaviest first.
-fn Case.kept(self) -> List<Size> {
-  plain_order(@weights(), @silhouette(), @options(), (item, size, rotation) => {
-    draw(@weighted[item].0, size, rotation)
-  }).1
+fn Case.kept(self, homes: [Home?] = []) -> List<Size> {
+  plain_order(
+    @weights(),
+    @silhouette(),
+    @options(),
+    homes: homes,
+    shape_of: (item, size, rotation) => { draw(@weighted[item].0, size, rotation) },
+  ).1
 }
 
 fn Case.size_of(self, kept: [Size], item: Size, scale: Int) -> Int {
@@ -233,4 +237,79 @@ test "so are crowded clouds with homes" {
     case = Case.crowded(u16(seed))
     expect (seed, case.cloud(case.homes())) == (seed, case.plain_cloud(case.homes()))
   }
+}
+
+// Expects each item that had room at its home to be there, and returns how many did.
+fn Case.check_homes(self) -> Int {
+  (silhouette, homes) = (@silhouette(), @homes())
+  (cloud, kept) = (@cloud(homes), @kept(homes))
+  var taken = Set<(Int, Int)>(), at_home = 0
+  for item in kept.sorted_by(item => not is_pin(homes[item])) {
+    placement = cloud.placed.first_where(placed => placed.item == item)
+    cells = placement.map(placed => cells_of(placed.mask, placed.x, placed.y)) else []
+    if plain_home(item, homes, silhouette, @options()) is some(home) {
+      mask = draw(@weighted[item].0, @size_of(kept, item, cloud.scale), home.rotation)
+      (middle_x, middle_y) = middle_of(cells_of(mask)) else (0, 0)
+      wanted = cells_of(mask, home.x - middle_x, home.y - middle_y)
+      is_free = wanted.all(((x, y)) => silhouette.has(x, y) and not taken.has((x, y)))
+      if is_free and not wanted.is_empty() {
+        expect cells == wanted and placement?.rotation == home.rotation
+        at_home += 1
+      } else if home.is_pinned {
+        expect placement is none
+      }
+    }
+
+    taken.extend(@padded(cells))
+  }
+
+  at_home
+}
+
+test "an item with room at its home is there, and a pinned one is nowhere else" (case: Case) {
+  _ = case.check_homes()
+}
+
+test "that holds in crowded clouds too" {
+  set_time_limit(120s)
+
+  var at_home = 0
+  for seed in 0..300 { at_home += Case.crowded(u16(seed)).check_homes() }
+  expect at_home > 50
+}
+
+// Expects an update with nothing changed to give the same cloud, and returns whether that's
+// promised.
+fn Case.check_update(self, homes: [Home?], seed: Int) -> Bool {
+  cloud = @cloud(homes)
+  if cloud.placed.first()?.item != @kept(homes).first() { return false }
+
+  var settled = copy homes
+  settled.grow_to(@weighted.size, none)
+  for placed in cloud.placed {
+    settled[placed.item] = Home { ..placed.home(), is_pinned: is_pin(settled[placed.item]) }
+  }
+
+  var rng = random.new(seed)
+  options = Options { ..@options(), max_size: cloud.scale }
+  expect arrange(@items(), @silhouette(), edit rng, draw, options, settled) == cloud
+  true
+}
+
+test "an update with nothing changed gives the same cloud" (case: Case, seed: u16) {
+  _ = case.check_update([], seed)
+  _ = case.check_update(case.homes(), seed)
+}
+
+test "so does an update of a crowded cloud" {
+  set_time_limit(120s)
+
+  var promised = 0
+  for seed in 0..300 {
+    case = Case.crowded(u16(seed))
+    if case.check_update([], seed + 1) { promised += 1 }
+    if case.check_update(case.homes(), seed + 1) { promised += 1 }
+  }
+
+  expect promised > 400
 }

@@ -2,7 +2,7 @@
 // says nothing about their shape at another. A hollow icon can miss an obstacle that a smaller one
 // hits, and a thin one can vanish.
 import random
-import wordcloud { Cloud, Growth, Important, Item, Mask, Options, arrange }
+import wordcloud { Cloud, Growth, Home, Important, Item, Mask, Options, arrange }
 import /layout/model { next_scale, plain_cloud, plain_order, plain_size }
 
 const room_side = 6
@@ -192,4 +192,27 @@ test "the cloud is the one that a plain layout gives" (seed: u16) {
     == plain_cloud(case.weights(), room(), edit rng, case.options, (item, size, angle) => {
       draw(case.items[item].value, size, angle)
     })
+}
+
+test "so is a cloud whose items have homes and pins" (seed: u16) {
+  case = Case.of(seed).with_any_importance()
+  var rng = random.stream(seed, 1), homes = List<Home?>()
+  for _ in case.items {
+    (x, y) = (rng.below(room_side), rng.below(room_side))
+    home = Home { x, y, rotation: rng.below(2), is_pinned: rng.below(2) == 0 }
+    homes.push(if rng.below(4) > 0 { home } else { none })
+  }
+
+  var plain_rng = copy rng
+  expected = plain_cloud(
+    case.weights(),
+    room(),
+    edit plain_rng,
+    case.options,
+    homes: homes,
+    shape_of: (item, size, angle) => { draw(case.items[item].value, size, angle) },
+  )
+
+  expect arrange(case.items, room(), edit rng, draw, case.options, homes) == expected
+  expect rng.next() == plain_rng.next()
 }
