@@ -1,7 +1,7 @@
 // Lays out a large cloud, prints how long it took, and checks the rules on every cell.
 
 import random
-import wordcloud { Cloud, Item, Mask, Options }
+import wordcloud { Cloud, Home, Item, Mask, Options }
 import /demo/lettering { Lettering }
 
 pub data Broken { rule: Text }
@@ -41,7 +41,35 @@ fn check_rules(cloud: Cloud, items: [Item<Text>], silhouette: Mask) {
 
 pub fn run(name: Str, count: Size, silhouette: Mask, options: Options) {
   var rng = random.new(1)
-  items = tags(count, edit rng)
+  _ = measure(name, tags(count, edit rng), silhouette, edit rng, options)
+}
+
+// Gives a third of a cloud's words a few more votes, and times an update against a fresh layout.
+pub fn run_update(name: Str, count: Size, silhouette: Mask, options: Options) {
+  var rng = random.new(1), items = tags(count, edit rng)
+  earlier = measure(name, items, silhouette, edit rng, options)
+
+  var homes = List<Home?>.filled(count, none)
+  for placed in earlier.placed { homes[placed.item] = placed.home() }
+  for edit item in items {
+    if rng.below(3) == 0 { item.weight *= 1.05 }
+  }
+
+  steady = Options { ..options, max_size: earlier.scale }
+  _ = measure("  afresh", items, silhouette, edit rng, options)
+  _ = measure("  updated", items, silhouette, edit rng, options, homes)
+  _ = measure("  afresh from its scale", items, silhouette, edit rng, steady)
+  _ = measure("  updated from its scale", items, silhouette, edit rng, steady, homes)
+}
+
+fn measure(
+  name: Str,
+  items: [Item<Text>],
+  silhouette: Mask,
+  edit rng: random.Rng,
+  options: Options,
+  homes: [Home?] = [],
+) -> Cloud {
   start = Clock.monotonic()
   cloud = wordcloud.arrange(
     items,
@@ -49,14 +77,19 @@ pub fn run(name: Str, count: Size, silhouette: Mask, options: Options) {
     edit rng,
     (word, size, rotation) => Lettering.of(word, size, rotation).mask(),
     options,
+    homes,
   )
 
   took = Clock.monotonic() - start
-  Console.print("{name}: {cloud.placed.size} of {count} at scale {cloud.scale} in {took.ms()} ms")
+  Console.print(
+    "{name}: {cloud.placed.size} of {items.size} at scale {cloud.scale} in {took.ms()} ms"
+  )
   check_rules(cloud, items, silhouette)
 
   for left in cloud.left_out {
     size = F64(cloud.scale) * (items[left.item].weight / items[0].weight).sqrt()
     if size.round() > F64(options.min_size) { fail Broken { rule: "important items are placed" } }
   }
+
+  cloud
 }

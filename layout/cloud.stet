@@ -261,7 +261,7 @@ fn leave_out<T, E>(
 
   var left_out = List<LeftOut>()
   for item in order {
-    angles = home_of(item, homes).map(home => home.rotations_among(rotations)) else rotations
+    angles = home_of(item, homes).map(home => home.rotations_among(rotations)) else copy rotations
     reason = if is_blank(items[item].value, scale, angles, shape_of) {
       Reason.blank
     } else {

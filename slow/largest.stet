@@ -1,12 +1,12 @@
 // The hardest clouds. Build this with optimizing, since it takes minutes without.
 
 import wordcloud { Mask, Options }
-import /bench/measure { run }
+import /bench/measure { run, run_update }
 
 fn main() {
   options = Options { rotations: [0, 0, -90], padding: 1 }
   run("sieve", 2_000, Mask.of(1920, 1080, (x, y) => x % 97 != 0 or y % 89 != 0), options)
   run("overfull", 20_000, Mask.ellipse(1920, 1080), options)
   run("all important", 5_000, Mask.ellipse(800, 600), Options { ..options, important: :all })
-  run("poster", 20_000, Mask.rectangle(3840, 2160), options)
+  run_update("poster", 20_000, Mask.rectangle(3840, 2160), options)
 }

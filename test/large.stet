@@ -1,10 +1,10 @@
 // Clouds of the sizes that people usually make.
 
 import wordcloud { Mask, Options }
-import /bench/measure { run }
+import /bench/measure { run, run_update }
 
 fn main() {
   options = Options { rotations: [0, 0, -90], padding: 1 }
   run("survey", 200, Mask.rectangle(800, 600), options)
-  run("screen", 2_000, Mask.ellipse(1920, 1080), options)
+  run_update("screen", 2_000, Mask.ellipse(1920, 1080), options)
 }

@@ -2,13 +2,19 @@
 // time in steps, so the machine's speed doesn't matter.
 import random
 import tasks { Limits }
-import wordcloud { Cloud, Mask, Options, arrange }
+import wordcloud { Cloud, Home, Mask, Options, arrange }
 import ./shapes { Icon, draw, items_of }
 
-fn cloud_within(limits: Limits, icons: [Icon], silhouette: Mask, options: Options) -> Cloud {
+fn cloud_within(
+  limits: Limits,
+  icons: [Icon],
+  silhouette: Mask,
+  options: Options,
+  homes: [Home?] = [],
+) -> Cloud {
   tasks.isolated(limits, f: () => {
     var rng = random.new(1)
-    arrange(items_of(icons.map(icon => (icon, 1))), silhouette, edit rng, draw, options)
+    arrange(items_of(icons.map(icon => (icon, 1))), silhouette, edit rng, draw, options, homes)
   })
 }
 
@@ -64,4 +70,12 @@ test "thousands of items that are set aside don't each start a layout" {
   options = Options { min_size: 4, max_size: 6 }
   cloud = cloud_within(Limits { cpu: :total(200ms) }, icons, Mask.rectangle(9, 9), options)
   expect cloud.placed.size == 1 and cloud.left_out.size == 5_000
+}
+
+test "a pinhole doesn't hold up a solid icon with a home, wherever that is" {
+  room = Mask.of(1200, 1200, (x, y) => x != 600 or y != 600)
+  home = each(Home { x: 0, y: 0 }, Home { x: 600, y: 600 }, Home { x: 1199, y: 700 })
+  options = Options { max_size: 700 }
+  cloud = cloud_within(Limits { cpu: :total(2s) }, [:square], room, options, [some(home)])
+  expect cloud.scale == 599 and cloud.placed.size == 1
 }
