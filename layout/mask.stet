@@ -427,6 +427,15 @@ pub spec fn Bounds.has(self, x: Int, y: Int) -> Bool {
   @x <= x < @x + @width and @y <= y < @y + @height
 }
 
+// The column and row of the middle of the occupied cells. A blank mask has none, and gives 0.
+pub spec fn Mask.middle_x(self) -> Int {
+  if @bounds() is some(ink) { ink.x + ink.width / 2 } else { 0 }
+}
+
+pub spec fn Mask.middle_y(self) -> Int {
+  if @bounds() is some(ink) { ink.y + ink.height / 2 } else { 0 }
+}
+
 // Whether each of the rectangle's outermost columns and rows has an occupied cell.
 pub spec fn Mask.touches_sides(self, bounds: Bounds) -> Bool {
   @uses_column(bounds.x)

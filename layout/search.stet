@@ -5,6 +5,8 @@
 // or the home outward. Asking where one cell of the shape would land rules out stops all over a
 // tile at once, and in a crowded tile a few such probes rule out all of them.
 
+part lemmas/search
+
 import ./mask { Block, Bounds, Cell, Mask, block_rows, word_bits }
 import ./spiral { Heading, Spiral, Stop }
 
@@ -134,6 +136,11 @@ internal simd fn Route.first_fit(self, free: Mask, shape: Mask, heading: Heading
 // Returns where the shape's top left corner goes for its middle to be on `cell`, or none if it
 // doesn't fit there or has no cells.
 internal fn exact_fit(free: Mask, shape: Mask, cell: Cell) -> Cell? {
+  spec left = cell.x - shape.middle_x()
+  spec top = cell.y - shape.middle_y()
+  claim (result is not none) == (not shape.is_blank() and free.contains(shape, left, top))
+  claim if result is some(corner) { corner.x == left and corner.y == top }
+
   middle = (try shape.bounds()).middle()
   corner = Cell { x: cell.x - middle.x, y: cell.y - middle.y }
   if free.stray_cell(shape, corner.x, corner.y) is none { corner } else { none }
@@ -145,10 +152,15 @@ data Spot { squared_distance: i128, y: Int, x: Int }
 Spot is Ordered
 
 fn Spot.new(x: Int, y: Int, goal: Cell) -> Spot {
+  claim result.x == x and result.y == y
+  claim result.squared_distance == squared_distance(x - goal.x, y - goal.y)
+
   Spot { squared_distance: squared_length(x - goal.x, y - goal.y), y, x }
 }
 
 inline fn squared_length(across: Int, down: Int) -> i128 {
+  claim result == squared_distance(across, down)
+
   i128(across) * across + i128(down) * down
 }
 
@@ -156,9 +168,32 @@ inline fn squared_length(across: Int, down: Int) -> i128 {
 // or none if it fits nowhere or has no cells.
 internal simd fn Route.nearest_fit(self, free: Mask, shape: Mask, home: Cell) -> Cell? {
   proved require free.is_within(@bounds)
+  spec goal_x = home.x - shape.middle_x()
+  spec goal_y = home.y - shape.middle_y()
+  claim if result is some(corner) { free.contains(shape, corner.x, corner.y) }
+  claim (result is not none) == free.has_room_for(shape)
+  claim if free.contains(shape, goal_x, goal_y) and result is some(corner) {
+    corner.x == goal_x and corner.y == goal_y
+  }
+
+  claim if result is some(corner) {
+    every x: Int {
+      every y: Int {
+        if free.contains(shape, x, y) { not is_nearer(x, y, corner.x, corner.y, goal_x, goal_y) }
+      }
+    }
+  }
 
   // In an update, many items still fit where they were.
-  if exact_fit(free, shape, home) is some(corner) { return corner }
+  if exact_fit(free, shape, home) is some(corner) {
+    prove every x: Int {
+      every y: Int { not is_nearer(x, y, goal_x, goal_y, goal_x, goal_y) }
+    } by {
+      goal_is_nearest(x, y, goal_x, goal_y)
+    }
+
+    return corner
+  }
 
   ink = try shape.bounds()
   goal = Cell { x: home.x - ink.middle().x, y: home.y - ink.middle().y }
@@ -169,11 +204,62 @@ internal simd fn Route.nearest_fit(self, free: Mask, shape: Mask, home: Cell) ->
   probes = shape.scattered_cells(probe_count)
 
   var best: Spot? = none
-  for top in tops {
-    for left in lefts {
+  for tops_done, top in tops {
+    invariant is_true_fit(best, free, shape, goal)
+    invariant every earlier in tops[..tops_done] {
+      every left in lefts {
+        beats_tile(best, free, shape, left.start, earlier.start, goal)
+      }
+    }
+
+    for lefts_done, left in lefts {
+      invariant is_true_fit(best, free, shape, goal)
+      invariant every earlier in tops[..tops_done] {
+        every other in lefts {
+          beats_tile(best, free, shape, other.start, earlier.start, goal)
+        }
+      }
+
+      invariant every earlier in lefts[..lefts_done] {
+        beats_tile(best, free, shape, earlier.start, top.start, goal)
+      }
+
       least = squared_length(left.gap, top.gap)
-      if best is some(spot) and spot.squared_distance < least { break }
+      if best is some(spot) and spot.squared_distance < least {
+        prove every other in lefts[lefts_done..] {
+          beats_tile(best, free, shape, other.start, top.start, goal)
+        } by {
+          too_far(spot, free, shape, other, top, left.gap, goal)
+        }
+
+        break
+      }
+
       search_tile(edit best, free, shape, probes, left.start, top.start, goal)
+    }
+  }
+
+  // Wherever the shape fits, the rectangle around its cells is inside the silhouette's.
+  prove every x: Int {
+    every y: Int {
+      if free.contains(shape, x, y) {
+        @bounds.has(x + ink.x, y + ink.y)
+          and @bounds.has(x + ink.x + ink.width - 1, y + ink.y + ink.height - 1)
+      }
+    }
+  }
+
+  prove every x: Int {
+    every y: Int {
+      if free.contains(shape, x, y) {
+        is_spanned(x, lefts, word_bits) and is_spanned(y, tops, block_rows)
+      }
+    }
+  }
+
+  prove every x: Int {
+    every y: Int {
+      if free.contains(shape, x, y) { beats(best, x, y, goal) }
     }
   }
 
@@ -187,10 +273,26 @@ data Span { start: Int, gap: Int }
 // Covers the `count` numbers from `first` with spans of `length`, and returns the nearest first.
 fn spans_near(goal: Int, first: Int, count: Int, length: Int) -> List<Span> {
   require length > 0
+  claim every at: Int {
+    if first <= at < first + count { is_spanned(at, result, length) }
+  }
 
-  var spans = List<Span>()
-  for start in first..first + count by length {
+  claim every span in result { span.has_gap_to(goal, length) }
+  claim every j in 0..result.size {
+    every i in 0..j { result[i].gap <= result[j].gap }
+  }
+
+  var spans = List<Span>(), start = first
+  while start < first + count {
+    invariant every at: Int {
+      if first <= at < start { is_spanned(at, spans, length) }
+    }
+
+    invariant every span in spans { span.has_gap_to(goal, length) }
+    decreases first + count - start
+
     spans.push(Span { start, gap: (goal - goal.clamp(start, start + length - 1)).abs() })
+    start += length
   }
 
   spans.sort_by_int(span => span.gap)
@@ -208,11 +310,21 @@ inline fn search_tile(
   goal: Cell,
 ) {
   proved require every cell in probes { shape.is_set(cell.x, cell.y) }
+  proved require is_true_fit(best, free, shape, goal)
+  claim is_true_fit(best, free, shape, goal) and is_no_worse(best, old best)
+  claim beats_tile(best, free, shape, left, top, goal)
 
   var open: Block = [u64.max_value(); block_rows]
   if not probe(edit open, free, proof_only(shape), probes, left, top) { return }
   for row in 0..block_rows {
+    invariant is_true_fit(best, free, shape, goal) and is_no_worse(best, old best)
+    invariant keeps_better_fits(open, best, free, shape, left, top, goal)
+    invariant every earlier in 0..row { open[earlier] == 0 }
+
     while open[row] != 0 {
+      invariant is_true_fit(best, free, shape, goal) and is_no_worse(best, old best)
+      invariant keeps_better_fits(open, best, free, shape, left, top, goal)
+      invariant every earlier in 0..row { open[earlier] == 0 }
       decreases open[row]
 
       column = take_lowest_bit(edit open[row])
@@ -233,6 +345,19 @@ inline fn try_stop(
   column: Int,
   row: Int,
 ) -> Bool {
+  claim result == free.contains(shape, left + column, top + row)
+  claim every at in 0..block_rows { open[at] <= (old open)[at] }
+  claim every x: Int {
+    every y: Int {
+      if left <= x < left + word_bits
+          and top <= y < top + block_rows
+          and free.contains(shape, x, y)
+          and has_bit((old open)[y - top], x - left) {
+        has_bit(open[y - top], x - left)
+      }
+    }
+  }
+
   cell = free.stray_cell(shape, left + column, top + row) else return true
 
   // What blocks this stop is likely to block its neighbors too. At a wall, this same cell of the
@@ -309,4 +434,25 @@ spec fn has_no_fit(free: Mask, shape: Mask, left: Int, top: Int) -> Bool {
       }
     }
   }
+}
+
+// Whether (x, y) is nearer to the goal than the other cell is, or as near and higher, or as near
+// and as high and further left.
+pub spec fn is_nearer(
+  x: Int,
+  y: Int,
+  other_x: Int,
+  other_y: Int,
+  goal_x: Int,
+  goal_y: Int,
+) -> Bool {
+  own = squared_distance(x - goal_x, y - goal_y)
+  other = squared_distance(other_x - goal_x, other_y - goal_y)
+  own < other or (own == other and (y < other_y or (y == other_y and x < other_x)))
+}
+
+pub spec fn squared_distance(across: Int, down: Int) -> Int {
+  opaque
+
+  across * across + down * down
 }
