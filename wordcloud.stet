@@ -88,29 +88,48 @@ pub fn arrange<T, E>(
   // The items that are set aside are just those before the first one that can be drawn.
   claim if succeeds {
     order = sizing.heaviest_first(item_weights)
-    count = cloud.set_aside_count(items, item_weights, silhouette, options, shape_of)
+    count = cloud.set_aside_count(items, item_weights, homes, silhouette, options, shape_of)
     result.leaves_out_first(order[..count])
       and result.has_sizes(order[count..], item_weights, options)
       and (every left in result.left_out[..count] {
         value = items[left.item].value
-        cloud.is_set_aside_as(left.reason, value, result.scale, silhouette, options, shape_of)
+        cloud.is_set_aside_as(
+          left.reason,
+          value,
+          home.home_at(left.item, homes),
+          result.scale,
+          silhouette,
+          options,
+          shape_of,
+        )
       })
       and (count < items.size or result.scale == cloud.first_scale(silhouette, options))
   }
 
   // Any other item is only left out if it's blank, or had no room at any angle when its turn came.
   claim if succeeds {
-    count = cloud.set_aside_count(items, item_weights, silhouette, options, shape_of)
+    count = cloud.set_aside_count(items, item_weights, homes, silhouette, options, shape_of)
     kept = sizing.heaviest_first(item_weights)[count..]
-    result.had_no_room_for(kept, items, item_weights, silhouette, options, shape_of)
+    result.had_no_room_for(kept, items, item_weights, homes, silhouette, options, shape_of)
+  }
+
+  // A pinned item is never placed anywhere but at its home.
+  claim if succeeds {
+    cloud.keep_pins(result.placed, homes, silhouette, options.rotations)
+  }
+
+  // An item that has room at its home when its turn comes is there, and otherwise is as near to it
+  // as it can be.
+  claim if succeeds {
+    cloud.follow_homes(result.placed, items, item_weights, homes, silhouette, options, shape_of)
   }
 
   // An important item isn't left out while a smaller scale has room for it.
   claim if succeeds {
-    count = cloud.set_aside_count(items, item_weights, silhouette, options, shape_of)
+    count = cloud.set_aside_count(items, item_weights, homes, silhouette, options, shape_of)
     kept = sizing.heaviest_first(item_weights)[count..]
     scales = cloud.scales_of(silhouette, options)
-    result.shrank_enough(kept, items, item_weights, scales, silhouette, options, shape_of)
+    result.shrank_enough(kept, items, item_weights, homes, scales, silhouette, options, shape_of)
   }
 
   // The scale never grows, and never falls below the minimum size.

@@ -2,7 +2,7 @@
 
 import ./home { Home }
 import ./mask { Cell, Mask }
-import ./search { Route, exact_fit }
+import ./search { Route, exact_fit, is_nearer }
 import ./sizing { ItemSize }
 import ./spiral { Heading }
 
@@ -25,6 +25,8 @@ pub fn Placement.occupies(self, x: Int, y: Int) -> Bool {
 // Returns the home that keeps the item where it is, which has its middle and its rotation. It
 // isn't pinned.
 pub fn Placement.home(self) -> Home {
+  claim @is_on(result.x, result.y) and result.rotation == @rotation and not result.is_pinned
+
   ink = @mask.bounds() else panic("a placed item has cells")
   Home { x: @x + ink.middle().x, y: @y + ink.middle().y, rotation: @rotation }
 }
@@ -66,7 +68,11 @@ internal fn Board.place(
   target: Target,
 ) -> Bool {
   proved require @silhouette.is_within(route.bounds)
-  claim result == has_room(mask, @silhouette, old @placed, @padding)
+  claim result == has_room(mask, target.pin(), @silhouette, old @placed, @padding)
+  claim if result {
+    @placed.last() is some(last) and last.meets(target, @silhouette, old @placed, @padding)
+  }
+
   claim if result {
     @placed.last() is some(last)
       and @placed == old @placed + [last]
@@ -177,9 +183,65 @@ pub spec fn fits_at(
   }
 }
 
-// Whether the mask has cells, and fits anywhere at all among these items.
-pub spec fn has_room(mask: Mask, silhouette: Mask, placed: [Placement], padding: Int) -> Bool {
-  not mask.is_blank() and any left: Int {
-    any top: Int { fits_at(mask, left, top, silhouette, placed, padding) }
+// Whether the mask has cells, and fits among these items with its middle on `pin`, or anywhere at
+// all if that's none.
+pub spec fn has_room(
+  mask: Mask,
+  pin: Cell?,
+  silhouette: Mask,
+  placed: [Placement],
+  padding: Int,
+) -> Bool {
+  opaque
+
+  not mask.is_blank() and match pin {
+    some(cell) =>
+      fits_at(mask, cell.x - mask.middle_x(), cell.y - mask.middle_y(), silhouette, placed, padding)
+    none => any left: Int {
+      any top: Int { fits_at(mask, left, top, silhouette, placed, padding) }
+    }
+  }
+}
+
+// Whether the item's middle is on this cell.
+pub spec fn Placement.is_on(self, x: Int, y: Int) -> Bool {
+  @x + @mask.middle_x() == x and @y + @mask.middle_y() == y
+}
+
+// No position at which the item fits among the `earlier` ones has its middle nearer to `cell`, or
+// as near and higher, or as near and as high and further left.
+pub spec fn Placement.is_nearest(
+  self,
+  cell: Cell,
+  silhouette: Mask,
+  earlier: [Placement],
+  padding: Int,
+) -> Bool {
+  (goal_x, goal_y) = (cell.x - @mask.middle_x(), cell.y - @mask.middle_y())
+  every left: Int {
+    every top: Int {
+      if fits_at(@mask, left, top, silhouette, earlier, padding) {
+        not is_nearer(left, top, @x, @y, goal_x, goal_y)
+      }
+    }
+  }
+}
+
+internal spec fn Target.pin(self) -> Cell? {
+  if self is :on(cell) { cell } else { none }
+}
+
+internal spec fn Placement.meets(
+  self,
+  target: Target,
+  silhouette: Mask,
+  earlier: [Placement],
+  padding: Int,
+) -> Bool {
+  match target {
+    :spiral(_) => true
+    :near(cell) => @is_nearest(cell, silhouette, earlier, padding)
+      and (@is_on(cell.x, cell.y) or not has_room(@mask, cell, silhouette, earlier, padding))
+    :on(cell) => @is_on(cell.x, cell.y)
   }
 }

@@ -2,12 +2,14 @@
 // scale if an important one fails. The items before the first one that can be drawn are set aside,
 // and take no part in that.
 
-part terms, lemmas/cloud
+part terms, lemmas/cloud, lemmas/sorting
 
 import random
-import ./board { Board, Placement, Target, are_apart, are_inside, are_spaced, has_room }
-import ./home { Home, has_pin, home_of }
-import ./mask { Mask }
+import ./board {
+  Board, Placement, Target, are_apart, are_inside, are_spaced, fits_at, has_room, is_free,
+}
+import ./home { Home, has_pin, home_at, home_of, is_pin, may_turn, pin_of }
+import ./mask { Cell, Mask }
 import ./search { Route }
 import ./sizing {
   Growth, ItemSize, goes_before, heaviest_first, is_listed_before, is_ranked, is_ranking,
@@ -55,6 +57,8 @@ pub data Cloud { placed: List<Placement>, left_out: List<LeftOut>, scale: ItemSi
 type Choices { rotations: List<Int>, target: Target }
 
 fn Choices.new(home: Home?, silhouette: Mask, rotations: [Int], edit rng: random.Rng) -> Choices {
+  claim result.suit(home, silhouette, rotations)
+
   // An item with a home takes its random numbers too, so that the others get the same ones.
   by_chance = Choices.random(rotations, edit rng)
   place = home else return by_chance
@@ -67,6 +71,7 @@ fn Choices.new(home: Home?, silhouette: Mask, rotations: [Int], edit rng: random
 
 fn Choices.random(rotations: [Int], edit rng: random.Rng) -> Choices {
   claim every rotation: Int { result.rotations.has(rotation) == rotations.has(rotation) }
+  claim result.target is :spiral(_)
 
   var order: List<Int> = [rotations[rng.below(rotations.size)]]
   for rotation in rotations { order.push_unique(rotation) }
@@ -95,11 +100,11 @@ type Job<T> {
   claim @items.size == @weights.size and is_ranked(@order, @weights)
   claim @silhouette.is_within(@route.bounds)
   claim not @silhouette.is_blank() and @choices.size == @order.size
-  claim every choice in @choices {
-    every rotation: Int {
-      choice.rotations.has(rotation) == @options.rotations.has(rotation)
-    }
+  claim every rank, choice in @choices {
+    choice.suit(home_at(@order[rank], @homes), @silhouette, @options.rotations)
   }
+
+  claim are_turns(@turns, @order, @weights, @homes)
 
 // `weights` has the weight of each item, which is finite and not negative.
 pub fn lay_out<T, E>(
@@ -136,25 +141,45 @@ pub fn lay_out<T, E>(
   // The items that are set aside are just those before the first that can be drawn.
   claim if succeeds {
     order = heaviest_first(weights)
-    count = set_aside_count(items, weights, silhouette, options, shape_of)
+    count = set_aside_count(items, weights, homes, silhouette, options, shape_of)
     result.leaves_out_first(order[..count])
       and result.has_sizes(order[count..], weights, options)
       and (every left in result.left_out[..count] {
         value = items[left.item].value
-        is_set_aside_as(left.reason, value, result.scale, silhouette, options, shape_of)
+        is_set_aside_as(
+          left.reason,
+          value,
+          home_at(left.item, homes),
+          result.scale,
+          silhouette,
+          options,
+          shape_of,
+        )
       })
       and (count < order.size or result.scale == first_scale(silhouette, options))
   }
 
   claim if succeeds {
-    kept = heaviest_first(weights)[set_aside_count(items, weights, silhouette, options, shape_of)..]
-    result.had_no_room_for(kept, items, weights, silhouette, options, shape_of)
+    kept = heaviest_first(weights)[
+      set_aside_count(items, weights, homes, silhouette, options, shape_of)..
+    ]
+    result.had_no_room_for(kept, items, weights, homes, silhouette, options, shape_of)
   }
 
   claim if succeeds {
-    kept = heaviest_first(weights)[set_aside_count(items, weights, silhouette, options, shape_of)..]
+    kept = heaviest_first(weights)[
+      set_aside_count(items, weights, homes, silhouette, options, shape_of)..
+    ]
     all_scales = scales_of(silhouette, options)
-    result.shrank_enough(kept, items, weights, all_scales, silhouette, options, shape_of)
+    result.shrank_enough(kept, items, weights, homes, all_scales, silhouette, options, shape_of)
+  }
+
+  claim if succeeds {
+    keep_pins(result.placed, homes, silhouette, options.rotations)
+  }
+
+  claim if succeeds {
+    follow_homes(result.placed, items, weights, homes, silhouette, options, shape_of)
   }
 
   claim if succeeds {
@@ -164,9 +189,19 @@ pub fn lay_out<T, E>(
   order = heaviest_first(weights)
   scales = scales_of(silhouette, options)
   route = Route.of(silhouette) else {
-    prove every mask: Mask { not has_room(mask, silhouette, [], 0) }
+    prove every mask: Mask {
+      every pin: Cell? { not has_room(mask, pin, silhouette, [], 0) }
+    }
+
     prove every item in order {
-      not can_be_drawn(items[item].value, scales, silhouette, options, shape_of)
+      not can_be_drawn(
+        items[item].value,
+        home_at(item, homes),
+        scales,
+        silhouette,
+        options,
+        shape_of,
+      )
     }
 
     left_out = order.map(item => LeftOut { item, reason: :no_room })
@@ -180,7 +215,14 @@ pub fn lay_out<T, E>(
   loop {
     invariant 0 <= first <= order.size
     invariant every item in order[..first] {
-      not can_be_drawn(items[item].value, scales, silhouette, options, shape_of)
+      not can_be_drawn(
+        items[item].value,
+        home_at(item, homes),
+        scales,
+        silhouette,
+        options,
+        shape_of,
+      )
     }
 
     decreases order.size - first
@@ -190,7 +232,7 @@ pub fn lay_out<T, E>(
       Choices.new(home_of(item, homes), silhouette, options.rotations, edit rng)
     })
 
-    turns = turns_of(kept, homes)
+    turns = turns_of(kept, proof_only(weights), homes)
     job = Job {
       items,
       weights,
@@ -209,17 +251,18 @@ pub fn lay_out<T, E>(
       spec (rest, front) = (cloud, set_aside)
       whole = Cloud { ..cloud, left_out: set_aside + cloud.left_out }
       proof listed_in_front(rest, front, whole, order, weights)
-      prove first == set_aside_count(items, weights, silhouette, options, shape_of)
+      prove first == set_aside_count(items, weights, homes, silhouette, options, shape_of)
       prove whole.shrank_enough(
         order[first..],
         items,
         weights,
+        homes,
         scales,
         silhouette,
         options,
         shape_of,
       )
-      prove whole.had_no_room_for(order[first..], items, weights, silhouette, options, shape_of)
+      prove every left in front { not kept.has(left.item) }
       prove whole.leaves_out_first(order[..first])
         and whole.has_sizes(order[first..], weights, options)
       return whole
@@ -231,8 +274,12 @@ pub fn lay_out<T, E>(
 }
 
 // Returns the ranks of these items with the pinned ones first, and otherwise in order.
-fn turns_of(order: [Size], homes: [Home?]) -> List<Size> {
+fn turns_of(order: [Size], weights: ProofOnly<[F64]>, homes: [Home?]) -> List<Size> {
+  proved require is_ranked(order, weights)
+  claim are_turns(result, order, weights, homes)
+
   var turns = List.filled_by(order.size, rank => Size(rank))
+  prove turns.map(rank => order[rank]) == order
   turns.sort_with((a, b) => has_pin(order[a], homes) and not has_pin(order[b], homes))
   turns
 }
@@ -246,7 +293,7 @@ fn leave_out<T, E>(
   rotations: [Int],
   shape_of: fn(T, ItemSize, Int) -> Mask fails E,
 ) -> List<LeftOut> fails E {
-  proved require every item in order { item < items.size }
+  proved require not rotations.is_empty() and every item in order { item < items.size }
   claim if succeeds {
     result.size == order.size and every at, left in result { left.item == order[at] }
   }
@@ -254,14 +301,21 @@ fn leave_out<T, E>(
   claim if succeeds {
     every left in result {
       left.item < items.size
-        and (left.reason is :blank)
-          == is_always_blank(items[left.item].value, scale, rotations, shape_of)
+        and (left.reason is :blank) == is_always_blank(
+          items[left.item].value,
+          home_at(left.item, homes),
+          scale,
+          rotations,
+          shape_of,
+        )
     }
   }
 
   var left_out = List<LeftOut>()
   for item in order {
     angles = home_of(item, homes).map(home => home.rotations_among(rotations)) else copy rotations
+    prove is_always_blank(items[item].value, none, scale, angles, shape_of)
+      == is_always_blank(items[item].value, home_at(item, homes), scale, rotations, shape_of)
     reason = if is_blank(items[item].value, scale, angles, shape_of) {
       Reason.blank
     } else {
@@ -280,10 +334,12 @@ fn is_blank<T, E>(
   rotations: [Int],
   shape_of: fn(T, ItemSize, Int) -> Mask fails E,
 ) -> Bool fails E {
-  claim if succeeds { result == is_always_blank(value, size, rotations, shape_of) }
+  claim if succeeds {
+    result == is_always_blank(value, none, size, rotations, shape_of)
+  }
 
   for at, rotation in rotations {
-    invariant is_always_blank(value, size, rotations[..at], shape_of)
+    invariant is_always_blank(value, none, size, rotations[..at], shape_of)
 
     if shape_of(value, size, rotation).count() > 0 { return false }
   }
@@ -352,11 +408,19 @@ fn Job.run<T, E>(self, shape_of: fn(T, ItemSize, Int) -> Mask fails E) -> Cloud?
   }
 
   claim if succeeds and result is some(cloud) {
-    cloud.had_no_room_for(@order, @items, @weights, @silhouette, @options, shape_of)
+    cloud.had_no_room_for(@order, @items, @weights, @homes, @silhouette, @options, shape_of)
   }
 
   claim if succeeds and result is some(cloud) {
-    cloud.shrank_enough(@order, @items, @weights, @scales, @silhouette, @options, shape_of)
+    cloud.shrank_enough(@order, @items, @weights, @homes, @scales, @silhouette, @options, shape_of)
+  }
+
+  claim if succeeds and result is some(cloud) {
+    keep_pins(cloud.placed, @homes, @silhouette, @options.rotations)
+  }
+
+  claim if succeeds and result is some(cloud) {
+    follow_homes(cloud.placed, @items, @weights, @homes, @silhouette, @options, shape_of)
   }
 
   claim if succeeds and result is some(cloud) { @options.min_size <= cloud.scale <= @scales[0] }
@@ -364,16 +428,24 @@ fn Job.run<T, E>(self, shape_of: fn(T, ItemSize, Int) -> Mask fails E) -> Cloud?
 
   // An attempt only shows whether the first item can be drawn if no pin has its turn earlier.
   if not @order.is_empty() and @turns[0] != 0 {
+    proof hopeless_at_first(self, 0, shape_of)
     if @is_hopeless(0, @weights[@order[0]], @scales[0], shape_of) { return none }
   }
 
   var hopeless = Set<Size>()
   for at, scale in @scales {
     invariant at < @scales.size and @are_hopeless(hopeless, @scales[at], shape_of)
-    invariant if at > 0 { @can_draw(0, shape_of) }
+    invariant if at > 0 or (not @order.is_empty() and @turns[0] != 0) { @can_draw(0, shape_of) }
 
     match @attempt(scale, edit hopeless, shape_of) {
-      :done(cloud) => return cloud.sorted(@weights)
+      :done(cloud) => {
+        spec by_turn = cloud
+        sorted = cloud.sorted(@weights)
+        proof same_listing(by_turn, sorted, @order, @weights)
+        proof same_gaps(by_turn, sorted, @silhouette, @options.padding)
+        proof same_turns(by_turn, sorted, self, shape_of)
+        return sorted
+      }
       :first_cannot_be_drawn => return none
       :must_shrink => {}
     }
@@ -384,6 +456,11 @@ fn Job.run<T, E>(self, shape_of: fn(T, ItemSize, Int) -> Mask fails E) -> Cloud?
 
 // Puts both lists in order of weight, from the order of their turns.
 fn Cloud.sorted(take self, weights: [F64]) -> Cloud {
+  proved require @has_no_repeats() and every weight in weights { weight.is_finite() }
+  proved require every placed in @placed { placed.item < weights.size }
+  proved require every left in @left_out { left.item < weights.size }
+  claim result.reorders(old self) and result.is_in_order(weights) and result.has_no_repeats()
+
   var cloud = self
   cloud.placed.sort_with((a, b) => is_listed_before(a.item, b.item, weights))
   cloud.left_out.sort_with((a, b) => is_listed_before(a.item, b.item, weights))
@@ -411,8 +488,9 @@ fn Job.next_drawable<T, E>(self, shape_of: fn(T, ItemSize, Int) -> Mask fails E)
 type Attempt = done(Cloud) | must_shrink | first_cannot_be_drawn
 
 // Lays out all the items at one scale, and stops as soon as it's clear that this can't be the
-// cloud. `hopeless` has the ranks of the items that are known not to be worth shrinking for, since
-// finding that out means drawing one at every smaller scale.
+// cloud. Its lists are in the order of the turns. `hopeless` has the ranks of the items that are
+// known not to be worth shrinking for, since finding that out means drawing one at every smaller
+// scale.
 fn Job.attempt<T, E>(
   self,
   scale: ItemSize,
@@ -427,9 +505,12 @@ fn Job.attempt<T, E>(
   claim if succeeds and result is :must_shrink { scale > @options.min_size }
   claim if succeeds and @order.is_empty() { result is :done(_) }
 
-  // The first attempt finds out whether the first item can be drawn.
-  claim if succeeds and result is :first_cannot_be_drawn { scale == @scales[0] }
-  claim if succeeds and scale == @scales[0] and not @order.is_empty() {
+  // The first attempt finds out whether the first item can be drawn, if that has the first turn.
+  claim if succeeds and result is :first_cannot_be_drawn {
+    scale == @scales[0] and @turns.first() == 0
+  }
+
+  claim if succeeds and scale == @scales[0] and @turns.first() == 0 {
     (result is :first_cannot_be_drawn) == not @can_draw(0, shape_of)
   }
 
@@ -447,13 +528,19 @@ fn Job.attempt<T, E>(
   }
 
   claim if succeeds and result is :done(cloud) {
-    cloud.scale == scale
-      and cloud.is_in_order(@weights)
-      and cloud.has_sizes(@order, @weights, @options)
+    cloud.scale == scale and cloud.has_no_repeats() and cloud.has_sizes(@order, @weights, @options)
   }
 
   claim if succeeds and result is :done(cloud) {
-    cloud.had_no_room_for(@order, @items, @weights, @silhouette, @options, shape_of)
+    keep_pins(cloud.placed, @homes, @silhouette, @options.rotations)
+  }
+
+  claim if succeeds and result is :done(cloud) {
+    follow_homes(cloud.placed, @items, @weights, @homes, @silhouette, @options, shape_of)
+  }
+
+  claim if succeeds and result is :done(cloud) {
+    cloud.had_no_room_for(@order, @items, @weights, @homes, @silhouette, @options, shape_of)
   }
 
   claim if succeeds and @are_hopeless(old hopeless, scale, shape_of) {
@@ -482,7 +569,7 @@ fn Job.attempt<T, E>(
     invariant board.placed.size + left_out.size == turn
     invariant every other in 0..@weights.size {
       times_listed(other, board.placed, left_out)
-        == @turns[..turn].count(done => @order[done] == other)
+        == @turns[..turn].count(done => @order.get(done) == other)
     }
 
     invariant every placed in board.placed {
@@ -500,13 +587,11 @@ fn Job.attempt<T, E>(
     }
 
     invariant every j in 0..board.placed.size {
-      every i in 0..j {
-        goes_before(board.placed[i].item, board.placed[j].item, @weights)
-      }
+      every i in 0..j { board.placed[i].item != board.placed[j].item }
     }
 
     invariant every j in 0..left_out.size {
-      every i in 0..j { goes_before(left_out[i].item, left_out[j].item, @weights) }
+      every i in 0..j { left_out[i].item != left_out[j].item }
     }
 
     invariant every left in left_out {
@@ -515,8 +600,9 @@ fn Job.attempt<T, E>(
           had_no_room(
             left.reason,
             @items[other].value,
+            home_at(other, @homes),
             sizes[earlier],
-            placed_before(other, board.placed, @weights),
+            placed_before(other, board.placed, @weights, @homes),
             @silhouette,
             @options,
             shape_of,
@@ -536,6 +622,9 @@ fn Job.attempt<T, E>(
       }
     }
 
+    invariant keep_pins(board.placed, @homes, @silhouette, @options.rotations)
+    invariant follow_homes(board.placed, @items, @weights, @homes, @silhouette, @options, shape_of)
+
     invariant if @are_hopeless(old hopeless, scale, shape_of) {
       @are_hopeless(hopeless, scale, shape_of)
     }
@@ -543,64 +632,35 @@ fn Job.attempt<T, E>(
     invariant if turn > 0 and @turns[0] == 0 and scale == @scales[0] { @can_draw(0, shape_of) }
 
     (item, size) = (@order[rank], sizes[rank])
-    prove placed_before(item, board.placed, @weights) == board.placed
-    prove every left in left_out { not goes_before(item, left.item, @weights) }
+    prove every placed in board.placed { has_turn_before(placed.item, item, @weights, @homes) }
+    prove every left in left_out { has_turn_before(left.item, item, @weights, @homes) }
+    prove placed_before(item, board.placed, @weights, @homes) == board.placed
     prove every other in 0..@order.size {
       if @order[other] == item { other == rank }
     }
 
     spec before = board.placed
-    proof same_angles(
-      @items[item].value,
-      size,
-      @choices[rank].rotations,
-      @options.rotations,
-      @silhouette,
-      board.placed,
-      @options.padding,
-      shape_of,
-    )
     proof first_or_smaller(self, shape_of)
-    reason = place_item(edit board, @route, @items, item, size, @choices[rank], shape_of) else {
-      // This item came after those that are left out, so it isn't why they had no room.
+    reason = @place_item(edit board, rank, size, shape_of) else {
+      // This item came after the others, so it wasn't in their way.
       prove every left in left_out {
-        placed_before(left.item, board.placed, @weights)
-          == placed_before(left.item, before, @weights)
+        placed_before(left.item, board.placed, @weights, @homes)
+          == placed_before(left.item, before, @weights, @homes)
       }
 
-      prove if rank == 0 {
-        fits_alone(@items[item].value, size, @options.rotations, @silhouette, shape_of)
-      }
-
-      prove if rank == 0 and scale == @scales[0] { @can_draw(0, shape_of) }
+      proof one_more_turn(before, board.placed, self, shape_of)
+      prove if turn == 0 and rank == 0 and scale == @scales[0] { @can_draw(0, shape_of) }
 
       continue
     }
 
-    prove had_no_room(
-      reason,
-      @items[item].value,
-      size,
-      board.placed,
-      @silhouette,
-      @options,
-      shape_of,
-    )
     prove is_important(rank, size, @options) == matters(rank, @order, @weights, scale, @options)
     wants_room =
       reason is :no_room and is_important(rank, size, @options) and scale > @options.min_size
 
     // Important or not, the first item has to fit at some scale, since it sets the others' sizes.
     is_first_try = turn == 0 and rank == 0 and scale == @scales[0]
-    prove fits_nowhere(
-      @items[item].value,
-      size,
-      @options.rotations,
-      @silhouette,
-      before,
-      @options.padding,
-      shape_of,
-    )
+    prove @fits_nowhere(rank, size, before, @options.padding, shape_of)
     if is_first_try or (wants_room and not hopeless.has(rank)) {
       if @is_hopeless(rank, @weights[@order[0]], scale - 1, shape_of) {
         if is_first_try { return :first_cannot_be_drawn }
@@ -644,50 +704,23 @@ fn Job.is_hopeless<T, E>(
     @can_draw(rank, shape_of)
   }
 
-  (item, weight) = (@order[rank], @weights[@order[rank]])
+  weight = @weights[@order[rank]]
   var alone = Board.new(@silhouette, 0), last_size: ItemSize? = none
   for at, smaller in reverse @scales {
     invariant alone.placed.is_empty() and alone.silhouette == @silhouette and alone.padding == 0
-    invariant if last_size is some(size) {
-      fits_nowhere(@items[item].value, size, @options.rotations, @silhouette, [], 0, shape_of)
-    }
+    invariant if last_size is some(size) { @fits_nowhere(rank, size, [], 0, shape_of) }
 
     invariant every done in @scales[at..] {
       size = size_by_formula(weight, heaviest, @options.growth, done, @options.min_size, done)
-      done > largest
-        or fits_nowhere(@items[item].value, size, @options.rotations, @silhouette, [], 0, shape_of)
+      done > largest or @fits_nowhere(rank, size, [], 0, shape_of)
     }
 
     size = size_of(weight, heaviest, @options.growth, smaller, @options.min_size, smaller)
     if smaller > largest or size == last_size { continue }
 
-    reason = place_item(edit alone, @route, @items, item, size, @choices[rank], shape_of)
-    proof same_angles(
-      @items[item].value,
-      size,
-      @choices[rank].rotations,
-      @options.rotations,
-      @silhouette,
-      [],
-      0,
-      shape_of,
-    )
-    prove if reason is none {
-      not fits_nowhere(
-        @items[item].value,
-        size,
-        @choices[rank].rotations,
-        @silhouette,
-        [],
-        0,
-        shape_of,
-      )
-    }
-
-    prove if reason is none {
-      fits_alone(@items[item].value, size, @options.rotations, @silhouette, shape_of)
-    }
-
+    reason = @place_item(edit alone, rank, size, shape_of)
+    prove if reason is none { not @fits_nowhere(rank, size, [], 0, shape_of) }
+    prove if reason is none { @fits_alone(rank, size, shape_of) }
     if reason is none { return false }
     last_size = size
   }
@@ -696,62 +729,79 @@ fn Job.is_hopeless<T, E>(
 }
 
 // Places an item in the first of its rotations that fits, or returns why it can't.
-fn place_item<T, E>(
+fn Job.place_item<T, E>(
+  self,
   edit board: Board,
-  route: Route,
-  items: [Item<T>],
-  item: Size,
+  rank: Size,
   size: ItemSize,
-  choices: Choices,
   shape_of: fn(T, ItemSize, Int) -> Mask fails E,
 ) -> Reason? fails E {
-  proved require item < items.size and board.silhouette.is_within(route.bounds)
+  proved require rank < @order.size and board.silhouette == @silhouette
+  spec value = @items[@order[rank]].value
   claim board.silhouette == old board.silhouette and board.padding == old board.padding
   claim if succeeds and result is not none { identical(board, old board) }
   claim if succeeds and result is none {
     board.placed.last() is some(last)
       and board.placed == old board.placed + [last]
-      and last.item == item
+      and last.item == @order[rank]
       and last.size == size
-      and has_room(last.mask, board.silhouette, old board.placed, board.padding)
+      and keeps_pin(last, @home(rank), @silhouette, @options.rotations)
   }
 
   claim if succeeds and result is none {
-    board.placed.last() is some(last) and is_as_drawn(last, items, choices.rotations, shape_of)
+    board.placed.last() is some(last) and is_as_drawn(last, @items, @options.rotations, shape_of)
+  }
+
+  claim if succeeds and result is none and board.padding == @options.padding {
+    board.placed.last() is some(last)
+      and follows_home(last, value, @home(rank), old board.placed, @silhouette, @options, shape_of)
   }
 
   claim if succeeds and result is none and (old board.placed).is_empty() {
-    fits_alone(items[item].value, size, choices.rotations, board.silhouette, shape_of)
+    @fits_alone(rank, size, shape_of)
   }
 
   claim if succeeds and result is not none {
-    fits_nowhere(
-      items[item].value,
-      size,
-      choices.rotations,
-      board.silhouette,
-      board.placed,
-      board.padding,
-      shape_of,
-    )
+    @fits_nowhere(rank, size, board.placed, board.padding, shape_of)
   }
 
-  claim if succeeds and result is some(reason) {
-    (reason is :blank) == is_always_blank(items[item].value, size, choices.rotations, shape_of)
+  claim if succeeds and result is some(reason) and board.padding == @options.padding {
+    had_no_room(reason, value, @home(rank), size, board.placed, @silhouette, @options, shape_of)
   }
 
+  (item, choices) = (@order[rank], @choices[rank])
+  spec pin = pin_of(@home(rank), @silhouette)
+  proof suits(choices, @home(rank), @silhouette, @options.rotations)
   var reason = Reason.blank
-  for rotation in choices.rotations {
-    mask = shape_of(items[item].value, size, rotation)
-    if mask.count() == 0 { continue }
-    prove if board.placed.is_empty() {
-      has_room(mask, board.silhouette, board.placed, board.padding)
-        == has_room(mask, board.silhouette, [], 0)
+  for tried, rotation in choices.rotations {
+    invariant identical(board, old board)
+    invariant every earlier in choices.rotations[..tried] {
+      draw(value, size, earlier, shape_of) returns _
+        and shape_of(value, size, earlier) returns mask
+        and not has_room(mask, pin, @silhouette, board.placed, board.padding)
     }
 
-    if board.place(item, size, rotation, mask, route, choices.target) { return none }
+    invariant (reason is :blank)
+      == is_always_blank(value, none, size, choices.rotations[..tried], shape_of)
+
+    mask = shape_of(@items[item].value, size, rotation)
+    if mask.count() == 0 { continue }
+    proof room_when_alone(mask, pin, @silhouette, board.placed, board.padding)
+    prove if @home(rank) is some(place)
+        and not place.is_pinned
+        and rotation != place.angle(@options.rotations) {
+      shape_of(value, size, place.angle(@options.rotations)) returns first
+        and not has_room(first, place.cell(@silhouette), @silhouette, board.placed, board.padding)
+    } by {
+      room_somewhere(@silhouette, board.placed, board.padding)
+    }
+
+    if board.place(item, size, rotation, mask, @route, choices.target) { return none }
     reason = :no_room
   }
 
+  prove @fits_nowhere(rank, size, board.placed, board.padding, shape_of)
+  prove (reason is :blank)
+    == is_always_blank(value, @home(rank), size, @options.rotations, shape_of)
   reason
 }

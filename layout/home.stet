@@ -10,23 +10,68 @@ import ./mask { Cell, Mask }
 pub data Home { x: Int, y: Int, rotation: Int = 0, is_pinned: Bool = false }
 
 // Returns an item's home, where `homes` has an entry for each item, or is empty if none has one.
-pub fn home_of(item: Size, homes: [Home?]) -> Home? { try homes.get(item) }
+pub fn home_of(item: Size, homes: [Home?]) -> Home? {
+  claim result == home_at(item, homes)
+
+  try homes.get(item)
+}
 
 internal fn has_pin(item: Size, homes: [Home?]) -> Bool {
+  claim result == is_pin(home_at(item, homes))
+
   home_of(item, homes) is some(home) and home.is_pinned
 }
 
 // Returns the cell within the silhouette's width and height that's nearest to this home.
 internal fn Home.cell_in(self, silhouette: Mask) -> Cell {
+  claim result == @cell(silhouette)
+
   Cell { x: max(min(@x, silhouette.width - 1), 0), y: max(min(@y, silhouette.height - 1), 0) }
 }
 
 // Returns the angles that an item with this home tries, in order.
 internal fn Home.rotations_among(self, allowed: [Int]) -> List<Int> {
   require not allowed.is_empty()
+  claim result.first() == @angle(allowed)
+  claim every rotation: Int {
+    result.has(rotation) == (allowed.has(rotation) and may_turn(self, rotation, allowed))
+  }
 
   var rotations: List<Int> = [if allowed.has(@rotation) { @rotation } else { allowed[0] }]
   if @is_pinned { return rotations }
   for rotation in allowed { rotations.push_unique(rotation) }
   rotations
+}
+
+// The claims are written in terms of these definitions, which are never compiled.
+
+pub spec fn home_at(item: Int, homes: [Home?]) -> Home? {
+  if 0 <= item < homes.size { homes[item] } else { none }
+}
+
+pub spec fn is_pin(home: Home?) -> Bool { home is some(place) and place.is_pinned }
+
+// The cell that a home counts as.
+pub spec fn Home.cell(self, silhouette: Mask) -> Cell {
+  Cell { x: nearest_below(@x, silhouette.width), y: nearest_below(@y, silhouette.height) }
+}
+
+spec fn nearest_below(at: Int, end: Int) -> Int {
+  if at < 0 or end <= 0 { 0 } else if at >= end { end - 1 } else { at }
+}
+
+// The rotation that a home counts as.
+pub spec fn Home.angle(self, allowed: [Int]) -> Int {
+  if allowed.is_empty() or allowed.has(@rotation) { @rotation } else { allowed[0] }
+}
+
+// The only cell that an item's middle may be on, if it's pinned.
+pub spec fn pin_of(home: Home?, silhouette: Mask) -> Cell? {
+  if home is some(place) and place.is_pinned { place.cell(silhouette) } else { none }
+}
+
+// Whether one of the allowed rotations counts for an item. For a pinned item, only its own does.
+pub spec fn may_turn(home: Home?, rotation: Int, allowed: [Int]) -> Bool {
+  place = home else return true
+  not place.is_pinned or rotation == place.angle(allowed)
 }

@@ -19,6 +19,8 @@ pub fn heaviest_first(weights: [F64]) -> List<Size> {
 
 // Whether `heaviest_first` puts index `a` before index `b`.
 pub fn is_listed_before(a: Size, b: Size, weights: [F64]) -> Bool {
+  claim result == goes_before(a, b, weights)
+
   weights[a] > weights[b] or (weights[a] == weights[b] and a < b)
 }
 
@@ -87,14 +89,14 @@ fn share_of(weight: F64, heaviest: F64, growth: Growth) -> F64 {
 
 // The claims are written in terms of these definitions, which are never compiled.
 
-// Whether item `a` has its turn before item `b`: it's heavier, or as heavy and was given earlier.
+// Whether item `a` is listed before item `b`: it's heavier, or as heavy and was given earlier.
 pub spec fn goes_before(a: Int, b: Int, weights: [F64]) -> Bool {
   0 <= a < weights.size
     and 0 <= b < weights.size
     and (weights[a] > weights[b] or (weights[a] == weights[b] and a < b))
 }
 
-// Whether `order` has each index of `weights` once, in the order of their turns. Only one list
+// Whether `order` has each index of `weights` once, in that order. Only one list
 // does.
 pub spec fn is_ranking(order: [Size], weights: [F64]) -> Bool {
   order.size == weights.size
@@ -102,7 +104,7 @@ pub spec fn is_ranking(order: [Size], weights: [F64]) -> Bool {
     and is_ranked(order, weights)
 }
 
-// Whether `order` has some of the indexes of `weights`, in the order of their turns.
+// Whether `order` has some of the indexes of `weights`, in that order.
 pub spec fn is_ranked(order: [Size], weights: [F64]) -> Bool {
   (every item in order { item < weights.size }) and every j in 0..order.size {
     every i in 0..j { goes_before(order[i], order[j], weights) }

@@ -95,6 +95,7 @@ pub spec fn Cloud.has_sizes(self, order: [Size], weights: [F64], options: Option
 pub spec fn had_no_room<T, E>(
   reason: Reason,
   value: T,
+  home: Home?,
   size: ItemSize,
   earlier: [Placement],
   silhouette: Mask,
@@ -104,8 +105,8 @@ pub spec fn had_no_room<T, E>(
   opaque
 
   if silhouette.is_blank() { return reason is :no_room }
-  fits_nowhere(value, size, options.rotations, silhouette, earlier, options.padding, shape_of)
-    and (reason is :blank) == is_always_blank(value, size, options.rotations, shape_of)
+  fits_nowhere(value, home, size, options.rotations, silhouette, earlier, options.padding, shape_of)
+    and (reason is :blank) == is_always_blank(value, home, size, options.rotations, shape_of)
 }
 
 // Whether the item at `rank` is important at this scale.
@@ -129,6 +130,7 @@ pub spec fn matters(
 // itself.
 pub spec fn never_fits<T, E>(
   value: T,
+  home: Home?,
   weight: F64,
   heaviest: F64,
   scales: [ItemSize],
@@ -141,7 +143,8 @@ pub spec fn never_fits<T, E>(
 
   silhouette.is_blank() or every smaller in scales {
     size = size_by_formula(weight, heaviest, options.growth, smaller, options.min_size, smaller)
-    smaller >= scale or fits_nowhere(value, size, options.rotations, silhouette, [], 0, shape_of)
+    smaller >= scale
+      or fits_nowhere(value, home, size, options.rotations, silhouette, [], 0, shape_of)
   }
 }
 
@@ -149,13 +152,14 @@ pub spec fn never_fits<T, E>(
 // it were the heaviest.
 pub spec fn can_be_drawn<T, E>(
   value: T,
+  home: Home?,
   scales: [ItemSize],
   silhouette: Mask,
   options: Options,
   shape_of: fn(T, ItemSize, Int) -> Mask fails E,
 ) -> Bool {
   any scale in scales {
-    fits_alone(value, full_size(scale, options), options.rotations, silhouette, shape_of)
+    fits_alone(value, home, full_size(scale, options), options.rotations, silhouette, shape_of)
   }
 }
 
@@ -170,15 +174,17 @@ pub spec fn full_size(scale: ItemSize, options: Options) -> ItemSize {
 // Whether the item has cells at one of the angles, and fits there with the silhouette to itself.
 pub spec fn fits_alone<T, E>(
   value: T,
+  home: Home?,
   size: ItemSize,
   rotations: [Int],
   silhouette: Mask,
   shape_of: fn(T, ItemSize, Int) -> Mask fails E,
 ) -> Bool {
   any rotation in rotations {
-    draw(value, size, rotation, shape_of) returns _
+    may_turn(home, rotation, rotations)
+      and draw(value, size, rotation, shape_of) returns _
       and shape_of(value, size, rotation) returns mask
-      and has_room(mask, silhouette, [], 0)
+      and has_room(mask, pin_of(home, silhouette), silhouette, [], 0)
   }
 }
 
@@ -186,6 +192,7 @@ pub spec fn fits_alone<T, E>(
 pub spec fn set_aside_count<T, E>(
   items: [Item<T>],
   weights: [F64],
+  homes: [Home?],
   silhouette: Mask,
   options: Options,
   shape_of: fn(T, ItemSize, Int) -> Mask fails E,
@@ -194,7 +201,7 @@ pub spec fn set_aside_count<T, E>(
 
   scales = scales_of(silhouette, options)
   heaviest_first(weights).find_where(item => {
-    can_be_drawn(items[item].value, scales, silhouette, options, shape_of)
+    can_be_drawn(items[item].value, home_at(item, homes), scales, silhouette, options, shape_of)
   }) else weights.size
 }
 
@@ -203,13 +210,15 @@ pub spec fn set_aside_count<T, E>(
 pub spec fn is_set_aside_as<T, E>(
   reason: Reason,
   value: T,
+  home: Home?,
   scale: ItemSize,
   silhouette: Mask,
   options: Options,
   shape_of: fn(T, ItemSize, Int) -> Mask fails E,
 ) -> Bool {
   (reason is :blank)
-    == (not silhouette.is_blank() and is_always_blank(value, scale, options.rotations, shape_of))
+    == (not silhouette.is_blank()
+      and is_always_blank(value, home, scale, options.rotations, shape_of))
 }
 
 // An item in `order` is only left out if it's blank, or had no room at any angle when its turn
@@ -219,6 +228,7 @@ pub spec fn Cloud.had_no_room_for<T, E>(
   order: [Size],
   items: [Item<T>],
   weights: [F64],
+  homes: [Home?],
   silhouette: Mask,
   options: Options,
   shape_of: fn(T, ItemSize, Int) -> Mask fails E,
@@ -231,8 +241,9 @@ pub spec fn Cloud.had_no_room_for<T, E>(
         had_no_room(
           left.reason,
           items[item].value,
+          home_at(item, homes),
           size_at(rank, order, weights, @scale, options),
-          placed_before(item, @placed, weights),
+          placed_before(item, @placed, weights, homes),
           silhouette,
           options,
           shape_of,
@@ -242,12 +253,83 @@ pub spec fn Cloud.had_no_room_for<T, E>(
   }
 }
 
+// A pinned item is at its home. Any other item with a home keeps its home's rotation if that has
+// room anywhere among the `earlier` items, is at its home if it has room there, and is as near to
+// it as its mask can be.
+pub spec fn follows_home<T, E>(
+  placed: Placement,
+  value: T,
+  home: Home?,
+  earlier: [Placement],
+  silhouette: Mask,
+  options: Options,
+  shape_of: fn(T, ItemSize, Int) -> Mask fails E,
+) -> Bool {
+  opaque
+
+  place = home else return true
+  (cell, angle) = (place.cell(silhouette), place.angle(options.rotations))
+  is_home = placed.rotation == angle and placed.is_on(cell.x, cell.y)
+  if place.is_pinned { return is_home }
+
+  draw(value, placed.size, angle, shape_of) returns _
+    and shape_of(value, placed.size, angle) returns mask
+    and (placed.rotation == angle or not has_room(mask, none, silhouette, earlier, options.padding))
+    and (is_home or not has_room(mask, cell, silhouette, earlier, options.padding))
+    and placed.is_nearest(cell, silhouette, earlier, options.padding)
+}
+
+// Each placed item went where its home sent it, when its turn came.
+pub spec fn follow_homes<T, E>(
+  placed: [Placement],
+  items: [Item<T>],
+  weights: [F64],
+  homes: [Home?],
+  silhouette: Mask,
+  options: Options,
+  shape_of: fn(T, ItemSize, Int) -> Mask fails E,
+) -> Bool {
+  every placement in placed {
+    placement.item < items.size
+      and follows_home(
+        placement,
+        items[placement.item].value,
+        home_at(placement.item, homes),
+        placed_before(placement.item, placed, weights, homes),
+        silhouette,
+        options,
+        shape_of,
+      )
+  }
+}
+
+// Each pinned item that's placed has its home's cell for its middle, and its home's rotation.
+pub spec fn keep_pins(
+  placed: [Placement],
+  homes: [Home?],
+  silhouette: Mask,
+  rotations: [Int],
+) -> Bool {
+  every placement in placed {
+    keeps_pin(placement, home_at(placement.item, homes), silhouette, rotations)
+  }
+}
+
+pub spec fn keeps_pin(placed: Placement, home: Home?, silhouette: Mask, rotations: [Int]) -> Bool {
+  opaque
+
+  pin = home else return true
+  cell = pin.cell(silhouette)
+  not pin.is_pinned or (placed.is_on(cell.x, cell.y) and placed.rotation == pin.angle(rotations))
+}
+
 // An important item in `order` isn't left out while a smaller scale has room for it.
 pub spec fn Cloud.shrank_enough<T, E>(
   self,
   order: [Size],
   items: [Item<T>],
   weights: [F64],
+  homes: [Home?],
   scales: [ItemSize],
   silhouette: Mask,
   options: Options,
@@ -263,6 +345,7 @@ pub spec fn Cloud.shrank_enough<T, E>(
         (weight, heaviest) = (weights[item], weights[order[0]])
         never_fits(
           items[item].value,
+          home_at(item, homes),
           weight,
           heaviest,
           scales,
@@ -276,6 +359,88 @@ pub spec fn Cloud.shrank_enough<T, E>(
   }
 }
 
+// These are the angles and the target that an item with this home should have.
+spec fn Choices.suit(self, home: Home?, silhouette: Mask, allowed: [Int]) -> Bool {
+  opaque
+
+  (every rotation: Int {
+    @rotations.has(rotation) == (allowed.has(rotation) and may_turn(home, rotation, allowed))
+  })
+    and match home {
+      some(place) => @rotations.first() == place.angle(allowed)
+        and @target
+          == if place.is_pinned {
+            Target.on(place.cell(silhouette))
+          } else {
+            :near(place.cell(silhouette))
+          }
+      none => @target is :spiral(_)
+    }
+}
+
+// `turns` has each index of `order` once, in the order of their items' turns.
+spec fn are_turns(turns: [Size], order: [Size], weights: [F64], homes: [Home?]) -> Bool {
+  turns.size == order.size
+    and (every rank in turns { rank < order.size })
+    and (every j in 0..turns.size {
+      every i in 0..j {
+        has_turn_before(order[turns[i]], order[turns[j]], weights, homes)
+      }
+    })
+    and every item in 0..weights.size {
+      turns.count(rank => order.get(rank) == item) == order.count(listed => listed == item)
+    }
+}
+
+// This is the other cloud, with its lists in any order.
+spec fn Cloud.reorders(self, other: Cloud) -> Bool {
+  @scale == other.scale
+    and is_permutation(@placed, other.placed)
+    and is_permutation(@left_out, other.left_out)
+}
+
+// Neither list has an item twice.
+spec fn Cloud.has_no_repeats(self) -> Bool {
+  (every j in 0..@placed.size {
+    every i in 0..j { @placed[i].item != @placed[j].item }
+  })
+    and every j in 0..@left_out.size {
+      every i in 0..j { @left_out[i].item != @left_out[j].item }
+    }
+}
+
+spec fn Job.home(self, rank: Int) -> Home? {
+  require 0 <= rank < @order.size
+
+  home_at(@order[rank], @homes)
+}
+
+spec fn Job.fits_nowhere<T, E>(
+  self,
+  rank: Int,
+  size: ItemSize,
+  placed: [Placement],
+  padding: Int,
+  shape_of: fn(T, ItemSize, Int) -> Mask fails E,
+) -> Bool {
+  require 0 <= rank < @order.size
+
+  value = @items[@order[rank]].value
+  fits_nowhere(value, @home(rank), size, @options.rotations, @silhouette, placed, padding, shape_of)
+}
+
+spec fn Job.fits_alone<T, E>(
+  self,
+  rank: Int,
+  size: ItemSize,
+  shape_of: fn(T, ItemSize, Int) -> Mask fails E,
+) -> Bool {
+  require 0 <= rank < @order.size
+
+  value = @items[@order[rank]].value
+  fits_alone(value, @home(rank), size, @options.rotations, @silhouette, shape_of)
+}
+
 spec fn Job.never_fits<T, E>(
   self,
   rank: Int,
@@ -286,7 +451,7 @@ spec fn Job.never_fits<T, E>(
   require 0 <= rank < @order.size
 
   (value, weight) = (@items[@order[rank]].value, @weights[@order[rank]])
-  never_fits(value, weight, heaviest, @scales, scale, @silhouette, @options, shape_of)
+  never_fits(value, @home(rank), weight, heaviest, @scales, scale, @silhouette, @options, shape_of)
 }
 
 spec fn Job.can_draw<T, E>(
@@ -296,7 +461,7 @@ spec fn Job.can_draw<T, E>(
 ) -> Bool {
   require 0 <= rank < @order.size
 
-  can_be_drawn(@items[@order[rank]].value, @scales, @silhouette, @options, shape_of)
+  can_be_drawn(@items[@order[rank]].value, @home(rank), @scales, @silhouette, @options, shape_of)
 }
 
 spec fn Job.are_hopeless<T, E>(
@@ -315,13 +480,25 @@ pub spec fn first_scale(silhouette: Mask, options: Options) -> Int {
   options.max_size else max(min(silhouette.width, silhouette.height), options.min_size)
 }
 
-pub spec fn placed_before(item: Int, placed: [Placement], weights: [F64]) -> [Placement] {
-  placed.filter(placement => goes_before(placement.item, item, weights))
+// Pinned items have their turns before the others, and otherwise the turns go by weight.
+pub spec fn has_turn_before(a: Int, b: Int, weights: [F64], homes: [Home?]) -> Bool {
+  (is_a_pinned, is_b_pinned) = (is_pin(home_at(a, homes)), is_pin(home_at(b, homes)))
+  if is_a_pinned == is_b_pinned { goes_before(a, b, weights) } else { is_a_pinned }
+}
+
+pub spec fn placed_before(
+  item: Int,
+  placed: [Placement],
+  weights: [F64],
+  homes: [Home?],
+) -> [Placement] {
+  placed.filter(placement => has_turn_before(placement.item, item, weights, homes))
 }
 
 // Whether there's no room for the item at this size, at any of the angles.
 pub spec fn fits_nowhere<T, E>(
   value: T,
+  home: Home?,
   size: ItemSize,
   rotations: [Int],
   silhouette: Mask,
@@ -330,21 +507,26 @@ pub spec fn fits_nowhere<T, E>(
   shape_of: fn(T, ItemSize, Int) -> Mask fails E,
 ) -> Bool {
   every rotation in rotations {
-    draw(value, size, rotation, shape_of) returns _
-      and shape_of(value, size, rotation) returns mask
-      and not has_room(mask, silhouette, placed, padding)
+    if may_turn(home, rotation, rotations) {
+      draw(value, size, rotation, shape_of) returns _
+        and shape_of(value, size, rotation) returns mask
+        and not has_room(mask, pin_of(home, silhouette), silhouette, placed, padding)
+    }
   }
 }
 
 pub spec fn is_always_blank<T, E>(
   value: T,
+  home: Home?,
   size: ItemSize,
   rotations: [Int],
   shape_of: fn(T, ItemSize, Int) -> Mask fails E,
 ) -> Bool {
   every rotation in rotations {
-    draw(value, size, rotation, shape_of) returns _
-      and shape_of(value, size, rotation) returns mask
-      and mask.is_blank()
+    if may_turn(home, rotation, rotations) {
+      draw(value, size, rotation, shape_of) returns _
+        and shape_of(value, size, rotation) returns mask
+        and mask.is_blank()
+    }
   }
 }

@@ -13,25 +13,53 @@ fn draw<T, E>(
   shape_of(value, size, rotation)
 }
 
-// The order in which an item tries the angles makes no difference to whether one of them fits.
-proof fn same_angles<T, E>(
-  value: T,
-  size: ItemSize,
-  tried: [Int],
-  allowed: [Int],
+proof fn suits(choices: Choices, home: Home?, silhouette: Mask, allowed: [Int]) {
+  require choices.suit(home, silhouette, allowed), not allowed.is_empty()
+  claim every rotation in choices.rotations {
+    may_turn(home, rotation, allowed) and allowed.has(rotation)
+  }
+
+  claim every rotation in allowed {
+    if may_turn(home, rotation, allowed) { choices.rotations.has(rotation) }
+  }
+
+  claim choices.target.pin() == pin_of(home, silhouette)
+  claim if home is some(place) {
+    choices.rotations.first() == place.angle(allowed)
+      and (place.is_pinned or choices.target == :near(place.cell(silhouette)))
+  }
+}
+
+proof fn room_when_alone(
+  mask: Mask,
+  pin: Cell?,
   silhouette: Mask,
   placed: [Placement],
   padding: Int,
-  shape_of: fn(T, ItemSize, Int) -> Mask fails E,
 ) {
-  require every rotation in tried { allowed.has(rotation) }
-  require every rotation in allowed { tried.has(rotation) }
-  claim fits_nowhere(value, size, tried, silhouette, placed, padding, shape_of)
-    == fits_nowhere(value, size, allowed, silhouette, placed, padding, shape_of)
-  claim is_always_blank(value, size, tried, shape_of)
-    == is_always_blank(value, size, allowed, shape_of)
-  claim fits_alone(value, size, tried, silhouette, shape_of)
-    == fits_alone(value, size, allowed, silhouette, shape_of)
+  claim if placed.is_empty() {
+    has_room(mask, pin, silhouette, placed, padding) == has_room(mask, pin, silhouette, [], 0)
+  }
+
+  prove if placed.is_empty() {
+    every left: Int {
+      every top: Int {
+        fits_at(mask, left, top, silhouette, placed, padding)
+          == fits_at(mask, left, top, silhouette, [], 0)
+      }
+    }
+  }
+}
+
+// A mask that has room on one cell has room somewhere.
+proof fn room_somewhere(silhouette: Mask, placed: [Placement], padding: Int) {
+  claim every mask: Mask {
+    every cell: Cell {
+      if has_room(mask, cell, silhouette, placed, padding) {
+        has_room(mask, none, silhouette, placed, padding)
+      }
+    }
+  }
 }
 
 // A job's first item can't be drawn if it fits neither on the empty board at the first scale, nor
@@ -39,18 +67,18 @@ proof fn same_angles<T, E>(
 proof fn first_or_smaller<T, E>(job: Job<T>, shape_of: fn(T, ItemSize, Int) -> Mask fails E) {
   require not job.order.is_empty()
 
-  spec (value, weight) = (job.items[job.order[0]].value, job.weights[job.order[0]])
+  spec weight = job.weights[job.order[0]]
   spec (scale, options, room) = (job.scales[0], job.options, job.silhouette)
   spec size = size_at(0, job.order, job.weights, scale, options)
-  spec misses_first =
-    fits_nowhere(value, size, options.rotations, room, [], options.padding, shape_of)
+  spec misses_first = job.fits_nowhere(0, size, [], options.padding, shape_of)
   claim size == full_size(scale, options)
   claim if misses_first and job.never_fits(0, weight, scale, shape_of) {
     not job.can_draw(0, shape_of)
   }
 
+  spec pin = pin_of(job.home(0), room)
   prove every mask: Mask {
-    has_room(mask, room, [], options.padding) == has_room(mask, room, [], 0)
+    has_room(mask, pin, room, [], options.padding) == has_room(mask, pin, room, [], 0)
   }
 
   prove every other in job.scales {
@@ -58,15 +86,77 @@ proof fn first_or_smaller<T, E>(job: Job<T>, shape_of: fn(T, ItemSize, Int) -> M
       == full_size(other, options)
   }
 
-  prove if misses_first {
-    not fits_alone(value, full_size(scale, options), options.rotations, room, shape_of)
-  }
-
+  prove if misses_first { not job.fits_alone(0, full_size(scale, options), shape_of) }
   prove if job.never_fits(0, weight, scale, shape_of) {
     every other in job.scales {
-      other == scale
-        or not fits_alone(value, full_size(other, options), options.rotations, room, shape_of)
+      other == scale or not job.fits_alone(0, full_size(other, options), shape_of)
     }
+  }
+}
+
+// An item can't be drawn if it would fit at none of the scales, were it the heaviest.
+proof fn hopeless_at_first<T, E>(
+  job: Job<T>,
+  rank: Int,
+  shape_of: fn(T, ItemSize, Int) -> Mask fails E,
+) {
+  require 0 <= rank < job.order.size
+
+  spec weight = job.weights[job.order[rank]]
+  spec options = job.options
+  claim if job.never_fits(rank, weight, job.scales[0] + 1, shape_of) {
+    not job.can_draw(rank, shape_of)
+  }
+
+  prove every other in job.scales {
+    size_by_formula(weight, weight, options.growth, other, options.min_size, other)
+      == full_size(other, options)
+  }
+
+  prove if job.never_fits(rank, weight, job.scales[0] + 1, shape_of) {
+    every other in job.scales {
+      not job.fits_alone(rank, full_size(other, options), shape_of)
+    }
+  }
+}
+
+// An item that's placed after the others changes nothing about where their homes sent them.
+proof fn one_more_turn<T, E>(
+  before: [Placement],
+  after: [Placement],
+  job: Job<T>,
+  shape_of: fn(T, ItemSize, Int) -> Mask fails E,
+) {
+  require not after.is_empty()
+
+  spec last = after[after.size - 1]
+
+  require after == before + [last], last.item < job.items.size
+  require every placed in before {
+    has_turn_before(placed.item, last.item, job.weights, job.homes)
+  }
+
+  claim if follow_homes(
+    before, job.items, job.weights, job.homes, job.silhouette, job.options, shape_of,
+  )
+      and follows_home(
+        last,
+        job.items[last.item].value,
+        home_at(last.item, job.homes),
+        before,
+        job.silhouette,
+        job.options,
+        shape_of,
+      ) {
+    follow_homes(after, job.items, job.weights, job.homes, job.silhouette, job.options, shape_of)
+  }
+
+  prove identical(placed_before(last.item, after, job.weights, job.homes), before)
+  prove every placed in before {
+    identical(
+      placed_before(placed.item, after, job.weights, job.homes),
+      placed_before(placed.item, before, job.weights, job.homes),
+    )
   }
 }
 
