@@ -279,7 +279,6 @@ fn turns_of(order: [Size], weights: ProofOnly<[F64]>, homes: [Home?]) -> List<Si
   claim are_turns(result, order, weights, homes)
 
   var turns = List.filled_by(order.size, rank => Size(rank))
-  prove turns.map(rank => order[rank]) == order
   turns.sort_with((a, b) => has_pin(order[a], homes) and not has_pin(order[b], homes))
   turns
 }
@@ -632,6 +631,8 @@ fn Job.attempt<T, E>(
     invariant if turn > 0 and @turns[0] == 0 and scale == @scales[0] { @can_draw(0, shape_of) }
 
     (item, size) = (@order[rank], sizes[rank])
+
+    // All that's on the board had an earlier turn, so the board is what this item has to fit among.
     prove every placed in board.placed { has_turn_before(placed.item, item, @weights, @homes) }
     prove every left in left_out { has_turn_before(left.item, item, @weights, @homes) }
     prove placed_before(item, board.placed, @weights, @homes) == board.placed
@@ -649,18 +650,15 @@ fn Job.attempt<T, E>(
       }
 
       proof one_more_turn(before, board.placed, self, shape_of)
-      prove if turn == 0 and rank == 0 and scale == @scales[0] { @can_draw(0, shape_of) }
 
       continue
     }
 
-    prove is_important(rank, size, @options) == matters(rank, @order, @weights, scale, @options)
     wants_room =
       reason is :no_room and is_important(rank, size, @options) and scale > @options.min_size
 
     // Important or not, the first item has to fit at some scale, since it sets the others' sizes.
     is_first_try = turn == 0 and rank == 0 and scale == @scales[0]
-    prove @fits_nowhere(rank, size, before, @options.padding, shape_of)
     if is_first_try or (wants_room and not hopeless.has(rank)) {
       if @is_hopeless(rank, @weights[@order[0]], scale - 1, shape_of) {
         if is_first_try { return :first_cannot_be_drawn }

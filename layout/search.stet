@@ -92,7 +92,6 @@ internal simd fn Route.first_fit(self, free: Mask, shape: Mask, heading: Heading
     }
 
     for row in 0..block_rows {
-      invariant if best is none { keeps_fits(open, free, shape, left, top) }
       invariant if best is none {
         every earlier in 0..row { open[earlier] == 0 }
       }
@@ -213,7 +212,6 @@ internal simd fn Route.nearest_fit(self, free: Mask, shape: Mask, home: Cell) ->
     }
 
     for lefts_done, left in lefts {
-      invariant is_true_fit(best, free, shape, goal)
       invariant every earlier in tops[..tops_done] {
         every other in lefts {
           beats_tile(best, free, shape, other.start, earlier.start, goal)
@@ -249,14 +247,7 @@ internal simd fn Route.nearest_fit(self, free: Mask, shape: Mask, home: Cell) ->
     }
   }
 
-  prove every x: Int {
-    every y: Int {
-      if free.contains(shape, x, y) {
-        is_spanned(x, lefts, word_bits) and is_spanned(y, tops, block_rows)
-      }
-    }
-  }
-
+  // So each fit is in a tile that was searched, or that was too far away to matter.
   prove every x: Int {
     every y: Int {
       if free.contains(shape, x, y) { beats(best, x, y, goal) }
@@ -282,17 +273,13 @@ fn spans_near(goal: Int, first: Int, count: Int, length: Int) -> List<Span> {
     every i in 0..j { result[i].gap <= result[j].gap }
   }
 
-  var spans = List<Span>(), start = first
-  while start < first + count {
+  var spans = List<Span>()
+  for start in first..first + count by length {
     invariant every at: Int {
       if first <= at < start { is_spanned(at, spans, length) }
     }
 
-    invariant every span in spans { span.has_gap_to(goal, length) }
-    decreases first + count - start
-
     spans.push(Span { start, gap: (goal - goal.clamp(start, start + length - 1)).abs() })
-    start += length
   }
 
   spans.sort_by_int(span => span.gap)
@@ -319,10 +306,8 @@ inline fn search_tile(
   for row in 0..block_rows {
     invariant is_true_fit(best, free, shape, goal) and is_no_worse(best, old best)
     invariant keeps_better_fits(open, best, free, shape, left, top, goal)
-    invariant every earlier in 0..row { open[earlier] == 0 }
 
     while open[row] != 0 {
-      invariant is_true_fit(best, free, shape, goal) and is_no_worse(best, old best)
       invariant keeps_better_fits(open, best, free, shape, left, top, goal)
       invariant every earlier in 0..row { open[earlier] == 0 }
       decreases open[row]

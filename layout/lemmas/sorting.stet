@@ -23,7 +23,6 @@ proof fn same_gaps(before: Cloud, after: Cloud, silhouette: Mask, padding: Size)
     clear_both_ways(before.placed[j], before.placed[i], silhouette, padding)
   }
 
-  prove every placed in after.placed { before.placed.has(placed) }
   prove every j in 0..after.placed.size {
     every i in 0..j { is_clear_of(after.placed[j], after.placed[i], padding) }
   }
@@ -38,21 +37,6 @@ spec fn is_clear_of(a: Placement, b: Placement, padding: Int) -> Bool {
 proof fn clear_both_ways(a: Placement, b: Placement, silhouette: Mask, padding: Size) {
   require is_clear_of(a, b, padding), silhouette.contains(a.mask, a.x, a.y)
   claim is_clear_of(b, a, padding)
-
-  prove every x: Int {
-    every y: Int {
-      every column: Int {
-        every row: Int {
-          if b.covers(x, y)
-              and a.mask.is_set(column, row)
-              and x - a.x - padding <= column <= x - a.x + padding
-              and y - a.y - padding <= row <= y - a.y + padding {
-            a.covers(a.x + column, a.y + row) and b.is_near(a.x + column, a.y + row, padding)
-          }
-        }
-      }
-    }
-  }
 }
 
 // Each item had the same room at its turn.
@@ -74,8 +58,6 @@ proof fn same_turns<T, E>(
     follow_homes(after.placed, items, weights, homes, room, options, shape_of)
   }
 
-  prove every placed in after.placed { before.placed.has(placed) }
-  prove every left in after.left_out { before.left_out.has(left) }
   prove every left in after.left_out {
     every rank, item in job.order {
       size = size_at(rank, job.order, weights, before.scale, options)
@@ -101,7 +83,6 @@ proof fn same_turns<T, E>(
         )
     }
   } by {
-    same_earlier(item, before.placed, after.placed, weights, homes)
     same_room(
       placed_before(item, before.placed, weights, homes),
       placed_before(item, after.placed, weights, homes),
@@ -132,7 +113,6 @@ proof fn same_turns<T, E>(
         )
     }
   } by {
-    same_earlier(placed.item, before.placed, after.placed, weights, homes)
     same_room(
       placed_before(placed.item, before.placed, weights, homes),
       placed_before(placed.item, after.placed, weights, homes),
@@ -140,16 +120,6 @@ proof fn same_turns<T, E>(
       options.padding,
     )
   }
-}
-
-proof fn same_earlier(item: Int, a: [Placement], b: [Placement], weights: [F64], homes: [Home?]) {
-  require is_permutation(b, a)
-  claim is_permutation(
-    placed_before(item, b, weights, homes),
-    placed_before(item, a, weights, homes),
-  )
-
-  permutation_filter(b, a, placement => has_turn_before(placement.item, item, weights, homes))
 }
 
 proof fn same_room(a: [Placement], b: [Placement], silhouette: Mask, padding: Int) {
@@ -169,7 +139,6 @@ proof fn same_room(a: [Placement], b: [Placement], silhouette: Mask, padding: In
     }
   }
 
-  prove (every placed in a { b.has(placed) }) and every placed in b { a.has(placed) }
   prove every x: Int {
     every y: Int {
       is_free(x, y, silhouette, a, padding) == is_free(x, y, silhouette, b, padding)
