@@ -3,7 +3,8 @@
 A Stet package that lays out weighted words or icons inside a silhouette. It places the heaviest
 first, and walks each one outward along a spiral until a bit mask of its real shape lands on free
 cells, so small items nest into the gaps of large ones. If an important item finds no room, the
-whole scale shrinks and it starts again. You get back positions, sizes and the items left out.
+whole scale shrinks and it starts again. You get back positions, sizes and the items left out. Give
+items homes to say where they go, or to update a cloud so that a viewer can follow it.
 
 It has no fonts and draws nothing. You supply the shapes.
 
@@ -62,7 +63,7 @@ heavier ones is. To avoid that, set `important` so that it doesn't include that 
 | `max_size` | The silhouette's shorter side | The scale before any shrinking. Set it lower to skip attempts that can't succeed. It can't be below `min_size` |
 | `min_size` | 8 | No item is drawn smaller |
 | `growth` | `:square_root` | An item's size is the scale times `f(weight) / f(heaviest weight)`, rounded, where the heaviest is the first item that can be drawn. `f` can also be `:linear`, or `:logarithmic`, which is ln(1 + weight) |
-| `rotations` | `[0]` | One or more angles. Each item tries a random one, and then the others. Repeat an angle to make it likelier |
+| `rotations` | `[0]` | One or more angles. Each item tries its home's or a random one, and then the others. Repeat an angle to make it likelier |
 | `padding` | 0 | Cells to keep clear between items |
 | `important` | `:above_min_size` | Which items the scale shrinks for: those drawn larger than `min_size`, the `:heaviest(n)` counting from the first that can be drawn, or `:all` |
 | `shrink_percent` | 5 | How much each new attempt takes off the scale |
@@ -70,6 +71,74 @@ heavier ones is. To avoid that, set `important` so that it doesn't include that 
 Make a silhouette or a shape with `Mask.of(width, height, (x, y) => …)`, `Mask.rectangle`,
 `Mask.ellipse`, `Mask.of_picture("#.#\n###")`, or `Mask.empty` and `set`. `erase` cuts a hole in one,
 `grown` and `turned` return a new one, and `has`, `count`, `bounds` and `picture` read it.
+
+## Homes and pins
+
+A `Home` is a cell and a rotation. Write one, as in `Home { x: 100, y: 50, rotation: 90 }`, or get one
+from `placed.home()`, which gives a placement's middle and its rotation. A shape's *middle* comes from
+the smallest rectangle around its occupied cells: the left column plus half the width, and the top
+row plus half the height, both rounded down. `arrange` takes `homes` after `options`, as a list with a
+home or `none` for each item.
+
+- At its turn, an item with a home takes the position that fits whose middle is nearest to home, in a
+  straight line. Of equally near ones it takes the highest, and then the leftmost.
+- It keeps its home's rotation if that fits anywhere, and otherwise takes the first of `rotations`
+  that does. If a home's rotation isn't among `rotations`, the first of those stands in for it.
+- A home outside the silhouette's width and height counts as the nearest cell within them.
+- A home reserves nothing, so an item with an earlier turn may take the place.
+- Items without homes walk the spiral. An item takes the same random numbers with or without a home.
+
+Set a home's `is_pinned` to have the item just there or nowhere.
+
+- Pinned items take their turns before all the others, heaviest first.
+- A pinned item has one position and rotation. If it has no room there, it's left out or the scale
+  shrinks, by the usual rules. Wherever this page asks whether an item has cells or room, or fits by
+  itself, only that position and rotation count.
+- For any other item, fitting by itself means with nothing else placed, not even pins.
+- Sizes, `:heaviest(n)`, which items are set aside, who gets which random numbers and the order of both
+  lists all still go by weight.
+
+### Updating a cloud
+
+Give each item the home from its last placement. Indexes change as items come and go, so keep the
+homes by something that doesn't, such as the word.
+
+The scale starts and shrinks as it always does. So pass the earlier scale as `max_size` for the
+steadiest update, or leave that alone to let the cloud grow. An update with nothing changed gives the
+same cloud, whatever the seed, if it has the same pins, the earlier scale is `max_size`, and the item
+that set the sizes was placed.
+
+```stet
+import random
+import local/wordcloud { Home, Item, Mask, Options }
+
+fn shape_of(word: Text, size: Int, rotation: Int) -> Mask {
+  Mask.rectangle(word.size * size / 2, size).turned(rotation)
+}
+
+fn main() {
+  // In the second round, "milk" has gone and "cocoa" is new.
+  rounds: List<List<(Text, F64)>> = [
+    [("tea", 30.0), ("milk", 12.0), ("coffee", 25.0), ("juice", 6.0)],
+    [("tea", 31.0), ("coffee", 26.0), ("juice", 7.0), ("cocoa", 3.0)],
+  ]
+
+  pins = Map<Text, Home>.of_pairs([("tea", Home { x: 100, y: 50, is_pinned: true })])
+  var earlier = Map<Text, Home>(), rng = random.new(7)
+  var options = Options { min_size: 4, rotations: [0, 90], padding: 1 }
+  for votes in rounds {
+    items = votes.map(((value, weight)) => Item { value, weight })
+
+    // A placement's home isn't pinned, so the pins are looked up first. A new word has no home.
+    homes = items.map(item => pins.get(item.value) else earlier.get(item.value))
+    cloud = wordcloud.arrange(items, Mask.ellipse(200, 100), edit rng, shape_of, options, homes)
+
+    earlier = Map.of(cloud.placed, placed => (items[placed.item].value, placed.home()))
+    options.max_size = cloud.scale  // Leave this out to let the cloud grow.
+    for word, home in earlier { Console.print("{word} is at {home.x}, {home.y}") }
+  }
+}
+```
 
 ## Demo
 
@@ -82,6 +151,7 @@ This writes an SVG of survey answers in the shape of a heart, using a small font
 Whenever `arrange` returns a cloud, whatever masks the drawing function gave it:
 - No cell is in the masks of two placed items, and at least `padding` cells are clear between them.
 - No placed item's mask has a cell outside the silhouette.
+- A pinned item that's placed has its home's middle and rotation.
 - Of two placed items, the heavier never has the smaller `size`.
 - Every item is either placed once or listed once as left out, and nothing else is listed.
 - Both lists have the heaviest first, and items of equal weight in the order that they were given.
@@ -98,7 +168,10 @@ it's asked the same thing. They aren't proved for one that reads a file or edits
   judged at the size that the formula gives the heaviest. That this is the scale itself is only
   tested, and past 2^53 it's the scale as nearly as a float holds it.
 - Any other item is only left out if, at its size and at every rotation, it has no cells or there's
-  no position for it among the items that came before it and their padding.
+  no position for it among the items whose turns came before it and their padding.
+- A placed item is at its home if it had room there, among the items whose turns came before it. If it
+  isn't pinned, it has its home's rotation if that had room anywhere, and no position that had room
+  at the rotation it has is nearer to home, or as near and higher, or as high and further left.
 - An item is listed as `blank` just when it has no cells at any rotation, and the silhouette has
   some. That's at its size, or at the cloud's scale if it's set aside.
 - An important item is only left out as `no_room` if the scale is at `min_size`, or if it wouldn't
@@ -110,6 +183,8 @@ function fails with one too, as it might if it arranges a cloud of its own. It n
 unless the drawing function does. The compiler checks that it uses no clock, file or other random
 numbers of its own.
 
+`placed.home()` is the placement's middle and rotation, and isn't pinned.
+
 `set`, `erase` and `grown` give exactly the cells that they should, `bounds` is the smallest rectangle
 around them, and no mask has a cell past its width or height. `has`, `bounds`, `erase` and `occupies`
 never panic, whatever numbers they're given.
@@ -120,18 +195,22 @@ they're proved for your drawing function, which took six minutes for the one abo
 
 ## What's only tested
 
-The proofs would allow a scale that shrank further than it had to, and an item at any position that
-fits. So whole clouds are compared with a plain layout that tries every position, one cell at a time
-(layout/model.tests). That tests these:
+The proofs would allow a scale that shrank further than it had to, and an item with no home at any
+position that fits. So whole clouds are compared with a plain layout that tries every position, one
+cell at a time (layout/model.tests). That tests these:
 - The scale is the first at which the important items fit, so a blank item or one that fits at no
   smaller scale doesn't shrink it.
-- Each item takes the first of its rotations that fits, and the first place on the spiral.
-- Each item gets a rotation and a heading of its own from the random numbers, and a seed repeats its
-  cloud.
+- Each item takes the first of its rotations that fits, and if it has no home, the first place on the
+  spiral.
+- Each item takes the random numbers for a rotation and a heading of its own, with or without a home,
+  and a seed repeats its cloud.
 - Items of equal weight get the same size.
 
 That set-aside items change nothing about the others' cloud, and take no random numbers, is only
 tested too. tests/shrinking.tests compares generated clouds with and without them.
+
+That an update with nothing changed gives the same cloud is only tested, on generated clouds with and
+without pins (tests/rules.tests).
 
 The plain layout uses the real spiral, whose shape has tests of its own. So do `turned`, `count`,
 `picture`, and the shapes that `Mask.of`, `rectangle`, `ellipse` and `of_picture` make.
@@ -141,9 +220,11 @@ and scratches, for wide padding and for thousands of set-aside items.
 
 ## What's checked at run time
 
-Options outside their ranges, a `set` outside its mask and a `turned` that isn't by right angles
-panic. A mask that's too large for memory stops the program too, whether it comes from its width and
-height or from `grown`. No other panic is known, but `arrange` isn't proved to have none.
+These panic: options outside their ranges, a list of `homes` that's neither empty nor as long as the
+items, a `set` outside its mask, a `turned` that isn't by right angles, and `home` on a placement that
+you built yourself with no cells, or with a middle too far away for an Int. A mask that's too large
+for memory stops the program too, whether it comes from its width and height or from `grown`. No other
+panic is known, but `arrange` isn't proved to have none.
 
 ## Speed
 
@@ -157,9 +238,14 @@ and include drawing the words.
 | 20,000 | 1920 × 1080 | 5 s |
 | 20,000 | 3840 × 2160 | 20 s |
 
+After a few votes, updating 2,000 words in 1920 × 1080 takes about a third as long as arranging them
+afresh if the earlier scale is `max_size`, and about two thirds as long if it isn't. Homes that are all
+on one cell can take nearly twice as long as the spiral.
+
 Each shrink starts the layout again. So `important: :all` with far more items than can fit is slow,
 and ends with everything at `min_size`. An important item that never fits is also drawn at each of
 the smaller scales, to find that out, and an item that's set aside is drawn at every scale.
 
 Finding that the heaviest item can be drawn takes no extra drawing, unless at the first scale it's
-blank, or has no room and isn't important. Then it's drawn from `min_size` upward until it fits.
+blank, or has no room and isn't important, or a pinned item has its turn earlier. Then it's drawn from
+`min_size` upward until it fits.

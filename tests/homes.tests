@@ -1,6 +1,6 @@
 // Checks where items go when they have homes.
 import random
-import wordcloud { Cloud, Home, Item, LeftOut, Mask, Options, arrange }
+import wordcloud { Cloud, Home, Item, LeftOut, Mask, Options, Placement, arrange }
 
 type Shape = square | square_with_margin | bar | hairline
 
@@ -176,4 +176,13 @@ test "in a silhouette with no cells, items with homes are left out" {
   cloud = cloud_of([(:square, 2.0, at(3, 3)), (:square, 1.0, pin(3, 3))], 1, usual(), room)
   expect cloud.left_out
     == [LeftOut { item: 0, reason: :no_room }, LeftOut { item: 1, reason: :no_room }]
+}
+
+// A pattern has to list every field, so this would stop building if homes were kept in one of
+// these.
+test "a program from before homes can still take the records apart" {
+  Item { value, weight } = Item { value: Shape.square, weight: 1.0 }
+  Cloud { placed, left_out: _, scale: _ } = cloud_of([(value, weight, none)], 1)
+  Placement { item: _, x, y, size: _, rotation: _, mask: _ } = placed[0]
+  expect (x, y) == (40, 40)
 }
