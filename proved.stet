@@ -49,3 +49,20 @@ pub fn arrange_steady_shapes(
 
   wordcloud.arrange(items, silhouette, edit rng, paint, options, homes)
 }
+
+// An importer whose own claim relies on ours has them proved for their drawing function. That's
+// hardest for one like README.md's, whose code the prover can see, and which may panic.
+fn draw_icon(icon: Text, size: Int, rotation: Int) -> Mask {
+  var shape = Mask.ellipse(2 * size, size)
+  if icon == "ring" {
+    shape.erase(Mask.ellipse(size, size / 2), size / 2, size / 4)
+  }
+
+  shape.turned(rotation)
+}
+
+pub fn arrange_icons(items: [Item<Text>], edit rng: random.Rng) -> Cloud {
+  claim if succeeds { result.placed.size + result.left_out.size == items.size }
+
+  wordcloud.arrange(items, Mask.ellipse(200, 100), edit rng, draw_icon)
+}

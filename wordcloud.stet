@@ -148,5 +148,6 @@ pub fn arrange<T, E>(
   }
 
   weights = items.map(item => item.weight)
+  prove identical(weights, item_weights)
   cloud.lay_out(items, weights, homes, silhouette, edit rng, options, shape_of)
 }

@@ -337,9 +337,7 @@ fn is_blank<T, E>(
     result == is_always_blank(value, none, size, rotations, shape_of)
   }
 
-  for at, rotation in rotations {
-    invariant is_always_blank(value, none, size, rotations[..at], shape_of)
-
+  for rotation in rotations {
     if shape_of(value, size, rotation).count() > 0 { return false }
   }
 
@@ -426,10 +424,7 @@ fn Job.run<T, E>(self, shape_of: fn(T, ItemSize, Int) -> Mask fails E) -> Cloud?
   claim if succeeds and @order.is_empty() { result is some(cloud) and cloud.scale == @scales[0] }
 
   // An attempt only shows whether the first item can be drawn if no pin has its turn earlier.
-  if not @order.is_empty() and @turns[0] != 0 {
-    proof hopeless_at_first(self, 0, shape_of)
-    if @is_hopeless(0, @weights[@order[0]], @scales[0], shape_of) { return none }
-  }
+  if not @order.is_empty() and @turns[0] != 0 and not @is_drawable(0, shape_of) { return none }
 
   var hopeless = Set<Size>()
   for at, scale in @scales {
@@ -442,7 +437,7 @@ fn Job.run<T, E>(self, shape_of: fn(T, ItemSize, Int) -> Mask fails E) -> Cloud?
         sorted = cloud.sorted(@weights)
         proof same_listing(by_turn, sorted, @order, @weights)
         proof same_gaps(by_turn, sorted, @silhouette, @options.padding)
-        proof same_turns(by_turn, sorted, self, shape_of)
+        proof same_turns(by_turn, sorted.placed, sorted.left_out, self, shape_of)
         return sorted
       }
       :first_cannot_be_drawn => return none
@@ -467,7 +462,7 @@ fn Cloud.sorted(take self, weights: [F64]) -> Cloud {
 }
 
 // Returns the rank of the first item after the heaviest that can be drawn, or else the number of
-// items. Each is judged as if it were the heaviest, so that its size is the scale.
+// items.
 fn Job.next_drawable<T, E>(self, shape_of: fn(T, ItemSize, Int) -> Mask fails E) -> Size fails E {
   proved require not @order.is_empty()
   claim if succeeds { 1 <= result <= @order.size }
@@ -478,10 +473,19 @@ fn Job.next_drawable<T, E>(self, shape_of: fn(T, ItemSize, Int) -> Mask fails E)
   for rank in 1..@order.size {
     invariant every earlier in 1..rank { not @can_draw(earlier, shape_of) }
 
-    if not @is_hopeless(rank, @weights[@order[rank]], @scales[0], shape_of) { return rank }
+    if @is_drawable(rank, shape_of) { return rank }
   }
 
   @order.size
+}
+
+// The item is judged as if it were the heaviest, so that its size is the scale.
+fn Job.is_drawable<T, E>(self, rank: Size, shape_of: fn(T, ItemSize, Int) -> Mask fails E) -> Bool
+    fails E {
+  proved require rank < @order.size
+  claim if succeeds { result == @can_draw(rank, shape_of) }
+
+  not @is_hopeless(rank, @weights[@order[rank]], @scales[0], shape_of)
 }
 
 type Attempt = done(Cloud) | must_shrink | first_cannot_be_drawn
@@ -774,8 +778,7 @@ fn Job.place_item<T, E>(
   for tried, rotation in choices.rotations {
     invariant identical(board, old board)
     invariant every earlier in choices.rotations[..tried] {
-      draw(value, size, earlier, shape_of) returns _
-        and shape_of(value, size, earlier) returns mask
+      mask_of(value, size, earlier, shape_of) is some(mask)
         and not has_room(mask, pin, @silhouette, board.placed, board.padding)
     }
 
@@ -788,7 +791,7 @@ fn Job.place_item<T, E>(
     prove if @home(rank) is some(place)
         and not place.is_pinned
         and rotation != place.angle(@options.rotations) {
-      shape_of(value, size, place.angle(@options.rotations)) returns first
+      mask_of(value, size, place.angle(@options.rotations), shape_of) is some(first)
         and not has_room(first, place.cell(@silhouette), @silhouette, board.placed, board.padding)
     } by {
       room_somewhere(@silhouette, board.placed, board.padding)

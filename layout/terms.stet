@@ -182,8 +182,7 @@ pub spec fn fits_alone<T, E>(
 ) -> Bool {
   any rotation in rotations {
     may_turn(home, rotation, rotations)
-      and draw(value, size, rotation, shape_of) returns _
-      and shape_of(value, size, rotation) returns mask
+      and mask_of(value, size, rotation, shape_of) is some(mask)
       and has_room(mask, pin_of(home, silhouette), silhouette, [], 0)
   }
 }
@@ -272,8 +271,7 @@ pub spec fn follows_home<T, E>(
   is_home = placed.rotation == angle and placed.is_on(cell.x, cell.y)
   if place.is_pinned { return is_home }
 
-  draw(value, placed.size, angle, shape_of) returns _
-    and shape_of(value, placed.size, angle) returns mask
+  mask_of(value, placed.size, angle, shape_of) is some(mask)
     and (placed.rotation == angle or not has_room(mask, none, silhouette, earlier, options.padding))
     and (is_home or not has_room(mask, cell, silhouette, earlier, options.padding))
     and placed.is_nearest(cell, silhouette, earlier, options.padding)
@@ -508,8 +506,7 @@ pub spec fn fits_nowhere<T, E>(
 ) -> Bool {
   every rotation in rotations {
     if may_turn(home, rotation, rotations) {
-      draw(value, size, rotation, shape_of) returns _
-        and shape_of(value, size, rotation) returns mask
+      mask_of(value, size, rotation, shape_of) is some(mask)
         and not has_room(mask, pin_of(home, silhouette), silhouette, placed, padding)
     }
   }
@@ -524,9 +521,7 @@ pub spec fn is_always_blank<T, E>(
 ) -> Bool {
   every rotation in rotations {
     if may_turn(home, rotation, rotations) {
-      draw(value, size, rotation, shape_of) returns _
-        and shape_of(value, size, rotation) returns mask
-        and mask.is_blank()
+      mask_of(value, size, rotation, shape_of) is some(mask) and mask.is_blank()
     }
   }
 }

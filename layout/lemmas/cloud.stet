@@ -2,15 +2,31 @@
 
 part of cloud
 
+// What the drawing function returns, if it does. This calls it directly as well, since that's how
+// the prover knows which claims to leave out for a drawing function that has effects.
+spec fn mask_of<T, E>(
+  value: T,
+  size: ItemSize,
+  rotation: Int,
+  shape_of: fn(T, ItemSize, Int) -> Mask fails E,
+) -> Mask? {
+  if draw(value, size, rotation, shape_of) returns _ and shape_of(value, size, rotation) returns _ {
+    draw(value, size, rotation, shape_of)
+  } else {
+    none
+  }
+}
+
 // Only claims call this. If a drawing function may panic, the prover can only tell that a call of
-// it returned by asking that of a named function.
+// it returned by asking that of a named function. The result is optional so that the prover can
+// also tell that two such calls agree.
 fn draw<T, E>(
   value: T,
   size: ItemSize,
   rotation: Int,
   shape_of: fn(T, ItemSize, Int) -> Mask fails E,
-) -> Mask fails E {
-  shape_of(value, size, rotation)
+) -> Mask? {
+  shape_of(value, size, rotation) catch _ { return none }
 }
 
 proof fn suits(choices: Choices, home: Home?, silhouette: Mask, allowed: [Int]) {
@@ -90,32 +106,6 @@ proof fn first_or_smaller<T, E>(job: Job<T>, shape_of: fn(T, ItemSize, Int) -> M
   prove if job.never_fits(0, weight, scale, shape_of) {
     every other in job.scales {
       other == scale or not job.fits_alone(0, full_size(other, options), shape_of)
-    }
-  }
-}
-
-// An item can't be drawn if it would fit at none of the scales, were it the heaviest.
-proof fn hopeless_at_first<T, E>(
-  job: Job<T>,
-  rank: Int,
-  shape_of: fn(T, ItemSize, Int) -> Mask fails E,
-) {
-  require 0 <= rank < job.order.size
-
-  spec weight = job.weights[job.order[rank]]
-  spec options = job.options
-  claim if job.never_fits(rank, weight, job.scales[0] + 1, shape_of) {
-    not job.can_draw(rank, shape_of)
-  }
-
-  prove every other in job.scales {
-    size_by_formula(weight, weight, options.growth, other, options.min_size, other)
-      == full_size(other, options)
-  }
-
-  prove if job.never_fits(rank, weight, job.scales[0] + 1, shape_of) {
-    every other in job.scales {
-      not job.fits_alone(rank, full_size(other, options), shape_of)
     }
   }
 }

@@ -39,13 +39,16 @@ proof fn clear_both_ways(a: Placement, b: Placement, silhouette: Mask, padding: 
   claim is_clear_of(b, a, padding)
 }
 
-// Each item had the same room at its turn.
+// Each item had the same room at its turn, if the cloud's lists are put in this other order.
 proof fn same_turns<T, E>(
   before: Cloud,
-  after: Cloud,
+  placements: List<Placement>,
+  left_out: List<LeftOut>,
   job: Job<T>,
   shape_of: fn(T, ItemSize, Int) -> Mask fails E,
 ) {
+  spec after = Cloud { placed: placements, left_out, scale: before.scale }
+
   require after.reorders(before)
 
   spec (items, weights, homes, room, options) =
@@ -60,49 +63,40 @@ proof fn same_turns<T, E>(
 
   prove every left in after.left_out {
     every rank, item in job.order {
-      size = size_at(rank, job.order, weights, before.scale, options)
-      had_no_room(
-        left.reason,
-        items[item].value,
-        home_at(item, homes),
-        size,
-        placed_before(item, before.placed, weights, homes),
-        room,
-        options,
-        shape_of,
-      )
-        == had_no_room(
+      if item == left.item
+          and before.had_no_room_for(job.order, items, weights, homes, room, options, shape_of) {
+        had_no_room(
           left.reason,
           items[item].value,
           home_at(item, homes),
-          size,
+          size_at(rank, job.order, weights, before.scale, options),
           placed_before(item, after.placed, weights, homes),
           room,
           options,
           shape_of,
         )
+      }
     }
   } by {
-    same_room(
+    prove before.left_out.has(left)
+    same_lack_of_room(
+      left.reason,
+      items[item].value,
+      home_at(item, homes),
+      size_at(rank, job.order, weights, before.scale, options),
       placed_before(item, before.placed, weights, homes),
       placed_before(item, after.placed, weights, homes),
       room,
-      options.padding,
+      options,
+      shape_of,
     )
   }
 
-  prove every placed in after.placed {
-    if placed.item < items.size {
-      follows_home(
-        placed,
-        items[placed.item].value,
-        home_at(placed.item, homes),
-        placed_before(placed.item, before.placed, weights, homes),
-        room,
-        options,
-        shape_of,
-      )
-        == follows_home(
+  prove every at in 0..after.placed.size {
+    placed = after.placed[at]
+    if follow_homes(before.placed, items, weights, homes, room, options, shape_of) {
+      placed.item < items.size
+        and follows_home(
           placed,
           items[placed.item].value,
           home_at(placed.item, homes),
@@ -113,35 +107,119 @@ proof fn same_turns<T, E>(
         )
     }
   } by {
-    same_room(
-      placed_before(placed.item, before.placed, weights, homes),
-      placed_before(placed.item, after.placed, weights, homes),
-      room,
-      options.padding,
-    )
+    prove before.placed.has(after.placed[at])
+    same_place(before.placed, after.placed, after.placed[at], job, shape_of)
   }
 }
 
-proof fn same_room(a: [Placement], b: [Placement], silhouette: Mask, padding: Int) {
+proof fn same_place<T, E>(
+  a: [Placement],
+  b: [Placement],
+  placed: Placement,
+  job: Job<T>,
+  shape_of: fn(T, ItemSize, Int) -> Mask fails E,
+) {
+  spec (items, weights, homes, room, options) =
+    (job.items, job.weights, job.homes, job.silhouette, job.options)
+
+  require is_permutation(b, a), a.has(placed)
+  require follow_homes(a, items, weights, homes, room, options, shape_of)
+
+  claim placed.item < items.size
+    and follows_home(
+      placed,
+      items[placed.item].value,
+      home_at(placed.item, homes),
+      placed_before(placed.item, b, weights, homes),
+      room,
+      options,
+      shape_of,
+    )
+
+  same_following(
+    placed,
+    items[placed.item].value,
+    home_at(placed.item, homes),
+    placed_before(placed.item, a, weights, homes),
+    placed_before(placed.item, b, weights, homes),
+    room,
+    options,
+    shape_of,
+  )
+}
+
+proof fn same_room(
+  mask: Mask,
+  pin: Cell?,
+  a: [Placement],
+  b: [Placement],
+  silhouette: Mask,
+  padding: Int,
+) {
   require is_permutation(b, a)
-  claim every mask: Mask {
-    every left: Int {
-      every top: Int {
-        fits_at(mask, left, top, silhouette, a, padding)
-          == fits_at(mask, left, top, silhouette, b, padding)
-      }
+  claim every left: Int {
+    every top: Int {
+      fits_at(mask, left, top, silhouette, a, padding)
+        == fits_at(mask, left, top, silhouette, b, padding)
     }
   }
 
-  claim every mask: Mask {
-    every pin: Cell? {
-      has_room(mask, pin, silhouette, a, padding) == has_room(mask, pin, silhouette, b, padding)
-    }
-  }
+  claim has_room(mask, pin, silhouette, a, padding) == has_room(mask, pin, silhouette, b, padding)
 
   prove every x: Int {
     every y: Int {
       is_free(x, y, silhouette, a, padding) == is_free(x, y, silhouette, b, padding)
     }
+  }
+}
+
+proof fn same_lack_of_room<T, E>(
+  reason: Reason,
+  value: T,
+  home: Home?,
+  size: ItemSize,
+  a: [Placement],
+  b: [Placement],
+  silhouette: Mask,
+  options: Options,
+  shape_of: fn(T, ItemSize, Int) -> Mask fails E,
+) {
+  require is_permutation(b, a),
+    had_no_room(reason, value, home, size, a, silhouette, options, shape_of)
+  claim had_no_room(reason, value, home, size, b, silhouette, options, shape_of)
+
+  spec pin = pin_of(home, silhouette)
+  prove every rotation in options.rotations {
+    if not silhouette.is_blank()
+        and may_turn(home, rotation, options.rotations)
+        and mask_of(value, size, rotation, shape_of) is some(mask) {
+      not has_room(mask, pin, silhouette, b, options.padding)
+    }
+  } by {
+    if mask_of(value, size, rotation, shape_of) is some(drawn) {
+      same_room(drawn, pin, a, b, silhouette, options.padding)
+    }
+  }
+}
+
+proof fn same_following<T, E>(
+  placed: Placement,
+  value: T,
+  home: Home?,
+  a: [Placement],
+  b: [Placement],
+  silhouette: Mask,
+  options: Options,
+  shape_of: fn(T, ItemSize, Int) -> Mask fails E,
+) {
+  require is_permutation(b, a), follows_home(placed, value, home, a, silhouette, options, shape_of)
+  claim follows_home(placed, value, home, b, silhouette, options, shape_of)
+
+  same_room(placed.mask, none, a, b, silhouette, options.padding)
+  if home is some(place)
+      and not place.is_pinned
+      and mask_of(value, placed.size, place.angle(options.rotations), shape_of) is some(mask) {
+    same_room(mask, none, a, b, silhouette, options.padding)
+    same_room(mask, place.cell(silhouette), a, b, silhouette, options.padding)
   }
 }
