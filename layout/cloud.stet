@@ -471,8 +471,6 @@ fn Job.next_drawable<T, E>(self, shape_of: fn(T, ItemSize, Int) -> Mask fails E)
   }
 
   for rank in 1..@order.size {
-    invariant every earlier in 1..rank { not @can_draw(earlier, shape_of) }
-
     if @is_drawable(rank, shape_of) { return rank }
   }
 
@@ -721,7 +719,6 @@ fn Job.is_hopeless<T, E>(
     if smaller > largest or size == last_size { continue }
 
     reason = @place_item(edit alone, rank, size, shape_of)
-    prove if reason is none { not @fits_nowhere(rank, size, [], 0, shape_of) }
     prove if reason is none { @fits_alone(rank, size, shape_of) }
     if reason is none { return false }
     last_size = size

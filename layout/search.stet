@@ -92,10 +92,6 @@ internal simd fn Route.first_fit(self, free: Mask, shape: Mask, heading: Heading
     }
 
     for row in 0..block_rows {
-      invariant if best is none {
-        every earlier in 0..row { open[earlier] == 0 }
-      }
-
       // A tile on the cloud's rim is mostly open, but little of it is near enough to beat the best.
       if open[row] != 0 and best is some(stop) {
         (first, last) = @spiral.span_within(tile.y + row, stop.progress)
@@ -275,10 +271,6 @@ fn spans_near(goal: Int, first: Int, count: Int, length: Int) -> List<Span> {
 
   var spans = List<Span>()
   for start in first..first + count by length {
-    invariant every at: Int {
-      if first <= at < start { is_spanned(at, spans, length) }
-    }
-
     spans.push(Span { start, gap: (goal - goal.clamp(start, start + length - 1)).abs() })
   }
 

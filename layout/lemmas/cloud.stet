@@ -103,11 +103,6 @@ proof fn first_or_smaller<T, E>(job: Job<T>, shape_of: fn(T, ItemSize, Int) -> M
   }
 
   prove if misses_first { not job.fits_alone(0, full_size(scale, options), shape_of) }
-  prove if job.never_fits(0, weight, scale, shape_of) {
-    every other in job.scales {
-      other == scale or not job.fits_alone(0, full_size(other, options), shape_of)
-    }
-  }
 }
 
 // An item that's placed after the others changes nothing about where their homes sent them.

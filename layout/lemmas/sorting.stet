@@ -78,7 +78,6 @@ proof fn same_turns<T, E>(
       }
     }
   } by {
-    prove before.left_out.has(left)
     same_lack_of_room(
       left.reason,
       items[item].value,
@@ -107,7 +106,6 @@ proof fn same_turns<T, E>(
         )
     }
   } by {
-    prove before.placed.has(after.placed[at])
     same_place(before.placed, after.placed, after.placed[at], job, shape_of)
   }
 }
@@ -166,6 +164,7 @@ proof fn same_room(
 
   claim has_room(mask, pin, silhouette, a, padding) == has_room(mask, pin, silhouette, b, padding)
 
+  // Whether a cell is free depends on which items are placed, and not on their order.
   prove every x: Int {
     every y: Int {
       is_free(x, y, silhouette, a, padding) == is_free(x, y, silhouette, b, padding)
