@@ -191,7 +191,7 @@ never panic, whatever numbers they're given.
 
 The proofs of `arrange` are checked for items whose values are Text (proved.stet). The layout never
 reads a value. Importing the package proves nothing again. If a claim of your own relies on these,
-they're proved for your drawing function, which took six minutes for the one above.
+they're proved for your drawing function, which took a minute for the first one above.
 
 ## What's only tested
 
@@ -238,9 +238,9 @@ and include drawing the words.
 | 20,000 | 1920 × 1080 | 5 s |
 | 20,000 | 3840 × 2160 | 20 s |
 
-After a few votes, updating 2,000 words in 1920 × 1080 takes about a third as long as arranging them
-afresh if the earlier scale is `max_size`, and about two thirds as long if it isn't. Homes that are all
-on one cell can take nearly twice as long as the spiral.
+After a few votes, updating 2,000 words in 1920 × 1080 took from half to four fifths as long as
+arranging them afresh, and less still with the earlier scale as `max_size`. Homes that are all on one
+cell can take nearly twice as long as the spiral.
 
 Each shrink starts the layout again. So `important: :all` with far more items than can fit is slow,
 and ends with everything at `min_size`. An important item that never fits is also drawn at each of
