@@ -42,6 +42,9 @@ BadWeight is Shown {
 //
 // `homes` says where the items should go. It has an entry for each item, or is empty if none has a
 // home.
+//
+// `caps` has the largest size that each item may have, or is empty if none has a cap. A cap below
+// `options.min_size` counts as that.
 pub fn arrange<T, E>(
   items: [Item<T>],
   silhouette: Mask,
@@ -49,8 +52,10 @@ pub fn arrange<T, E>(
   shape_of: fn(T, ItemSize, Int) -> Mask fails E,
   options: Options = Options {},
   homes: [Home?] = [],
+  caps: [Int?] = [],
 ) -> Cloud fails BadWeight | E uses nothing {
   require homes.is_empty() or homes.size == items.size
+  require caps.is_empty() or caps.size == items.size
 
   spec item_weights = items.map(item => item.weight)
 
@@ -149,5 +154,5 @@ pub fn arrange<T, E>(
 
   weights = items.map(item => item.weight)
   prove identical(weights, item_weights)
-  cloud.lay_out(items, weights, homes, silhouette, edit rng, options, shape_of)
+  cloud.lay_out(items, weights, homes, caps, silhouette, edit rng, options, shape_of)
 }

@@ -12,7 +12,7 @@ import ./home { Home, has_pin, home_at, home_of, is_pin, may_turn, pin_of }
 import ./mask { Cell, Mask }
 import ./search { Route }
 import ./sizing {
-  Growth, ItemSize, goes_before, heaviest_first, is_listed_before, is_ranked, is_ranking,
+  Growth, ItemSize, capped, goes_before, heaviest_first, is_listed_before, is_ranked, is_ranking,
   size_by_formula, size_of, sizes_of,
 }
 import ./spiral { Heading }
@@ -50,7 +50,7 @@ pub type Reason = no_room | blank
 pub data LeftOut { item: Size, reason: Reason }
 
 // Both lists have the heaviest item first. `scale` is the size that was given to the heaviest item
-// that can be drawn, or the first scale if none can.
+// that can be drawn, before any cap, or the first scale if none can.
 pub data Cloud { placed: List<Placement>, left_out: List<LeftOut>, scale: ItemSize }
 
 // The angles that an item tries, in order, and where it tries them.
@@ -85,6 +85,7 @@ type Job<T> {
   items: [Item<T>],
   weights: [F64],
   homes: [Home?],
+  caps: [Int?],
   silhouette: read Mask,
   options: read Options,
   route: read Route,
@@ -111,6 +112,7 @@ pub fn lay_out<T, E>(
   items: [Item<T>],
   weights: [F64],
   homes: [Home?],
+  caps: [Int?],
   silhouette: Mask,
   edit rng: random.Rng,
   options: Options,
@@ -237,6 +239,7 @@ pub fn lay_out<T, E>(
       items,
       weights,
       homes,
+      caps,
       silhouette,
       options,
       route,
@@ -247,7 +250,7 @@ pub fn lay_out<T, E>(
     }
 
     if job.run(shape_of) is some(cloud) {
-      set_aside = leave_out(order[..first], items, homes, cloud.scale, options.rotations, shape_of)
+      set_aside = leave_out(order[..first], items, homes, caps, cloud.scale, options, shape_of)
       spec (rest, front) = (cloud, set_aside)
       whole = Cloud { ..cloud, left_out: set_aside + cloud.left_out }
       proof listed_in_front(rest, front, whole, order, weights)
@@ -283,16 +286,18 @@ fn turns_of(order: [Size], weights: ProofOnly<[F64]>, homes: [Home?]) -> List<Si
   turns
 }
 
-// Lists items that are set aside, each with the reason that its shape at `scale` gives.
+// Lists items that are set aside, each with the reason that its shape gives at `scale`, or at its
+// cap.
 fn leave_out<T, E>(
   order: [Size],
   items: [Item<T>],
   homes: [Home?],
+  caps: [Int?],
   scale: ItemSize,
-  rotations: [Int],
+  options: Options,
   shape_of: fn(T, ItemSize, Int) -> Mask fails E,
 ) -> List<LeftOut> fails E {
-  proved require not rotations.is_empty() and every item in order { item < items.size }
+  proved require every item in order { item < items.size }
   claim if succeeds {
     result.size == order.size and every at, left in result { left.item == order[at] }
   }
@@ -304,7 +309,7 @@ fn leave_out<T, E>(
           items[left.item].value,
           home_at(left.item, homes),
           scale,
-          rotations,
+          options.rotations,
           shape_of,
         )
     }
@@ -312,10 +317,11 @@ fn leave_out<T, E>(
 
   var left_out = List<LeftOut>()
   for item in order {
+    (size, rotations) = (capped(scale, item, caps, options.min_size), options.rotations[..])
     angles = home_of(item, homes).map(home => home.rotations_among(rotations)) else copy rotations
-    prove is_always_blank(items[item].value, none, scale, angles, shape_of)
-      == is_always_blank(items[item].value, home_at(item, homes), scale, rotations, shape_of)
-    reason = if is_blank(items[item].value, scale, angles, shape_of) {
+    prove is_always_blank(items[item].value, none, size, angles, shape_of)
+      == is_always_blank(items[item].value, home_at(item, homes), size, rotations, shape_of)
+    reason = if is_blank(items[item].value, size, angles, shape_of) {
       Reason.blank
     } else {
       :no_room
@@ -477,7 +483,7 @@ fn Job.next_drawable<T, E>(self, shape_of: fn(T, ItemSize, Int) -> Mask fails E)
   @order.size
 }
 
-// The item is judged as if it were the heaviest, so that its size is the scale.
+// The item is judged as if it were the heaviest, so that its size is the scale or its cap.
 fn Job.is_drawable<T, E>(self, rank: Size, shape_of: fn(T, ItemSize, Int) -> Mask fails E) -> Bool
     fails E {
   proved require rank < @order.size
@@ -632,7 +638,7 @@ fn Job.attempt<T, E>(
 
     invariant if turn > 0 and @turns[0] == 0 and scale == @scales[0] { @can_draw(0, shape_of) }
 
-    (item, size) = (@order[rank], sizes[rank])
+    (item, size) = (@order[rank], @capped(rank, sizes[rank]))
 
     // All that's on the board had an earlier turn, so the board is what this item has to fit among.
     prove every placed in board.placed { has_turn_before(placed.item, item, @weights, @homes) }
@@ -676,6 +682,10 @@ fn Job.attempt<T, E>(
   :done(Cloud { placed: board.placed, left_out, scale })
 }
 
+fn Job.capped(self, rank: Size, size: ItemSize) -> ItemSize {
+  capped(size, @order[rank], @caps, @options.min_size)
+}
+
 fn is_important(rank: Size, size: ItemSize, options: Options) -> Bool {
   match options.important {
     :above_min_size => size > options.min_size
@@ -715,7 +725,8 @@ fn Job.is_hopeless<T, E>(
       done > largest or @fits_nowhere(rank, size, [], 0, shape_of)
     }
 
-    size = size_of(weight, heaviest, @options.growth, smaller, @options.min_size, smaller)
+    by_weight = size_of(weight, heaviest, @options.growth, smaller, @options.min_size, smaller)
+    size = @capped(rank, by_weight)
     if smaller > largest or size == last_size { continue }
 
     reason = @place_item(edit alone, rank, size, shape_of)

@@ -76,6 +76,13 @@ pub fn size_of(
   (share_of(weight, heaviest, growth) * F64(scale)).round().to_int_clamped(min_size, limit)
 }
 
+// Returns `size`, or the item's cap if that's less. `caps` has an entry for each item, or is empty
+// if none has a cap.
+pub fn capped(size: ItemSize, item: Size, caps: [Int?], min_size: ItemSize) -> ItemSize {
+  cap = (caps.get(item) else none) else return size
+  min(size, max(cap, min_size))
+}
+
 fn share_of(weight: F64, heaviest: F64, growth: Growth) -> F64 {
   // This also covers weights that are all 0.
   if weight == heaviest { return 1.0 }
