@@ -2,7 +2,7 @@
 // scale if an important one fails. The items before the first one that can be drawn are set aside,
 // and take no part in that.
 
-part terms, lemmas/cloud, lemmas/sorting
+part holding, terms, lemmas/cloud, lemmas/sorting
 
 import random
 import ./board {
@@ -567,6 +567,7 @@ fn Job.attempt<T, E>(
   }
 
   sizes = sizes_of(@order.map(item => @weights[item]), @options.growth, scale, @options.min_size)
+  var limits = copy sizes
   prove every rank in 0..sizes.size {
     sizes[rank] == size_at(rank, @order, @weights, scale, @options)
   }
@@ -638,7 +639,7 @@ fn Job.attempt<T, E>(
 
     invariant if turn > 0 and @turns[0] == 0 and scale == @scales[0] { @can_draw(0, shape_of) }
 
-    (item, size) = (@order[rank], @capped(rank, sizes[rank]))
+    (item, size) = (@order[rank], @capped(rank, limits[rank]))
 
     // All that's on the board had an earlier turn, so the board is what this item has to fit among.
     prove every placed in board.placed { has_turn_before(placed.item, item, @weights, @homes) }
@@ -659,6 +660,7 @@ fn Job.attempt<T, E>(
 
       proof one_more_turn(before, board.placed, self, shape_of)
 
+      if size < limits[rank] { @hold_down(edit limits, rank, size) }
       continue
     }
 

@@ -9,6 +9,16 @@ import ./plain { every_fit, middle_of, nearest_of_every_fit }
 import ./samples { cells_of }
 import ./spiral { Heading, Spiral }
 
+// Returns `size`, or the item's cap if that's less, where a cap is never below the minimum size.
+pub fn plain_capped(size: Int, item: Size, caps: [Int?], options: Options) -> Int {
+  if caps.is_empty() { return size }
+  match caps[item] {
+    some(cap) if cap < options.min_size => options.min_size
+    some(cap) if cap < size => cap
+    else => size
+  }
+}
+
 type Turn { item: Size, rotations: List<Int>, heading: Heading, home: Home? }
 
 // Returns the home that counts for an item, which is inside the silhouette and at an allowed angle.
@@ -30,8 +40,9 @@ pub fn plain_cloud(
   options: Options,
   shape_of: fn(Int, Int, Int) -> Mask,
   homes: [Home?] = [],
+  caps: [Int?] = [],
 ) -> Cloud {
-  (set_aside, kept) = plain_order(weights, silhouette, options, shape_of, homes)
+  (set_aside, kept) = plain_order(weights, silhouette, options, shape_of, homes, caps)
   turns = kept.map(item => {
     home = plain_home(item, homes, silhouette, options)
     by_chance = options.rotations[rng.below(options.rotations.size)]
@@ -47,15 +58,20 @@ pub fn plain_cloud(
   loop {
     left_out = set_aside.map(item => {
       angles = angles_for(plain_home(item, homes, silhouette, options), options)
+      size = plain_capped(scale, item, caps, options)
       is_blank = not cells_of(silhouette).is_empty()
-        and angles.all(angle => cells_of(shape_of(item, scale, angle)).is_empty())
+        and angles.all(angle => cells_of(shape_of(item, size, angle)).is_empty())
       LeftOut { item, reason: if is_blank { :blank } else { :no_room } }
     })
 
     var cloud = Cloud { placed: [], left_out, scale }, free = copy silhouette, is_good = true
     for turn in pins_first {
       rank = rank_in(kept, turn.item)
-      size = plain_size(weights, kept, turn.item, scale, options)
+      var size = plain_size(weights, kept, turn.item, scale, options, caps)
+      for placed in cloud.placed {
+        if weights[placed.item] > weights[turn.item] { size = min(size, placed.size) }
+      }
+
       match take_turn(turn, size, silhouette, free, shape_of) {
         :placed(placement) => {
           free = without(free, placement, options.padding)
@@ -67,7 +83,7 @@ pub fn plain_cloud(
             var smaller = scale
             while is_good and smaller > options.min_size {
               smaller = next_scale(smaller, options)
-              smaller_size = plain_size(weights, kept, turn.item, smaller, options)
+              smaller_size = plain_size(weights, kept, turn.item, smaller, options, caps)
               alone = take_turn(turn, smaller_size, silhouette, silhouette, shape_of)
               if alone is :placed(_) { is_good = false }
             }
@@ -107,6 +123,7 @@ pub fn plain_order(
   options: Options,
   shape_of: fn(Int, Int, Int) -> Mask,
   homes: [Home?] = [],
+  caps: [Int?] = [],
 ) -> (List<Size>, List<Size>) {
   var scales: List<Int> = [largest_scale(silhouette, options)]
   while scales[0] > options.min_size { scales.insert(0, next_scale(scales[0], options)) }
@@ -114,8 +131,9 @@ pub fn plain_order(
   order = List.filled_by(weights.size, item => Size(item)).sorted_by(item => -weights[item])
   first = order.find_where(item => scales.any(scale => {
     home = plain_home(item, homes, silhouette, options)
+    size = plain_capped(scale, item, caps, options)
     angles_for(home, options)
-      .any(angle => not fits_for(home, silhouette, shape_of(item, scale, angle)).is_empty())
+      .any(angle => not fits_for(home, silhouette, shape_of(item, size, angle)).is_empty())
   })) else order.size
 
   (order[..first], order[first..])
@@ -129,10 +147,17 @@ pub fn next_scale(scale: Int, options: Options) -> Int {
   max(scale * (100 - options.shrink_percent) / 100, options.min_size)
 }
 
-// The size that README.md gives an item. `kept` has those that aren't set aside, and any other is
-// judged at the scale itself.
-pub fn plain_size(weights: [F64], kept: [Size], item: Size, scale: Int, options: Options) -> Int {
-  if not kept.has(item) { return scale }
+// The size that README.md gives an item that nothing holds down. `kept` has those that aren't set
+// aside, and any other is judged at the scale itself, or its cap.
+pub fn plain_size(
+  weights: [F64],
+  kept: [Size],
+  item: Size,
+  scale: Int,
+  options: Options,
+  caps: [Int?] = [],
+) -> Int {
+  if not kept.has(item) { return plain_capped(scale, item, caps, options) }
   (weight, heaviest) = (weights[item], weights[kept[0]])
   share = match options.growth {
     _ if heaviest == 0.0 => 1.0
@@ -141,7 +166,8 @@ pub fn plain_size(weights: [F64], kept: [Size], item: Size, scale: Int, options:
     :logarithmic => weight.log1p() / heaviest.log1p()
   }
 
-  max((share * F64(scale)).round().to_int() else panic("sizes are small"), options.min_size)
+  size = (share * F64(scale)).round().to_int() else panic("sizes are small")
+  plain_capped(max(size, options.min_size), item, caps, options)
 }
 
 fn is_important(rank: Int, size: Int, options: Options) -> Bool {

@@ -118,3 +118,41 @@ test "caps go by the items' indexes, whatever their weights and whichever are se
   cloud = cloud_of([(:square, 5.0, 6), (:icon, 99.0, 9), (:square, 10.0, 15)], 1)
   expect sizes_in(cloud) == [(2, 15), (0, 6)]
 }
+
+test "lighter items are held down to the size of a capped one" (seed: u16) {
+  cloud = cloud_of(
+    [(:square, 10.0, 9), (:square, 8.0, none), (:square, 7.0, 12), (:square, 3.0, none)],
+    seed,
+  )
+
+  expect cloud.scale == 20 and sizes_in(cloud) == [(0, 9), (1, 9), (2, 9), (3, 6)]
+}
+
+test "an item of equal weight isn't held down, whichever comes first" (seed: u16) {
+  cloud = cloud_of(
+    [(:square, 10.0, none), (:square, 10.0, 9), (:square, 10.0, none), (:square, 8.0, none)],
+    seed,
+  )
+
+  expect sizes_in(cloud) == [(0, 20), (1, 9), (2, 20), (3, 9)]
+}
+
+test "a capped item that's left out holds nothing down" (seed: u16) {
+  blank = cloud_of([(:square, 10.0, none), (:icon, 9.0, 8), (:square, 8.0, none)], seed)
+  expect sizes_in(blank) == [(0, 20), (2, 16)]
+
+  // The bar fits by itself, but not beside the first square.
+  crowded = cloud_of(
+    [(:square, 10.0, none), (:bar, 9.0, 4), (:square, 5.0, none)],
+    seed,
+    silhouette: Mask.rectangle(30, 20),
+    homes: [at(0, 0), none, none],
+  )
+
+  expect sizes_in(crowded) == [(0, 20), (2, 10)]
+}
+
+test "an item that's held down to the minimum size isn't important" (seed: u16) {
+  cloud = cloud_of([(:square, 10.0, 4), (:square, 9.0, none)], seed, usual(), Mask.rectangle(6, 6))
+  expect cloud.scale == 20 and cloud.left_out == [LeftOut { item: 1, reason: :no_room }]
+}

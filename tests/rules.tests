@@ -58,14 +58,14 @@ fn Case.items(self) -> List<Item<Icon>> {
   items_of(@weighted.map(((icon, weight)) => (icon, Int(weight))))
 }
 
-fn Case.cloud(self, homes: [Home?] = []) -> Cloud {
+fn Case.cloud(self, homes: [Home?] = [], caps: [Int?] = []) -> Cloud {
   var rng = random.new(@seed)
-  arrange(@items(), @silhouette(), edit rng, draw, @options(), homes)
+  arrange(@items(), @silhouette(), edit rng, draw, @options(), homes, caps)
 }
 
 fn Case.weights(self) -> List<F64> { @weighted.map(pair => F64(pair.1)) }
 
-fn Case.plain_cloud(self, homes: [Home?] = []) -> Cloud {
+fn Case.plain_cloud(self, homes: [Home?] = [], caps: [Int?] = []) -> Cloud {
   var rng = random.new(@seed)
   plain_cloud(
     @weights(),
@@ -73,6 +73,7 @@ fn Case.plain_cloud(self, homes: [Home?] = []) -> Cloud {
     edit rng,
     @options(),
     homes: homes,
+    caps: caps,
     shape_of: (item, size, rotation) => { draw(@weighted[item].0, size, rotation) },
   )
 }
@@ -95,13 +96,28 @@ fn Case.homes(self) -> List<Home?> {
   homes
 }
 
+// Gives half of the items caps, of which some are below the minimum size or above the first scale.
+fn Case.caps(self) -> List<Int?> {
+  var rng = random.stream(@seed, 2)
+  @weighted.map(_ => if rng.below(2) == 0 {
+    some(rng.between(-1, @first_scale() + 1))
+  } else {
+    none
+  })
+}
+
+fn Case.first_scale(self) -> Int {
+  @options().max_size else max(min(@width, @height), @options().min_size)
+}
+
 // The items that aren't set aside, with the heaviest first.
-fn Case.kept(self, homes: [Home?] = []) -> List<Size> {
+fn Case.kept(self, homes: [Home?] = [], caps: [Int?] = []) -> List<Size> {
   plain_order(
     @weights(),
     @silhouette(),
     @options(),
     homes: homes,
+    caps: caps,
     shape_of: (item, size, rotation) => { draw(@weighted[item].0, size, rotation) },
   ).1
 }
@@ -312,4 +328,48 @@ test "so does an update of a crowded cloud" {
   }
 
   expect promised > 400
+}
+
+// Expects the cloud with caps to keep the rules about sizes, and to be the plain layout's. Returns
+// how many of its items are held down.
+fn Case.check_caps(self, homes: [Home?]) -> Int {
+  (caps, options, weights) = (@caps(), @options(), @weights())
+  largest = caps.map(cap => max(cap else Int.max_value(), options.min_size))
+  items = List.filled_by(weights.size, item => Item { value: item, weight: weights[item] })
+
+  var rng = random.new(@seed), asked = List<(Int, Int)>()
+  cloud = arrange(items, @silhouette(), edit rng, (item, size, rotation) => {
+    asked.push((item, size))
+    draw(@weighted[item].0, size, rotation)
+  }, options, homes, caps)
+
+  expect asked.all(((item, size)) => options.min_size <= size <= largest[item])
+  for a in cloud.placed {
+    expect a.size <= largest[a.item]
+    expect cloud.placed.all(b => weights[a.item] <= weights[b.item] or a.size >= b.size)
+  }
+
+  expect cloud == @plain_cloud(homes, caps)
+  kept = @kept(homes, caps)
+  cloud.placed.count(
+    placed => placed.size < min(@size_of(kept, placed.item, cloud.scale), largest[placed.item])
+  )
+}
+
+test "no item is drawn above its cap, or smaller than a lighter one" (case: Case) {
+  _ = case.check_caps([])
+}
+
+test "nor in crowded clouds, where many are held down" {
+  set_time_limit(120s)
+
+  var held = 0
+  for seed in 0..600 { held += Case.crowded(u16(seed)).check_caps([]) }
+  expect held > 30
+}
+
+test "caps that are all at least the first scale change nothing" (case: Case, more: Small) {
+  homes = each([], case.homes())
+  caps = case.weighted.map(_ => some(case.first_scale() + more))
+  expect case.cloud(homes, caps) == case.cloud(homes)
 }
