@@ -567,6 +567,7 @@ fn Job.attempt<T, E>(
   }
 
   sizes = sizes_of(@order.map(item => @weights[item]), @options.growth, scale, @options.min_size)
+  plan = @plan(sizes, shape_of)
   var limits = copy sizes
   prove every rank in 0..sizes.size {
     sizes[rank] == size_at(rank, @order, @weights, scale, @options)
@@ -639,7 +640,7 @@ fn Job.attempt<T, E>(
 
     invariant if turn > 0 and @turns[0] == 0 and scale == @scales[0] { @can_draw(0, shape_of) }
 
-    (item, size) = (@order[rank], @capped(rank, limits[rank]))
+    (item, size) = (@order[rank], min(plan.sizes[rank], limits[rank]))
 
     // All that's on the board had an earlier turn, so the board is what this item has to fit among.
     prove every placed in board.placed { has_turn_before(placed.item, item, @weights, @homes) }
@@ -651,7 +652,11 @@ fn Job.attempt<T, E>(
 
     spec before = board.placed
     proof first_or_smaller(self, shape_of)
-    reason = @place_item(edit board, rank, size, shape_of) else {
+
+    // A misfit isn't drawn again at that size. If it fitted this time, it could be smaller than a
+    // lighter pin.
+    misfit = if size == plan.sizes[rank] { plan.misfits.get(rank) } else { none }
+    reason = misfit else @place_item(edit board, rank, size, shape_of) else {
       // This item came after the others, so it wasn't in their way.
       prove every left in left_out {
         placed_before(left.item, board.placed, @weights, @homes)

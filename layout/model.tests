@@ -72,6 +72,17 @@ pub fn plain_cloud(
         if weights[placed.item] > weights[turn.item] { size = min(size, placed.size) }
       }
 
+      for later in turns {
+        if is_pin(turn.home)
+            and not is_pin(later.home)
+            and weights[later.item] > weights[turn.item] {
+          own = plain_size(weights, kept, later.item, scale, options, caps)
+          if own < size and take_turn(later, own, silhouette, silhouette, shape_of) is :placed(_) {
+            size = own
+          }
+        }
+      }
+
       match take_turn(turn, size, silhouette, free, shape_of) {
         :placed(placement) => {
           free = without(free, placement, options.padding)

@@ -1,6 +1,6 @@
 // Checks the sizes of items that have caps.
 import random
-import wordcloud { Cloud, Home, Item, LeftOut, Mask, Options, arrange }
+import wordcloud { Cloud, Home, Item, LeftOut, Mask, Options, Reason, arrange }
 
 // An icon has no cells below size 10.
 type Shape = square | bar | icon
@@ -155,4 +155,67 @@ test "a capped item that's left out holds nothing down" (seed: u16) {
 test "an item that's held down to the minimum size isn't important" (seed: u16) {
   cloud = cloud_of([(:square, 10.0, 4), (:square, 9.0, none)], seed, usual(), Mask.rectangle(6, 6))
   expect cloud.scale == 20 and cloud.left_out == [LeftOut { item: 1, reason: :no_room }]
+}
+
+test "a capped pin holds down the items that are lighter, and no others" (seed: u16) {
+  cloud = cloud_of([(:square, 10.0, none), (:square, 8.0, 6), (:square, 5.0, none)], seed, homes: [
+    none,
+    pin(10, 10),
+    none,
+  ])
+
+  expect sizes_in(cloud) == [(0, 20), (1, 6), (2, 6)]
+}
+
+test "a pin is held down by a heavier item whose turn is later" (seed: u16) {
+  cloud = cloud_of([(:square, 10.0, 9), (:square, 10.0, none), (:square, 8.0, none)], seed, homes: [
+    none,
+    pin(80, 80),
+    pin(20, 20),
+  ])
+
+  expect sizes_in(cloud) == [(0, 9), (1, 20), (2, 9)] and cloud.placed[2].home() == at(20, 20)
+}
+
+test "but not by one that doesn't fit by itself at its cap" (seed: u16) {
+  (shape, reason) = each((Shape.icon, Reason.blank), (Shape.bar, Reason.no_room))
+  cloud = cloud_of(
+    [(:square, 10.0, none), (shape, 9.0, 8), (:square, 8.0, none)],
+    seed,
+    Options { ..usual(), important: :heaviest(1) },
+    Mask.rectangle(20, 100),
+    [none, none, pin(10, 10)],
+  )
+
+  expect sizes_in(cloud) == [(0, 20), (2, 16)] and cloud.left_out == [LeftOut { item: 1, reason }]
+}
+
+test "an item that's left out ahead of a pin stays out, even if its shape then changes" {
+  var rng = random.new(1), has_loaded = false
+  cloud = arrange(
+    [10, 9, 8].map(weight => Item { value: weight, weight: F64(weight) }),
+    Mask.rectangle(100, 100),
+    edit rng,
+    (value, size, _) => {
+      is_blank = value == 9 and not replace(edit has_loaded, true)
+      if is_blank { Mask.empty(size, size) } else { Mask.rectangle(size, size) }
+    },
+    usual(),
+    [none, none, pin(10, 10)],
+    [none, some(8), none],
+  )
+
+  expect sizes_in(cloud) == [(0, 20), (2, 16)]
+}
+
+test "a pin stays held down if the heavier item is then crowded out" (seed: u16) {
+  cloud = cloud_of(
+    [(:square, 10.0, 9), (:square, 8.0, none)],
+    seed,
+    Options { ..usual(), important: :heaviest(0) },
+    Mask.rectangle(20, 20),
+    [none, pin(10, 10)],
+  )
+
+  expect sizes_in(cloud) == [(1, 9)] and cloud.left_out == [LeftOut { item: 0, reason: :no_room }]
 }

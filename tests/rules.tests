@@ -296,9 +296,9 @@ test "that holds in crowded clouds too" {
 
 // Expects an update with nothing changed to give the same cloud, and returns whether that's
 // promised.
-fn Case.check_update(self, homes: [Home?], seed: Int) -> Bool {
-  cloud = @cloud(homes)
-  if cloud.placed.first()?.item != @kept(homes).first() { return false }
+fn Case.check_update(self, homes: [Home?], seed: Int, caps: [Int?] = []) -> Bool {
+  cloud = @cloud(homes, caps)
+  if cloud.placed.first()?.item != @kept(homes, caps).first() { return false }
 
   var settled = copy homes
   settled.grow_to(@weighted.size, none)
@@ -308,13 +308,14 @@ fn Case.check_update(self, homes: [Home?], seed: Int) -> Bool {
 
   var rng = random.new(seed)
   options = Options { ..@options(), max_size: cloud.scale }
-  expect arrange(@items(), @silhouette(), edit rng, draw, options, settled) == cloud
+  expect arrange(@items(), @silhouette(), edit rng, draw, options, settled, caps) == cloud
   true
 }
 
 test "an update with nothing changed gives the same cloud" (case: Case, seed: u16) {
   _ = case.check_update([], seed)
   _ = case.check_update(case.homes(), seed)
+  _ = case.check_update(case.homes(), seed, case.caps())
 }
 
 test "so does an update of a crowded cloud" {
@@ -358,13 +359,19 @@ fn Case.check_caps(self, homes: [Home?]) -> Int {
 
 test "no item is drawn above its cap, or smaller than a lighter one" (case: Case) {
   _ = case.check_caps([])
+  _ = case.check_caps(case.homes())
 }
 
 test "nor in crowded clouds, where many are held down" {
   set_time_limit(120s)
 
+  has_homes = each(false, true)
   var held = 0
-  for seed in 0..600 { held += Case.crowded(u16(seed)).check_caps([]) }
+  for seed in 0..600 {
+    case = Case.crowded(u16(seed))
+    held += case.check_caps(if has_homes { case.homes() } else { [] })
+  }
+
   expect held > 30
 }
 
@@ -372,4 +379,17 @@ test "caps that are all at least the first scale change nothing" (case: Case, mo
   homes = each([], case.homes())
   caps = case.weighted.map(_ => some(case.first_scale() + more))
   expect case.cloud(homes, caps) == case.cloud(homes)
+}
+
+test "an update of a crowded cloud with caps gives the same cloud" {
+  set_time_limit(120s)
+
+  var promised = 0
+  for seed in 0..300 {
+    case = Case.crowded(u16(seed))
+    if case.check_update([], seed + 1, case.caps()) { promised += 1 }
+    if case.check_update(case.homes(), seed + 1, case.caps()) { promised += 1 }
+  }
+
+  expect promised > 400
 }

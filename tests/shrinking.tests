@@ -194,13 +194,19 @@ test "the cloud is the one that a plain layout gives" (seed: u16) {
     })
 }
 
-test "so is a cloud whose items have homes and pins" (seed: u16) {
+test "so is a cloud whose items have homes and pins, with or without caps" (seed: u16) {
   case = Case.of(seed).with_any_importance()
-  var rng = random.stream(seed, 1), homes = List<Home?>()
+  var rng = random.stream(seed, 1), homes = List<Home?>(), caps = List<Int?>()
   for _ in case.items {
     (x, y) = (rng.below(room_side), rng.below(room_side))
     home = Home { x, y, rotation: rng.below(2), is_pinned: rng.below(2) == 0 }
     homes.push(if rng.below(4) > 0 { home } else { none })
+  }
+
+  if each(false, true) {
+    for _ in case.items {
+      caps.push(if rng.below(3) > 0 { rng.below(max_size) } else { none })
+    }
   }
 
   var plain_rng = copy rng
@@ -210,9 +216,10 @@ test "so is a cloud whose items have homes and pins" (seed: u16) {
     edit plain_rng,
     case.options,
     homes: homes,
+    caps: caps,
     shape_of: (item, size, angle) => { draw(case.items[item].value, size, angle) },
   )
 
-  expect arrange(case.items, room(), edit rng, draw, case.options, homes) == expected
+  expect arrange(case.items, room(), edit rng, draw, case.options, homes, caps) == expected
   expect rng.next() == plain_rng.next()
 }
