@@ -62,6 +62,20 @@ pub fn run_update(name: Str, count: Size, silhouette: Mask, options: Options) {
   _ = measure("  updated from its scale", items, silhouette, edit rng, steady, homes)
 }
 
+// Caps every third word, so that many others are held down, and pins the lightest.
+pub fn run_capped(name: Str, count: Size, silhouette: Mask, options: Options) {
+  var rng = random.new(1), homes = List<Home?>.filled(count, none)
+  homes[count - 1] = Home { x: silhouette.width / 2, y: silhouette.height / 2, is_pinned: true }
+  caps = List.filled_by(count, rank => {
+    if rank % 3 == 0 { some(options.min_size + 1 + 10_000 / (rank + 100)) } else { none }
+  })
+
+  cloud = measure(name, tags(count, edit rng), silhouette, edit rng, options, homes, caps)
+  if cloud.placed.any(placed => caps[placed.item] is some(cap) and placed.size > cap) {
+    fail Broken { rule: "no item is larger than its cap" }
+  }
+}
+
 fn measure(
   name: Str,
   items: [Item<Text>],
@@ -69,6 +83,7 @@ fn measure(
   edit rng: random.Rng,
   options: Options,
   homes: [Home?] = [],
+  caps: [Int?] = [],
 ) -> Cloud {
   start = Clock.monotonic()
   cloud = wordcloud.arrange(
@@ -78,6 +93,7 @@ fn measure(
     (word, size, rotation) => Lettering.of(word, size, rotation).mask(),
     options,
     homes,
+    caps,
   )
 
   took = Clock.monotonic() - start

@@ -1,7 +1,7 @@
 // The hardest clouds. Build this with optimizing, since it takes minutes without.
 
 import wordcloud { Mask, Options }
-import /bench/measure { run, run_update }
+import /bench/measure { run, run_capped, run_update }
 
 fn main() {
   options = Options { rotations: [0, 0, -90], padding: 1 }
@@ -9,4 +9,5 @@ fn main() {
   run("overfull", 20_000, Mask.ellipse(1920, 1080), options)
   run("all important", 5_000, Mask.ellipse(800, 600), Options { ..options, important: :all })
   run_update("poster", 20_000, Mask.rectangle(3840, 2160), options)
+  run_capped("capped poster", 20_000, Mask.rectangle(3840, 2160), options)
 }

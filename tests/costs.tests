@@ -11,10 +11,19 @@ fn cloud_within(
   silhouette: Mask,
   options: Options,
   homes: [Home?] = [],
+  caps: [Int?] = [],
 ) -> Cloud {
   tasks.isolated(limits, f: () => {
     var rng = random.new(1)
-    arrange(items_of(icons.map(icon => (icon, 1))), silhouette, edit rng, draw, options, homes)
+    arrange(
+      items_of(icons.map(icon => (icon, 1))),
+      silhouette,
+      edit rng,
+      draw,
+      options,
+      homes,
+      caps,
+    )
   })
 }
 
@@ -78,4 +87,19 @@ test "a pinhole doesn't hold up a solid icon with a home, wherever that is" {
   options = Options { max_size: 700 }
   cloud = cloud_within(Limits { cpu: :total(2s) }, [:square], room, options, [some(home)])
   expect cloud.scale == 599 and cloud.placed.size == 1
+}
+
+test "thousands of capped items of one weight don't each look at all the others" {
+  (count, options) = (10_000, Options { min_size: 1, max_size: 9 })
+  homes = List.filled_by(count, item => some(Home { x: item % 100, y: item / 100 }))
+  cloud = cloud_within(
+    Limits { cpu: :total(200ms) },
+    List.filled(count, Icon.square),
+    Mask.rectangle(100, 100),
+    options,
+    homes,
+    List.filled(count, some(1)),
+  )
+
+  expect cloud.scale == 9 and cloud.placed.size == count
 }
