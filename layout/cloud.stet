@@ -566,13 +566,7 @@ fn Job.attempt<T, E>(
     }
   }
 
-  sizes = sizes_of(@order.map(item => @weights[item]), @options.growth, scale, @options.min_size)
-  plan = @plan(sizes, shape_of)
-  var limits = copy sizes
-  prove every rank in 0..sizes.size {
-    sizes[rank] == size_at(rank, @order, @weights, scale, @options)
-  }
-
+  var sizes = @sizes_at(scale, shape_of)
   var board = Board.new(@silhouette, @options.padding), left_out = List<LeftOut>()
   for turn, rank in @turns {
     invariant board.placed.size + left_out.size == turn
@@ -583,7 +577,7 @@ fn Job.attempt<T, E>(
 
     invariant every placed in board.placed {
       any earlier in @turns[..turn] {
-        placed.item == @order[earlier] and placed.size == sizes[earlier]
+        placed.item == @order[earlier] and placed.size == sizes.of(earlier)
       }
     }
 
@@ -610,7 +604,7 @@ fn Job.attempt<T, E>(
             left.reason,
             @items[other].value,
             home_at(other, @homes),
-            sizes[earlier],
+            sizes.of(earlier),
             placed_before(other, board.placed, @weights, @homes),
             @silhouette,
             @options,
@@ -640,7 +634,7 @@ fn Job.attempt<T, E>(
 
     invariant if turn > 0 and @turns[0] == 0 and scale == @scales[0] { @can_draw(0, shape_of) }
 
-    (item, size) = (@order[rank], min(plan.sizes[rank], limits[rank]))
+    (item, size) = (@order[rank], sizes.of(rank))
 
     // All that's on the board had an earlier turn, so the board is what this item has to fit among.
     prove every placed in board.placed { has_turn_before(placed.item, item, @weights, @homes) }
@@ -652,11 +646,7 @@ fn Job.attempt<T, E>(
 
     spec before = board.placed
     proof first_or_smaller(self, shape_of)
-
-    // A misfit isn't drawn again at that size. If it fitted this time, it could be smaller than a
-    // lighter pin.
-    misfit = if size == plan.sizes[rank] { plan.misfits.get(rank) } else { none }
-    reason = misfit else @place_item(edit board, rank, size, shape_of) else {
+    reason = sizes.misfit(rank) else @place_item(edit board, rank, size, shape_of) else {
       // This item came after the others, so it wasn't in their way.
       prove every left in left_out {
         placed_before(left.item, board.placed, @weights, @homes)
@@ -665,7 +655,7 @@ fn Job.attempt<T, E>(
 
       proof one_more_turn(before, board.placed, self, shape_of)
 
-      if size < limits[rank] { @hold_down(edit limits, rank, size) }
+      @hold_down(edit sizes, rank)
       continue
     }
 
