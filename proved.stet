@@ -15,6 +15,7 @@ pub fn arrange_any_shapes(
   edit rng: random.Rng,
   options: Options,
   homes: [Home?],
+  caps: [Int?],
 ) -> Cloud {
   claim terminates
 
@@ -25,6 +26,7 @@ pub fn arrange_any_shapes(
     (word, size, rotation) => Painter.shape_of(word, size, rotation) else fail CannotPaint {},
     options,
     homes,
+    caps,
   )
 }
 
@@ -44,10 +46,11 @@ pub fn arrange_steady_shapes(
   edit rng: random.Rng,
   options: Options,
   homes: [Home?],
+  caps: [Int?],
 ) -> Cloud {
   claim terminates
 
-  wordcloud.arrange(items, silhouette, edit rng, paint, options, homes)
+  wordcloud.arrange(items, silhouette, edit rng, paint, options, homes, caps)
 }
 
 // An importer whose own claim relies on ours has them proved for their drawing function. That's

@@ -79,29 +79,33 @@ pub fn arrange<T, E>(
   // A heavier item is never drawn smaller than a lighter one.
   claim if succeeds { result.sizes_follow(item_weights) }
 
+  // No item is larger than its cap.
+  claim if succeeds { result.keeps_caps(caps, options.min_size) }
+
   // The items are taken heaviest first. Those that are set aside are left out, and each of the rest
-  // has the size that its weight gives it among them.
+  // has the size that its weight and its cap give it among them, unless it's held down.
   claim if succeeds { result.is_in_order(item_weights) }
   claim if succeeds {
     order = sizing.heaviest_first(item_weights)
     any count in 0..=items.size {
       result.leaves_out_first(order[..count])
-        and result.has_sizes(order[count..], item_weights, options)
+        and result.has_sizes(order[count..], item_weights, homes, caps, options)
     }
   }
 
   // The items that are set aside are just those before the first one that can be drawn.
   claim if succeeds {
     order = sizing.heaviest_first(item_weights)
-    count = cloud.set_aside_count(items, item_weights, homes, silhouette, options, shape_of)
+    count = cloud.set_aside_count(items, item_weights, homes, caps, silhouette, options, shape_of)
     result.leaves_out_first(order[..count])
-      and result.has_sizes(order[count..], item_weights, options)
+      and result.has_sizes(order[count..], item_weights, homes, caps, options)
       and (every left in result.left_out[..count] {
         value = items[left.item].value
         cloud.is_set_aside_as(
           left.reason,
           value,
           home.home_at(left.item, homes),
+          sizing.cap_at(left.item, caps),
           result.scale,
           silhouette,
           options,
@@ -113,9 +117,9 @@ pub fn arrange<T, E>(
 
   // Any other item is only left out if it's blank, or had no room at any angle when its turn came.
   claim if succeeds {
-    count = cloud.set_aside_count(items, item_weights, homes, silhouette, options, shape_of)
+    count = cloud.set_aside_count(items, item_weights, homes, caps, silhouette, options, shape_of)
     kept = sizing.heaviest_first(item_weights)[count..]
-    result.had_no_room_for(kept, items, item_weights, homes, silhouette, options, shape_of)
+    result.had_no_room_for(kept, items, item_weights, homes, caps, silhouette, options, shape_of)
   }
 
   // A pinned item is never placed anywhere but at its home.
@@ -131,10 +135,12 @@ pub fn arrange<T, E>(
 
   // An important item isn't left out while a smaller scale has room for it.
   claim if succeeds {
-    count = cloud.set_aside_count(items, item_weights, homes, silhouette, options, shape_of)
+    count = cloud.set_aside_count(items, item_weights, homes, caps, silhouette, options, shape_of)
     kept = sizing.heaviest_first(item_weights)[count..]
     scales = cloud.scales_of(silhouette, options)
-    result.shrank_enough(kept, items, item_weights, homes, scales, silhouette, options, shape_of)
+    result.shrank_enough(
+      kept, items, item_weights, homes, caps, scales, silhouette, options, shape_of,
+    )
   }
 
   // The scale never grows, and never falls below the minimum size.
@@ -154,5 +160,13 @@ pub fn arrange<T, E>(
 
   weights = items.map(item => item.weight)
   prove identical(weights, item_weights)
-  cloud.lay_out(items, weights, homes, caps, silhouette, edit rng, options, shape_of)
+  whole = cloud.lay_out(items, weights, homes, caps, silhouette, edit rng, options, shape_of)
+  spec ranked = sizing.heaviest_first(weights)
+  prove identical(ranked, sizing.heaviest_first(item_weights))
+  prove whole.leaves_out_first(
+    ranked[..cloud.set_aside_count(items, weights, homes, caps, silhouette, options, shape_of)]
+  )
+  prove cloud.set_aside_count(items, weights, homes, caps, silhouette, options, shape_of)
+    == cloud.set_aside_count(items, item_weights, homes, caps, silhouette, options, shape_of)
+  whole
 }

@@ -2,7 +2,7 @@
 // scale if an important one fails. The items before the first one that can be drawn are set aside,
 // and take no part in that.
 
-part holding, terms, lemmas/cloud, lemmas/sorting
+part holding, terms, lemmas/cloud, lemmas/holding, lemmas/sorting
 
 import random
 import ./board {
@@ -12,8 +12,8 @@ import ./home { Home, has_pin, home_at, home_of, is_pin, may_turn, pin_of }
 import ./mask { Cell, Mask }
 import ./search { Route }
 import ./sizing {
-  Growth, ItemSize, capped, goes_before, heaviest_first, is_listed_before, is_ranked, is_ranking,
-  size_by_formula, size_of, sizes_of,
+  Growth, ItemSize, cap_at, capped, goes_before, heaviest_first, is_listed_before, is_ranked,
+  is_ranking, is_within_cap, size_by_formula, size_of, sizes_of, with_cap,
 }
 import ./spiral { Heading }
 
@@ -132,26 +132,28 @@ pub fn lay_out<T, E>(
     every placed in result.placed { is_as_drawn(placed, items, options.rotations, shape_of) }
   }
 
+  claim if succeeds { result.keeps_caps(caps, options.min_size) }
   claim if succeeds { result.is_in_order(weights) }
   claim if succeeds {
     any count in 0..=weights.size {
       result.leaves_out_first(heaviest_first(weights)[..count])
-        and result.has_sizes(heaviest_first(weights)[count..], weights, options)
+        and result.has_sizes(heaviest_first(weights)[count..], weights, homes, caps, options)
     }
   }
 
   // The items that are set aside are just those before the first that can be drawn.
   claim if succeeds {
     order = heaviest_first(weights)
-    count = set_aside_count(items, weights, homes, silhouette, options, shape_of)
+    count = set_aside_count(items, weights, homes, caps, silhouette, options, shape_of)
     result.leaves_out_first(order[..count])
-      and result.has_sizes(order[count..], weights, options)
+      and result.has_sizes(order[count..], weights, homes, caps, options)
       and (every left in result.left_out[..count] {
         value = items[left.item].value
         is_set_aside_as(
           left.reason,
           value,
           home_at(left.item, homes),
+          cap_at(left.item, caps),
           result.scale,
           silhouette,
           options,
@@ -163,17 +165,19 @@ pub fn lay_out<T, E>(
 
   claim if succeeds {
     kept = heaviest_first(weights)[
-      set_aside_count(items, weights, homes, silhouette, options, shape_of)..
+      set_aside_count(items, weights, homes, caps, silhouette, options, shape_of)..
     ]
-    result.had_no_room_for(kept, items, weights, homes, silhouette, options, shape_of)
+    result.had_no_room_for(kept, items, weights, homes, caps, silhouette, options, shape_of)
   }
 
   claim if succeeds {
     kept = heaviest_first(weights)[
-      set_aside_count(items, weights, homes, silhouette, options, shape_of)..
+      set_aside_count(items, weights, homes, caps, silhouette, options, shape_of)..
     ]
     all_scales = scales_of(silhouette, options)
-    result.shrank_enough(kept, items, weights, homes, all_scales, silhouette, options, shape_of)
+    result.shrank_enough(
+      kept, items, weights, homes, caps, all_scales, silhouette, options, shape_of,
+    )
   }
 
   claim if succeeds {
@@ -199,6 +203,7 @@ pub fn lay_out<T, E>(
       not can_be_drawn(
         items[item].value,
         home_at(item, homes),
+        cap_at(item, caps),
         scales,
         silhouette,
         options,
@@ -220,6 +225,7 @@ pub fn lay_out<T, E>(
       not can_be_drawn(
         items[item].value,
         home_at(item, homes),
+        cap_at(item, caps),
         scales,
         silhouette,
         options,
@@ -254,12 +260,13 @@ pub fn lay_out<T, E>(
       spec (rest, front) = (cloud, set_aside)
       whole = Cloud { ..cloud, left_out: set_aside + cloud.left_out }
       proof listed_in_front(rest, front, whole, order, weights)
-      prove first == set_aside_count(items, weights, homes, silhouette, options, shape_of)
+      prove first == set_aside_count(items, weights, homes, caps, silhouette, options, shape_of)
       prove whole.shrank_enough(
         order[first..],
         items,
         weights,
         homes,
+        caps,
         scales,
         silhouette,
         options,
@@ -267,7 +274,8 @@ pub fn lay_out<T, E>(
       )
       prove every left in front { not kept.has(left.item) }
       prove whole.leaves_out_first(order[..first])
-        and whole.has_sizes(order[first..], weights, options)
+        and whole.has_sizes(order[first..], weights, homes, caps, options)
+      proof sizes_keep_caps(whole, order[first..], weights, homes, caps, options)
       return whole
     }
 
@@ -308,7 +316,7 @@ fn leave_out<T, E>(
         and (left.reason is :blank) == is_always_blank(
           items[left.item].value,
           home_at(left.item, homes),
-          scale,
+          with_cap(scale, cap_at(left.item, caps), options.min_size),
           options.rotations,
           shape_of,
         )
@@ -321,6 +329,9 @@ fn leave_out<T, E>(
     angles = home_of(item, homes).map(home => home.rotations_among(rotations)) else copy rotations
     prove is_always_blank(items[item].value, none, size, angles, shape_of)
       == is_always_blank(items[item].value, home_at(item, homes), size, rotations, shape_of)
+
+    // Only `is_blank` and `place_item` call the drawing function, and neither does so above a cap.
+    prove is_within_cap(size, cap_at(item, caps), options.min_size)
     reason = if is_blank(items[item].value, size, angles, shape_of) {
       Reason.blank
     } else {
@@ -403,7 +414,7 @@ fn Job.run<T, E>(self, shape_of: fn(T, ItemSize, Int) -> Mask fails E) -> Cloud?
   }
 
   claim if succeeds and result is some(cloud) {
-    cloud.is_in_order(@weights) and cloud.has_sizes(@order, @weights, @options)
+    cloud.is_in_order(@weights) and cloud.has_sizes(@order, @weights, @homes, @caps, @options)
   }
 
   claim if succeeds and result is some(cloud) {
@@ -411,11 +422,13 @@ fn Job.run<T, E>(self, shape_of: fn(T, ItemSize, Int) -> Mask fails E) -> Cloud?
   }
 
   claim if succeeds and result is some(cloud) {
-    cloud.had_no_room_for(@order, @items, @weights, @homes, @silhouette, @options, shape_of)
+    cloud.had_no_room_for(@order, @items, @weights, @homes, @caps, @silhouette, @options, shape_of)
   }
 
   claim if succeeds and result is some(cloud) {
-    cloud.shrank_enough(@order, @items, @weights, @homes, @scales, @silhouette, @options, shape_of)
+    cloud.shrank_enough(
+      @order, @items, @weights, @homes, @caps, @scales, @silhouette, @options, shape_of,
+    )
   }
 
   claim if succeeds and result is some(cloud) {
@@ -442,6 +455,7 @@ fn Job.run<T, E>(self, shape_of: fn(T, ItemSize, Int) -> Mask fails E) -> Cloud?
         spec by_turn = cloud
         sorted = cloud.sorted(@weights)
         proof same_listing(by_turn, sorted, @order, @weights)
+        proof same_sizes(by_turn, sorted, self)
         proof same_gaps(by_turn, sorted, @silhouette, @options.padding)
         proof same_turns(by_turn, sorted.placed, sorted.left_out, self, shape_of)
         return sorted
@@ -535,7 +549,9 @@ fn Job.attempt<T, E>(
   }
 
   claim if succeeds and result is :done(cloud) {
-    cloud.scale == scale and cloud.has_no_repeats() and cloud.has_sizes(@order, @weights, @options)
+    cloud.scale == scale
+      and cloud.has_no_repeats()
+      and cloud.has_sizes(@order, @weights, @homes, @caps, @options)
   }
 
   claim if succeeds and result is :done(cloud) {
@@ -547,7 +563,7 @@ fn Job.attempt<T, E>(
   }
 
   claim if succeeds and result is :done(cloud) {
-    cloud.had_no_room_for(@order, @items, @weights, @homes, @silhouette, @options, shape_of)
+    cloud.had_no_room_for(@order, @items, @weights, @homes, @caps, @silhouette, @options, shape_of)
   }
 
   claim if succeeds and @are_hopeless(old hopeless, scale, shape_of) {
@@ -559,7 +575,7 @@ fn Job.attempt<T, E>(
       every rank, item in @order {
         if item == left.item
             and left.reason is :no_room
-            and matters(rank, @order, @weights, scale, @options) {
+            and matters(rank, @order, @weights, @homes, @caps, cloud.placed, scale, @options) {
           hopeless.has(rank)
         }
       }
@@ -567,9 +583,12 @@ fn Job.attempt<T, E>(
   }
 
   var sizes = @sizes_at(scale, shape_of)
+  spec start = sizes
   var board = Board.new(@silhouette, @options.padding), left_out = List<LeftOut>()
   for turn, rank in @turns {
     invariant board.placed.size + left_out.size == turn
+    invariant sizes.planned == start.planned and identical(sizes.misfits, start.misfits)
+    invariant sizes.limits.size == @order.size and @are_limits(sizes.limits, board.placed, scale)
     invariant every other in 0..@weights.size {
       times_listed(other, board.placed, left_out)
         == @turns[..turn].count(done => @order.get(done) == other)
@@ -619,7 +638,7 @@ fn Job.attempt<T, E>(
         if other == left.item
             and left.reason is :no_room
             and scale > @options.min_size
-            and matters(earlier, @order, @weights, scale, @options) {
+            and is_important(earlier, sizes.of(earlier), @options) {
           hopeless.has(earlier)
         }
       }
@@ -646,6 +665,8 @@ fn Job.attempt<T, E>(
 
     spec before = board.placed
     proof first_or_smaller(self, shape_of)
+    proof right_size(self, sizes, rank, board.placed, scale)
+    proof still_no_room(self, sizes, rank, board.placed, shape_of)
     reason = sizes.misfit(rank) else @place_item(edit board, rank, size, shape_of) else {
       // This item came after the others, so it wasn't in their way.
       prove every left in left_out {
@@ -655,7 +676,9 @@ fn Job.attempt<T, E>(
 
       proof one_more_turn(before, board.placed, self, shape_of)
 
+      spec earlier_sizes = sizes
       @hold_down(edit sizes, rank)
+      proof one_more_size(self, earlier_sizes, sizes, turn, before, board.placed, scale)
       continue
     }
 
@@ -674,6 +697,18 @@ fn Job.attempt<T, E>(
     }
 
     left_out.push(LeftOut { item, reason })
+  }
+
+  prove every rank in 0..@order.size { @is_size(sizes.of(rank), rank, board.placed, scale) } by {
+    right_size(self, sizes, rank, board.placed, scale)
+  }
+
+  prove every rank in 0..@order.size {
+    if matters(rank, @order, @weights, @homes, @caps, board.placed, scale, @options) {
+      is_important(rank, sizes.of(rank), @options)
+    }
+  } by {
+    right_size(self, sizes, rank, board.placed, scale)
   }
 
   :done(Cloud { placed: board.placed, left_out, scale })
@@ -718,7 +753,8 @@ fn Job.is_hopeless<T, E>(
     invariant if last_size is some(size) { @fits_nowhere(rank, size, [], 0, shape_of) }
 
     invariant every done in @scales[at..] {
-      size = size_by_formula(weight, heaviest, @options.growth, done, @options.min_size, done)
+      share = size_by_formula(weight, heaviest, @options.growth, done, @options.min_size, done)
+      size = with_cap(share, @cap(rank), @options.min_size)
       done > largest or @fits_nowhere(rank, size, [], 0, shape_of)
     }
 
@@ -744,6 +780,7 @@ fn Job.place_item<T, E>(
   shape_of: fn(T, ItemSize, Int) -> Mask fails E,
 ) -> Reason? fails E {
   proved require rank < @order.size and board.silhouette == @silhouette
+  proved require is_within_cap(size, @cap(rank), @options.min_size)
   spec value = @items[@order[rank]].value
   claim board.silhouette == old board.silhouette and board.padding == old board.padding
   claim if succeeds and result is not none { identical(board, old board) }
@@ -770,6 +807,10 @@ fn Job.place_item<T, E>(
 
   claim if succeeds and result is not none {
     @fits_nowhere(rank, size, board.placed, board.padding, shape_of)
+  }
+
+  claim if succeeds and result is some(reason) {
+    (reason is :blank) == is_always_blank(value, @home(rank), size, @options.rotations, shape_of)
   }
 
   claim if succeeds and result is some(reason) and board.padding == @options.padding {

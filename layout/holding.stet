@@ -29,14 +29,57 @@ fn Job.sizes_at<T, E>(
   scale: ItemSize,
   shape_of: fn(T, ItemSize, Int) -> Mask fails E,
 ) -> Sizes fails E {
+  claim if succeeds {
+    result.planned.size == @order.size and result.limits.size == @order.size
+  }
+
+  claim if succeeds { @is_plan(result.planned, result.misfits, scale) }
+  claim if succeeds { @are_limits(result.limits, [], scale) }
+  claim if succeeds { @are_misfits(result.misfits, result.planned, shape_of) }
+
   limits = sizes_of(@order.map(item => @weights[item]), @options.growth, scale, @options.min_size)
+  prove every rank in 0..limits.size {
+    limits[rank] == size_at(rank, @order, @weights, scale, @options)
+  }
+
   var planned = List.filled_by(limits.size, rank => @capped(rank, limits[rank]))
   var misfits = Map<Size, Reason>(), limit = scale, heavier: Size = 0
-  for pin in @turns {
-    if not has_pin(@order[pin], @homes) { break }
+  spec own = planned
+  prove every rank in 0..own.size { own[rank] == @own_size(rank, scale) }
+  for pin in 0..@order.size {
+    invariant planned.size == @order.size and heavier <= pin and limit >= @options.min_size
+    invariant @are_misfits(misfits, own, shape_of)
+    invariant every rank, _ in misfits { rank < @order.size and not is_pin(@home(rank)) }
+    invariant every rank in 0..@order.size {
+      @options.min_size <= planned[rank] <= own[rank]
+        and (planned[rank] == own[rank] or @is_held_ahead(planned[rank], rank, scale))
+    }
+
+    invariant every done in 0..pin { not is_pin(@home(done)) or @clears(done, planned, misfits) }
+
+    invariant every rank in 0..heavier {
+      is_pin(@home(rank)) or misfits.has(rank) or limit <= own[rank]
+    }
+
+    invariant every next in pin..@order.size {
+      if is_pin(@home(next)) { limit >= limits[next] or @is_held_ahead(limit, next, scale) }
+    }
+
+    if not has_pin(@order[pin], @homes) { continue }
 
     limit = min(limit, limits[pin])
     while @weights[@order[heavier]] > @weights[@order[pin]] {
+      invariant heavier <= pin and @options.min_size <= limit <= limits[pin]
+      invariant @are_misfits(misfits, own, shape_of)
+      invariant every rank, _ in misfits { rank < @order.size and not is_pin(@home(rank)) }
+      invariant every done in 0..pin { not is_pin(@home(done)) or @clears(done, planned, misfits) }
+      invariant every rank in 0..heavier {
+        is_pin(@home(rank)) or misfits.has(rank) or limit <= own[rank]
+      }
+
+      invariant limit == limits[pin] or @is_held_ahead(limit, pin, scale)
+      decreases pin - heavier
+
       if planned[heavier] < limit and not has_pin(@order[heavier], @homes) {
         var alone = Board.new(@silhouette, 0)
         match @place_item(edit alone, heavier, planned[heavier], shape_of) {
@@ -56,11 +99,28 @@ fn Job.sizes_at<T, E>(
 
 // Keeps the items that are lighter than the one at `rank`, which has been placed, to its size.
 fn Job.hold_down(self, edit sizes: Sizes, rank: Size) {
+  proved require rank < @order.size and sizes.planned.size == @order.size
+  proved require sizes.limits.size == @order.size and never_rise(sizes.limits)
+  claim sizes.planned == old sizes.planned and identical(sizes.misfits, old sizes.misfits)
+  claim @lowers(old sizes.limits, sizes.limits, rank, (old sizes).of(rank))
+
   size = sizes.of(rank)
   if size == sizes.limits[rank] { return }
 
   weight = @weights[@order[rank]]
-  for lighter in @order.partition_point(item => @weights[item] >= weight)..@order.size {
+  first = @order.partition_point(item => @weights[item] >= weight)
+  prove every other in 0..@order.size { (other >= first) == @outweighs(rank, other) }
+  for lighter in first..@order.size {
+    invariant sizes.limits.size == @order.size
+    invariant every other in 0..@order.size {
+      sizes.limits[other]
+        == if first <= other < lighter {
+          min((old sizes.limits)[other], size)
+        } else {
+          (old sizes.limits)[other]
+        }
+    }
+
     if sizes.limits[lighter] <= size { return }
     sizes.limits[lighter] = size
   }

@@ -79,6 +79,8 @@ pub fn size_of(
 // Returns `size`, or the item's cap if that's less. `caps` has an entry for each item, or is empty
 // if none has a cap.
 pub fn capped(size: ItemSize, item: Size, caps: [Int?], min_size: ItemSize) -> ItemSize {
+  claim result == with_cap(size, cap_at(item, caps), min_size)
+
   cap = (caps.get(item) else none) else return size
   min(size, max(cap, min_size))
 }
@@ -135,4 +137,25 @@ pub spec fn size_by_formula(
   }
 
   max(min((share * F64(scale)).round().to_int_clamped(), limit), min_size)
+}
+
+pub spec fn cap_at(item: Int, caps: [Int?]) -> Int? {
+  if 0 <= item < caps.size { caps[item] } else { none }
+}
+
+// A size, or the cap if that's less. A cap below `min_size` counts as that.
+pub spec fn with_cap(size: ItemSize, cap: Int?, min_size: ItemSize) -> ItemSize {
+  largest = cap else return size
+  if size <= largest or size <= min_size {
+    size
+  } else if largest < min_size {
+    min_size
+  } else {
+    largest
+  }
+}
+
+pub spec fn is_within_cap(size: Int, cap: Int?, min_size: Int) -> Bool {
+  largest = cap else return true
+  size <= largest or size <= min_size
 }

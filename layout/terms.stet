@@ -33,6 +33,13 @@ pub spec fn Cloud.sizes_follow(self, weights: [F64]) -> Bool {
   }
 }
 
+// No item is larger than its cap.
+pub spec fn Cloud.keeps_caps(self, caps: [Int?], min_size: Int) -> Bool {
+  every placed in @placed {
+    is_within_cap(placed.size, cap_at(placed.item, caps), min_size)
+  }
+}
+
 // The mask has cells, and is what `shape_of` gives for this item, its size and an allowed angle.
 pub spec fn is_as_drawn<T, E>(
   placed: Placement,
@@ -79,13 +86,75 @@ pub spec fn size_at(
   )
 }
 
-// Each placed item has the size that its weight gives it at this cloud's scale.
-pub spec fn Cloud.has_sizes(self, order: [Size], weights: [F64], options: Options) -> Bool {
+// The size that its weight gives the item at `rank`, or its cap if that's less.
+pub spec fn capped_size_at(
+  rank: Int,
+  order: [Size],
+  weights: [F64],
+  caps: [Int?],
+  scale: ItemSize,
+  options: Options,
+) -> ItemSize {
+  require 0 <= rank < order.size, every item in order { item < weights.size }
+
+  with_cap(
+    size_at(rank, order, weights, scale, options),
+    cap_at(order[rank], caps),
+    options.min_size,
+  )
+}
+
+pub spec fn is_heavier(a: Int, b: Int, weights: [F64]) -> Bool {
+  0 <= a < weights.size and 0 <= b < weights.size and weights[a] > weights[b]
+}
+
+// Whether the item at `rank` may have this size. That's its capped size, or the size of a heavier
+// item that's placed, whichever is least. Only a pinned item may be smaller still, and then it has
+// the capped size of a heavier item that isn't pinned.
+pub spec fn is_size_of(
+  size: Int,
+  rank: Int,
+  order: [Size],
+  weights: [F64],
+  homes: [Home?],
+  caps: [Int?],
+  placed: [Placement],
+  scale: ItemSize,
+  options: Options,
+) -> Bool {
+  opaque
+
+  require 0 <= rank < order.size, every item in order { item < weights.size }
+
+  (item, own) = (order[rank], capped_size_at(rank, order, weights, caps, scale, options))
+  size <= own
+    and (every other in placed {
+      if is_heavier(other.item, item, weights) { size <= other.size }
+    })
+    and (size == own
+      or (any other in placed { is_heavier(other.item, item, weights) and size == other.size })
+      or (is_pin(home_at(item, homes)) and any later in 0..order.size {
+        is_heavier(order[later], item, weights)
+          and not is_pin(home_at(order[later], homes))
+          and size == capped_size_at(later, order, weights, caps, scale, options)
+      }))
+}
+
+// Each placed item has the size that it should at this cloud's scale.
+pub spec fn Cloud.has_sizes(
+  self,
+  order: [Size],
+  weights: [F64],
+  homes: [Home?],
+  caps: [Int?],
+  options: Options,
+) -> Bool {
   require every item in order { item < weights.size }
 
   every placed in @placed {
     any rank in 0..order.size {
-      placed.item == order[rank] and placed.size == size_at(rank, order, weights, @scale, options)
+      placed.item == order[rank]
+        and is_size_of(placed.size, rank, order, weights, homes, caps, @placed, @scale, options)
     }
   }
 }
@@ -114,13 +183,17 @@ pub spec fn matters(
   rank: Int,
   order: [Size],
   weights: [F64],
+  homes: [Home?],
+  caps: [Int?],
+  placed: [Placement],
   scale: ItemSize,
   options: Options,
 ) -> Bool {
   require 0 <= rank < order.size, every item in order { item < weights.size }
 
   match options.important {
-    :above_min_size => size_at(rank, order, weights, scale, options) > options.min_size
+    :above_min_size =>
+      not is_size_of(options.min_size, rank, order, weights, homes, caps, placed, scale, options)
     :heaviest(count) => rank < count
     :all => true
   }
@@ -131,6 +204,7 @@ pub spec fn matters(
 pub spec fn never_fits<T, E>(
   value: T,
   home: Home?,
+  cap: Int?,
   weight: F64,
   heaviest: F64,
   scales: [ItemSize],
@@ -142,7 +216,9 @@ pub spec fn never_fits<T, E>(
   opaque
 
   silhouette.is_blank() or every smaller in scales {
-    size = size_by_formula(weight, heaviest, options.growth, smaller, options.min_size, smaller)
+    by_weight =
+      size_by_formula(weight, heaviest, options.growth, smaller, options.min_size, smaller)
+    size = with_cap(by_weight, cap, options.min_size)
     smaller >= scale
       or fits_nowhere(value, home, size, options.rotations, silhouette, [], 0, shape_of)
   }
@@ -153,13 +229,15 @@ pub spec fn never_fits<T, E>(
 pub spec fn can_be_drawn<T, E>(
   value: T,
   home: Home?,
+  cap: Int?,
   scales: [ItemSize],
   silhouette: Mask,
   options: Options,
   shape_of: fn(T, ItemSize, Int) -> Mask fails E,
 ) -> Bool {
   any scale in scales {
-    fits_alone(value, home, full_size(scale, options), options.rotations, silhouette, shape_of)
+    size = with_cap(full_size(scale, options), cap, options.min_size)
+    fits_alone(value, home, size, options.rotations, silhouette, shape_of)
   }
 }
 
@@ -192,6 +270,7 @@ pub spec fn set_aside_count<T, E>(
   items: [Item<T>],
   weights: [F64],
   homes: [Home?],
+  caps: [Int?],
   silhouette: Mask,
   options: Options,
   shape_of: fn(T, ItemSize, Int) -> Mask fails E,
@@ -200,24 +279,36 @@ pub spec fn set_aside_count<T, E>(
 
   scales = scales_of(silhouette, options)
   heaviest_first(weights).find_where(item => {
-    can_be_drawn(items[item].value, home_at(item, homes), scales, silhouette, options, shape_of)
+    can_be_drawn(
+      items[item].value,
+      home_at(item, homes),
+      cap_at(item, caps),
+      scales,
+      silhouette,
+      options,
+      shape_of,
+    )
   }) else weights.size
 }
 
 // A set-aside item is listed as blank just if it has no cells at any angle at the cloud's scale,
-// and the silhouette has some.
+// or its cap if that's less, and the silhouette has some.
 pub spec fn is_set_aside_as<T, E>(
   reason: Reason,
   value: T,
   home: Home?,
+  cap: Int?,
   scale: ItemSize,
   silhouette: Mask,
   options: Options,
   shape_of: fn(T, ItemSize, Int) -> Mask fails E,
 ) -> Bool {
+  opaque
+
+  size = with_cap(scale, cap, options.min_size)
   (reason is :blank)
     == (not silhouette.is_blank()
-      and is_always_blank(value, home, scale, options.rotations, shape_of))
+      and is_always_blank(value, home, size, options.rotations, shape_of))
 }
 
 // An item in `order` is only left out if it's blank, or had no room at any angle when its turn
@@ -228,6 +319,7 @@ pub spec fn Cloud.had_no_room_for<T, E>(
   items: [Item<T>],
   weights: [F64],
   homes: [Home?],
+  caps: [Int?],
   silhouette: Mask,
   options: Options,
   shape_of: fn(T, ItemSize, Int) -> Mask fails E,
@@ -237,16 +329,19 @@ pub spec fn Cloud.had_no_room_for<T, E>(
   every left in @left_out {
     every rank, item in order {
       if item == left.item {
-        had_no_room(
-          left.reason,
-          items[item].value,
-          home_at(item, homes),
-          size_at(rank, order, weights, @scale, options),
-          placed_before(item, @placed, weights, homes),
-          silhouette,
-          options,
-          shape_of,
-        )
+        any size: ItemSize {
+          is_size_of(size, rank, order, weights, homes, caps, @placed, @scale, options)
+            and had_no_room(
+              left.reason,
+              items[item].value,
+              home_at(item, homes),
+              size,
+              placed_before(item, @placed, weights, homes),
+              silhouette,
+              options,
+              shape_of,
+            )
+        }
       }
     }
   }
@@ -328,6 +423,7 @@ pub spec fn Cloud.shrank_enough<T, E>(
   items: [Item<T>],
   weights: [F64],
   homes: [Home?],
+  caps: [Int?],
   scales: [ItemSize],
   silhouette: Mask,
   options: Options,
@@ -339,11 +435,12 @@ pub spec fn Cloud.shrank_enough<T, E>(
     every rank, item in order {
       if item == left.item
           and left.reason is :no_room
-          and matters(rank, order, weights, @scale, options) {
+          and matters(rank, order, weights, homes, caps, @placed, @scale, options) {
         (weight, heaviest) = (weights[item], weights[order[0]])
         never_fits(
           items[item].value,
           home_at(item, homes),
+          cap_at(item, caps),
           weight,
           heaviest,
           scales,
@@ -413,6 +510,18 @@ spec fn Job.home(self, rank: Int) -> Home? {
   home_at(@order[rank], @homes)
 }
 
+spec fn Job.cap(self, rank: Int) -> Int? {
+  require 0 <= rank < @order.size
+
+  cap_at(@order[rank], @caps)
+}
+
+spec fn Job.is_size(self, size: Int, rank: Int, placed: [Placement], scale: ItemSize) -> Bool {
+  require 0 <= rank < @order.size
+
+  is_size_of(size, rank, @order, @weights, @homes, @caps, placed, scale, @options)
+}
+
 spec fn Job.fits_nowhere<T, E>(
   self,
   rank: Int,
@@ -449,7 +558,18 @@ spec fn Job.never_fits<T, E>(
   require 0 <= rank < @order.size
 
   (value, weight) = (@items[@order[rank]].value, @weights[@order[rank]])
-  never_fits(value, @home(rank), weight, heaviest, @scales, scale, @silhouette, @options, shape_of)
+  never_fits(
+    value,
+    @home(rank),
+    @cap(rank),
+    weight,
+    heaviest,
+    @scales,
+    scale,
+    @silhouette,
+    @options,
+    shape_of,
+  )
 }
 
 spec fn Job.can_draw<T, E>(
@@ -459,7 +579,15 @@ spec fn Job.can_draw<T, E>(
 ) -> Bool {
   require 0 <= rank < @order.size
 
-  can_be_drawn(@items[@order[rank]].value, @home(rank), @scales, @silhouette, @options, shape_of)
+  can_be_drawn(
+    @items[@order[rank]].value,
+    @home(rank),
+    @cap(rank),
+    @scales,
+    @silhouette,
+    @options,
+    shape_of,
+  )
 }
 
 spec fn Job.are_hopeless<T, E>(

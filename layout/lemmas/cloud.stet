@@ -85,9 +85,9 @@ proof fn first_or_smaller<T, E>(job: Job<T>, shape_of: fn(T, ItemSize, Int) -> M
 
   spec weight = job.weights[job.order[0]]
   spec (scale, options, room) = (job.scales[0], job.options, job.silhouette)
-  spec size = size_at(0, job.order, job.weights, scale, options)
+  spec size = job.own_size(0, scale)
   spec misses_first = job.fits_nowhere(0, size, [], options.padding, shape_of)
-  claim size == full_size(scale, options)
+  claim size == with_cap(full_size(scale, options), job.cap(0), options.min_size)
   claim if misses_first and job.never_fits(0, weight, scale, shape_of) {
     not job.can_draw(0, shape_of)
   }
@@ -102,7 +102,7 @@ proof fn first_or_smaller<T, E>(job: Job<T>, shape_of: fn(T, ItemSize, Int) -> M
       == full_size(other, options)
   }
 
-  prove if misses_first { not job.fits_alone(0, full_size(scale, options), shape_of) }
+  prove if misses_first { not job.fits_alone(0, size, shape_of) }
 }
 
 // An item that's placed after the others changes nothing about where their homes sent them.

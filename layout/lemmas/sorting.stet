@@ -9,6 +9,19 @@ proof fn same_listing(before: Cloud, after: Cloud, order: [Size], weights: [F64]
   claim if before.lists_just(order, weights.size) { after.lists_just(order, weights.size) }
 }
 
+proof fn same_sizes<T>(before: Cloud, after: Cloud, job: Job<T>) {
+  require after.reorders(before)
+  claim every rank in 0..job.order.size {
+    every size: Int {
+      job.is_size(size, rank, before.placed, before.scale)
+        == job.is_size(size, rank, after.placed, after.scale)
+    }
+  }
+
+  prove every placed in after.placed { before.placed.has(placed) }
+  prove every placed in before.placed { after.placed.has(placed) }
+}
+
 proof fn same_gaps(before: Cloud, after: Cloud, silhouette: Mask, padding: Size) {
   require are_inside(before.placed, silhouette)
   require after.reorders(before), after.has_no_repeats(), are_spaced(before.placed, padding)
@@ -53,28 +66,42 @@ proof fn same_turns<T, E>(
 
   spec (items, weights, homes, room, options) =
     (job.items, job.weights, job.homes, job.silhouette, job.options)
-  claim if before.had_no_room_for(job.order, items, weights, homes, room, options, shape_of) {
-    after.had_no_room_for(job.order, items, weights, homes, room, options, shape_of)
+  claim if before.had_no_room_for(
+    job.order, items, weights, homes, job.caps, room, options, shape_of,
+  ) {
+    after.had_no_room_for(job.order, items, weights, homes, job.caps, room, options, shape_of)
   }
 
   claim if follow_homes(before.placed, items, weights, homes, room, options, shape_of) {
     follow_homes(after.placed, items, weights, homes, room, options, shape_of)
   }
 
+  same_sizes(before, after, job)
   prove every left in after.left_out {
-    every rank, item in job.order {
-      if item == left.item
-          and before.had_no_room_for(job.order, items, weights, homes, room, options, shape_of) {
-        had_no_room(
+    every item in job.order {
+      every size: ItemSize {
+        (value, home) = (items[item].value, home_at(item, homes))
+        if had_no_room(
           left.reason,
-          items[item].value,
-          home_at(item, homes),
-          size_at(rank, job.order, weights, before.scale, options),
-          placed_before(item, after.placed, weights, homes),
+          value,
+          home,
+          size,
+          placed_before(item, before.placed, weights, homes),
           room,
           options,
           shape_of,
-        )
+        ) {
+          had_no_room(
+            left.reason,
+            value,
+            home,
+            size,
+            placed_before(item, after.placed, weights, homes),
+            room,
+            options,
+            shape_of,
+          )
+        }
       }
     }
   } by {
@@ -82,7 +109,7 @@ proof fn same_turns<T, E>(
       left.reason,
       items[item].value,
       home_at(item, homes),
-      size_at(rank, job.order, weights, before.scale, options),
+      size,
       placed_before(item, before.placed, weights, homes),
       placed_before(item, after.placed, weights, homes),
       room,
