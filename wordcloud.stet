@@ -159,14 +159,8 @@ pub fn arrange<T, E>(
   }
 
   weights = items.map(item => item.weight)
+
+  // So what `lay_out` claims of its weights holds of the ones that the claims above name.
   prove identical(weights, item_weights)
-  whole = cloud.lay_out(items, weights, homes, caps, silhouette, edit rng, options, shape_of)
-  spec ranked = sizing.heaviest_first(weights)
-  prove identical(ranked, sizing.heaviest_first(item_weights))
-  prove whole.leaves_out_first(
-    ranked[..cloud.set_aside_count(items, weights, homes, caps, silhouette, options, shape_of)]
-  )
-  prove cloud.set_aside_count(items, weights, homes, caps, silhouette, options, shape_of)
-    == cloud.set_aside_count(items, item_weights, homes, caps, silhouette, options, shape_of)
-  whole
+  cloud.lay_out(items, weights, homes, caps, silhouette, edit rng, options, shape_of)
 }

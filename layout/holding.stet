@@ -48,8 +48,6 @@ fn Job.sizes_at<T, E>(
   prove every rank in 0..own.size { own[rank] == @own_size(rank, scale) }
   for pin in 0..@order.size {
     invariant planned.size == @order.size and heavier <= pin and limit >= @options.min_size
-    invariant @are_misfits(misfits, own, shape_of)
-    invariant every rank, _ in misfits { rank < @order.size and not is_pin(@home(rank)) }
     invariant every rank in 0..@order.size {
       @options.min_size <= planned[rank] <= own[rank]
         and (planned[rank] == own[rank] or @is_held_ahead(planned[rank], rank, scale))
@@ -111,7 +109,6 @@ fn Job.hold_down(self, edit sizes: Sizes, rank: Size) {
   first = @order.partition_point(item => @weights[item] >= weight)
   prove every other in 0..@order.size { (other >= first) == @outweighs(rank, other) }
   for lighter in first..@order.size {
-    invariant sizes.limits.size == @order.size
     invariant every other in 0..@order.size {
       sizes.limits[other]
         == if first <= other < lighter {

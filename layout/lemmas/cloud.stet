@@ -101,8 +101,6 @@ proof fn first_or_smaller<T, E>(job: Job<T>, shape_of: fn(T, ItemSize, Int) -> M
     size_by_formula(weight, weight, options.growth, other, options.min_size, other)
       == full_size(other, options)
   }
-
-  prove if misses_first { not job.fits_alone(0, size, shape_of) }
 }
 
 // An item that's placed after the others changes nothing about where their homes sent them.

@@ -17,9 +17,6 @@ proof fn same_sizes<T>(before: Cloud, after: Cloud, job: Job<T>) {
         == job.is_size(size, rank, after.placed, after.scale)
     }
   }
-
-  prove every placed in after.placed { before.placed.has(placed) }
-  prove every placed in before.placed { after.placed.has(placed) }
 }
 
 proof fn same_gaps(before: Cloud, after: Cloud, silhouette: Mask, padding: Size) {
@@ -76,7 +73,6 @@ proof fn same_turns<T, E>(
     follow_homes(after.placed, items, weights, homes, room, options, shape_of)
   }
 
-  same_sizes(before, after, job)
   prove every left in after.left_out {
     every item in job.order {
       every size: ItemSize {
