@@ -4,7 +4,8 @@ A Stet package that lays out weighted words or icons inside a silhouette. It pla
 first, and walks each one outward along a spiral until a bit mask of its real shape lands on free
 cells, so small items nest into the gaps of large ones. If an important item finds no room, the
 whole scale shrinks and it starts again. You get back positions, sizes and the items left out. Give
-items homes to say where they go, or to update a cloud so that a viewer can follow it.
+items homes to say where they go, or to update a cloud so that a viewer can follow it. Give an item
+a cap to limit its size.
 
 It has no fonts and draws nothing. You supply the shapes.
 
@@ -47,16 +48,18 @@ mask's top left corner. `placed.occupies(x, y)` says whether a click hit it. An 
 that's negative, infinite or NaN, and passes on any failure of your drawing function.
 
 An item *can be drawn* if, at some rotation, it has cells and fits in the silhouette by itself when
-its size is one of the scales that `shrink_percent` leads through, from `max_size` to `min_size`.
-Taking the heaviest first, the items before the first one that can be drawn are *set aside*. So an
-empty answer or an overlong sentence doesn't set the sizes, however common it is: the others get the
-cloud that they'd get from the same seed without it. Set-aside items come first in `left_out`, as
-`blank` if they have no cells at any rotation at the cloud's scale, and otherwise as `no_room`.
+its size is one of the scales that `shrink_percent` leads through, from `max_size` to `min_size`,
+or its cap if that's less. Taking the heaviest first, the items before the first one that can be
+drawn are *set aside*. So an empty answer or an overlong sentence doesn't set the sizes, however
+common it is: the others get the cloud that they'd get from the same seed without it. Set-aside items
+come first in `left_out`, as `blank` if they have no cells at any rotation at the cloud's scale (or
+their cap, if that's less), and otherwise as `no_room`.
 
 The cloud's `scale` is the size that was given to the first item that can be drawn, after any
-shrinking. If no item can be drawn, it's the first scale, `max_size`. The scale stays shrunk even if
-the item that it shrank for is left out in the end, as one that fits alone but never beside the
-heavier ones is. To avoid that, set `important` so that it doesn't include that item.
+shrinking and before any cap. If no item can be drawn, it's the first scale, `max_size`. The scale
+stays shrunk even if the item that it shrank for is left out in the end, as one that fits alone but
+never beside the heavier ones is. To avoid that, set `important` so that it doesn't include that
+item.
 
 | Option | Default | Meaning |
 |-|-|-|
@@ -95,8 +98,8 @@ Set a home's `is_pinned` to have the item just there or nowhere.
   shrinks, by the usual rules. Wherever this page asks whether an item has cells or room, or fits by
   itself, only that position and rotation count.
 - For any other item, fitting by itself means with nothing else placed, not even pins.
-- Sizes, `:heaviest(n)`, which items are set aside, who gets which random numbers and the order of both
-  lists all still go by weight.
+- Sizes, `:heaviest(n)`, which items are set aside, who gets which random numbers and the order of
+  both lists all still go by weight.
 
 ### Updating a cloud
 
@@ -105,8 +108,8 @@ homes by something that doesn't, such as the word.
 
 The scale starts and shrinks as it always does. So pass the earlier scale as `max_size` for the
 steadiest update, or leave that alone to let the cloud grow. An update with nothing changed gives the
-same cloud, whatever the seed, if it has the same pins, the earlier scale is `max_size`, and the item
-that set the sizes was placed.
+same cloud, whatever the seed, if it has the same pins and caps, the earlier scale is `max_size`, and
+the item that set the sizes was placed.
 
 ```stet
 import random
@@ -140,6 +143,54 @@ fn main() {
 }
 ```
 
+## Caps
+
+A *cap* is the largest size that an item may have, as for an icon that turns blocky when it's drawn
+too large. `arrange` takes `caps` after `homes`, as a list with a cap or `none` for each item.
+
+```stet
+import random
+import local/wordcloud { Item, Mask, Options }
+
+fn shape_of(icon: Text, size: Int, rotation: Int) -> Mask {
+  Mask.ellipse(icon.size * size / 3, size).turned(rotation)
+}
+
+fn main() {
+  items: List<Item<Text>> = [
+    Item { value: "logo", weight: 10.0 },
+    Item { value: "star", weight: 5.0 },
+    Item { value: "dot", weight: 2.0 },
+  ]
+
+  // The logo's bitmap is 32 cells high. The sizes are 32, 20 and 8, and the scale is still 40.
+  largest = Map<Text, Int>.of_pairs([("logo", 32)])
+  caps = items.map(item => largest.get(item.value))
+
+  var rng = random.new(7)
+  options = Options { min_size: 4, max_size: 40, growth: :linear }
+  cloud = wordcloud.arrange(items, Mask.ellipse(200, 100), edit rng, shape_of, options, caps: caps)
+  for placed in cloud.placed { Console.print("{items[placed.item].value}: size {placed.size}") }
+}
+```
+
+- A capped item has the size that its weight gives it, or its cap if that's less. Your drawing
+  function is never asked for it at a larger size. A cap below `min_size` counts as `min_size`.
+- The first item that can be drawn sets the sizes even if it's capped, so `scale` may be more than its
+  size.
+- Wherever this page asks whether an item has cells, has room or fits by itself at some scale, it's at
+  its capped size there.
+
+**A heavier item is still never drawn smaller than a lighter one.** So lighter items that would be
+larger than a capped one are *held down* to its size. With the logo capped at 16, the sizes above
+would be 16, 16 and 8.
+
+- Items of equal weight don't hold each other down, and an item that's left out holds nothing down.
+- Pins are the exception to that, since their turns come first. A heavier item that isn't pinned holds
+  a pinned one down if it fits by itself at its capped size, even if it's then crowded out.
+- By `:above_min_size`, an item that's capped or held down at `min_size` isn't important.
+- An item that's by itself isn't held down.
+
 ## Demo
 
 This writes an SVG of survey answers in the shape of a heart, using a small font of its own.
@@ -153,11 +204,16 @@ Whenever `arrange` returns a cloud, whatever masks the drawing function gave it:
 - No placed item's mask has a cell outside the silhouette.
 - A pinned item that's placed has its home's middle and rotation.
 - Of two placed items, the heavier never has the smaller `size`.
+- No placed item is larger than its cap. The drawing function is called in two places, and neither is
+  given a size above the item's cap.
 - Every item is either placed once or listed once as left out, and nothing else is listed.
 - Both lists have the heaviest first, and items of equal weight in the order that they were given.
-- A placed item's `size` is what the `growth` formula gives at the cloud's `scale`, but at least
-  `min_size` and at most the size of the item before it. The formula measures from one item, and
-  all those before that one are left out. The scale is from `min_size` to `max_size`.
+- An item's size by weight is what the `growth` formula gives at the cloud's `scale`, but at least
+  `min_size` and at most that of the item before it. The formula measures from one item, and all
+  those before that one are left out. The scale is from `min_size` to `max_size`.
+- A placed item's `size` is the least of its size by weight, its cap and the sizes of the heavier
+  placed items. Only a pinned item may be smaller still, and then it has the capped size of a heavier
+  item that isn't pinned. Which of those hold a pin down is only tested.
 
 These are proved too if the drawing function has no effects, so that it gives the same mask whenever
 it's asked the same thing. They aren't proved for one that reads a file or edits a cache.
@@ -165,18 +221,19 @@ it's asked the same thing. They aren't proved for one that reads a file or edits
   one of `rotations`.
 - The item that sizes are measured from is the first that can be drawn, so just those before it are
   set aside. If none can be drawn, all are left out and the scale is the first. Here an item is
-  judged at the size that the formula gives the heaviest. That this is the scale itself is only
-  tested, and past 2^53 it's the scale as nearly as a float holds it.
+  judged at the size that the formula gives the heaviest, or its cap if that's less. That the formula
+  gives the scale itself is only tested, and past 2^53 it's the scale as nearly as a float holds it.
 - Any other item is only left out if, at its size and at every rotation, it has no cells or there's
-  no position for it among the items whose turns came before it and their padding.
+  no position for it among the items whose turns came before it and their padding. Here and below,
+  its size is one that it could have had if it were placed, by the rule above.
 - A placed item is at its home if it had room there, among the items whose turns came before it. If it
   isn't pinned, it has its home's rotation if that had room anywhere, and no position that had room
   at the rotation it has is nearer to home, or as near and higher, or as high and further left.
 - An item is listed as `blank` just when it has no cells at any rotation, and the silhouette has
-  some. That's at its size, or at the cloud's scale if it's set aside.
+  some. That's at its size, or if it's set aside, at the lesser of the cloud's scale and its cap.
 - An important item is only left out as `no_room` if the scale is at `min_size`, or if it wouldn't
-  fit even with the silhouette to itself, at the size that the formula gives it at any of the smaller
-  scales that `shrink_percent` leads to.
+  fit even with the silhouette to itself, at the size that the formula and its cap give it at any of
+  the smaller scales that `shrink_percent` leads to.
 
 `arrange` fails with `BadWeight` just when a weight is negative, infinite or NaN, unless the drawing
 function fails with one too, as it might if it arranges a cloud of its own. It never runs forever
@@ -204,27 +261,29 @@ cell at a time (layout/model.tests). That tests these:
   spiral.
 - Each item takes the random numbers for a rotation and a heading of its own, with or without a home,
   and a seed repeats its cloud.
-- Items of equal weight get the same size.
+- Items of equal weight get the same size, apart from what caps do.
+- A pinned item is held down by just the heavier items that are placed, or that aren't pinned and fit
+  by themselves.
 
 That set-aside items change nothing about the others' cloud, and take no random numbers, is only
 tested too. tests/shrinking.tests compares generated clouds with and without them.
 
 That an update with nothing changed gives the same cloud is only tested, on generated clouds with and
-without pins (tests/rules.tests).
+without pins and caps (tests/rules.tests). So is that caps of at least the first scale change nothing.
 
 The plain layout uses the real spiral, whose shape has tests of its own. So do `turned`, `count`,
 `picture`, and the shapes that `Mask.of`, `rectangle`, `ellipse` and `of_picture` make.
 
 Nothing is proved about time or memory. tests/costs.tests limits them for silhouettes with specks
-and scratches, for wide padding and for thousands of set-aside items.
+and scratches, for wide padding and for thousands of set-aside or capped items.
 
 ## What's checked at run time
 
-These panic: options outside their ranges, a list of `homes` that's neither empty nor as long as the
-items, a `set` outside its mask, a `turned` that isn't by right angles, and `home` on a placement that
-you built yourself with no cells, or with a middle too far away for an Int. A mask that's too large
-for memory stops the program too, whether it comes from its width and height or from `grown`. No other
-panic is known, but `arrange` isn't proved to have none.
+These panic: options outside their ranges, a list of `homes` or `caps` that's neither empty nor as
+long as the items, a `set` outside its mask, a `turned` that isn't by right angles, and `home` on a
+placement that you built yourself with no cells, or with a middle too far away for an Int. A mask
+that's too large for memory stops the program too, whether it comes from its width and height or
+from `grown`. No other panic is known, but `arrange` isn't proved to have none.
 
 ## Speed
 
@@ -241,6 +300,11 @@ and include drawing the words.
 After a few votes, updating 2,000 words in 1920 × 1080 took from half to four fifths as long as
 arranging them afresh, and less still with the earlier scale as `max_size`. Homes that are all on one
 cell can take nearly twice as long as the spiral.
+
+With every third word capped, 2,000 words in 1920 × 1080 took 1 s, and 20,000 in 3840 × 2160 took 2
+minutes. Heavy words that are capped fit at scales that are too large for the rest, so each attempt
+gets further before it fails. A lower `max_size` skips those attempts, and from its final scale that
+cloud took 16 s. A capped item that could hold a pin down may be drawn once more in each attempt.
 
 Each shrink starts the layout again. So `important: :all` with far more items than can fit is slow,
 and ends with everything at `min_size`. An important item that never fits is also drawn at each of
