@@ -185,9 +185,10 @@ fn main() {
 larger than a capped one are *held down* to its size. With the logo capped at 16, the sizes above
 would be 16, 16 and 8.
 
-- Items of equal weight don't hold each other down, and an item that's left out holds nothing down.
-- Pins are the exception to that, since their turns come first. A heavier item that isn't pinned holds
-  a pinned one down if it fits by itself at its capped size, even if it's then crowded out.
+- Items of equal weight don't hold each other down.
+- An item that's left out holds nothing down, except for pins, whose turns come first. A heavier item
+  that isn't pinned holds a pinned one down if it fits by itself at its capped size, even if it's
+  then crowded out.
 - By `:above_min_size`, an item that's capped or held down at `min_size` isn't important.
 - An item that's by itself isn't held down.
 
