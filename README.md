@@ -200,41 +200,47 @@ This writes an SVG of survey answers in the shape of a heart, using a small font
 
 ## What's proved
 
+Here a home or a cap is the one that counts, as described above. So a home is within the
+silhouette's width and height and has one of `rotations`, and a cap is at least `min_size`.
+
 Whenever `arrange` returns a cloud, whatever masks the drawing function gave it:
 - No cell is in the masks of two placed items, and at least `padding` cells are clear between them.
 - No placed item's mask has a cell outside the silhouette.
 - A pinned item that's placed has its home's middle and rotation.
 - Of two placed items, the heavier never has the smaller `size`.
-- No placed item is larger than its cap. The drawing function is called in two places, and neither is
-  given a size above the item's cap.
+- No placed item is larger than its cap. Both places that call the drawing function keep to it too.
 - Every item is either placed once or listed once as left out, and nothing else is listed.
 - Both lists have the heaviest first, and items of equal weight in the order that they were given.
-- An item's size by weight is what the `growth` formula gives at the cloud's `scale`, but at least
-  `min_size` and at most that of the item before it. The formula measures from one item, and all
-  those before that one are left out. The scale is from `min_size` to `max_size`.
+- The cloud's `scale` is from `min_size` to `max_size`.
+- Sizes are measured from one item, and all the items before it are left out. An item's *size by
+  weight* is what the `growth` formula then gives at the cloud's `scale`, but at least `min_size`,
+  and no more than the size by weight of the item before it.
 - A placed item's `size` is the least of its size by weight, its cap and the sizes of the heavier
   placed items. Only a pinned item may be smaller still, and then it has the capped size of a heavier
-  item that isn't pinned. Which of those hold a pin down is only tested.
+  item that isn't pinned.
 
-These are proved too if the drawing function has no effects, so that it gives the same mask whenever
-it's asked the same thing. They aren't proved for one that reads a file or edits a cache.
+That list doesn't say that any item gets placed. The next one does, but it's only proved for a
+drawing function with no effects, and not for one that reads a file or keeps a cache of glyphs. In
+it, an item that's left out is judged at a size that the last rule above allows it.
 - A placement's mask is the one that's drawn for its item, at its size and at its rotation, which is
   one of `rotations`.
-- The item that sizes are measured from is the first that can be drawn, so just those before it are
-  set aside. If none can be drawn, all are left out and the scale is the first. Here an item is
-  judged at the size that the formula gives the heaviest, or its cap if that's less. That the formula
-  gives the scale itself is only tested, and past 2^53 it's the scale as nearly as a float holds it.
-- Any other item is only left out if, at its size and at every rotation, it has no cells or there's
-  no position for it among the items whose turns came before it and their padding. Here and below,
-  its size is one that it could have had if it were placed, by the rule above.
-- A placed item is at its home if it had room there, among the items whose turns came before it. If it
-  isn't pinned, it has its home's rotation if that had room anywhere, and no position that had room
-  at the rotation it has is nearer to home, or as near and higher, or as high and further left.
+- Sizes are measured from the first item that can be drawn, and just the items before it are set
+  aside. If none can be drawn, all are left out and the scale is `max_size`.
+- Any other item is only left out if, at every rotation, it has no cells or has no room at its turn.
+- A placed item is at its home if it had room there at its turn.
+- Otherwise it keeps its home's rotation if that had room anywhere, and at the rotation that it has,
+  it takes the nearest position that had room. Ties go to the highest, and then the leftmost.
 - An item is listed as `blank` just when it has no cells at any rotation, and the silhouette has
-  some. That's at its size, or if it's set aside, at the lesser of the cloud's scale and its cap.
+  some. A set-aside item is judged at the cloud's scale, or its cap if that's less.
 - An important item is only left out as `no_room` if the scale is at `min_size`, or if it wouldn't
-  fit even with the silhouette to itself, at the size that the formula and its cap give it at any of
-  the smaller scales that `shrink_percent` leads to.
+  fit even by itself at any of the smaller scales that `shrink_percent` leads to.
+
+These rules leave two things only tested:
+- Which heavier items hold a pin down. The proofs would let any that isn't pinned do so, even a blank
+  one. If that one is capped at `min_size`, they'd also let the pin be left out as unimportant by
+  `:above_min_size`.
+- That the formula gives the heaviest item the scale itself. Past 2^53, it gives the scale as nearly
+  as a float holds it.
 
 `arrange` fails with `BadWeight` just when a weight is negative, infinite or NaN, unless the drawing
 function fails with one too, as it might if it arranges a cloud of its own. It never runs forever
@@ -243,13 +249,13 @@ numbers of its own.
 
 `placed.home()` is the placement's middle and rotation, and isn't pinned.
 
-`set`, `erase` and `grown` give exactly the cells that they should, `bounds` is the smallest rectangle
-around them, and no mask has a cell past its width or height. `has`, `bounds`, `erase` and `occupies`
-never panic, whatever numbers they're given.
+`Mask.of`, `set`, `erase` and `grown` give exactly the cells that they should, `bounds` is the smallest
+rectangle around them, and no mask has a cell past its width or height. `has`, `bounds`, `erase` and
+`occupies` never panic, whatever numbers they're given.
 
 The proofs of `arrange` are checked for items whose values are Text (proved.stet). The layout never
 reads a value. Importing the package proves nothing again. If a claim of your own relies on these,
-they're proved for your drawing function, which took a minute for the first one above.
+they're proved for your drawing function, which took a minute for the one under "Use it".
 
 ## What's only tested
 
@@ -273,7 +279,7 @@ That an update with nothing changed gives the same cloud is only tested, on gene
 without pins and caps (tests/rules.tests). So is that caps of at least the first scale change nothing.
 
 The plain layout uses the real spiral, whose shape has tests of its own. So do `turned`, `count`,
-`picture`, and the shapes that `Mask.of`, `rectangle`, `ellipse` and `of_picture` make.
+`picture`, and the shapes that `rectangle`, `ellipse` and `of_picture` make.
 
 Nothing is proved about time or memory. tests/costs.tests limits them for silhouettes with specks
 and scratches, for wide padding and for thousands of set-aside or capped items.
