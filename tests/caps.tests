@@ -1,6 +1,6 @@
 // Checks the sizes of items that have caps.
 import random
-import wordcloud { Cloud, Home, Item, LeftOut, Mask, Options, Reason, arrange }
+import wordcloud { Cloud, Home, Important, Item, LeftOut, Mask, Options, Reason, arrange }
 
 // An icon has no cells below size 10.
 type Shape = square | bar | icon
@@ -218,4 +218,29 @@ test "a pin stays held down if the heavier item is then crowded out" (seed: u16)
   )
 
   expect sizes_in(cloud) == [(1, 9)] and cloud.left_out == [LeftOut { item: 0, reason: :no_room }]
+}
+
+// Two of these don't fit side by side at their caps, whatever the scale is from 20 down to 10.
+fn tight_pair(shape: Shape, seed: Int, options: Options = usual()) -> Cloud {
+  entries: List<(Shape, F64, Int?)> = [(shape, 1.0, 10), (shape, 1.0, 10)]
+  cloud_of(entries, seed, options, Mask.rectangle(19, 10), [at(0, 0), at(0, 0)])
+}
+
+test "the scale shrinks past the caps of items that don't fit at them" (seed: u16) {
+  cloud = tight_pair(:square, seed)
+  expect cloud.scale == 9 and sizes_in(cloud) == [(0, 9), (1, 9)]
+  expect cloud.placed[0].home() == at(4, 4) and cloud.placed[1].home() == at(13, 4)
+}
+
+test "it stops at the last scale at which the crowded item fits by itself" (seed: u16) {
+  cloud = tight_pair(:icon, seed)
+  expect cloud.scale == 10 and sizes_in(cloud) == [(0, 10)]
+  expect cloud.left_out == [LeftOut { item: 1, reason: :no_room }]
+}
+
+test "it only shrinks for items that are capped at the minimum if all are important" (seed: u16) {
+  (important, scale) = each((Important.above_min_size, 20), (Important.all, 10))
+  cloud = tight_pair(:square, seed, Options { ..usual(), min_size: 10, important })
+  expect cloud.scale == scale and sizes_in(cloud) == [(0, 10)]
+  expect cloud.left_out == [LeftOut { item: 1, reason: :no_room }]
 }
