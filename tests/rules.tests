@@ -4,6 +4,7 @@ import wordcloud { Cloud, Growth, Home, Important, Item, Mask, Options, ShrinkPe
 import /layout/model { is_pin, plain_cloud, plain_home, plain_order, plain_size }
 import /layout/plain { every_fit, middle_of }
 import /layout/samples { cells_of }
+import ./repeats { Drawing, repeated_run }
 import ./shapes { Icon, draw, items_of }
 
 type Outline = rectangle | ellipse | ring | islands | sieve
@@ -392,4 +393,38 @@ test "an update of a crowded cloud with caps gives the same cloud" {
   }
 
   expect promised > 400
+}
+
+// Gives nearly all of the items low caps, so that many scales give the same sizes.
+fn Case.low_caps(self) -> List<Int?> {
+  var rng = random.stream(@seed, 3)
+  @weighted.map(_ => if rng.below(5) > 0 { some(rng.between(1, 8)) } else { none })
+}
+
+// Expects the cloud to be the plain layout's, which tries every scale, but to be found without
+// doing the same work over and over.
+fn Case.check_work(self, homes: [Home?], caps: [Int?]) {
+  items = List.filled_by(@weighted.size, item => Item { value: item, weight: @weights()[item] })
+  var rng = random.new(@seed), drawings = List<Drawing>()
+  cloud = arrange(items, @silhouette(), edit rng, (item, size, rotation) => {
+    drawings.push(Drawing { item, size, rotation })
+    draw(@weighted[item].0, size, rotation)
+  }, @options(), homes, caps)
+
+  expect (@seed, cloud) == (@seed, @plain_cloud(homes, caps))
+  expect (@seed, repeated_run(drawings)) == (@seed, none)
+}
+
+test "no run of drawings is made over and over" (case: Case) {
+  case.check_work(each([], case.homes()), each([], case.low_caps()))
+}
+
+test "nor in crowded clouds that start far above their caps" {
+  set_time_limit(120s)
+
+  has_homes = each(false, true)
+  for seed in 0..300 {
+    case = Case { ..Case.crowded(u16(seed)), headroom: 20 }
+    case.check_work(if has_homes { case.homes() } else { [] }, case.low_caps())
+  }
 }

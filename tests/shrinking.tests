@@ -4,6 +4,7 @@
 import random
 import wordcloud { Cloud, Growth, Home, Important, Item, Mask, Options, arrange }
 import /layout/model { next_scale, plain_cloud, plain_order, plain_size }
+import ./repeats { Drawing, repeated_run }
 
 const room_side = 6
 const max_size = 16
@@ -222,4 +223,33 @@ test "so is a cloud whose items have homes and pins, with or without caps" (seed
 
   expect arrange(case.items, room(), edit rng, draw, case.options, homes, caps) == expected
   expect rng.next() == plain_rng.next()
+}
+
+test "so is a cloud with low caps, and no run of its drawings is made over and over" {
+  set_time_limit(120s)
+
+  for seed in 0..1_000 {
+    var case = Case.of(u16(seed)), rng = random.stream(seed, 1)
+    case.options.shrink_percent = 5
+    caps = case.items.map(_ => if rng.below(5) > 0 { some(rng.between(1, 8)) } else { none })
+    homes = case.items.map(_ => {
+      pin = Home { x: rng.between(2, 4), y: rng.between(2, 4), is_pinned: true }
+      if rng.below(3) == 0 { some(pin) } else { none }
+    })
+
+    weights = case.weights()
+    items = List.filled_by(weights.size, item => Item { value: item, weight: weights[item] })
+    var plain_rng = copy rng, drawings = List<Drawing>()
+    cloud = arrange(items, room(), edit rng, (item, size, rotation) => {
+      drawings.push(Drawing { item, size, rotation })
+      draw(case.items[item].value, size, rotation)
+    }, case.options, homes, caps)
+
+    expected = plain_cloud(weights, room(), edit plain_rng, case.options, (item, size, angle) => {
+      draw(case.items[item].value, size, angle)
+    }, homes, caps)
+
+    expect (seed, cloud) == (seed, expected)
+    expect (seed, repeated_run(drawings)) == (seed, none)
+  }
 }
