@@ -445,12 +445,16 @@ fn Job.run<T, E>(self, shape_of: fn(T, ItemSize, Int) -> Mask fails E) -> Cloud?
   // An attempt only shows whether the first item can be drawn if no pin has its turn earlier.
   if not @order.is_empty() and @turns[0] != 0 and not @is_drawable(0, shape_of) { return none }
 
-  var hopeless = Set<Size>()
+  var hopeless = Set<Size>(), setback: Setback? = none
   for at, scale in @scales {
     invariant at < @scales.size and @are_hopeless(hopeless, @scales[at], shape_of)
     invariant if at > 0 or (not @order.is_empty() and @turns[0] != 0) { @can_draw(0, shape_of) }
+    invariant if setback is some(last) { at > 0 and last.least_scale >= @options.min_size }
 
-    match @attempt(scale, edit hopeless, shape_of) {
+    by_weight = @sizes_by_weight(scale)
+    if setback is some(last) and @would_repeat(last, scale, by_weight) { continue }
+
+    match @attempt(scale, by_weight, edit hopeless, shape_of) {
       :done(cloud) => {
         spec by_turn = cloud
         sorted = cloud.sorted(@weights)
@@ -461,11 +465,31 @@ fn Job.run<T, E>(self, shape_of: fn(T, ItemSize, Int) -> Mask fails E) -> Cloud?
         return sorted
       }
       :first_cannot_be_drawn => return none
-      :must_shrink => {}
+      :must_shrink(latest) => setback = latest
     }
   }
 
   panic("the smallest scale never has to shrink")
+}
+
+// How an attempt came to shrink. `sizes` has the size at each turn that it took, and the last of
+// those found no room. `least_scale` is the least at which that item fits by itself.
+type Setback { sizes: List<ItemSize>, least_scale: ItemSize }
+
+// Whether an attempt at a smaller scale would take the same turns, and have to shrink again.
+//
+// After the same earlier turns, an item's cap and those that hold it down are the same. So its size
+// only changes once its weight gives it less. At `least_scale` and below, the item that found no
+// room isn't worth shrinking for, so the attempt would go on without it.
+fn Job.would_repeat(self, setback: Setback, scale: ItemSize, by_weight: [ItemSize]) -> Bool {
+  claim if result { scale > setback.least_scale }
+
+  if scale <= setback.least_scale { return false }
+  for turn, size in setback.sizes {
+    if by_weight[@turns[turn]] < size { return false }
+  }
+
+  true
 }
 
 // Puts both lists in order of weight, from the order of their turns.
@@ -503,10 +527,10 @@ fn Job.is_drawable<T, E>(self, rank: Size, shape_of: fn(T, ItemSize, Int) -> Mas
   proved require rank < @order.size
   claim if succeeds { result == @can_draw(rank, shape_of) }
 
-  not @is_hopeless(rank, @weights[@order[rank]], @scales[0], shape_of)
+  @least_scale_for(rank, @weights[@order[rank]], @scales[0], shape_of) is not none
 }
 
-type Attempt = done(Cloud) | must_shrink | first_cannot_be_drawn
+type Attempt = done(Cloud) | must_shrink(Setback) | first_cannot_be_drawn
 
 // Lays out all the items at one scale, and stops as soon as it's clear that this can't be the
 // cloud. Its lists are in the order of the turns. `hopeless` has the ranks of the items that are
@@ -515,15 +539,20 @@ type Attempt = done(Cloud) | must_shrink | first_cannot_be_drawn
 fn Job.attempt<T, E>(
   self,
   scale: ItemSize,
+  take by_weight: List<ItemSize>,
   edit hopeless: Set<Size>,
   shape_of: fn(T, ItemSize, Int) -> Mask fails E,
 ) -> Attempt fails E {
+  proved require scale >= @options.min_size and @are_by_weight(by_weight, scale)
   claim if succeeds and result is :done(cloud) {
     cloud.lists_just(@order, @weights.size) and cloud.sizes_follow(@weights)
   }
 
   // The smallest scale never has to shrink, so the shrinking comes to an end.
-  claim if succeeds and result is :must_shrink { scale > @options.min_size }
+  claim if succeeds and result is :must_shrink(setback) {
+    scale > setback.least_scale >= @options.min_size
+  }
+
   claim if succeeds and @order.is_empty() { result is :done(_) }
 
   // The first attempt finds out whether the first item can be drawn, if that has the first turn.
@@ -582,7 +611,7 @@ fn Job.attempt<T, E>(
     }
   }
 
-  var sizes = @sizes_at(scale, shape_of)
+  var sizes = @sizes_at(scale, by_weight, shape_of)
   spec start = sizes
   var board = Board.new(@silhouette, @options.padding), left_out = List<LeftOut>()
   for turn, rank in @turns {
@@ -688,11 +717,13 @@ fn Job.attempt<T, E>(
     // Important or not, the first item has to fit at some scale, since it sets the others' sizes.
     is_first_try = turn == 0 and rank == 0 and scale == @scales[0]
     if is_first_try or (wants_room and not hopeless.has(rank)) {
-      if @is_hopeless(rank, @weights[@order[0]], scale - 1, shape_of) {
-        if is_first_try { return :first_cannot_be_drawn }
-        hopeless.add(rank)
-      } else if wants_room {
-        return :must_shrink
+      match @least_scale_for(rank, @weights[@order[0]], scale - 1, shape_of) {
+        none if is_first_try => return :first_cannot_be_drawn
+        none => hopeless.add(rank)
+        some(least_scale) => if wants_room {
+          tried = @turns[..turn + 1].map(done => sizes.of(done))
+          return :must_shrink(Setback { sizes: tried, least_scale })
+        }
       }
     }
 
@@ -726,23 +757,27 @@ fn is_important(rank: Size, size: ItemSize, options: Options) -> Bool {
   }
 }
 
-// Whether no scale up to `largest` has room for an item, even with the silhouette to itself, when
-// sizes are measured from the weight `heaviest`. Shrinking for such an item would only flatten the
-// rest of the cloud, as one long sentence among survey answers would.
+// Returns the least scale up to `largest` that has room for an item with the silhouette to itself,
+// when sizes are measured from the weight `heaviest`. If there's none, shrinking for the item would
+// only flatten the rest of the cloud, as one long sentence among survey answers would.
 //
 // No one size can answer that, since a hollow shape may clear an obstacle that a smaller one hits,
 // and a thin one may vanish. The smallest comes first, as it's quick to draw and nearly always
 // fits.
-fn Job.is_hopeless<T, E>(
+fn Job.least_scale_for<T, E>(
   self,
   rank: Size,
   heaviest: F64,
   largest: Int,
   shape_of: fn(T, ItemSize, Int) -> Mask fails E,
-) -> Bool fails E {
+) -> ItemSize? fails E {
   proved require rank < @order.size
-  claim if succeeds { result == @never_fits(rank, heaviest, largest + 1, shape_of) }
-  claim if succeeds and not result and identical(heaviest, @weights[@order[rank]]) {
+  claim if succeeds {
+    (result is none) == @never_fits(rank, heaviest, largest + 1, shape_of)
+  }
+
+  claim if succeeds and result is some(scale) { @options.min_size <= scale <= largest }
+  claim if succeeds and result is not none and identical(heaviest, @weights[@order[rank]]) {
     @can_draw(rank, shape_of)
   }
 
@@ -764,11 +799,11 @@ fn Job.is_hopeless<T, E>(
 
     reason = @place_item(edit alone, rank, size, shape_of)
     prove if reason is none { @fits_alone(rank, size, shape_of) }
-    if reason is none { return false }
+    if reason is none { return smaller }
     last_size = size
   }
 
-  true
+  none
 }
 
 // Places an item in the first of its rotations that fits, or returns why it can't.

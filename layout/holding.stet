@@ -21,14 +21,23 @@ fn Sizes.misfit(self, rank: Size) -> Reason? {
   if @of(rank) == @planned[rank] { @misfits.get(rank) } else { none }
 }
 
+// Returns the size that its weight gives each item, by rank.
+fn Job.sizes_by_weight(self, scale: ItemSize) -> List<ItemSize> {
+  claim @are_by_weight(result, scale)
+
+  sizes_of(@order.map(item => @weights[item]), @options.growth, scale, @options.min_size)
+}
+
 // Returns the sizes before anything is placed. A pinned item has its turn before the heavier ones
 // that aren't pinned, so each of those that might be placed holds it down in advance. Waiting to
 // see whether it is would depend on the seed, and an update could then change the cloud.
 fn Job.sizes_at<T, E>(
   self,
   scale: ItemSize,
+  take limits: List<ItemSize>,
   shape_of: fn(T, ItemSize, Int) -> Mask fails E,
 ) -> Sizes fails E {
+  proved require scale >= @options.min_size and @are_by_weight(limits, scale)
   claim if succeeds {
     result.planned.size == @order.size and result.limits.size == @order.size
   }
@@ -36,11 +45,6 @@ fn Job.sizes_at<T, E>(
   claim if succeeds { @is_plan(result.planned, result.misfits, scale) }
   claim if succeeds { @are_limits(result.limits, [], scale) }
   claim if succeeds { @are_misfits(result.misfits, result.planned, shape_of) }
-
-  limits = sizes_of(@order.map(item => @weights[item]), @options.growth, scale, @options.min_size)
-  prove every rank in 0..limits.size {
-    limits[rank] == size_at(rank, @order, @weights, scale, @options)
-  }
 
   var planned = List.filled_by(limits.size, rank => @capped(rank, limits[rank]))
   var misfits = Map<Size, Reason>(), limit = scale, heavier: Size = 0

@@ -71,6 +71,15 @@ spec fn never_rise(sizes: [ItemSize]) -> Bool {
   }
 }
 
+spec fn Job.are_by_weight(self, sizes: [ItemSize], scale: ItemSize) -> Bool {
+  opaque
+
+  sizes.size == @order.size and never_rise(sizes) and every rank in 0..@order.size {
+    @options.min_size <= sizes[rank] <= scale
+      and sizes[rank] == size_at(rank, @order, @weights, scale, @options)
+  }
+}
+
 // Each limit is the size that the item's weight gives it, or that of a heavier item that's placed,
 // whichever is least.
 spec fn Job.are_limits(self, limits: [ItemSize], placed: [Placement], scale: ItemSize) -> Bool {
