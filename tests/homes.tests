@@ -84,6 +84,36 @@ test "the first rotation stands in for one that isn't allowed" (seed: u16) {
   expect places_in(cloud) == [(0, 20, at(15, 40, 90))]
 }
 
+test "a home at 270 is upright if -90 is among the rotations" (seed: u16) {
+  options = Options { ..usual(), rotations: [0, -90] }
+  expect places_in(cloud_of([(:bar, 1.0, pin(10, 50, 270))], seed, options))
+    == [(0, 20, at(10, 50, -90))]
+  expect places_in(cloud_of([(:bar, 1.0, at(15, 40, 270))], seed, options))
+    == [(0, 20, at(15, 40, -90))]
+}
+
+test "a rotation counts as itself, or else the first that's the same turn" (seed: u16) {
+  (given, counted) = each((270, 270), (-90, -90), (-450, 630), (90, 0))
+  options = Options { ..usual(), rotations: [0, 630, -90, 270] }
+  expect places_in(cloud_of([(:bar, 1.0, pin(50, 50, given))], seed, options))
+    == [(0, 20, at(50, 50, counted))]
+}
+
+test "that holds for the largest and least rotations" (seed: u16) {
+  (given, counted) = each((Int.max_value(), -353), (Int.min_value(), 352))
+  var rng = random.new(seed)
+  cloud = arrange(
+    [Item { value: Shape.square, weight: 1.0 }],
+    Mask.rectangle(100, 100),
+    edit rng,
+    (shape, size, _) => draw(shape, size, 0),
+    Options { ..usual(), rotations: [0, counted] },
+    [some(pin(50, 50, given))],
+  )
+
+  expect places_in(cloud) == [(0, 20, at(50, 50, counted))]
+}
+
 test "an item takes the same random numbers with or without a home" (seed: u16) {
   options = Options { ..usual(), rotations: [0, 90, 180] }
   items = List.filled_by(4, rank => Item { value: Shape.bar, weight: F64(9 - rank) })
