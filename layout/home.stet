@@ -37,6 +37,11 @@ internal fn Home.rotations_among(self, allowed: [Int]) -> List<Int> {
     result.has(rotation) == (allowed.has(rotation) and may_turn(self, rotation, allowed))
   }
 
+  // An item first tries to face the way that its home does, if any of the rotations does.
+  claim every rotation in allowed {
+    if is_same_turn(rotation, @rotation) { is_same_turn(result[0], @rotation) }
+  }
+
   var rotations: List<Int> = [if allowed.has(@rotation) { @rotation } else { allowed[0] }]
   if @is_pinned { return rotations }
   for rotation in allowed { rotations.push_unique(rotation) }
@@ -62,8 +67,11 @@ spec fn nearest_below(at: Int, end: Int) -> Int {
 
 // The rotation that a home counts as.
 pub spec fn Home.angle(self, allowed: [Int]) -> Int {
-  if allowed.is_empty() or allowed.has(@rotation) { @rotation } else { allowed[0] }
+  if allowed.is_empty() or allowed.has(@rotation) { return @rotation }
+  allowed[allowed.find_where(rotation => is_same_turn(rotation, @rotation)) else 0]
 }
+
+spec fn is_same_turn(a: Int, b: Int) -> Bool { (a - b) % 360 == 0 }
 
 // The only cell that an item's middle may be on, if it's pinned.
 pub spec fn pin_of(home: Home?, silhouette: Mask) -> Cell? {

@@ -29,7 +29,11 @@ pub fn plain_home(item: Size, homes: [Home?], silhouette: Mask, options: Options
   if home.y >= silhouette.height { home.y = silhouette.height - 1 }
   if home.x < 0 { home.x = 0 }
   if home.y < 0 { home.y = 0 }
-  if not options.rotations.has(home.rotation) { home.rotation = options.rotations[0] }
+  if not options.rotations.has(home.rotation) {
+    alike = options.rotations.filter(angle => (i128(angle) - home.rotation) % 360 == 0)
+    home.rotation = alike.first() else options.rotations[0]
+  }
+
   home
 }
 

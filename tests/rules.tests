@@ -87,7 +87,7 @@ fn Case.homes(self) -> List<Home?> {
     home = Home {
       x: rng.between(-2, @width + 1),
       y: rng.between(-2, @height + 1),
-      rotation: one_of([0, 0, 90, -90, 45], edit rng),
+      rotation: one_of([0, 0, 90, -90, 45, 270, -270, 540], edit rng),
       is_pinned: rng.below(3) == 0,
     }
 
@@ -254,6 +254,26 @@ test "so are crowded clouds with homes" {
     case = Case.crowded(u16(seed))
     expect (seed, case.cloud(case.homes())) == (seed, case.plain_cloud(case.homes()))
   }
+}
+
+// Each angle is some right angles and some full turns, so that many are the same turn.
+test "a home gives the same cloud as one at the rotation that it counts as" (
+  seed: u16,
+  first: (Small, i8),
+  others: List<(Small, i8)>,
+  full_turns: i32,
+) {
+  case = Case.crowded(seed)
+  rotations = ([first] + others).map(((quarters, turns)) => 90 * quarters + 360 * Int(turns))
+  options = Options { ..case.options(), rotations }
+  given = case.homes().map(home => home.map(place => {
+    Home { ..place, rotation: place.rotation + 360 * Int(full_turns) }
+  }))
+
+  counted = List.filled_by(given.size, item => plain_home(item, given, case.silhouette(), options))
+  var rng = random.new(seed), other_rng = random.new(seed)
+  expect arrange(case.items(), case.silhouette(), edit rng, draw, options, given)
+    == arrange(case.items(), case.silhouette(), edit other_rng, draw, options, counted)
 }
 
 // Expects each item that had room at its home to be there, and returns how many did.
