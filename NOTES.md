@@ -17,6 +17,7 @@
 11. An update with nothing changed gives the same cloud, whatever the seed, if the item that set the sizes was placed. That means the same items, caps and pins, each placed item's home taken from its placement, and the scale as `max_size`.
 12. No item is larger than its cap, and the drawing function is never asked for it at a larger size. A cap below `min_size` counts as `min_size`.
 13. Caps that are all at least the first scale change nothing about the cloud.
+14. A home at any rotation gives the same cloud as one at the rotation that it counts as, which is always one of `rotations`. README.md says which.
 
 ## Other rules
 - By default, the important items are those that would be drawn above the minimum size, at the scale that's being tried. So an item stops being important once shrinking has brought it down to the minimum, and isn't important if it's capped or held down there.
@@ -33,8 +34,7 @@
 - The scale never grows past `max_size`, so a few small items cluster in the middle.
 - A blank item never shrinks the scale. In a silhouette with no cells, nothing is drawn, and every item is left out as `no_room`.
 - A placed item is never moved to make room for a later one.
-- A pin is corrected like any other home. If it's outside the silhouette's width and height, or its rotation isn't among `rotations`, the item is pinned to the cell and rotation that stand in for those.
-- A home's rotation is among `rotations` only if it's the same number, so 270 doesn't match -90.
+- A pin is corrected like any other home. If it's outside the silhouette's width and height, or its rotation isn't among `rotations`, the item is pinned to the cell and rotation that those count as.
 - A home that's taken from a placement isn't pinned, even if the item was.
 - A capped item holds down only the items that are strictly lighter, and only if it's placed.
 - A pinned item has its turn before the heavier ones that aren't pinned. So each of those holds it down if it fits by itself at its capped size, even if it's then crowded out.

@@ -66,7 +66,7 @@ item.
 | `max_size` | The silhouette's shorter side | The scale before any shrinking. Set it lower to skip attempts that can't succeed. It can't be below `min_size` |
 | `min_size` | 8 | No item is drawn smaller |
 | `growth` | `:square_root` | An item's size is the scale times `f(weight) / f(heaviest weight)`, rounded, where the heaviest is the first item that can be drawn. `f` can also be `:linear`, or `:logarithmic`, which is ln(1 + weight) |
-| `rotations` | `[0]` | One or more angles. Each item tries its home's or a random one, and then the others. Repeat an angle to make it likelier |
+| `rotations` | `[0]` | One or more angles, in degrees. Each item tries its home's or a random one, and then the others. Repeat an angle to make it likelier |
 | `padding` | 0 | Cells to keep clear between items |
 | `important` | `:above_min_size` | Which items the scale shrinks for: those drawn larger than `min_size`, the `:heaviest(n)` counting from the first that can be drawn, or `:all` |
 | `shrink_percent` | 5 | How much each new attempt takes off the scale |
@@ -86,7 +86,11 @@ home or `none` for each item.
 - At its turn, an item with a home takes the position that fits whose middle is nearest to home, in a
   straight line. Of equally near ones it takes the highest, and then the leftmost.
 - It keeps its home's rotation if that fits anywhere, and otherwise takes the first of `rotations`
-  that does. If a home's rotation isn't among `rotations`, the first of those stands in for it.
+  that does.
+- Angles are in degrees. A home's rotation counts as itself if that number is among `rotations`, or
+  else as the first of them that differs from it by a multiple of 360, or else as the first of all.
+  So with `[0, -90]`, 270 counts as -90 and 90 as 0. Your drawing function and the placement get the
+  rotation that it counts as.
 - A home outside the silhouette's width and height counts as the nearest cell within them.
 - A home reserves nothing, so an item with an earlier turn may take the place.
 - Items without homes walk the spiral. An item takes the same random numbers with or without a home.

@@ -34,8 +34,8 @@ pub data Options {
   // that's more.
   max_size: ItemSize? = none,
   growth: Growth = :square_root,
-  // The angles that are passed to the drawing function. Each item tries its home's or a random one
-  // first, and then the others. Repeat an angle to make it likelier.
+  // The angles, in degrees, that are passed to the drawing function. Each item tries its home's or
+  // a random one first, and then the others. Repeat an angle to make it likelier.
   rotations: List<Int> = [0],
   // How many cells to keep clear between two items, across, down or diagonally.
   padding: Size = 0,

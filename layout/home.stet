@@ -4,7 +4,7 @@ import ./mask { Cell, Mask }
 
 // (x, y) is the cell for the item's middle, which is the middle of the smallest rectangle around
 // its occupied cells. The item goes as near to there as it can, at `rotation` if that fits
-// anywhere.
+// anywhere. That's in degrees, so 270 counts as -90 if only -90 is among the options' rotations.
 //
 // A pinned item has its turn before the others, and goes just there or nowhere.
 pub data Home { x: Int, y: Int, rotation: Int = 0, is_pinned: Bool = false }
@@ -42,10 +42,23 @@ internal fn Home.rotations_among(self, allowed: [Int]) -> List<Int> {
     if is_same_turn(rotation, @rotation) { is_same_turn(result[0], @rotation) }
   }
 
-  var rotations: List<Int> = [if allowed.has(@rotation) { @rotation } else { allowed[0] }]
+  var rotations: List<Int> = [@rotation_among(allowed)]
   if @is_pinned { return rotations }
   for rotation in allowed { rotations.push_unique(rotation) }
   rotations
+}
+
+// Returns this home's own rotation if that's allowed, or else the first that's the same turn, or
+// else the first of all.
+fn Home.rotation_among(self, allowed: [Int]) -> Int {
+  require not allowed.is_empty()
+  claim result == @angle(allowed) and allowed.has(result)
+
+  if allowed.has(@rotation) { return @rotation }
+
+  // The difference between two rotations may be too large for an Int.
+  turn = @rotation.floor_mod(360)
+  allowed.first_where(rotation => rotation.floor_mod(360) == turn) else allowed[0]
 }
 
 // The claims are written in terms of these definitions, which are never compiled.
