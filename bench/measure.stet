@@ -76,6 +76,29 @@ pub fn run_capped(name: Str, count: Size, silhouette: Mask, options: Options) {
   }
 }
 
+// Round icons that are all capped at 32, as they would be if they came from bitmaps of one size.
+// Their weights count up from 1 to `heaviest`, and then start again.
+pub fn run_icons(name: Str, count: Size, heaviest: Int, silhouette: Mask, options: Options) {
+  items = List.filled_by(count, at => Item<Text> { value: "disc", weight: F64(1 + at % heaviest) })
+  var rng = random.new(1)
+  start = Clock.monotonic()
+  cloud = wordcloud.arrange(
+    items,
+    silhouette,
+    edit rng,
+    (_, size, _) => Mask.ellipse(size, size),
+    options,
+    caps: List.filled(count, some(32)),
+  )
+
+  report(name, cloud, items.size, Clock.monotonic() - start)
+  check_rules(cloud, items, silhouette)
+}
+
+fn report(name: Str, cloud: Cloud, count: Size, took: Duration) {
+  Console.print("{name}: {cloud.placed.size} of {count} at scale {cloud.scale} in {took.ms()} ms")
+}
+
 fn measure(
   name: Str,
   items: [Item<Text>],
@@ -96,10 +119,7 @@ fn measure(
     caps,
   )
 
-  took = Clock.monotonic() - start
-  Console.print(
-    "{name}: {cloud.placed.size} of {items.size} at scale {cloud.scale} in {took.ms()} ms"
-  )
+  report(name, cloud, items.size, Clock.monotonic() - start)
   check_rules(cloud, items, silhouette)
 
   for left in cloud.left_out {

@@ -1,7 +1,7 @@
 // The hardest clouds. Build this with optimizing, since it takes minutes without.
 
 import wordcloud { Mask, Options }
-import /bench/measure { run, run_capped, run_update }
+import /bench/measure { run, run_capped, run_icons, run_update }
 
 fn main() {
   options = Options { rotations: [0, 0, -90], padding: 1 }
@@ -10,4 +10,10 @@ fn main() {
   run("all important", 5_000, Mask.ellipse(800, 600), Options { ..options, important: :all })
   run_update("poster", 20_000, Mask.rectangle(3840, 2160), options)
   run_capped("capped poster", 20_000, Mask.rectangle(3840, 2160), options)
+  run_icons("icons", 10_000, 1, Mask.rectangle(3840, 2160), Options {})
+  run_icons("  in steps of 1%", 10_000, 1, Mask.rectangle(3840, 2160), Options {
+    shrink_percent: 1,
+  })
+
+  run_icons("  of five weights", 10_000, 5, Mask.rectangle(3840, 2160), Options {})
 }
