@@ -18,6 +18,7 @@
 12. No item is larger than its cap, and the drawing function is never asked for it at a larger size. A cap below `min_size` counts as `min_size`.
 13. Caps that are all at least the first scale change nothing about the cloud.
 14. A home at any rotation gives the same cloud as one at the rotation that it counts as, which is always one of `rotations`. README.md says which.
+15. Skipping a scale never changes the cloud, its `scale` included, if the drawing function always gives the same mask for the same value, size and rotation.
 
 ## Other rules
 - By default, the important items are those that would be drawn above the minimum size, at the scale that's being tried. So an item stops being important once shrinking has brought it down to the minimum, and isn't important if it's capped or held down there.

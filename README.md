@@ -205,7 +205,8 @@ This writes an SVG of survey answers in the shape of a heart, using a small font
 ## What's proved
 
 Here a home or a cap is the one that counts, as described above. So a home is within the
-silhouette's width and height and has one of `rotations`, and a cap is at least `min_size`.
+silhouette's width and height and has the one of `rotations` that its own counts as, and a cap is at
+least `min_size`.
 
 Whenever `arrange` returns a cloud, whatever masks the drawing function gave it:
 - No cell is in the masks of two placed items, and at least `padding` cells are clear between them.
@@ -267,7 +268,7 @@ The proofs would allow a scale that shrank further than it had to, and an item w
 position that fits. So whole clouds are compared with a plain layout that tries every position, one
 cell at a time (layout/model.tests). That tests these:
 - The scale is the first at which the important items fit, so a blank item or one that fits at no
-  smaller scale doesn't shrink it.
+  smaller scale doesn't shrink it, and no scale is skipped that would have given the cloud.
 - Each item takes the first of its rotations that fits, and if it has no home, the first place on the
   spiral.
 - Each item takes the random numbers for a rotation and a heading of its own, with or without a home,
@@ -280,13 +281,16 @@ That set-aside items change nothing about the others' cloud, and take no random 
 tested too. tests/shrinking.tests compares generated clouds with and without them.
 
 That an update with nothing changed gives the same cloud is only tested, on generated clouds with and
-without pins and caps (tests/rules.tests). So is that caps of at least the first scale change nothing.
+without pins and caps (tests/rules.tests). So is that caps of at least the first scale change nothing,
+and that a home gives the same cloud as one at the rotation that it counts as.
 
 The plain layout uses the real spiral, whose shape has tests of its own. So do `turned`, `count`,
 `picture`, and the shapes that `rectangle`, `ellipse` and `of_picture` make.
 
 Nothing is proved about time or memory. tests/costs.tests limits them for silhouettes with specks
-and scratches, for wide padding and for thousands of set-aside or capped items.
+and scratches, for wide padding and for thousands of set-aside or capped items. tests/drawings.tests
+limits the drawings for capped icons, and generated clouds are tested to make no run of drawings
+four times in a row.
 
 ## What's checked at run time
 
@@ -304,18 +308,24 @@ and include drawing the words.
 | Words | Silhouette | Time |
 |-|-|-|
 | 200 | 800 × 600 | 0.1 s |
-| 2,000 | 1920 × 1080 | 0.6 s, even if it's riddled with pinholes |
-| 20,000 | 1920 × 1080 | 5 s |
-| 20,000 | 3840 × 2160 | 20 s |
+| 2,000 | 1920 × 1080 | 0.4 s, even if it's riddled with pinholes |
+| 20,000 | 1920 × 1080 | 3 s |
+| 20,000 | 3840 × 2160 | 11 s |
 
 After a few votes, updating 2,000 words in 1920 × 1080 took from half to four fifths as long as
 arranging them afresh, and less still with the earlier scale as `max_size`. Homes that are all on one
 cell can take nearly twice as long as the spiral.
 
-With every third word capped, 2,000 words in 1920 × 1080 took 1 s, and 20,000 in 3840 × 2160 took 2
-minutes. Heavy words that are capped fit at scales that are too large for the rest, so each attempt
-gets further before it fails. A lower `max_size` skips those attempts, and from its final scale that
-cloud took 16 s. A capped item that could hold a pin down may be drawn once more in each attempt.
+A scale is skipped if it would repeat the attempt that just failed, with the same size for each item
+up to the one that found no room. So 10,000 equal icons capped at 32 take 4 s in 3840 × 2160,
+whether `max_size` is 33 or 2160. This takes your drawing function to give the same mask for the
+same value, size and rotation. With every third word capped, 20,000 words there took 16 s. A capped
+item that could hold a pin down may be drawn once more in each attempt.
+
+A capped cloud is still slow if it has many capped items, and any item up to the one that finds no
+room changes size with the scale, even one that's left out. Each scale then places them all again.
+The 10,000 icons took 80 s with the first one uncapped. With the last uncapped, 8,000 took 50 s,
+since they all fit and it's that one that finds no room. Cap that item too, or lower `max_size`.
 
 Each shrink starts the layout again. So `important: :all` with far more items than can fit is slow,
 and ends with everything at `min_size`. An important item that never fits is also drawn at each of
