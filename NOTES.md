@@ -1,12 +1,12 @@
 # Notes
 
 ## Open questions about the spec
-- Should a cap be an exception to rule 3? The ticket for caps gives each item the size that its weight and its own cap give it. But squares of 10 and 8 at scale 20, with the first capped at 9, would then have sizes 9 and 16, and SPEC.md says that a heavier item is never drawn smaller. The ticket doesn't name that rule, so it's kept: the lighter item is *held down* to 9. The cost is that a low cap on a heavy icon flattens the items below it.
+None.
 
 ## Rules that must always hold
 1. No cell is occupied by two items.
 2. No item has a cell outside the silhouette.
-3. A heavier item is never drawn smaller than a lighter one.
+3. A heavier item is never drawn smaller than a lighter one. A cap is no exception: the lighter items are *held down* to the capped one's size.
 4. Every item is either placed once or listed as left out.
 5. An item isn't left out if there's room for it when its turn comes, even in a gap inside another item. For a pinned item, here and in rules 6, 8 and 9, only its home's position and rotation count.
 6. An important item isn't left out for lack of room while the scale can still shrink, unless it wouldn't fit even alone at any of the smaller scales. The scale never shrinks for such an item.

@@ -196,6 +196,19 @@ would be 16, 16 and 8.
 - By `:above_min_size`, an item that's capped or held down at `min_size` isn't important.
 - An item that's by itself isn't held down.
 
+## Limits
+
+- Shrinking can bring a thin shape to a size at which it has no cells. It's then left out as `blank`,
+  even if it's the heaviest and important, which a higher `min_size` avoids.
+- One pin near the edge, or two that clash, can shrink the whole cloud. To avoid that, set `important`
+  so that it doesn't include them, and a pin with no room is then left out.
+- Logarithmic growth is meant for counts, and is nearly linear for weights below 1.
+- A size that's exactly a half may round either way.
+- Many items of equal weight are slow from a high `max_size`: 20,000 words in 3840 × 2160 took 46 s,
+  against 6 s from their final scale.
+- Many capped items are still slow from a high `max_size` if an item whose size follows the scale has
+  its turn before they run out of room, or is the one that finds none. "Speed" has examples.
+
 ## Demo
 
 This writes an SVG of survey answers in the shape of a heart, using a small font of its own.
