@@ -355,7 +355,7 @@ fn is_blank<T, E>(
   }
 
   for rotation in rotations {
-    if shape_of(value, size, rotation).count() > 0 { return false }
+    if shape_of(value, size, rotation).count() != 0 { return false }
   }
 
   true
