@@ -72,6 +72,8 @@ fn Job.sizes_at<T, E>(
     limit = min(limit, limits[pin])
     while @weights[@order[heavier]] > @weights[@order[pin]] {
       invariant heavier <= pin and @options.min_size <= limit <= limits[pin]
+
+      // A misfit was tried at its own size, since only a pin is planned at less.
       invariant @are_misfits(misfits, own, shape_of)
       invariant every rank, _ in misfits { rank < @order.size and not is_pin(@home(rank)) }
       invariant every done in 0..pin { not is_pin(@home(done)) or @clears(done, planned, misfits) }
