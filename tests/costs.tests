@@ -3,11 +3,12 @@
 import random
 import tasks { Limits }
 import wordcloud { Cloud, Home, Mask, Options, arrange }
-import ./shapes { Icon, draw, items_of }
+import ./helpers/clouds { entry, items_of }
+import ./helpers/shapes { Shape, draw, varied_shapes }
 
 fn cloud_within(
   limits: Limits,
-  icons: [Icon],
+  shapes: [Shape],
   silhouette: Mask,
   options: Options,
   homes: [Home?] = [],
@@ -16,7 +17,7 @@ fn cloud_within(
   tasks.isolated(limits, f: () => {
     var rng = random.new(1)
     arrange(
-      items_of(icons.map(icon => (icon, 1))),
+      items_of(shapes.map(shape => entry(shape, 1))),
       silhouette,
       edit rng,
       draw,
@@ -43,8 +44,8 @@ test "flaws in the silhouette don't hold up any icon" (seed: u16) {
   }
 
   options = Options { max_size: 360, rotations: [0, 90], shrink_percent: 20 }
-  for icon in Icon.all {
-    cloud = cloud_within(Limits { cpu: :total(600ms) }, [icon], room, options)
+  for shape in varied_shapes {
+    cloud = cloud_within(Limits { cpu: :total(600ms) }, [shape], room, options)
     expect cloud.left_out.all(left => left.reason is :blank)
   }
 }
@@ -53,7 +54,7 @@ test "wide padding on a long strip doesn't fill the memory" {
   options = Options { min_size: 1, max_size: 1, padding: 40_000 }
   cloud = cloud_within(
     Limits { memory: 16 << 20 },
-    List.filled(4, Icon.square),
+    List.filled(4, Shape.square),
     Mask.rectangle(100_000, 1),
     options,
   )
@@ -75,9 +76,9 @@ test "the memory that padding takes follows the silhouette's area, whatever its 
 }
 
 test "thousands of items that are set aside don't each start a layout" {
-  icons = List.filled(5_000, Icon.nothing) + [Icon.square]
+  shapes = List.filled(5_000, Shape.space) + [Shape.square]
   options = Options { min_size: 4, max_size: 6 }
-  cloud = cloud_within(Limits { cpu: :total(200ms) }, icons, Mask.rectangle(9, 9), options)
+  cloud = cloud_within(Limits { cpu: :total(200ms) }, shapes, Mask.rectangle(9, 9), options)
   expect cloud.placed.size == 1 and cloud.left_out.size == 5_000
 }
 
@@ -94,7 +95,7 @@ test "thousands of capped items of one weight don't each look at all the others"
   homes = List.filled_by(count, item => some(Home { x: item % 100, y: item / 100 }))
   cloud = cloud_within(
     Limits { cpu: :total(200ms) },
-    List.filled(count, Icon.square),
+    List.filled(count, Shape.square),
     Mask.rectangle(100, 100),
     options,
     homes,

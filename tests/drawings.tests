@@ -1,7 +1,8 @@
 // Checks that a high first scale costs few calls of the drawing function, if caps keep the sizes
 // the same as it shrinks.
 import random
-import wordcloud { Cloud, Item, Mask, Options, arrange }
+import wordcloud { Cloud, Item, Mask, Options }
+import ./helpers/drawings { arrange_logged }
 
 const disc_count = 300
 
@@ -9,13 +10,17 @@ const disc_count = 300
 // `heaviest`, and then start again.
 fn discs(heaviest: Int, caps: [Int?], options: Options) -> (Cloud, Int) {
   items = List.filled_by(disc_count, item => Item { value: item, weight: F64(1 + item % heaviest) })
-  var rng = random.new(1), drawings = 0
-  cloud = arrange(items, Mask.rectangle(640, 360), edit rng, (_, size, _) => {
-    drawings += 1
-    Mask.ellipse(size, size)
-  }, options, caps: caps)
+  var rng = random.new(1)
+  (cloud, drawings) = arrange_logged(
+    items,
+    Mask.rectangle(640, 360),
+    edit rng,
+    (_, size, _) => Mask.ellipse(size, size),
+    options,
+    caps: caps,
+  )
 
-  (cloud, drawings)
+  (cloud, drawings.size)
 }
 
 fn all_capped() -> List<Int?> { List.filled(disc_count, some(32)) }

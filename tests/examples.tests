@@ -1,11 +1,7 @@
 import random
 import wordcloud { BadWeight, Cloud, Important, Item, LeftOut, Mask, Options, Reason, arrange }
-import ./shapes { Icon, draw, items_of }
-
-fn cloud_of(weighted: [(Icon, Int)], silhouette: Mask, options: Options, seed: Int = 1) -> Cloud {
-  var rng = random.new(seed)
-  arrange(items_of(weighted), silhouette, edit rng, draw, options)
-}
+import ./helpers/clouds { cloud_and_drawings, cloud_of, entry, items_of }
+import ./helpers/shapes { Shape, draw }
 
 // Draws each item's cells as its index.
 fn picture_of(cloud: Cloud, silhouette: Mask) -> Text {
@@ -25,10 +21,12 @@ fn fixed_size(size: Int) -> Options { Options { min_size: size, max_size: size }
 
 test "small items nest inside large ones, heaviest first" {
   room = Mask.rectangle(7, 7)
-  cloud = cloud_of([(:square, 1), (:frame, 7), (:frame, 3)], room, Options {
-    min_size: 1,
-    growth: :linear,
-  })
+  cloud = cloud_of(
+    [entry(:square, 1), entry(:frame, 7), entry(:frame, 3)],
+    1,
+    Options { min_size: 1, growth: :linear },
+    room,
+  )
 
   expect cloud.placed.map(placed => (placed.item, placed.size)) == [(1, 7), (2, 3), (0, 1)]
   expect picture_of(cloud, room) == """
@@ -43,32 +41,37 @@ test "small items nest inside large ones, heaviest first" {
 }
 
 test "an item that has no room is left out, and a lighter one still gets a gap" {
-  cloud = cloud_of([(:square, 9), (:square, 9), (:hook, 1)], Mask.rectangle(4, 4), fixed_size(3))
+  cloud = cloud_of(
+    [entry(:square, 9), entry(:square, 9), entry(:hook, 1)],
+    1,
+    fixed_size(3),
+    Mask.rectangle(4, 4),
+  )
   expect cloud.placed.map(placed => placed.item) == [0, 2]
   expect cloud.left_out == [LeftOut { item: 1, reason: :no_room }]
 }
 
 test "an item turns if that's the only way that it fits" (seed: u16) {
   options = Options { ..fixed_size(2), rotations: [0, 0, 180, 90] }
-  cloud = cloud_of([(:bar, 1)], Mask.rectangle(2, 6), options, seed)
+  cloud = cloud_of([entry(:bar, 1)], seed, options, Mask.rectangle(2, 6))
   expect cloud.placed.map(placed => (placed.x, placed.y, placed.rotation)) == [(0, 0, 90)]
 }
 
 test "an item that's blank at one angle tries the others" (seed: u16) {
   options = Options { ..fixed_size(2), rotations: [0, 0, 0, 180, 90] }
-  cloud = cloud_of([(:hairline, 1)], Mask.rectangle(4, 4), options, seed)
+  cloud = cloud_of([entry(:hairline, 1)], seed, options, Mask.rectangle(4, 4))
   expect cloud.placed.map(placed => placed.rotation) == [90]
 
   // It isn't called blank if it has cells at any angle, whichever one it tries last.
-  cramped = cloud_of([(:hairline, 1)], Mask.rectangle(3, 3), options, seed)
+  cramped = cloud_of([entry(:hairline, 1)], seed, options, Mask.rectangle(3, 3))
   expect cramped.left_out == [LeftOut { item: 0, reason: :no_room }]
 }
 
 test "a click at the ends of Int hits nothing" {
   // A hook's blank margin puts its corner left of the silhouette.
-  icon = each(Icon.square, Icon.hook)
-  placed = cloud_of([(icon, 1)], Mask.rectangle(3, 3), fixed_size(1)).placed[0]
-  expect placed.occupies(1, 1) and placed.x == if icon is :square { 1 } else { -2 }
+  shape = each(Shape.square, Shape.hook)
+  placed = cloud_of([entry(shape, 1)], 1, fixed_size(1), Mask.rectangle(3, 3)).placed[0]
+  expect placed.occupies(1, 1) and placed.x == if shape is :square { 1 } else { -2 }
 
   far = each(Int.min_value(), Int.max_value())
   expect not placed.occupies(far, 1) and not placed.occupies(1, far)
@@ -76,51 +79,58 @@ test "a click at the ends of Int hits nothing" {
 
 test "a repeated angle is chosen more often" {
   options = Options { ..fixed_size(1), rotations: [0, 0, 0, 90] }
-  cloud = cloud_of(List.filled(400, (Icon.square, 1)), Mask.rectangle(20, 20), options)
+  cloud = cloud_of(List.filled(400, entry(:square, 1)), 1, options, Mask.rectangle(20, 20))
   expect cloud.placed.size == 400
   expect 70 < cloud.placed.count(placed => placed.rotation == 90) < 130
 }
 
 test "padding parts the items, but isn't needed at the silhouette's edge" {
   room = Mask.rectangle(7, 1)
-  cloud = cloud_of(List.filled(4, (Icon.square, 1)), room, Options { ..fixed_size(1), padding: 2 })
+  cloud =
+    cloud_of(List.filled(4, entry(:square, 1)), 1, Options { ..fixed_size(1), padding: 2 }, room)
   expect picture_of(cloud, room) is "1..0..2" | "2..0..1"
 }
 
 test "padding that's wider than the silhouette leaves room for one item" {
   options = Options { ..fixed_size(1), padding: 1 << 50 }
-  expect cloud_of([(:square, 1), (:square, 1)], Mask.rectangle(9, 5), options).placed.size == 1
+  expect cloud_of(
+    [entry(:square, 1), entry(:square, 1)],
+    1,
+    options,
+    Mask.rectangle(9, 5),
+  ).placed.size == 1
 }
 
 test "a blank item is listed as blank" {
-  cloud = cloud_of([(:nothing, 2), (:square, 1)], Mask.rectangle(9, 9), fixed_size(2))
+  cloud = cloud_of([entry(:space, 2), entry(:square, 1)], 1, fixed_size(2), Mask.rectangle(9, 9))
   expect cloud.left_out == [LeftOut { item: 0, reason: :blank }] and cloud.placed.size == 1
 }
 
 test "an empty silhouette leaves everything out" {
   side = each(0, 9)
-  cloud = cloud_of([(:square, 1), (:bar, 2)], Mask.empty(side, side), Options {})
+  cloud = cloud_of([entry(:square, 1), entry(:bar, 2)], 1, Options {}, Mask.empty(side, side))
   expect cloud.placed.is_empty() and cloud.left_out.map(left => left.item) == [1, 0]
   expect cloud.left_out.all(left => left.reason is :no_room)
 }
 
 test "no items make an empty cloud" {
-  expect cloud_of([], Mask.rectangle(30, 20), Options {})
+  expect cloud_of([], 1, Options {}, Mask.rectangle(30, 20))
     == Cloud { placed: [], left_out: [], scale: 20 }
 }
 
 test "the random numbers decide the cloud" {
-  weighted = List.filled_by(12, i => (Icon.hook, i))
+  entries = List.filled_by(12, i => entry(:hook, i))
   (room, options) = (Mask.ellipse(40, 30), Options { min_size: 2, max_size: 8, rotations: [0, 90] })
-  expect cloud_of(weighted, room, options, 1) == cloud_of(weighted, room, options, 1)
-  expect cloud_of(weighted, room, options, 1) != cloud_of(weighted, room, options, 2)
+  expect cloud_of(entries, 1, options, room) == cloud_of(entries, 1, options, room)
+  expect cloud_of(entries, 1, options, room) != cloud_of(entries, 2, options, room)
 }
 
 // With one rotation, it's only an item's heading that the random numbers can change.
 test "the random numbers decide which side of the first item the second one takes" {
   var corners = Set<(Int, Int)>()
   for seed in 0..100 {
-    cloud = cloud_of([(:square, 1), (:square, 1)], Mask.rectangle(3, 3), fixed_size(1), seed)
+    cloud =
+      cloud_of([entry(:square, 1), entry(:square, 1)], seed, fixed_size(1), Mask.rectangle(3, 3))
     corners.add((cloud.placed[1].x, cloud.placed[1].y))
   }
 
@@ -130,7 +140,7 @@ test "the random numbers decide which side of the first item the second one take
 test "each item sets off on a heading of its own" {
   // On one shared heading, each of these would take the next stop of the same spiral, and the
   // walk would never turn back.
-  cloud = cloud_of(List.filled(200, (Icon.square, 1)), Mask.rectangle(41, 41), fixed_size(1))
+  cloud = cloud_of(List.filled(200, entry(:square, 1)), 1, fixed_size(1), Mask.rectangle(41, 41))
   var clockwise = 0, counterclockwise = 0
   for i in 1..cloud.placed.size {
     (from, to) = (cloud.placed[i - 1], cloud.placed[i])
@@ -145,7 +155,7 @@ test "each item sets off on a heading of its own" {
 test "a weight that can't be ranked or sized is refused" {
   var rng = random.new(1)
   weight = each(-1.0, -5e-324, F64.nan(), F64.infinity())
-  items = [Item { value: Icon.square, weight: 0.0 }, Item { value: Icon.square, weight }]
+  items = [Item { value: Shape.square, weight: 0.0 }, Item { value: Shape.square, weight }]
   expect arrange(items, Mask.rectangle(9, 9), edit rng, draw) fails BadWeight { item: 1 }
   expect "{BadWeight { item: 1 }}" == "the weight of item 1 isn't a finite number of 0 or more"
 }
@@ -154,7 +164,7 @@ data NoGlyph {}
 
 test "the drawing function's failure is passed on" {
   var rng = random.new(1)
-  items = items_of([(:square, 1)])
+  items = items_of([entry(:square, 1)])
   expect arrange(
     items,
     Mask.rectangle(9, 9),
@@ -165,7 +175,7 @@ test "the drawing function's failure is passed on" {
 
 test "the whole scale shrinks until the important items fit" {
   options = Options { min_size: 1, max_size: 40, growth: :linear, shrink_percent: 50 }
-  cloud = cloud_of([(:square, 1), (:square, 2)], Mask.rectangle(24, 12), options)
+  cloud = cloud_of([entry(:square, 1), entry(:square, 2)], 1, options, Mask.rectangle(24, 12))
   expect cloud.scale == 10 and cloud.placed.map(placed => placed.size) == [10, 5]
 }
 
@@ -176,18 +186,9 @@ test "each attempt takes `shrink_percent` off the scale, rounded up" {
     (Options { shrink_percent: 60 }, [100, 40]),
   )
 
-  var rng = random.new(1), tried = List<Int>()
-  cloud = arrange(
-    items_of([(:square, 1)]),
-    Mask.rectangle(75, 75),
-    edit rng,
-    (icon, size, rotation) => {
-      if size > options.min_size { tried.push(size) }
-      draw(icon, size, rotation)
-    },
-    Options { ..options, max_size: 100 },
-  )
-
+  from_100 = Options { ..options, max_size: 100 }
+  (cloud, drawings) = cloud_and_drawings([entry(:square, 1)], 1, from_100, Mask.rectangle(75, 75))
+  tried = drawings.map(drawing => drawing.size).filter(size => size > options.min_size)
   expect tried == scales and cloud.scale == scales.last()
 }
 
@@ -201,36 +202,41 @@ test "the scale shrinks for just the items that are important" {
 
   // A square of 4 in the middle leaves no room for another.
   options = Options { min_size: 1, max_size: 16, important, shrink_percent: 50 }
-  cloud = cloud_of(List.filled(3, (Icon.square, 1)), Mask.rectangle(8, 8), options)
+  cloud = cloud_of(List.filled(3, entry(:square, 1)), 1, options, Mask.rectangle(8, 8))
   expect cloud.scale == scale and cloud.placed.size == placed
 }
 
 test "by default, the scale doesn't shrink for an item that's at the minimum size" {
-  (weighted, room) = ([(Icon.square, 100), (Icon.square, 1)], Mask.rectangle(10, 10))
-  cloud = cloud_of(weighted, room, Options { min_size: 2 })
+  (entries, room) = ([entry(:square, 100), entry(:square, 1)], Mask.rectangle(10, 10))
+  cloud = cloud_of(entries, 1, Options { min_size: 2 }, room)
   expect cloud.scale == 10 and cloud.left_out == [LeftOut { item: 1, reason: :no_room }]
 
   // A square of 7 around the center, (5, 5), leaves two columns free at its left.
-  roomier = cloud_of(weighted, room, Options { min_size: 2, important: :all })
+  roomier = cloud_of(entries, 1, Options { min_size: 2, important: :all }, room)
   expect roomier.scale == 7 and roomier.left_out.is_empty()
 }
 
 test "shrinking stops at the minimum size" {
   options = Options { min_size: 3, important: :all, shrink_percent: each(1, 99) }
-  cloud = cloud_of(List.filled(12, (Icon.square, 1)), Mask.rectangle(7, 7), options)
+  cloud = cloud_of(List.filled(12, entry(:square, 1)), 1, options, Mask.rectangle(7, 7))
   expect cloud.scale == 3 and cloud.placed.size == 1 and cloud.left_out.size == 11
 }
 
 test "an item that could never fit doesn't shrink the others" {
   options = Options { min_size: 4, important: :all }
-  cloud = cloud_of([(:bar, 9), (:nothing, 9), (:square, 9)], Mask.rectangle(10, 10), options)
+  cloud = cloud_of(
+    [entry(:bar, 9), entry(:space, 9), entry(:square, 9)],
+    1,
+    options,
+    Mask.rectangle(10, 10),
+  )
   expect cloud.scale == 10 and cloud.placed.map(placed => placed.item) == [2]
   expect cloud.left_out.map(left => left.reason) == [Reason.no_room, :blank]
 }
 
 test "nor does one that fits the silhouette's rectangle, but never the silhouette" {
   ring = Mask.of(12, 12, (x, y) => min(x, y) < 2 or max(x, y) >= 10)
-  cloud = cloud_of([(:frame, 9), (:square, 9)], ring, Options { min_size: 3 })
+  cloud = cloud_of([entry(:frame, 9), entry(:square, 9)], 1, Options { min_size: 3 }, ring)
   expect cloud.scale == 12 and cloud.placed.map(placed => placed.item) == [0]
   expect cloud.left_out == [LeftOut { item: 1, reason: :no_room }]
 }
@@ -238,11 +244,11 @@ test "nor does one that fits the silhouette's rectangle, but never the silhouett
 test "nor does one that's too long at every size at which it has cells" {
   var rng = random.new(1)
   cloud = arrange(
-    items_of([(:square, 1), (:bar, 1)]),
+    items_of([entry(:square, 1), entry(:bar, 1)]),
     Mask.rectangle(100, 100),
     edit rng,
-    (icon, size, rotation) => {
-      if icon is :bar { Mask.rectangle(40 * size, size / 5) } else { draw(icon, size, rotation) }
+    (shape, size, rotation) => {
+      if shape is :bar { Mask.rectangle(40 * size, size / 5) } else { draw(shape, size, rotation) }
     },
     Options { min_size: 4, max_size: 30 },
   )
@@ -251,40 +257,32 @@ test "nor does one that's too long at every size at which it has cells" {
 }
 
 test "an item that could never fit is only checked once, however often the scale shrinks" {
-  var rng = random.new(1), drawings = Map<Int, Int>()
-  cloud = arrange(
-    items_of([(:bar, 1), (:square, 1)]),
-    Mask.rectangle(10, 10),
-    edit rng,
-    (icon, size, rotation) => {
-      if icon is :bar { drawings.increment(size) }
-      draw(icon, size, rotation)
-    },
-    Options { min_size: 4, max_size: 40 },
-  )
+  (entries, options) = ([entry(:bar, 1), entry(:square, 1)], Options { min_size: 4, max_size: 40 })
+  (cloud, drawings) = cloud_and_drawings(entries, 1, options, Mask.rectangle(10, 10))
 
   // A size is drawn for that check, and again if an attempt gets down to it.
-  expect cloud.scale == 10 and drawings.all((_, count) => count <= 2)
+  of_bar = drawings.filter(drawing => drawing.item == 0)
+  expect cloud.scale == 10 and of_bar.all(drawing => of_bar.count(other => other == drawing) <= 2)
 }
 
 test "a frame shrinks into a ring, though a frame of the minimum size wouldn't fit there" {
   ring = Mask.of(100, 100, (x, y) => min(x, y) < 6 or max(x, y) >= 94)
-  cloud = cloud_of([(:frame, 1)], ring, Options { max_size: 110 })
+  cloud = cloud_of([entry(:frame, 1)], 1, Options { max_size: 110 }, ring)
   expect cloud.scale == 98 and cloud.left_out.is_empty()
 }
 
 test "an item that only fits when it's turned still shrinks the scale" (seed: u16) {
   options = Options { min_size: 2, max_size: 9, rotations: [0, 0, 0, 90] }
-  expect cloud_of([(:bar, 1)], Mask.rectangle(4, 30), options, seed).scale == 4
+  expect cloud_of([entry(:bar, 1)], seed, options, Mask.rectangle(4, 30)).scale == 4
 }
 
 test "an icon that vanishes at the minimum size still gets room" {
   var rng = random.new(1)
   cloud = arrange(
-    items_of([(:square, 1)]),
+    items_of([entry(:square, 1)]),
     Mask.rectangle(5, 5),
     edit rng,
-    (icon, size, rotation) => draw(icon, size - 1, rotation),
+    (shape, size, rotation) => draw(shape, size - 1, rotation),
     Options { min_size: 1, max_size: 9 },
   )
 
@@ -294,10 +292,10 @@ test "an icon that vanishes at the minimum size still gets room" {
 test "the largest scale shrinks without overflow" {
   var rng = random.new(1)
   cloud = arrange(
-    items_of([(:square, 1)]),
+    items_of([entry(:square, 1)]),
     Mask.rectangle(9, 9),
     edit rng,
-    (icon, size, rotation) => draw(icon, min(size, 10), rotation),
+    (shape, size, rotation) => draw(shape, min(size, 10), rotation),
     Options { max_size: Int.max_value() },
   )
 

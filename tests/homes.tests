@@ -1,45 +1,11 @@
 // Checks where items go when they have homes.
 import random
 import wordcloud { Cloud, Home, Item, LeftOut, Mask, Options, Placement, arrange }
-
-type Shape = square | square_with_margin | bar | hairline
-
-fn draw(shape: Shape, size: Int, rotation: Int) -> Mask {
-  upright = match shape {
-    :square => Mask.rectangle(size, size)
-    :square_with_margin => Mask.of(20 + size, size, (x, _) => x >= 20)
-    :bar => Mask.rectangle(3 * size, size)
-    // It has no cells unless it's turned.
-    :hairline => Mask.of(size, 1, (_, _) => rotation != 0)
-  }
-
-  upright.turned(rotation)
-}
-
-fn usual() -> Options { Options { min_size: 4, max_size: 20, growth: :linear } }
-
-fn cloud_of(
-  entries: [(Shape, F64, Home?)],
-  seed: Int,
-  options: Options = usual(),
-  silhouette: Mask = Mask.rectangle(100, 100),
-) -> Cloud {
-  var rng = random.new(seed)
-  items = entries.map(((value, weight, _)) => Item { value, weight })
-  arrange(items, silhouette, edit rng, draw, options, entries.map(entry => entry.2))
-}
-
-fn at(x: Int, y: Int, rotation: Int = 0) -> Home { Home { x, y, rotation } }
-
-fn pin(x: Int, y: Int, rotation: Int = 0) -> Home { Home { x, y, rotation, is_pinned: true } }
-
-// Lists each placed item's index, size, middle and rotation.
-fn places_in(cloud: Cloud) -> List<(Int, Int, Home)> {
-  cloud.placed.map(placed => (Int(placed.item), Int(placed.size), placed.home()))
-}
+import ./helpers/clouds { Entry, at, cloud_of, entry, pin, places_in, usual }
+import ./helpers/shapes { Shape, draw }
 
 test "an item's middle goes on its home, whatever blank margin its mask has" (seed: u16) {
-  cloud = cloud_of([(each(Shape.square, :square_with_margin), 10.0, at(30, 40))], seed)
+  cloud = cloud_of([entry(each(Shape.square, :square_with_margin), 10, at(30, 40))], seed)
   expect places_in(cloud) == [(0, 20, at(30, 40))]
   expect Mask.of(100, 100, (x, y) => cloud.placed[0].occupies(x, y))
     == Mask.of(100, 100, (x, y) => 20 <= x <= 39 and 30 <= y <= 49)
@@ -47,55 +13,56 @@ test "an item's middle goes on its home, whatever blank margin its mask has" (se
 
 test "a home outside the silhouette counts as the nearest cell in it" (seed: u16) {
   (least, most) = (Int.min_value(), Int.max_value())
-  expect places_in(cloud_of([(:square, 10.0, at(-5, most))], seed)) == [(0, 20, at(10, 90))]
-  expect places_in(cloud_of([(:square, 10.0, at(most, least))], seed)) == [(0, 20, at(90, 10))]
+  expect places_in(cloud_of([entry(:square, 10, at(-5, most))], seed)) == [(0, 20, at(10, 90))]
+  expect places_in(cloud_of([entry(:square, 10, at(most, least))], seed)) == [(0, 20, at(90, 10))]
 }
 
 test "so a far home doesn't pull an item to the silhouette's furthest tip" {
   var room = Mask.empty(20, 20)
   room.set(0, 19)
   room.set(3, 0)
-  cloud = cloud_of([(:square, 1.0, at(-1000, 0))], 1, Options { min_size: 1, max_size: 1 }, room)
+  cloud = cloud_of([entry(:square, 1, at(-1000, 0))], 1, Options { min_size: 1, max_size: 1 }, room)
   expect places_in(cloud) == [(0, 1, at(3, 0))]
 }
 
 test "an item whose home is taken gets the nearest place, and the highest of those" (seed: u16) {
-  first = (Shape.square, 10.0, some(at(50, 50)))
-  cloud = cloud_of([first, (:square, 5.0, at(50, 50))], seed)
+  first = entry(:square, 10, at(50, 50))
+  cloud = cloud_of([first, entry(:square, 5, at(50, 50))], seed)
   expect places_in(cloud) == [(0, 20, at(50, 50)), (1, 10, at(50, 35))]
 
-  padded = cloud_of([first, (:square, 5.0, at(50, 50))], seed, Options { ..usual(), padding: 2 })
+  padded = cloud_of([first, entry(:square, 5, at(50, 50))], seed, Options { ..usual(), padding: 2 })
   expect places_in(padded) == [(0, 20, at(50, 50)), (1, 10, at(50, 33))]
 
-  off_center = cloud_of([first, (:square, 5.0, at(51, 50))], seed)
+  off_center = cloud_of([first, entry(:square, 5, at(51, 50))], seed)
   expect places_in(off_center) == [(0, 20, at(50, 50)), (1, 10, at(65, 50))]
 }
 
 test "an item keeps its home's rotation if that fits anywhere" (seed: u16) {
   options = Options { ..usual(), rotations: [0, 90] }
-  expect places_in(cloud_of([(:bar, 10.0, at(15, 40))], seed, options)) == [(0, 20, at(30, 40))]
+  expect places_in(cloud_of([entry(:bar, 10, at(15, 40))], seed, options)) == [(0, 20, at(30, 40))]
 
-  narrow = cloud_of([(:bar, 10.0, at(15, 40))], seed, options, Mask.rectangle(30, 100))
+  narrow = cloud_of([entry(:bar, 10, at(15, 40))], seed, options, Mask.rectangle(30, 100))
   expect narrow.scale == 20 and places_in(narrow) == [(0, 20, at(15, 40, 90))]
 }
 
 test "the first rotation stands in for one that isn't allowed" (seed: u16) {
-  cloud = cloud_of([(:bar, 10.0, at(15, 40, 45))], seed, Options { ..usual(), rotations: [90, 0] })
+  cloud =
+    cloud_of([entry(:bar, 10, at(15, 40, 45))], seed, Options { ..usual(), rotations: [90, 0] })
   expect places_in(cloud) == [(0, 20, at(15, 40, 90))]
 }
 
 test "a home at 270 is upright if -90 is among the rotations" (seed: u16) {
   options = Options { ..usual(), rotations: [0, -90] }
-  expect places_in(cloud_of([(:bar, 1.0, pin(10, 50, 270))], seed, options))
+  expect places_in(cloud_of([entry(:bar, 1, pin(10, 50, 270))], seed, options))
     == [(0, 20, at(10, 50, -90))]
-  expect places_in(cloud_of([(:bar, 1.0, at(15, 40, 270))], seed, options))
+  expect places_in(cloud_of([entry(:bar, 1, at(15, 40, 270))], seed, options))
     == [(0, 20, at(15, 40, -90))]
 }
 
 test "a rotation counts as itself, or else the first that's the same turn" (seed: u16) {
   (given, counted) = each((270, 270), (-90, -90), (-450, 630), (90, 0))
   options = Options { ..usual(), rotations: [0, 630, -90, 270] }
-  expect places_in(cloud_of([(:bar, 1.0, pin(50, 50, given))], seed, options))
+  expect places_in(cloud_of([entry(:bar, 1, pin(50, 50, given))], seed, options))
     == [(0, 20, at(50, 50, counted))]
 }
 
@@ -126,28 +93,28 @@ test "an item takes the same random numbers with or without a home" (seed: u16) 
 }
 
 test "an update keeps the cloud as it was, while items come and go" (seed: u16) {
-  var entries = List<(Shape, F64, Home?)>()
-  for weight in reverse 1..=30 { entries.push((:square, F64(weight), none)) }
+  var entries = List<Entry>()
+  for weight in reverse 1..=30 { entries.push(entry(:square, weight)) }
   first = cloud_of(entries, seed)
   expect first.scale == 20 and first.placed.size == 30
 
-  for placed in first.placed { entries[placed.item].2 = placed.home() }
+  for placed in first.placed { entries[placed.item].home = placed.home() }
   expect cloud_of(entries, Int(seed) + 1) == first
 
   // The square of 12 makes way for a new one, which takes its index.
-  entries[18] = (:square, 0.5, none)
+  entries[18] = Entry { ..entry(:square, 0), weight: 0.5 }
   updated = cloud_of(entries, Int(seed) + 2)
   expect updated.placed[..29] == first.placed.filter(placed => placed.item != 18)
   expect updated.placed[29].item == 18 and updated.placed[29].size == 4
 }
 
 test "a pinned item has its turn first, and is still listed by its weight" (seed: u16) {
-  cloud = cloud_of([(:square, 10.0, at(50, 50)), (:square, 5.0, pin(50, 50))], seed)
+  cloud = cloud_of([entry(:square, 10, at(50, 50)), entry(:square, 5, pin(50, 50))], seed)
   expect places_in(cloud) == [(0, 20, at(50, 35)), (1, 10, at(50, 50))]
 }
 
 test "the scale shrinks for pins that collide, if they're important" (seed: u16) {
-  entries: List<(Shape, F64, Home?)> = [(:square, 10.0, pin(40, 50)), (:square, 10.0, pin(52, 50))]
+  entries = [entry(:square, 10, pin(40, 50)), entry(:square, 10, pin(52, 50))]
   cloud = cloud_of(entries, seed)
   expect cloud.scale == 12 and places_in(cloud) == [(0, 12, at(40, 50)), (1, 12, at(52, 50))]
 
@@ -158,16 +125,16 @@ test "the scale shrinks for pins that collide, if they're important" (seed: u16)
 
 test "a pin near the edge shrinks the scale, or is set aside if it never fits" (seed: u16) {
   options = Options { ..usual(), shrink_percent: 10 }
-  cloud = cloud_of([(:square, 10.0, pin(7, 50)), (:square, 5.0, at(70, 70))], seed, options)
+  cloud = cloud_of([entry(:square, 10, pin(7, 50)), entry(:square, 5, at(70, 70))], seed, options)
   expect cloud.scale == 14 and places_in(cloud) == [(0, 14, at(7, 50)), (1, 7, at(70, 70))]
 
-  without = cloud_of([(:square, 10.0, pin(1, 50)), (:square, 5.0, at(70, 70))], seed, options)
+  without = cloud_of([entry(:square, 10, pin(1, 50)), entry(:square, 5, at(70, 70))], seed, options)
   expect without.scale == 20 and places_in(without) == [(1, 20, at(70, 70))]
   expect without.left_out == [LeftOut { item: 0, reason: :no_room }]
 }
 
 test "an item that a pin crowds out still sets the sizes" (seed: u16) {
-  entries: List<(Shape, F64, Home?)> = [(:square, 10.0, at(15, 15)), (:square, 2.0, pin(15, 15))]
+  entries = [entry(:square, 10, at(15, 15)), entry(:square, 2, pin(15, 15))]
   room = Mask.rectangle(30, 30)
   cloud = cloud_of(entries, seed, usual(), room)
   expect cloud.scale == 13 and places_in(cloud) == [(0, 13, at(23, 15)), (1, 4, at(15, 15))]
@@ -179,17 +146,14 @@ test "an item that a pin crowds out still sets the sizes" (seed: u16) {
 
 test "an item that can't be drawn is set aside, even if the pins before it need shrinking" {
   options = Options { ..usual(), rotations: [0] }
-  pins: List<(Shape, F64, Home?)> = [(:square, 10.0, pin(40, 50)), (:square, 10.0, pin(52, 50))]
-  cloud = cloud_of(pins + [(Shape.hairline, 11.0, none)], 1, options)
+  pins = [entry(:square, 10, pin(40, 50)), entry(:square, 10, pin(52, 50))]
+  cloud = cloud_of(pins + [entry(:hairline, 11)], 1, options)
   expect cloud.scale == 12 and cloud.placed == cloud_of(pins, 1, options).placed
   expect cloud.left_out == [LeftOut { item: 2, reason: :blank }]
 }
 
 test "a pinned item is blank if it has no cells at its own rotation, set aside or not" {
-  entries: List<(Shape, F64, Home?)> = [
-    (:hairline, each(20.0, 5.0), pin(20, 20)),
-    (:square, 10.0, at(70, 70)),
-  ]
+  entries = [entry(:hairline, each(20, 5), pin(20, 20)), entry(:square, 10, at(70, 70))]
 
   cloud = cloud_of(entries, 1, Options { ..usual(), rotations: [90, 0] })
   expect places_in(cloud) == [(1, 20, at(70, 70))]
@@ -198,12 +162,13 @@ test "a pinned item is blank if it has no cells at its own rotation, set aside o
 
 test "a pin's cell and rotation are corrected like any home's" {
   options = Options { min_size: 1, max_size: 1, rotations: [90, 0] }
-  expect places_in(cloud_of([(:bar, 1.0, pin(500, 7, 45))], 1, options)) == [(0, 1, at(99, 7, 90))]
+  expect places_in(cloud_of([entry(:bar, 1, pin(500, 7, 45))], 1, options))
+    == [(0, 1, at(99, 7, 90))]
 }
 
 test "in a silhouette with no cells, items with homes are left out" {
   room = each(Mask.empty(0, 0), Mask.empty(9, 9))
-  cloud = cloud_of([(:square, 2.0, at(3, 3)), (:square, 1.0, pin(3, 3))], 1, usual(), room)
+  cloud = cloud_of([entry(:square, 2, at(3, 3)), entry(:square, 1, pin(3, 3))], 1, usual(), room)
   expect cloud.left_out
     == [LeftOut { item: 0, reason: :no_room }, LeftOut { item: 1, reason: :no_room }]
 }
@@ -212,7 +177,8 @@ test "in a silhouette with no cells, items with homes are left out" {
 // these.
 test "a program from before homes can still take the records apart" {
   Item { value, weight } = Item { value: Shape.square, weight: 1.0 }
-  Cloud { placed, left_out: _, scale: _ } = cloud_of([(value, weight, none)], 1)
+  Cloud { placed, left_out: _, scale: _ } =
+    cloud_of([Entry { shape: value, weight, home: none, cap: none }], 1)
   Placement { item: _, x, y, size: _, rotation: _, mask: _ } = placed[0]
   expect (x, y) == (40, 40)
 }

@@ -4,8 +4,8 @@ import wordcloud { Cloud, Growth, Home, Important, Item, Mask, Options, ShrinkPe
 import /layout/model { is_pin, plain_cloud, plain_home, plain_order, plain_size }
 import /layout/plain { every_fit, middle_of }
 import /layout/samples { cells_of }
-import ./repeats { Drawing, repeated_run }
-import ./shapes { Icon, draw, items_of }
+import ./helpers/drawings { Drawing, arrange_logged, repeated_run }
+import ./helpers/shapes { Shape, VariedShape, draw, varied_shapes }
 
 type Outline = rectangle | ellipse | ring | islands | sieve
 type Turning = upright | two_ways | four_ways
@@ -13,7 +13,7 @@ type Small = Int where 0 <= it <= 3
 type Headroom = Int where 0 <= it <= 20
 
 data Case {
-  weighted: List<(Icon, u8)>,
+  weighted: List<(VariedShape, u8)>,
   outline: Outline,
   width: Int,
   height: Int,
@@ -55,13 +55,17 @@ fn Case.options(self) -> Options {
   }
 }
 
-fn Case.items(self) -> List<Item<Icon>> {
-  items_of(@weighted.map(((icon, weight)) => (icon, Int(weight))))
+fn Case.items(self) -> List<Item<Shape>> {
+  @weighted.map(((value, weight)) => Item<Shape> { value, weight: F64(weight) })
 }
 
 fn Case.cloud(self, homes: [Home?] = [], caps: [Int?] = []) -> Cloud {
+  @cloud_and_drawings(homes, caps).0
+}
+
+fn Case.cloud_and_drawings(self, homes: [Home?], caps: [Int?]) -> (Cloud, List<Drawing>) {
   var rng = random.new(@seed)
-  arrange(@items(), @silhouette(), edit rng, draw, @options(), homes, caps)
+  arrange_logged(@items(), @silhouette(), edit rng, draw, @options(), homes, caps)
 }
 
 fn Case.weights(self) -> List<F64> { @weighted.map(pair => F64(pair.1)) }
@@ -201,7 +205,7 @@ fn Case.crowded(seed: u16) -> Case {
   var rng = random.new(seed)
   Case {
     weighted: List.filled_by(rng.between(2, 8), _ => {
-      (one_of(Icon.all, edit rng), u8(rng.below(6).pow(2)))
+      (one_of(varied_shapes, edit rng), u8(rng.below(6).pow(2)))
     }),
     outline: one_of(Outline.all, edit rng),
     width: rng.between(4, 20),
@@ -357,15 +361,9 @@ test "so does an update of a crowded cloud" {
 fn Case.check_caps(self, homes: [Home?]) -> Int {
   (caps, options, weights) = (@caps(), @options(), @weights())
   largest = caps.map(cap => max(cap else Int.max_value(), options.min_size))
-  items = List.filled_by(weights.size, item => Item { value: item, weight: weights[item] })
 
-  var rng = random.new(@seed), asked = List<(Int, Int)>()
-  cloud = arrange(items, @silhouette(), edit rng, (item, size, rotation) => {
-    asked.push((item, size))
-    draw(@weighted[item].0, size, rotation)
-  }, options, homes, caps)
-
-  expect asked.all(((item, size)) => options.min_size <= size <= largest[item])
+  // This also checks each size that the drawing function is asked for.
+  cloud = @cloud(homes, caps)
   for a in cloud.placed {
     expect a.size <= largest[a.item]
     expect cloud.placed.all(b => weights[a.item] <= weights[b.item] or a.size >= b.size)
@@ -424,13 +422,7 @@ fn Case.low_caps(self) -> List<Int?> {
 // Expects the cloud to be the plain layout's, which tries every scale, but to be found without
 // doing the same work over and over.
 fn Case.check_work(self, homes: [Home?], caps: [Int?]) {
-  items = List.filled_by(@weighted.size, item => Item { value: item, weight: @weights()[item] })
-  var rng = random.new(@seed), drawings = List<Drawing>()
-  cloud = arrange(items, @silhouette(), edit rng, (item, size, rotation) => {
-    drawings.push(Drawing { item, size, rotation })
-    draw(@weighted[item].0, size, rotation)
-  }, @options(), homes, caps)
-
+  (cloud, drawings) = @cloud_and_drawings(homes, caps)
   expect (@seed, cloud) == (@seed, @plain_cloud(homes, caps))
   expect (@seed, repeated_run(drawings)) == (@seed, none)
 }

@@ -4,7 +4,7 @@
 import random
 import wordcloud { Cloud, Growth, Home, Important, Item, Mask, Options, arrange }
 import /layout/model { next_scale, plain_cloud, plain_order, plain_size }
-import ./repeats { Drawing, repeated_run }
+import ./helpers/drawings { arrange_logged, repeated_run }
 
 const room_side = 6
 const max_size = 16
@@ -238,13 +238,9 @@ test "so is a cloud with low caps, and no run of its drawings is made over and o
     })
 
     weights = case.weights()
-    items = List.filled_by(weights.size, item => Item { value: item, weight: weights[item] })
-    var plain_rng = copy rng, drawings = List<Drawing>()
-    cloud = arrange(items, room(), edit rng, (item, size, rotation) => {
-      drawings.push(Drawing { item, size, rotation })
-      draw(case.items[item].value, size, rotation)
-    }, case.options, homes, caps)
-
+    var plain_rng = copy rng
+    (cloud, drawings) =
+      arrange_logged(case.items, room(), edit rng, draw, case.options, homes, caps)
     expected = plain_cloud(weights, room(), edit plain_rng, case.options, (item, size, angle) => {
       draw(case.items[item].value, size, angle)
     }, homes, caps)
