@@ -2,7 +2,7 @@
 // cap.
 import random
 import wordcloud { Cloud, Important, Item, LeftOut, Mask, Options, Reason, arrange }
-import ./helpers/clouds { at, cloud_of, entry, pin, sizes_in, usual }
+import ./helpers/clouds { at, cloud_of, entry, pin, places_in, reasons_in, sizes_in, usual }
 import ./helpers/shapes { Shape }
 
 test "the heaviest item still sets the sizes if it's capped" (seed: u16) {
@@ -109,6 +109,13 @@ test "an item that's held down to the minimum size isn't important" (seed: u16) 
   cloud =
     cloud_of([entry(:square, 10, cap: 4), entry(:square, 9)], seed, usual(), Mask.rectangle(6, 6))
   expect cloud.scale == 20 and cloud.left_out == [LeftOut { item: 1, reason: :no_room }]
+}
+
+test "an item is left out as blank if it's held down to a size with no cells" (seed: u16) {
+  capped = entry(:square, 10, at(20, 20), cap: 9)
+  cloud = cloud_of([capped, entry(:icon, 8, at(50, 50)), entry(:square, 6, at(80, 80))], seed)
+  expect cloud.scale == 20 and places_in(cloud) == [(0, 9, at(20, 20)), (2, 9, at(80, 80))]
+  expect reasons_in(cloud) == [(1, :blank)]
 }
 
 test "a capped pin holds down the items that are lighter, and no others" (seed: u16) {

@@ -1,6 +1,8 @@
 import random
 import wordcloud { BadWeight, Cloud, Important, Item, LeftOut, Mask, Options, Reason, arrange }
-import ./helpers/clouds { cloud_and_drawings, cloud_of, entry, items_of }
+import ./helpers/clouds {
+  Entry, at, cloud_and_drawings, cloud_of, entry, items_of, places_in, reasons_in, usual,
+}
 import ./helpers/shapes { Shape, draw }
 
 // Draws each item's cells as its index.
@@ -38,6 +40,20 @@ test "small items nest inside large ones, heaviest first" {
     1.....1
     1111111
     """
+}
+
+test "logarithmic growth spreads out counts, but not weights below 1" (seed: u16) {
+  (weights, sizes) =
+    each(([9000.0, 900.0, 90.0, 10.0], [20, 15, 10, 5]), ([0.9, 0.09, 0.009, 0.001], [20, 4, 4, 4]))
+
+  homes = [at(20, 20), at(50, 50), at(80, 80), at(20, 80)]
+  entries = List.filled_by(4, item => {
+    Entry { shape: :square, weight: weights[item], home: homes[item], cap: none }
+  })
+
+  cloud = cloud_of(entries, seed, Options { ..usual(), growth: :logarithmic })
+  expect cloud.scale == 20
+  expect places_in(cloud) == List.filled_by(4, item => (Int(item), sizes[item], homes[item]))
 }
 
 test "an item that has no room is left out, and a lighter one still gets a gap" {
@@ -263,6 +279,32 @@ test "an item that could never fit is only checked once, however often the scale
   // A size is drawn for that check, and again if an attempt gets down to it.
   of_bar = drawings.filter(drawing => drawing.item == 0)
   expect cloud.scale == 10 and of_bar.all(drawing => of_bar.count(other => other == drawing) <= 2)
+}
+
+test "an item that never fits is only tried by itself once, however often the scale shrinks" (
+  seed: u16,
+) {
+  entries = [Shape.square, :bar, :square].map(shape => entry(shape, 1, at(0, 0)))
+  (cloud, drawings) = cloud_and_drawings(entries, seed, usual(), Mask.rectangle(10, 10))
+  expect cloud.scale == 5 and places_in(cloud) == [(0, 5, at(2, 2)), (2, 5, at(7, 2))]
+  expect reasons_in(cloud) == [(1, :no_room)]
+
+  // A size is drawn for that try, and again if an attempt gets down to it.
+  of_bar = drawings.filter(drawing => drawing.item == 1)
+  expect of_bar.size == 12 and of_bar.all(drawing => of_bar.count(other => other == drawing) <= 2)
+}
+
+test "shrinking for a lighter item can leave the heaviest blank" (seed: u16) {
+  (entries, room) =
+    ([entry(:icon, 10, at(0, 0)), entry(:square, 9, at(0, 0))], Mask.rectangle(16, 16))
+  options = Options { ..usual(), important: :all }
+  cloud = cloud_of(entries, seed, options, room)
+  expect cloud.scale == 9 and places_in(cloud) == [(1, 8, at(4, 4))]
+  expect reasons_in(cloud) == [(0, :blank)]
+
+  larger = cloud_of(entries, seed, Options { ..options, min_size: 10 }, room)
+  expect larger.scale == 10 and places_in(larger) == [(0, 10, at(5, 5))]
+  expect reasons_in(larger) == [(1, :no_room)]
 }
 
 test "a frame shrinks into a ring, though a frame of the minimum size wouldn't fit there" {

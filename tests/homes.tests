@@ -1,7 +1,7 @@
 // Checks where items go when they have homes.
 import random
 import wordcloud { Cloud, Home, Item, LeftOut, Mask, Options, Placement, arrange }
-import ./helpers/clouds { Entry, at, cloud_of, entry, pin, places_in, usual }
+import ./helpers/clouds { Entry, at, cloud_of, entry, pin, places_in, reasons_in, usual }
 import ./helpers/shapes { Shape, draw }
 
 test "an item's middle goes on its home, whatever blank margin its mask has" (seed: u16) {
@@ -57,6 +57,15 @@ test "a home at 270 is upright if -90 is among the rotations" (seed: u16) {
     == [(0, 20, at(10, 50, -90))]
   expect places_in(cloud_of([entry(:bar, 1, at(15, 40, 270))], seed, options))
     == [(0, 20, at(15, 40, -90))]
+}
+
+test "a home at 270 gives way to a rotation that fits, unless it's pinned" (seed: u16) {
+  (options, room) = (Options { ..usual(), rotations: [0, -90] }, Mask.rectangle(100, 30))
+  cloud = cloud_of([entry(:bar, 1, at(15, 10, 270))], seed, options, room)
+  expect cloud.scale == 20 and places_in(cloud) == [(0, 20, at(30, 10))]
+
+  pinned = cloud_of([entry(:bar, 1, pin(15, 10, 270))], seed, options, room)
+  expect pinned.scale == 7 and places_in(pinned) == [(0, 7, at(15, 10, -90))]
 }
 
 test "a rotation counts as itself, or else the first that's the same turn" (seed: u16) {
@@ -121,6 +130,34 @@ test "the scale shrinks for pins that collide, if they're important" (seed: u16)
   unshrunk = cloud_of(entries, seed, Options { ..usual(), important: :heaviest(1) })
   expect unshrunk.scale == 20 and places_in(unshrunk) == [(0, 20, at(40, 50))]
   expect unshrunk.left_out == [LeftOut { item: 1, reason: :no_room }]
+}
+
+test "the scale shrinks until there's padding between two pins" (seed: u16) {
+  pins = [entry(:square, 1, pin(40, 50)), entry(:square, 1, pin(52, 50))]
+  cloud = cloud_of(pins, seed, Options { ..usual(), padding: 2 })
+  expect cloud.scale == 10 and places_in(cloud) == [(0, 10, at(40, 50)), (1, 10, at(52, 50))]
+}
+
+test "the scale stays shrunk for a pin that's left out in the end" (seed: u16) {
+  pins = [entry(:square, 10, pin(50, 50)), entry(:square, 8, pin(50, 50))]
+  cloud = cloud_of(pins + [entry(:square, 6, at(80, 80))], seed)
+  expect cloud.scale == 5 and places_in(cloud) == [(0, 5, at(50, 50)), (2, 4, at(80, 80))]
+  expect reasons_in(cloud) == [(1, :no_room)]
+}
+
+test "a lighter pin near the edge shrinks the whole cloud, if it's important" (seed: u16) {
+  entries = [
+    entry(:square, 10, at(50, 50)),
+    entry(:square, 8, pin(2, 50)),
+    entry(:square, 6, at(80, 80)),
+  ]
+  cloud = cloud_of(entries, seed)
+  expect cloud.scale == 6
+  expect places_in(cloud) == [(0, 6, at(50, 50)), (1, 5, at(2, 50)), (2, 4, at(80, 80))]
+
+  unshrunk = cloud_of(entries, seed, Options { ..usual(), important: :heaviest(1) })
+  expect unshrunk.scale == 20 and reasons_in(unshrunk) == [(1, :no_room)]
+  expect places_in(unshrunk) == [(0, 20, at(50, 50)), (2, 12, at(80, 80))]
 }
 
 test "a pin near the edge shrinks the scale, or is set aside if it never fits" (seed: u16) {
