@@ -7,7 +7,9 @@ import random
 import ./layout/board
 import ./layout/cloud
 import ./layout/home
+import ./layout/job
 import ./layout/mask
+import ./layout/scales
 import ./layout/sizing
 
 pub type Bounds = mask.Bounds
@@ -112,7 +114,7 @@ pub fn arrange<T, E>(
           shape_of,
         )
       })
-      and (count < items.size or result.scale == cloud.first_scale(silhouette, options))
+      and (count < items.size or result.scale == scales.first_scale(silhouette, options))
   }
 
   // Any other item is only left out if it's blank, or had no room at any angle when its turn came.
@@ -137,15 +139,15 @@ pub fn arrange<T, E>(
   claim if succeeds {
     count = cloud.set_aside_count(items, item_weights, homes, caps, silhouette, options, shape_of)
     kept = sizing.heaviest_first(item_weights)[count..]
-    scales = cloud.scales_of(silhouette, options)
+    all_scales = scales.scales_of(silhouette, options)
     result.shrank_enough(
-      kept, items, item_weights, homes, caps, scales, silhouette, options, shape_of,
+      kept, items, item_weights, homes, caps, all_scales, silhouette, options, shape_of,
     )
   }
 
   // The scale never grows, and never falls below the minimum size.
   claim if succeeds {
-    options.min_size <= result.scale <= cloud.first_scale(silhouette, options)
+    options.min_size <= result.scale <= scales.first_scale(silhouette, options)
   }
 
   // Every item is either placed once or listed as left out.
@@ -162,5 +164,5 @@ pub fn arrange<T, E>(
 
   // So what `lay_out` claims of its weights holds of the ones that the claims above name.
   prove identical(weights, item_weights)
-  cloud.lay_out(items, weights, homes, caps, silhouette, edit rng, options, shape_of)
+  job.lay_out(items, weights, homes, caps, silhouette, edit rng, options, shape_of)
 }

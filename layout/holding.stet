@@ -1,7 +1,7 @@
 // A cap can make an item smaller than its weight says. A heavier item is never drawn smaller than a
 // lighter one, so the lighter ones are then held down to its size.
 
-part of cloud
+part of job
 
 // The sizes in one attempt, by rank.
 type Sizes {

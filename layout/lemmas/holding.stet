@@ -1,6 +1,6 @@
 // What the proofs about items that are held down need.
 
-part of cloud
+part of job
 
 spec fn Job.own_size(self, rank: Int, scale: ItemSize) -> ItemSize {
   require 0 <= rank < @order.size

@@ -1,16 +1,16 @@
 // What holds of a cloud in the order of its turns still holds once it's in order of weight.
 
-part of cloud
+part of job
 
 proof fn same_listing(before: Cloud, after: Cloud, order: [Size], weights: [F64]) {
-  require after.reorders(before)
+  require reorders(after, before)
   claim every placed in after.placed { before.placed.has(placed) }
   claim every left in after.left_out { before.left_out.has(left) }
-  claim if before.lists_just(order, weights.size) { after.lists_just(order, weights.size) }
+  claim if lists_just(before, order, weights.size) { lists_just(after, order, weights.size) }
 }
 
 proof fn same_sizes<T>(before: Cloud, after: Cloud, job: Job<T>) {
-  require after.reorders(before)
+  require reorders(after, before)
   claim every rank in 0..job.order.size {
     every size: Int {
       job.is_size(size, rank, before.placed, before.scale)
@@ -21,7 +21,7 @@ proof fn same_sizes<T>(before: Cloud, after: Cloud, job: Job<T>) {
 
 proof fn same_gaps(before: Cloud, after: Cloud, silhouette: Mask, padding: Size) {
   require are_inside(before.placed, silhouette)
-  require after.reorders(before), after.has_no_repeats(), are_spaced(before.placed, padding)
+  require reorders(after, before), has_no_repeats(after), are_spaced(before.placed, padding)
   claim are_spaced(after.placed, padding) and are_apart(after.placed)
 
   prove every j in 0..before.placed.size {
@@ -59,7 +59,7 @@ proof fn same_turns<T, E>(
 ) {
   spec after = Cloud { placed: placements, left_out, scale: before.scale }
 
-  require after.reorders(before)
+  require reorders(after, before)
 
   spec (items, weights, homes, room, options) =
     (job.items, job.weights, job.homes, job.silhouette, job.options)

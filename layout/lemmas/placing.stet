@@ -1,33 +1,6 @@
 // What the proofs about left-out items need.
 
-part of cloud
-
-// What the drawing function returns, if it does. This calls it directly as well, since that's how
-// the prover knows which claims to leave out for a drawing function that has effects.
-spec fn mask_of<T, E>(
-  value: T,
-  size: ItemSize,
-  rotation: Int,
-  shape_of: fn(T, ItemSize, Int) -> Mask fails E,
-) -> Mask? {
-  if draw(value, size, rotation, shape_of) returns _ and shape_of(value, size, rotation) returns _ {
-    draw(value, size, rotation, shape_of)
-  } else {
-    none
-  }
-}
-
-// Only claims call this. If a drawing function may panic, the prover can only tell that a call of
-// it returned by asking that of a named function. The result is optional so that the prover can
-// also tell that two such calls agree.
-fn draw<T, E>(
-  value: T,
-  size: ItemSize,
-  rotation: Int,
-  shape_of: fn(T, ItemSize, Int) -> Mask fails E,
-) -> Mask? {
-  shape_of(value, size, rotation) catch _ { return none }
-}
+part of job
 
 proof fn suits(choices: Choices, home: Home?, silhouette: Mask, allowed: [Int]) {
   require choices.suit(home, silhouette, allowed), not allowed.is_empty()
@@ -153,7 +126,7 @@ proof fn listed_in_front(
 ) {
   require is_ranking(order, weights) and set_aside.size <= order.size
   require every at, left in set_aside { left.item == order[at] }
-  require rest.lists_just(order[set_aside.size..], weights.size) and rest.is_in_order(weights)
+  require lists_just(rest, order[set_aside.size..], weights.size) and rest.is_in_order(weights)
   require every left in rest.left_out { order[set_aside.size..].has(left.item) }
   require whole.placed == rest.placed and whole.left_out == set_aside + rest.left_out
   claim whole.lists_each_once(weights.size)

@@ -8,19 +8,12 @@ pub spec fn Cloud.lists_each_once(self, count: Int) -> Bool {
     and every item in 0..count { times_listed(item, @placed, @left_out) == 1 }
 }
 
-// The cloud lists the items in `order`, and no others of the `count` that there are.
-spec fn Cloud.lists_just(self, order: [Size], count: Int) -> Bool {
-  @placed.size + @left_out.size == order.size and every item in 0..count {
-    times_listed(item, @placed, @left_out) == order.count(listed => listed == item)
-  }
-}
-
 // These items come first in `left_out`.
 pub spec fn Cloud.leaves_out_first(self, items: [Size]) -> Bool {
   items.size <= @left_out.size and every at, item in items { @left_out[at].item == item }
 }
 
-spec fn times_listed(item: Int, placed: [Placement], left_out: [LeftOut]) -> Int {
+pub spec fn times_listed(item: Int, placed: [Placement], left_out: [LeftOut]) -> Int {
   placed.count(placement => placement.item == item) + left_out.count(left => left.item == item)
 }
 
@@ -454,158 +447,6 @@ pub spec fn Cloud.shrank_enough<T, E>(
   }
 }
 
-// These are the angles and the target that an item with this home should have.
-spec fn Choices.suit(self, home: Home?, silhouette: Mask, allowed: [Int]) -> Bool {
-  opaque
-
-  (every rotation: Int {
-    @rotations.has(rotation) == (allowed.has(rotation) and may_turn(home, rotation, allowed))
-  })
-    and match home {
-      some(place) => @rotations.first() == place.angle(allowed)
-        and @target
-          == if place.is_pinned {
-            Target.on(place.cell(silhouette))
-          } else {
-            :near(place.cell(silhouette))
-          }
-      none => @target is :spiral(_)
-    }
-}
-
-// `turns` has each index of `order` once, in the order of their items' turns.
-spec fn are_turns(turns: [Size], order: [Size], weights: [F64], homes: [Home?]) -> Bool {
-  turns.size == order.size
-    and (every rank in turns { rank < order.size })
-    and (every j in 0..turns.size {
-      every i in 0..j {
-        has_turn_before(order[turns[i]], order[turns[j]], weights, homes)
-      }
-    })
-    and every item in 0..weights.size {
-      turns.count(rank => order.get(rank) == item) == order.count(listed => listed == item)
-    }
-}
-
-// This is the other cloud, with its lists in any order.
-spec fn Cloud.reorders(self, other: Cloud) -> Bool {
-  @scale == other.scale
-    and is_permutation(@placed, other.placed)
-    and is_permutation(@left_out, other.left_out)
-}
-
-// Neither list has an item twice.
-spec fn Cloud.has_no_repeats(self) -> Bool {
-  (every j in 0..@placed.size {
-    every i in 0..j { @placed[i].item != @placed[j].item }
-  })
-    and every j in 0..@left_out.size {
-      every i in 0..j { @left_out[i].item != @left_out[j].item }
-    }
-}
-
-spec fn Job.home(self, rank: Int) -> Home? {
-  require 0 <= rank < @order.size
-
-  home_at(@order[rank], @homes)
-}
-
-spec fn Job.cap(self, rank: Int) -> Int? {
-  require 0 <= rank < @order.size
-
-  cap_at(@order[rank], @caps)
-}
-
-spec fn Job.is_size(self, size: Int, rank: Int, placed: [Placement], scale: ItemSize) -> Bool {
-  require 0 <= rank < @order.size
-
-  is_size_of(size, rank, @order, @weights, @homes, @caps, placed, scale, @options)
-}
-
-spec fn Job.fits_nowhere<T, E>(
-  self,
-  rank: Int,
-  size: ItemSize,
-  placed: [Placement],
-  padding: Int,
-  shape_of: fn(T, ItemSize, Int) -> Mask fails E,
-) -> Bool {
-  require 0 <= rank < @order.size
-
-  value = @items[@order[rank]].value
-  fits_nowhere(value, @home(rank), size, @options.rotations, @silhouette, placed, padding, shape_of)
-}
-
-spec fn Job.fits_alone<T, E>(
-  self,
-  rank: Int,
-  size: ItemSize,
-  shape_of: fn(T, ItemSize, Int) -> Mask fails E,
-) -> Bool {
-  require 0 <= rank < @order.size
-
-  value = @items[@order[rank]].value
-  fits_alone(value, @home(rank), size, @options.rotations, @silhouette, shape_of)
-}
-
-spec fn Job.never_fits<T, E>(
-  self,
-  rank: Int,
-  heaviest: F64,
-  scale: Int,
-  shape_of: fn(T, ItemSize, Int) -> Mask fails E,
-) -> Bool {
-  require 0 <= rank < @order.size
-
-  (value, weight) = (@items[@order[rank]].value, @weights[@order[rank]])
-  never_fits(
-    value,
-    @home(rank),
-    @cap(rank),
-    weight,
-    heaviest,
-    @scales,
-    scale,
-    @silhouette,
-    @options,
-    shape_of,
-  )
-}
-
-spec fn Job.can_draw<T, E>(
-  self,
-  rank: Int,
-  shape_of: fn(T, ItemSize, Int) -> Mask fails E,
-) -> Bool {
-  require 0 <= rank < @order.size
-
-  can_be_drawn(
-    @items[@order[rank]].value,
-    @home(rank),
-    @cap(rank),
-    @scales,
-    @silhouette,
-    @options,
-    shape_of,
-  )
-}
-
-spec fn Job.are_hopeless<T, E>(
-  self,
-  ranks: Set<Size>,
-  scale: ItemSize,
-  shape_of: fn(T, ItemSize, Int) -> Mask fails E,
-) -> Bool {
-  every rank in 0..@order.size {
-    if ranks.has(rank) { @never_fits(rank, @weights[@order[0]], scale, shape_of) }
-  }
-}
-
-// The scale before any shrinking.
-pub spec fn first_scale(silhouette: Mask, options: Options) -> Int {
-  options.max_size else max(min(silhouette.width, silhouette.height), options.min_size)
-}
-
 // Pinned items have their turns before the others, and otherwise the turns go by weight.
 pub spec fn has_turn_before(a: Int, b: Int, weights: [F64], homes: [Home?]) -> Bool {
   (is_a_pinned, is_b_pinned) = (is_pin(home_at(a, homes)), is_pin(home_at(b, homes)))
@@ -652,4 +493,31 @@ pub spec fn is_always_blank<T, E>(
       mask_of(value, size, rotation, shape_of) is some(mask) and mask.is_blank()
     }
   }
+}
+
+// What the drawing function returns, if it does. This calls it directly as well, since that's how
+// the prover knows which claims to leave out for a drawing function that has effects.
+pub spec fn mask_of<T, E>(
+  value: T,
+  size: ItemSize,
+  rotation: Int,
+  shape_of: fn(T, ItemSize, Int) -> Mask fails E,
+) -> Mask? {
+  if draw(value, size, rotation, shape_of) returns _ and shape_of(value, size, rotation) returns _ {
+    draw(value, size, rotation, shape_of)
+  } else {
+    none
+  }
+}
+
+// Only claims call this. If a drawing function may panic, the prover can only tell that a call of
+// it returned by asking that of a named function. The result is optional so that the prover can
+// also tell that two such calls agree.
+fn draw<T, E>(
+  value: T,
+  size: ItemSize,
+  rotation: Int,
+  shape_of: fn(T, ItemSize, Int) -> Mask fails E,
+) -> Mask? {
+  shape_of(value, size, rotation) catch _ { return none }
 }
