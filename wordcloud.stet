@@ -117,7 +117,8 @@ pub fn arrange<T, E>(
       and (count < items.size or result.scale == scales.first_scale(silhouette, options))
   }
 
-  // Any other item is only left out if it's blank, or had no room at any angle when its turn came.
+  // Any other item is only left out if it's blank, or had no room at any rotation when its turn
+  // came.
   claim if succeeds {
     count = cloud.set_aside_count(items, item_weights, homes, caps, silhouette, options, shape_of)
     kept = sizing.heaviest_first(item_weights)[count..]
@@ -126,13 +127,15 @@ pub fn arrange<T, E>(
 
   // A pinned item is never placed anywhere but at its home.
   claim if succeeds {
-    cloud.keep_pins(result.placed, homes, silhouette, options.rotations)
+    cloud.are_pins_kept(result.placed, homes, silhouette, options.rotations)
   }
 
   // An item that has room at its home when its turn comes is there, and otherwise is as near to it
   // as it can be.
   claim if succeeds {
-    cloud.follow_homes(result.placed, items, item_weights, homes, silhouette, options, shape_of)
+    cloud.are_homes_followed(
+      result.placed, items, item_weights, homes, silhouette, options, shape_of,
+    )
   }
 
   // An important item isn't left out while a smaller scale has room for it.

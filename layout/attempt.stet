@@ -56,11 +56,11 @@ fn Job.attempt<T, E>(
   }
 
   claim if succeeds and result is :done(cloud) {
-    keep_pins(cloud.placed, @homes, @silhouette, @options.rotations)
+    are_pins_kept(cloud.placed, @homes, @silhouette, @options.rotations)
   }
 
   claim if succeeds and result is :done(cloud) {
-    follow_homes(cloud.placed, @items, @weights, @homes, @silhouette, @options, shape_of)
+    are_homes_followed(cloud.placed, @items, @weights, @homes, @silhouette, @options, shape_of)
   }
 
   claim if succeeds and result is :done(cloud) {
@@ -83,13 +83,14 @@ fn Job.attempt<T, E>(
     }
   }
 
-  var sizes = @sizes_at(scale, by_weight, shape_of)
+  var sizes = @plan_by_trial(scale, by_weight, shape_of)
   spec start = sizes
   var board = Board.new(@silhouette, @options.padding), left_out = List<LeftOut>()
   for turn, rank in @turns {
     invariant board.placed.size + left_out.size == turn
     invariant sizes.planned == start.planned and identical(sizes.misfits, start.misfits)
-    invariant sizes.limits.size == @order.size and @are_limits(sizes.limits, board.placed, scale)
+    invariant sizes.ceilings.size == @order.size
+      and @are_ceilings(sizes.ceilings, board.placed, scale)
     invariant every other in 0..@weights.size {
       times_listed(other, board.placed, left_out)
         == @turns[..turn].count(done => @order.get(done) == other)
@@ -97,7 +98,7 @@ fn Job.attempt<T, E>(
 
     invariant every placed in board.placed {
       any earlier in @turns[..turn] {
-        placed.item == @order[earlier] and placed.size == sizes.of(earlier)
+        placed.item == @order[earlier] and placed.size == sizes.current(earlier)
       }
     }
 
@@ -124,7 +125,7 @@ fn Job.attempt<T, E>(
             left.reason,
             @items[other].value,
             home_at(other, @homes),
-            sizes.of(earlier),
+            sizes.current(earlier),
             placed_before(other, board.placed, @weights, @homes),
             @silhouette,
             @options,
@@ -139,14 +140,16 @@ fn Job.attempt<T, E>(
         if other == left.item
             and left.reason is :no_room
             and scale > @options.min_size
-            and is_important(earlier, sizes.of(earlier), @options) {
+            and is_important(earlier, sizes.current(earlier), @options) {
           hopeless.has(earlier)
         }
       }
     }
 
-    invariant keep_pins(board.placed, @homes, @silhouette, @options.rotations)
-    invariant follow_homes(board.placed, @items, @weights, @homes, @silhouette, @options, shape_of)
+    invariant are_pins_kept(board.placed, @homes, @silhouette, @options.rotations)
+    invariant are_homes_followed(
+      board.placed, @items, @weights, @homes, @silhouette, @options, shape_of,
+    )
 
     invariant if @are_hopeless(old hopeless, scale, shape_of) {
       @are_hopeless(hopeless, scale, shape_of)
@@ -154,7 +157,7 @@ fn Job.attempt<T, E>(
 
     invariant if turn > 0 and @turns[0] == 0 and scale == @scales[0] { @can_draw(0, shape_of) }
 
-    (item, size) = (@order[rank], sizes.of(rank))
+    (item, size) = (@order[rank], sizes.current(rank))
 
     // All that's on the board had an earlier turn, so the board is what this item has to fit among.
     prove every placed in board.placed { has_turn_before(placed.item, item, @weights, @homes) }
@@ -178,7 +181,7 @@ fn Job.attempt<T, E>(
       proof one_more_turn(before, board.placed, self, shape_of)
 
       spec earlier_sizes = sizes
-      @hold_down(edit sizes, rank)
+      @hold_down_lighter(edit sizes, rank)
       proof one_more_size(self, earlier_sizes, sizes, turn, before, board.placed, scale)
       continue
     }
@@ -193,7 +196,7 @@ fn Job.attempt<T, E>(
         none if is_first_try => return :first_cannot_be_drawn
         none => hopeless.add(rank)
         some(least_scale) => if wants_room {
-          tried = @turns[..turn + 1].map(done => sizes.of(done))
+          tried = @turns[..turn + 1].map(done => sizes.current(done))
           return :must_shrink(Setback { sizes: tried, least_scale })
         }
       }
@@ -202,13 +205,15 @@ fn Job.attempt<T, E>(
     left_out.push(LeftOut { item, reason })
   }
 
-  prove every rank in 0..@order.size { @is_size(sizes.of(rank), rank, board.placed, scale) } by {
+  prove every rank in 0..@order.size {
+    @may_have_size(sizes.current(rank), rank, board.placed, scale)
+  } by {
     right_size(self, sizes, rank, board.placed, scale)
   }
 
   prove every rank in 0..@order.size {
     if matters(rank, @order, @weights, @homes, @caps, board.placed, scale, @options) {
-      is_important(rank, sizes.of(rank), @options)
+      is_important(rank, sizes.current(rank), @options)
     }
   } by {
     right_size(self, sizes, rank, board.placed, scale)

@@ -3,7 +3,7 @@
 part promises
 
 import ./board { Placement, has_room }
-import ./home { Home, home_at, is_pin, may_turn, pin_of }
+import ./home { Home, home_at, is_pin, may_face, pin_of }
 import ./mask { Mask }
 import ./scales { scales_of }
 import ./sizing {
@@ -27,8 +27,8 @@ pub data Options {
   // that's more.
   max_size: ItemSize? = none,
   growth: Growth = :square_root,
-  // The angles, in degrees, that are passed to the drawing function. Each item tries its home's or
-  // a random one first, and then the others. Repeat an angle to make it likelier.
+  // These are in degrees, and are passed to the drawing function. Each item tries its home's or a
+  // random one first, and then the others. Repeat a rotation to make it likelier.
   rotations: List<Int> = [0],
   // How many cells to keep clear between two items, across, down or diagonally.
   padding: Size = 0,

@@ -29,36 +29,36 @@ internal fn Home.cell_in(self, silhouette: Mask) -> Cell {
   Cell { x: max(min(@x, silhouette.width - 1), 0), y: max(min(@y, silhouette.height - 1), 0) }
 }
 
-// Returns the angles that an item with this home tries, in order.
-internal fn Home.rotations_among(self, allowed: [Int]) -> List<Int> {
+// Returns the rotations that an item with this home tries, in order.
+internal fn Home.rotations_to_try(self, allowed: [Int]) -> List<Int> {
   require not allowed.is_empty()
-  claim result.first() == @angle(allowed)
+  claim result.first() == @counted_rotation(allowed)
   claim every rotation: Int {
-    result.has(rotation) == (allowed.has(rotation) and may_turn(self, rotation, allowed))
+    result.has(rotation) == (allowed.has(rotation) and may_face(self, rotation, allowed))
   }
 
   // An item first tries to face the way that its home does, if any of the rotations does.
   claim every rotation in allowed {
-    if is_same_turn(rotation, @rotation) { is_same_turn(result[0], @rotation) }
+    if faces_same_way(rotation, @rotation) { faces_same_way(result[0], @rotation) }
   }
 
-  var rotations: List<Int> = [@rotation_among(allowed)]
+  var rotations: List<Int> = [@first_rotation(allowed)]
   if @is_pinned { return rotations }
   for rotation in allowed { rotations.push_unique(rotation) }
   rotations
 }
 
-// Returns this home's own rotation if that's allowed, or else the first that's the same turn, or
-// else the first of all.
-fn Home.rotation_among(self, allowed: [Int]) -> Int {
+// Returns this home's own rotation if that's allowed, or else the first that faces the same way,
+// or else the first of all.
+fn Home.first_rotation(self, allowed: [Int]) -> Int {
   require not allowed.is_empty()
-  claim result == @angle(allowed) and allowed.has(result)
+  claim result == @counted_rotation(allowed) and allowed.has(result)
 
   if allowed.has(@rotation) { return @rotation }
 
   // The difference between two rotations may be too large for an Int.
-  turn = @rotation.floor_mod(360)
-  allowed.first_where(rotation => rotation.floor_mod(360) == turn) else allowed[0]
+  degrees = @rotation.floor_mod(360)
+  allowed.first_where(rotation => rotation.floor_mod(360) == degrees) else allowed[0]
 }
 
 // The claims are written in terms of these definitions, which are never compiled.
@@ -79,12 +79,12 @@ spec fn nearest_below(at: Int, end: Int) -> Int {
 }
 
 // The rotation that a home counts as.
-pub spec fn Home.angle(self, allowed: [Int]) -> Int {
+pub spec fn Home.counted_rotation(self, allowed: [Int]) -> Int {
   if allowed.is_empty() or allowed.has(@rotation) { return @rotation }
-  allowed[allowed.find_where(rotation => is_same_turn(rotation, @rotation)) else 0]
+  allowed[allowed.find_where(rotation => faces_same_way(rotation, @rotation)) else 0]
 }
 
-spec fn is_same_turn(a: Int, b: Int) -> Bool { (a - b) % 360 == 0 }
+spec fn faces_same_way(a: Int, b: Int) -> Bool { (a - b) % 360 == 0 }
 
 // The only cell that an item's middle may be on, if it's pinned.
 pub spec fn pin_of(home: Home?, silhouette: Mask) -> Cell? {
@@ -92,7 +92,7 @@ pub spec fn pin_of(home: Home?, silhouette: Mask) -> Cell? {
 }
 
 // Whether one of the allowed rotations counts for an item. For a pinned item, only its own does.
-pub spec fn may_turn(home: Home?, rotation: Int, allowed: [Int]) -> Bool {
+pub spec fn may_face(home: Home?, rotation: Int, allowed: [Int]) -> Bool {
   place = home else return true
-  not place.is_pinned or rotation == place.angle(allowed)
+  not place.is_pinned or rotation == place.counted_rotation(allowed)
 }

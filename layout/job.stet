@@ -9,18 +9,18 @@ import ./board {
   Board, Placement, Target, are_apart, are_inside, are_spaced, fits_at, has_room, is_free,
 }
 import ./cloud {
-  Cloud, Item, LeftOut, Options, Reason, can_be_drawn, capped_size_at, fits_alone, fits_nowhere,
-  follow_homes, follows_home, full_size, had_no_room, has_turn_before, is_always_blank, is_as_drawn,
-  is_heavier, is_set_aside_as, is_size_of, keep_pins, keeps_pin, mask_of, matters, never_fits,
-  placed_before, set_aside_count, size_at, times_listed,
+  Cloud, Item, LeftOut, Options, Reason, can_be_drawn, capped_size, fits_alone, fits_nowhere,
+  are_homes_followed, is_nearest_its_home, full_size, had_no_room, has_turn_before, is_always_blank,
+  is_as_drawn, is_heavier, is_set_aside_as, may_have_size, are_pins_kept, is_on_its_pin, mask_of,
+  matters, never_fits, placed_before, set_aside_count, size_by_weight, times_listed,
 }
-import ./home { Home, has_pin, home_at, home_of, is_pin, may_turn, pin_of }
+import ./home { Home, has_pin, home_at, home_of, is_pin, may_face, pin_of }
 import ./mask { Cell, Mask }
 import ./scales { first_scale, scales_of }
 import ./search { Route }
 import ./sizing {
   ItemSize, cap_at, capped, heaviest_first, is_listed_before, is_ranked, is_ranking, is_within_cap,
-  size_by_formula, size_of, sizes_of, with_cap,
+  size_by_formula, share_of_scale, scale_weights, with_cap,
 }
 import ./spiral { Heading }
 
@@ -63,7 +63,7 @@ fn turns_of(order: [Size], weights: ProofOnly<[F64]>, homes: [Home?]) -> List<Si
   turns
 }
 
-// The angles that an item tries, in order, and where it tries them.
+// The rotations that an item tries, in order, and where it tries them.
 type Choices { rotations: List<Int>, target: Target }
 
 fn Choices.new(home: Home?, silhouette: Mask, rotations: [Int], edit rng: random.Rng) -> Choices {
@@ -74,7 +74,7 @@ fn Choices.new(home: Home?, silhouette: Mask, rotations: [Int], edit rng: random
   place = home else return by_chance
   cell = place.cell_in(silhouette)
   Choices {
-    rotations: place.rotations_among(rotations),
+    rotations: place.rotations_to_try(rotations),
     target: if place.is_pinned { :on(cell) } else { :near(cell) },
   }
 }

@@ -171,7 +171,7 @@ pub fn Mask.bounds(self) -> Bounds? {
   Bounds { x: left, y: top, width: right - left, height: bottom - top }
 }
 
-// Returns the mask turned clockwise by a multiple of 90 degrees. For any other angle, a drawing
+// Returns the mask turned clockwise by a multiple of 90 degrees. For any other rotation, a drawing
 // function has to turn the shape before it becomes cells.
 pub fn Mask.turned(self, degrees: Int) -> Mask {
   require degrees % 90 == 0

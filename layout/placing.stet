@@ -20,7 +20,7 @@ fn Job.place_item<T, E>(
       and board.placed == old board.placed + [last]
       and last.item == @order[rank]
       and last.size == size
-      and keeps_pin(last, @home(rank), @silhouette, @options.rotations)
+      and is_on_its_pin(last, @home(rank), @silhouette, @options.rotations)
   }
 
   claim if succeeds and result is none {
@@ -29,7 +29,15 @@ fn Job.place_item<T, E>(
 
   claim if succeeds and result is none and board.padding == @options.padding {
     board.placed.last() is some(last)
-      and follows_home(last, value, @home(rank), old board.placed, @silhouette, @options, shape_of)
+      and is_nearest_its_home(
+        last,
+        value,
+        @home(rank),
+        old board.placed,
+        @silhouette,
+        @options,
+        shape_of,
+      )
   }
 
   claim if succeeds and result is none and (old board.placed).is_empty() {
@@ -67,8 +75,8 @@ fn Job.place_item<T, E>(
     proof room_when_alone(mask, pin, @silhouette, board.placed, board.padding)
     prove if @home(rank) is some(place)
         and not place.is_pinned
-        and rotation != place.angle(@options.rotations) {
-      mask_of(value, size, place.angle(@options.rotations), shape_of) is some(first)
+        and rotation != place.counted_rotation(@options.rotations) {
+      mask_of(value, size, place.counted_rotation(@options.rotations), shape_of) is some(first)
         and not has_room(first, place.cell(@silhouette), @silhouette, board.placed, board.padding)
     } by {
       room_somewhere(@silhouette, board.placed, board.padding)
@@ -120,7 +128,8 @@ fn Job.least_scale_for<T, E>(
       done > largest or @fits_nowhere(rank, size, [], 0, shape_of)
     }
 
-    by_weight = size_of(weight, heaviest, @options.growth, smaller, @options.min_size, smaller)
+    by_weight =
+      share_of_scale(weight, heaviest, @options.growth, smaller, @options.min_size, smaller)
     size = @capped(rank, by_weight)
     if smaller > largest or size == last_size { continue }
 

@@ -33,7 +33,7 @@ pub spec fn Cloud.keeps_caps(self, caps: [Int?], min_size: Int) -> Bool {
   }
 }
 
-// The mask has cells, and is what `shape_of` gives for this item, its size and an allowed angle.
+// The mask has cells, and is what `shape_of` gives for this item, its size and an allowed rotation.
 pub spec fn is_as_drawn<T, E>(
   placed: Placement,
   items: [Item<T>],
@@ -58,7 +58,7 @@ pub spec fn Cloud.is_in_order(self, weights: [F64]) -> Bool {
 }
 
 // The size of the item at `rank`. It follows the formula, but is never more than the one before.
-pub spec fn size_at(
+pub spec fn size_by_weight(
   rank: Int,
   order: [Size],
   weights: [F64],
@@ -68,7 +68,7 @@ pub spec fn size_at(
   require 0 <= rank < order.size, every item in order { item < weights.size }
   decreases rank
 
-  limit = if rank == 0 { scale } else { size_at(rank - 1, order, weights, scale, options) }
+  limit = if rank == 0 { scale } else { size_by_weight(rank - 1, order, weights, scale, options) }
   size_by_formula(
     weights[order[rank]],
     weights[order[0]],
@@ -80,7 +80,7 @@ pub spec fn size_at(
 }
 
 // The size that its weight gives the item at `rank`, or its cap if that's less.
-pub spec fn capped_size_at(
+pub spec fn capped_size(
   rank: Int,
   order: [Size],
   weights: [F64],
@@ -91,7 +91,7 @@ pub spec fn capped_size_at(
   require 0 <= rank < order.size, every item in order { item < weights.size }
 
   with_cap(
-    size_at(rank, order, weights, scale, options),
+    size_by_weight(rank, order, weights, scale, options),
     cap_at(order[rank], caps),
     options.min_size,
   )
@@ -104,7 +104,7 @@ pub spec fn is_heavier(a: Int, b: Int, weights: [F64]) -> Bool {
 // Whether the item at `rank` may have this size. That's its capped size, or the size of a heavier
 // item that's placed, whichever is least. Only a pinned item may be smaller still, and then it has
 // the capped size of a heavier item that isn't pinned.
-pub spec fn is_size_of(
+pub spec fn may_have_size(
   size: Int,
   rank: Int,
   order: [Size],
@@ -119,7 +119,7 @@ pub spec fn is_size_of(
 
   require 0 <= rank < order.size, every item in order { item < weights.size }
 
-  (item, own) = (order[rank], capped_size_at(rank, order, weights, caps, scale, options))
+  (item, own) = (order[rank], capped_size(rank, order, weights, caps, scale, options))
   size <= own
     and (every other in placed {
       if is_heavier(other.item, item, weights) { size <= other.size }
@@ -129,7 +129,7 @@ pub spec fn is_size_of(
       or (is_pin(home_at(item, homes)) and any later in 0..order.size {
         is_heavier(order[later], item, weights)
           and not is_pin(home_at(order[later], homes))
-          and size == capped_size_at(later, order, weights, caps, scale, options)
+          and size == capped_size(later, order, weights, caps, scale, options)
       }))
 }
 
@@ -147,13 +147,13 @@ pub spec fn Cloud.has_sizes(
   every placed in @placed {
     any rank in 0..order.size {
       placed.item == order[rank]
-        and is_size_of(placed.size, rank, order, weights, homes, caps, @placed, @scale, options)
+        and may_have_size(placed.size, rank, order, weights, homes, caps, @placed, @scale, options)
     }
   }
 }
 
 // The item fits nowhere among those that were placed before its turn, and it's listed as blank just
-// if it has no cells at any angle. In a silhouette with no cells, nothing is drawn.
+// if it has no cells at any rotation. In a silhouette with no cells, nothing is drawn.
 pub spec fn had_no_room<T, E>(
   reason: Reason,
   value: T,
@@ -186,7 +186,7 @@ pub spec fn matters(
 
   match options.important {
     :above_min_size =>
-      not is_size_of(options.min_size, rank, order, weights, homes, caps, placed, scale, options)
+      not may_have_size(options.min_size, rank, order, weights, homes, caps, placed, scale, options)
     :heaviest(count) => rank < count
     :all => true
   }
@@ -242,7 +242,7 @@ pub spec fn full_size(scale: ItemSize, options: Options) -> ItemSize {
   size_by_formula(1.0, 1.0, options.growth, scale, options.min_size, scale)
 }
 
-// Whether the item has cells at one of the angles, and fits there with the silhouette to itself.
+// Whether the item has cells at one of the rotations, and fits there with the silhouette to itself.
 pub spec fn fits_alone<T, E>(
   value: T,
   home: Home?,
@@ -252,7 +252,7 @@ pub spec fn fits_alone<T, E>(
   shape_of: fn(T, ItemSize, Int) -> Mask fails E,
 ) -> Bool {
   any rotation in rotations {
-    may_turn(home, rotation, rotations)
+    may_face(home, rotation, rotations)
       and mask_of(value, size, rotation, shape_of) is some(mask)
       and has_room(mask, pin_of(home, silhouette), silhouette, [], 0)
   }
@@ -284,7 +284,7 @@ pub spec fn set_aside_count<T, E>(
   }) else weights.size
 }
 
-// A set-aside item is listed as blank just if it has no cells at any angle at the cloud's scale,
+// A set-aside item is listed as blank just if it has no cells at any rotation at the cloud's scale,
 // or its cap if that's less, and the silhouette has some.
 pub spec fn is_set_aside_as<T, E>(
   reason: Reason,
@@ -304,7 +304,7 @@ pub spec fn is_set_aside_as<T, E>(
       and is_always_blank(value, home, size, options.rotations, shape_of))
 }
 
-// An item in `order` is only left out if it's blank, or had no room at any angle when its turn
+// An item in `order` is only left out if it's blank, or had no room at any rotation when its turn
 // came.
 pub spec fn Cloud.had_no_room_for<T, E>(
   self,
@@ -323,7 +323,7 @@ pub spec fn Cloud.had_no_room_for<T, E>(
     every rank, item in order {
       if item == left.item {
         any size: ItemSize {
-          is_size_of(size, rank, order, weights, homes, caps, @placed, @scale, options)
+          may_have_size(size, rank, order, weights, homes, caps, @placed, @scale, options)
             and had_no_room(
               left.reason,
               items[item].value,
@@ -343,7 +343,7 @@ pub spec fn Cloud.had_no_room_for<T, E>(
 // A pinned item is at its home. Any other item with a home keeps its home's rotation if that has
 // room anywhere among the `earlier` items, is at its home if it has room there, and is as near to
 // it as its mask can be.
-pub spec fn follows_home<T, E>(
+pub spec fn is_nearest_its_home<T, E>(
   placed: Placement,
   value: T,
   home: Home?,
@@ -355,18 +355,19 @@ pub spec fn follows_home<T, E>(
   opaque
 
   place = home else return true
-  (cell, angle) = (place.cell(silhouette), place.angle(options.rotations))
-  is_home = placed.rotation == angle and placed.is_on(cell.x, cell.y)
+  (cell, rotation) = (place.cell(silhouette), place.counted_rotation(options.rotations))
+  is_home = placed.rotation == rotation and placed.is_on(cell.x, cell.y)
   if place.is_pinned { return is_home }
 
-  mask_of(value, placed.size, angle, shape_of) is some(mask)
-    and (placed.rotation == angle or not has_room(mask, none, silhouette, earlier, options.padding))
+  mask_of(value, placed.size, rotation, shape_of) is some(mask)
+    and (placed.rotation == rotation
+      or not has_room(mask, none, silhouette, earlier, options.padding))
     and (is_home or not has_room(mask, cell, silhouette, earlier, options.padding))
     and placed.is_nearest(cell, silhouette, earlier, options.padding)
 }
 
 // Each placed item went where its home sent it, when its turn came.
-pub spec fn follow_homes<T, E>(
+pub spec fn are_homes_followed<T, E>(
   placed: [Placement],
   items: [Item<T>],
   weights: [F64],
@@ -377,7 +378,7 @@ pub spec fn follow_homes<T, E>(
 ) -> Bool {
   every placement in placed {
     placement.item < items.size
-      and follows_home(
+      and is_nearest_its_home(
         placement,
         items[placement.item].value,
         home_at(placement.item, homes),
@@ -390,23 +391,29 @@ pub spec fn follow_homes<T, E>(
 }
 
 // Each pinned item that's placed has its home's cell for its middle, and its home's rotation.
-pub spec fn keep_pins(
+pub spec fn are_pins_kept(
   placed: [Placement],
   homes: [Home?],
   silhouette: Mask,
   rotations: [Int],
 ) -> Bool {
   every placement in placed {
-    keeps_pin(placement, home_at(placement.item, homes), silhouette, rotations)
+    is_on_its_pin(placement, home_at(placement.item, homes), silhouette, rotations)
   }
 }
 
-pub spec fn keeps_pin(placed: Placement, home: Home?, silhouette: Mask, rotations: [Int]) -> Bool {
+pub spec fn is_on_its_pin(
+  placed: Placement,
+  home: Home?,
+  silhouette: Mask,
+  rotations: [Int],
+) -> Bool {
   opaque
 
   pin = home else return true
   cell = pin.cell(silhouette)
-  not pin.is_pinned or (placed.is_on(cell.x, cell.y) and placed.rotation == pin.angle(rotations))
+  not pin.is_pinned
+    or (placed.is_on(cell.x, cell.y) and placed.rotation == pin.counted_rotation(rotations))
 }
 
 // An important item in `order` isn't left out while a smaller scale has room for it.
@@ -462,7 +469,7 @@ pub spec fn placed_before(
   placed.filter(placement => has_turn_before(placement.item, item, weights, homes))
 }
 
-// Whether there's no room for the item at this size, at any of the angles.
+// Whether there's no room for the item at this size, at any of the rotations.
 pub spec fn fits_nowhere<T, E>(
   value: T,
   home: Home?,
@@ -474,7 +481,7 @@ pub spec fn fits_nowhere<T, E>(
   shape_of: fn(T, ItemSize, Int) -> Mask fails E,
 ) -> Bool {
   every rotation in rotations {
-    if may_turn(home, rotation, rotations) {
+    if may_face(home, rotation, rotations) {
       mask_of(value, size, rotation, shape_of) is some(mask)
         and not has_room(mask, pin_of(home, silhouette), silhouette, placed, padding)
     }
@@ -489,7 +496,7 @@ pub spec fn is_always_blank<T, E>(
   shape_of: fn(T, ItemSize, Int) -> Mask fails E,
 ) -> Bool {
   every rotation in rotations {
-    if may_turn(home, rotation, rotations) {
+    if may_face(home, rotation, rotations) {
       mask_of(value, size, rotation, shape_of) is some(mask) and mask.is_blank()
     }
   }

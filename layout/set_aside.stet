@@ -76,11 +76,11 @@ pub fn lay_out<T, E>(
   }
 
   claim if succeeds {
-    keep_pins(result.placed, homes, silhouette, options.rotations)
+    are_pins_kept(result.placed, homes, silhouette, options.rotations)
   }
 
   claim if succeeds {
-    follow_homes(result.placed, items, weights, homes, silhouette, options, shape_of)
+    are_homes_followed(result.placed, items, weights, homes, silhouette, options, shape_of)
   }
 
   claim if succeeds {
@@ -235,14 +235,14 @@ fn leave_out<T, E>(
 
   var left_out = List<LeftOut>()
   for item in order {
-    (size, rotations) = (capped(scale, item, caps, options.min_size), options.rotations[..])
-    angles = home_of(item, homes).map(home => home.rotations_among(rotations)) else copy rotations
-    prove is_always_blank(items[item].value, none, size, angles, shape_of)
-      == is_always_blank(items[item].value, home_at(item, homes), size, rotations, shape_of)
+    (size, allowed) = (capped(scale, item, caps, options.min_size), options.rotations[..])
+    rotations = home_of(item, homes).map(home => home.rotations_to_try(allowed)) else copy allowed
+    prove is_always_blank(items[item].value, none, size, rotations, shape_of)
+      == is_always_blank(items[item].value, home_at(item, homes), size, allowed, shape_of)
 
     // Only `is_blank` and `place_item` call the drawing function, and neither does so above a cap.
     prove is_within_cap(size, cap_at(item, caps), options.min_size)
-    reason = if is_blank(items[item].value, size, angles, shape_of) {
+    reason = if is_blank(items[item].value, size, rotations, shape_of) {
       Reason.blank
     } else {
       :no_room

@@ -41,11 +41,11 @@ fn Job.run<T, E>(self, shape_of: fn(T, ItemSize, Int) -> Mask fails E) -> Cloud?
   }
 
   claim if succeeds and result is some(cloud) {
-    keep_pins(cloud.placed, @homes, @silhouette, @options.rotations)
+    are_pins_kept(cloud.placed, @homes, @silhouette, @options.rotations)
   }
 
   claim if succeeds and result is some(cloud) {
-    follow_homes(cloud.placed, @items, @weights, @homes, @silhouette, @options, shape_of)
+    are_homes_followed(cloud.placed, @items, @weights, @homes, @silhouette, @options, shape_of)
   }
 
   claim if succeeds and result is some(cloud) { @options.min_size <= cloud.scale <= @scales[0] }
@@ -60,7 +60,7 @@ fn Job.run<T, E>(self, shape_of: fn(T, ItemSize, Int) -> Mask fails E) -> Cloud?
     invariant if at > 0 or (not @order.is_empty() and @turns[0] != 0) { @can_draw(0, shape_of) }
     invariant if setback is some(last) { at > 0 and last.least_scale >= @options.min_size }
 
-    by_weight = @sizes_by_weight(scale)
+    by_weight = @by_weight_at(scale)
     if setback is some(last) and @would_repeat(last, scale, by_weight) { continue }
 
     match @attempt(scale, by_weight, edit hopeless, shape_of) {

@@ -26,7 +26,7 @@ pub fn is_listed_before(a: Size, b: Size, weights: [F64]) -> Bool {
 
 // Returns a size for each weight, where the weights are finite, not negative, and heaviest first.
 // The first gets `scale`, and the others a share of it, but never less than `min_size`.
-pub fn sizes_of(
+pub fn scale_weights(
   weights: [F64],
   growth: Growth,
   scale: ItemSize,
@@ -54,7 +54,7 @@ pub fn sizes_of(
     invariant sizes.size == rank and size == if rank == 0 { scale } else { sizes[rank - 1] }
 
     // The previous size is the upper limit, so no rounding in a log can put two sizes out of order.
-    size = size_of(weight, weights[0], growth, scale, min_size, size)
+    size = share_of_scale(weight, weights[0], growth, scale, min_size, size)
     sizes.push(size)
   }
 
@@ -62,7 +62,7 @@ pub fn sizes_of(
 }
 
 // Returns one weight's share of the scale, kept between `min_size` and `limit`.
-pub fn size_of(
+pub fn share_of_scale(
   weight: F64,
   heaviest: F64,
   growth: Growth,
@@ -73,7 +73,8 @@ pub fn size_of(
   require min_size <= limit
   claim result == size_by_formula(weight, heaviest, growth, scale, min_size, limit)
 
-  (share_of(weight, heaviest, growth) * F64(scale)).round().to_int_clamped(min_size, limit)
+  (fraction_of_heaviest(weight, heaviest, growth) * F64(scale)).round()
+    .to_int_clamped(min_size, limit)
 }
 
 // Returns `size`, or the item's cap if that's less. `caps` has an entry for each item, or is empty
@@ -85,7 +86,7 @@ pub fn capped(size: ItemSize, item: Size, caps: [Int?], min_size: ItemSize) -> I
   min(size, max(cap, min_size))
 }
 
-fn share_of(weight: F64, heaviest: F64, growth: Growth) -> F64 {
+fn fraction_of_heaviest(weight: F64, heaviest: F64, growth: Growth) -> F64 {
   // This also covers weights that are all 0.
   if weight == heaviest { return 1.0 }
 

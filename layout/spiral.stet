@@ -5,11 +5,11 @@
 import random
 import ./mask { Bounds, Cell, Mask }
 
-// Angles and radii are both counted in small fractions of a turn, so that they compare exactly.
-const one_turn = 1 << 16
+// Angles and radii are both counted in small fractions of a lap, so that they compare exactly.
+const one_lap = 1 << 16
 
-// How far the spiral moves outward in one turn, along the silhouette's shorter side.
-const cells_per_turn = 4.0
+// How far the spiral moves outward in one lap, along the silhouette's shorter side.
+const cells_per_lap = 4.0
 
 internal type Spiral { center: Cell, x_scale: F64, y_scale: F64 }
 
@@ -22,7 +22,7 @@ internal data Stop { progress: Int, radius: Int, y: Int, x: Int }
 pub Stop is Ordered
 
 internal fn Heading.random(edit rng: random.Rng) -> Heading {
-  Heading { start_angle: rng.below(one_turn), is_clockwise: rng.below(2) == 0 }
+  Heading { start_angle: rng.below(one_lap), is_clockwise: rng.below(2) == 0 }
 }
 
 // `bounds` are the silhouette's, so it has at least one cell.
@@ -36,7 +36,7 @@ internal fn Spiral.new(silhouette: Mask, bounds: Bounds) -> Spiral {
     }
   }
 
-  scale = F64(min(bounds.width, bounds.height)) * F64(one_turn) / cells_per_turn
+  scale = F64(min(bounds.width, bounds.height)) * F64(one_lap) / cells_per_lap
   Spiral {
     center: Cell { x: (x_total + count / 2) / count, y: (y_total + count / 2) / count },
     x_scale: scale / F64(bounds.width),
@@ -45,7 +45,7 @@ internal fn Spiral.new(silhouette: Mask, bounds: Bounds) -> Spiral {
 }
 
 // The spiral reaches a cell when it first points at the cell and is at least as far out. So a
-// stop's progress is never less than its radius, and less than one turn more.
+// stop's progress is never less than its radius, and less than one lap more.
 internal fn Spiral.stop_at(self, x: Int, y: Int, heading: Heading) -> Stop {
   // The center has no angle, and comes first on every heading.
   if x == @center.x and y == @center.y { return Stop { progress: 0, radius: 0, y, x } }
@@ -53,7 +53,7 @@ internal fn Spiral.stop_at(self, x: Int, y: Int, heading: Heading) -> Stop {
   radius = @radius_at(x, y)
   clockwise = @angle_at(x, y) - heading.start_angle
   angle = if heading.is_clockwise { clockwise } else { -clockwise }
-  Stop { progress: radius + (angle - radius).floor_mod(one_turn), radius, y, x }
+  Stop { progress: radius + (angle - radius).floor_mod(one_lap), radius, y, x }
 }
 
 // Returns the radius of the cell in `area` that's nearest to the center.
@@ -89,5 +89,5 @@ fn Spiral.angle_at(self, x: Int, y: Int) -> Int {
   (across, down) = @offset_of(x, y)
   cosine = across / (across.abs() + down.abs())
   quarters = if down >= 0.0 { 1.0 - cosine } else { 3.0 + cosine }
-  (quarters * F64(one_turn / 4)).to_int() else panic("an angle is at most one turn")
+  (quarters * F64(one_lap / 4)).to_int() else panic("an angle is at most one lap")
 }

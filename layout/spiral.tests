@@ -11,9 +11,9 @@ fn walk(silhouette: Mask, heading: Heading) -> List<(Int, Int)> {
 
 test "the spiral starts at the center, and goes round from the starting angle" {
   plus = Mask.of_picture(".#.\n###\n.#.")
-  expect walk(plus, Heading { start_angle: one_turn * 7 / 8, is_clockwise: true })
+  expect walk(plus, Heading { start_angle: one_lap * 7 / 8, is_clockwise: true })
     == [(1, 1), (1, 2), (0, 1), (1, 0), (2, 1)]
-  expect walk(plus, Heading { start_angle: one_turn / 8, is_clockwise: false })
+  expect walk(plus, Heading { start_angle: one_lap / 8, is_clockwise: false })
     == [(1, 1), (1, 0), (0, 1), (1, 2), (2, 1)]
 }
 
@@ -26,7 +26,7 @@ test "random headings start in every quarter, and go both ways" {
   var rng = random.new(1), counts = Map<(Int, Bool), Int>()
   for _ in 0..800 {
     heading = Heading.random(edit rng)
-    counts.increment((heading.start_angle * 4 / one_turn, heading.is_clockwise))
+    counts.increment((heading.start_angle * 4 / one_lap, heading.is_clockwise))
   }
 
   expect counts.size == 8 and counts.all((_, count) => 70 < count < 130)
@@ -42,15 +42,15 @@ test "a wide silhouette's ends are as far out as its top" {
   expect spiral.radius_at(31 + 30, 10) == spiral.radius_at(31, 10 - 10)
 }
 
-test "a turn moves four cells along the shorter side" {
-  expect spiral_of(Mask.rectangle(63, 21)).radius_at(31, 10 + 4) == one_turn
+test "a lap moves four cells along the shorter side" {
+  expect spiral_of(Mask.rectangle(63, 21)).radius_at(31, 10 + 4) == one_lap
 }
 
-test "the walk never falls back by more than a turn" (seed: u16) {
+test "the walk never falls back by more than a lap" (seed: u16) {
   var rng = random.new(seed), farthest = 0.0
   for (x, y) in walk(Mask.rectangle(31, 31), Heading.random(edit rng)) {
     distance = F64((x - 15).pow(2) + (y - 15).pow(2)).sqrt()
-    expect distance >= farthest - cells_per_turn
+    expect distance >= farthest - cells_per_lap
     farthest = max(farthest, distance)
   }
 }

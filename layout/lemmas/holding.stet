@@ -2,10 +2,10 @@
 
 part of job
 
-spec fn Job.own_size(self, rank: Int, scale: ItemSize) -> ItemSize {
+spec fn Job.capped_size(self, rank: Int, scale: ItemSize) -> ItemSize {
   require 0 <= rank < @order.size
 
-  capped_size_at(rank, @order, @weights, @caps, scale, @options)
+  capped_size(rank, @order, @weights, @caps, scale, @options)
 }
 
 spec fn Job.outweighs(self, rank: Int, other: Int) -> Bool {
@@ -19,7 +19,7 @@ spec fn Job.is_held_ahead(self, size: Int, rank: Int, scale: ItemSize) -> Bool {
   require 0 <= rank < @order.size
 
   is_pin(@home(rank)) and any later in 0..@order.size {
-    @outweighs(later, rank) and not is_pin(@home(later)) and size == @own_size(later, scale)
+    @outweighs(later, rank) and not is_pin(@home(later)) and size == @capped_size(later, scale)
   }
 }
 
@@ -43,8 +43,8 @@ spec fn Job.is_plan(
   opaque
 
   planned.size == @order.size and every rank in 0..@order.size {
-    @options.min_size <= planned[rank] <= @own_size(rank, scale)
-      and (planned[rank] == @own_size(rank, scale) or @is_held_ahead(planned[rank], rank, scale))
+    @options.min_size <= planned[rank] <= @capped_size(rank, scale)
+      and (planned[rank] == @capped_size(rank, scale) or @is_held_ahead(planned[rank], rank, scale))
       and (not is_pin(@home(rank)) or @clears(rank, planned, misfits))
   }
 }
@@ -76,29 +76,29 @@ spec fn Job.are_by_weight(self, sizes: [ItemSize], scale: ItemSize) -> Bool {
 
   sizes.size == @order.size and never_rise(sizes) and every rank in 0..@order.size {
     @options.min_size <= sizes[rank] <= scale
-      and sizes[rank] == size_at(rank, @order, @weights, scale, @options)
+      and sizes[rank] == size_by_weight(rank, @order, @weights, scale, @options)
   }
 }
 
-// Each limit is the size that the item's weight gives it, or that of a heavier item that's placed,
-// whichever is least.
-spec fn Job.are_limits(self, limits: [ItemSize], placed: [Placement], scale: ItemSize) -> Bool {
+// Each ceiling is the size that the item's weight gives it, or that of a heavier item that's
+// placed, whichever is least.
+spec fn Job.are_ceilings(self, ceilings: [ItemSize], placed: [Placement], scale: ItemSize) -> Bool {
   opaque
 
-  limits.size == @order.size and never_rise(limits) and every rank in 0..@order.size {
-    (item, limit) = (@order[rank], limits[rank])
-    by_weight = size_at(rank, @order, @weights, scale, @options)
-    @options.min_size <= limit <= by_weight
+  ceilings.size == @order.size and never_rise(ceilings) and every rank in 0..@order.size {
+    (item, ceiling) = (@order[rank], ceilings[rank])
+    by_weight = size_by_weight(rank, @order, @weights, scale, @options)
+    @options.min_size <= ceiling <= by_weight
       and (every other in placed {
-        if is_heavier(other.item, item, @weights) { limit <= other.size }
+        if is_heavier(other.item, item, @weights) { ceiling <= other.size }
       })
-      and (limit == by_weight or any other in placed {
-        is_heavier(other.item, item, @weights) and limit == other.size
+      and (ceiling == by_weight or any other in placed {
+        is_heavier(other.item, item, @weights) and ceiling == other.size
       })
   }
 }
 
-// What placing the item at `rank` with this size does to the limits.
+// What placing the item at `rank` with this size does to the ceilings.
 spec fn Job.lowers(self, before: [ItemSize], after: [ItemSize], rank: Int, size: Int) -> Bool {
   opaque
 
@@ -117,15 +117,15 @@ proof fn right_size<T>(
   scale: ItemSize,
 ) {
   require rank < job.order.size, job.is_plan(sizes.planned, sizes.misfits, scale)
-  require job.are_limits(sizes.limits, placed, scale)
-  claim job.is_size(sizes.of(rank), rank, placed, scale)
-  claim is_within_cap(sizes.of(rank), job.cap(rank), job.options.min_size)
+  require job.are_ceilings(sizes.ceilings, placed, scale)
+  claim job.may_have_size(sizes.current(rank), rank, placed, scale)
+  claim is_within_cap(sizes.current(rank), job.cap(rank), job.options.min_size)
   claim every other in placed {
-    if is_heavier(other.item, job.order[rank], job.weights) { sizes.of(rank) <= other.size }
+    if is_heavier(other.item, job.order[rank], job.weights) { sizes.current(rank) <= other.size }
   }
 
-  claim if rank == 0 and placed.is_empty() { sizes.of(rank) == job.own_size(0, scale) }
-  claim never_rise(sizes.limits) and sizes.of(rank) >= job.options.min_size
+  claim if rank == 0 and placed.is_empty() { sizes.current(rank) == job.capped_size(0, scale) }
+  claim never_rise(sizes.ceilings) and sizes.current(rank) >= job.options.min_size
 }
 
 // An item that has no room by itself has none among others.
@@ -138,10 +138,10 @@ proof fn still_no_room<T, E>(
 ) {
   require rank < job.order.size,
     sizes.planned.size == job.order.size,
-    sizes.limits.size == job.order.size
+    sizes.ceilings.size == job.order.size
 
   spec (value, size, padding) =
-    (job.items[job.order[rank]].value, sizes.of(rank), job.options.padding)
+    (job.items[job.order[rank]].value, sizes.current(rank), job.options.padding)
   claim if job.are_misfits(sizes.misfits, sizes.planned, shape_of)
       and sizes.misfit(rank) is some(reason) {
     job.fits_nowhere(rank, size, placed, padding, shape_of)
@@ -186,7 +186,7 @@ proof fn room_alone_too(
   }
 }
 
-// Placing an item keeps the limits right, and changes the size of none that has had its turn.
+// Placing an item keeps the ceilings right, and changes the size of none that has had its turn.
 proof fn one_more_size<T>(
   job: Job<T>,
   earlier: Sizes,
@@ -201,12 +201,12 @@ proof fn one_more_size<T>(
   spec (rank, last) = (job.turns[turn], after[after.size - 1])
 
   require job.is_plan(earlier.planned, earlier.misfits, scale), later.planned == earlier.planned
-  require job.are_limits(earlier.limits, before, scale), earlier.misfit(rank) is none
-  require after == before + [last], last.item == job.order[rank], last.size == earlier.of(rank)
-  require job.lowers(earlier.limits, later.limits, rank, last.size)
+  require job.are_ceilings(earlier.ceilings, before, scale), earlier.misfit(rank) is none
+  require after == before + [last], last.item == job.order[rank], last.size == earlier.current(rank)
+  require job.lowers(earlier.ceilings, later.ceilings, rank, last.size)
 
-  claim later.limits.size == job.order.size and job.are_limits(later.limits, after, scale)
-  claim every done in job.turns[..turn + 1] { later.of(done) == earlier.of(done) }
+  claim later.ceilings.size == job.order.size and job.are_ceilings(later.ceilings, after, scale)
+  claim every done in job.turns[..turn + 1] { later.current(done) == earlier.current(done) }
 }
 
 proof fn sizes_keep_caps(

@@ -5,16 +5,16 @@ part of job
 proof fn suits(choices: Choices, home: Home?, silhouette: Mask, allowed: [Int]) {
   require choices.suit(home, silhouette, allowed), not allowed.is_empty()
   claim every rotation in choices.rotations {
-    may_turn(home, rotation, allowed) and allowed.has(rotation)
+    may_face(home, rotation, allowed) and allowed.has(rotation)
   }
 
   claim every rotation in allowed {
-    if may_turn(home, rotation, allowed) { choices.rotations.has(rotation) }
+    if may_face(home, rotation, allowed) { choices.rotations.has(rotation) }
   }
 
   claim choices.target.pin() == pin_of(home, silhouette)
   claim if home is some(place) {
-    choices.rotations.first() == place.angle(allowed)
+    choices.rotations.first() == place.counted_rotation(allowed)
       and (place.is_pinned or choices.target == :near(place.cell(silhouette)))
   }
 }
@@ -58,7 +58,7 @@ proof fn first_or_smaller<T, E>(job: Job<T>, shape_of: fn(T, ItemSize, Int) -> M
 
   spec weight = job.weights[job.order[0]]
   spec (scale, options, room) = (job.scales[0], job.options, job.silhouette)
-  spec size = job.own_size(0, scale)
+  spec size = job.capped_size(0, scale)
   spec misses_first = job.fits_nowhere(0, size, [], options.padding, shape_of)
   claim size == with_cap(full_size(scale, options), job.cap(0), options.min_size)
   claim if misses_first and job.never_fits(0, weight, scale, shape_of) {
@@ -92,10 +92,10 @@ proof fn one_more_turn<T, E>(
     has_turn_before(placed.item, last.item, job.weights, job.homes)
   }
 
-  claim if follow_homes(
+  claim if are_homes_followed(
     before, job.items, job.weights, job.homes, job.silhouette, job.options, shape_of,
   )
-      and follows_home(
+      and is_nearest_its_home(
         last,
         job.items[last.item].value,
         home_at(last.item, job.homes),
@@ -104,7 +104,9 @@ proof fn one_more_turn<T, E>(
         job.options,
         shape_of,
       ) {
-    follow_homes(after, job.items, job.weights, job.homes, job.silhouette, job.options, shape_of)
+    are_homes_followed(
+      after, job.items, job.weights, job.homes, job.silhouette, job.options, shape_of,
+    )
   }
 
   prove identical(placed_before(last.item, after, job.weights, job.homes), before)

@@ -13,8 +13,8 @@ proof fn same_sizes<T>(before: Cloud, after: Cloud, job: Job<T>) {
   require reorders(after, before)
   claim every rank in 0..job.order.size {
     every size: Int {
-      job.is_size(size, rank, before.placed, before.scale)
-        == job.is_size(size, rank, after.placed, after.scale)
+      job.may_have_size(size, rank, before.placed, before.scale)
+        == job.may_have_size(size, rank, after.placed, after.scale)
     }
   }
 }
@@ -69,8 +69,8 @@ proof fn same_turns<T, E>(
     after.had_no_room_for(job.order, items, weights, homes, job.caps, room, options, shape_of)
   }
 
-  claim if follow_homes(before.placed, items, weights, homes, room, options, shape_of) {
-    follow_homes(after.placed, items, weights, homes, room, options, shape_of)
+  claim if are_homes_followed(before.placed, items, weights, homes, room, options, shape_of) {
+    are_homes_followed(after.placed, items, weights, homes, room, options, shape_of)
   }
 
   prove every left in after.left_out {
@@ -116,9 +116,9 @@ proof fn same_turns<T, E>(
 
   prove every at in 0..after.placed.size {
     placed = after.placed[at]
-    if follow_homes(before.placed, items, weights, homes, room, options, shape_of) {
+    if are_homes_followed(before.placed, items, weights, homes, room, options, shape_of) {
       placed.item < items.size
-        and follows_home(
+        and is_nearest_its_home(
           placed,
           items[placed.item].value,
           home_at(placed.item, homes),
@@ -144,10 +144,10 @@ proof fn same_place<T, E>(
     (job.items, job.weights, job.homes, job.silhouette, job.options)
 
   require is_permutation(b, a), a.has(placed)
-  require follow_homes(a, items, weights, homes, room, options, shape_of)
+  require are_homes_followed(a, items, weights, homes, room, options, shape_of)
 
   claim placed.item < items.size
-    and follows_home(
+    and is_nearest_its_home(
       placed,
       items[placed.item].value,
       home_at(placed.item, homes),
@@ -213,7 +213,7 @@ proof fn same_lack_of_room<T, E>(
   spec pin = pin_of(home, silhouette)
   prove every rotation in options.rotations {
     if not silhouette.is_blank()
-        and may_turn(home, rotation, options.rotations)
+        and may_face(home, rotation, options.rotations)
         and mask_of(value, size, rotation, shape_of) is some(mask) {
       not has_room(mask, pin, silhouette, b, options.padding)
     }
@@ -234,13 +234,15 @@ proof fn same_following<T, E>(
   options: Options,
   shape_of: fn(T, ItemSize, Int) -> Mask fails E,
 ) {
-  require is_permutation(b, a), follows_home(placed, value, home, a, silhouette, options, shape_of)
-  claim follows_home(placed, value, home, b, silhouette, options, shape_of)
+  require is_permutation(b, a),
+    is_nearest_its_home(placed, value, home, a, silhouette, options, shape_of)
+  claim is_nearest_its_home(placed, value, home, b, silhouette, options, shape_of)
 
   same_room(placed.mask, none, a, b, silhouette, options.padding)
   if home is some(place)
       and not place.is_pinned
-      and mask_of(value, placed.size, place.angle(options.rotations), shape_of) is some(mask) {
+      and mask_of(value, placed.size, place.counted_rotation(options.rotations), shape_of)
+        is some(mask) {
     same_room(mask, none, a, b, silhouette, options.padding)
     same_room(mask, place.cell(silhouette), a, b, silhouette, options.padding)
   }

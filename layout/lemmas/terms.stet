@@ -9,15 +9,15 @@ spec fn lists_just(cloud: Cloud, order: [Size], count: Int) -> Bool {
   }
 }
 
-// These are the angles and the target that an item with this home should have.
+// These are the rotations and the target that an item with this home should have.
 spec fn Choices.suit(self, home: Home?, silhouette: Mask, allowed: [Int]) -> Bool {
   opaque
 
   (every rotation: Int {
-    @rotations.has(rotation) == (allowed.has(rotation) and may_turn(home, rotation, allowed))
+    @rotations.has(rotation) == (allowed.has(rotation) and may_face(home, rotation, allowed))
   })
     and match home {
-      some(place) => @rotations.first() == place.angle(allowed)
+      some(place) => @rotations.first() == place.counted_rotation(allowed)
         and @target
           == if place.is_pinned {
             Target.on(place.cell(silhouette))
@@ -71,10 +71,16 @@ spec fn Job.cap(self, rank: Int) -> Int? {
   cap_at(@order[rank], @caps)
 }
 
-spec fn Job.is_size(self, size: Int, rank: Int, placed: [Placement], scale: ItemSize) -> Bool {
+spec fn Job.may_have_size(
+  self,
+  size: Int,
+  rank: Int,
+  placed: [Placement],
+  scale: ItemSize,
+) -> Bool {
   require 0 <= rank < @order.size
 
-  is_size_of(size, rank, @order, @weights, @homes, @caps, placed, scale, @options)
+  may_have_size(size, rank, @order, @weights, @homes, @caps, placed, scale, @options)
 }
 
 spec fn Job.fits_nowhere<T, E>(
