@@ -59,113 +59,87 @@ pub fn arrange<T, E>(
   require homes.is_empty() or homes.size == items.size
   require caps.is_empty() or caps.size == items.size
 
-  spec item_weights = items.map(item => item.weight)
+  spec request = cloud.Request.new(items, homes, caps, silhouette, options)
+  spec set_aside = request.set_aside_count(shape_of)
+  spec kept = request.order[set_aside..]
 
-  // No cell is occupied by two items, and none is outside the silhouette.
+  // layout/promises.stet defines the words of these claims. The first ones hold for any drawing
+  // function.
+
+  // Bad weights are refused, and nothing else is, if `shape_of` doesn't fail with a BadWeight.
+  claim (fails BadWeight) == not items.all(item => 0.0 <= item.weight < F64.infinity())
+
+  // No cell is occupied by two items.
   claim if succeeds { board.are_apart(result.placed) }
+
+  // No item has a cell outside the silhouette.
   claim if succeeds { board.are_inside(result.placed, silhouette) }
 
   // At least `padding` cells are clear between any two items.
   claim if succeeds { board.are_spaced(result.placed, options.padding) }
 
-  // A placed item's mask is the one that's drawn for it, at its size and one of the rotations.
-  claim if succeeds {
-    every placed in result.placed {
-      placed.item < items.size
-        and options.rotations.has(placed.rotation)
-        and shape_of(items[placed.item].value, placed.size, placed.rotation) returns mask
-        and mask == placed.mask
-    }
-  }
+  // Every item is either placed once or listed as left out.
+  claim if succeeds { result.lists_each_once(items.size) }
+
+  // Both lists have the heaviest item first.
+  claim if succeeds { result.is_in_order(request.weights) }
 
   // A heavier item is never drawn smaller than a lighter one.
-  claim if succeeds { result.sizes_follow(item_weights) }
+  claim if succeeds { result.sizes_follow(request.weights) }
 
   // No item is larger than its cap.
   claim if succeeds { result.keeps_caps(caps, options.min_size) }
 
-  // The items are taken heaviest first. Those that are set aside are left out, and each of the rest
-  // has the size that its weight and its cap give it among them, unless it's held down.
-  claim if succeeds { result.is_in_order(item_weights) }
-  claim if succeeds {
-    order = sizing.heaviest_first(item_weights)
-    any count in 0..=items.size {
-      result.leaves_out_first(order[..count])
-        and result.has_sizes(order[count..], item_weights, homes, caps, options)
-    }
-  }
-
-  // The items that are set aside are just those before the first one that can be drawn.
-  claim if succeeds {
-    order = sizing.heaviest_first(item_weights)
-    count = cloud.set_aside_count(items, item_weights, homes, caps, silhouette, options, shape_of)
-    result.leaves_out_first(order[..count])
-      and result.has_sizes(order[count..], item_weights, homes, caps, options)
-      and (every left in result.left_out[..count] {
-        value = items[left.item].value
-        cloud.is_set_aside_as(
-          left.reason,
-          value,
-          home.home_at(left.item, homes),
-          sizing.cap_at(left.item, caps),
-          result.scale,
-          silhouette,
-          options,
-          shape_of,
-        )
-      })
-      and (count < items.size or result.scale == scales.first_scale(silhouette, options))
-  }
-
-  // Any other item is only left out if it's blank, or had no room at any rotation when its turn
-  // came.
-  claim if succeeds {
-    count = cloud.set_aside_count(items, item_weights, homes, caps, silhouette, options, shape_of)
-    kept = sizing.heaviest_first(item_weights)[count..]
-    result.had_no_room_for(kept, items, item_weights, homes, caps, silhouette, options, shape_of)
-  }
-
   // A pinned item is never placed anywhere but at its home.
-  claim if succeeds {
-    cloud.are_pins_kept(result.placed, homes, silhouette, options.rotations)
-  }
-
-  // An item that has room at its home when its turn comes is there, and otherwise is as near to it
-  // as it can be.
-  claim if succeeds {
-    cloud.are_homes_followed(
-      result.placed, items, item_weights, homes, silhouette, options, shape_of,
-    )
-  }
-
-  // An important item isn't left out while a smaller scale has room for it.
-  claim if succeeds {
-    count = cloud.set_aside_count(items, item_weights, homes, caps, silhouette, options, shape_of)
-    kept = sizing.heaviest_first(item_weights)[count..]
-    all_scales = scales.scales_of(silhouette, options)
-    result.shrank_enough(
-      kept, items, item_weights, homes, caps, all_scales, silhouette, options, shape_of,
-    )
-  }
+  claim if succeeds { request.are_pins_kept(result.placed) }
 
   // The scale never grows, and never falls below the minimum size.
   claim if succeeds {
     options.min_size <= result.scale <= scales.first_scale(silhouette, options)
   }
 
-  // Every item is either placed once or listed as left out.
-  claim if succeeds { result.lists_each_once(items.size) }
+  // Sizes are measured from one item, and all the items before it are left out. A claim below says
+  // which item that is, but this weaker one is all that can be said if `shape_of` has effects.
+  claim if succeeds {
+    any count in 0..=items.size { request.has_sizes_after(result, count) }
+  }
 
-  // Bad weights are refused, and nothing else is, if `shape_of` doesn't fail with a BadWeight.
-  claim (fails BadWeight) == not item_weights.all(weight => 0.0 <= weight < F64.infinity())
+  // The rest ask what `shape_of` returns, so they only apply to one that has no effects.
+
+  // A placed item's mask is the one that's drawn for it, at its size and one of the rotations.
+  claim if succeeds {
+    every placed in result.placed { request.is_as_drawn(placed, shape_of) }
+  }
+
+  // Just the items before the first one that can be drawn are set aside, and that one sets the
+  // sizes.
+  claim if succeeds { request.has_sizes_after(result, set_aside) }
+
+  // A set-aside item is listed with the reason that its shape gives at the cloud's scale.
+  claim if succeeds {
+    every left in result.left_out[..set_aside] {
+      request.is_set_aside_as(left, result.scale, shape_of)
+    }
+  }
+
+  // If no item can be drawn, the scale doesn't shrink.
+  claim if succeeds and set_aside == items.size {
+    result.scale == scales.first_scale(silhouette, options)
+  }
+
+  // Any other item is only left out if it's blank, or had no room when its turn came.
+  claim if succeeds { request.leaves_out_fairly(result, kept, shape_of) }
+
+  // An item that has room at its home when its turn comes is there, and otherwise is as near to it
+  // as it can be.
+  claim if succeeds { request.are_homes_followed(result.placed, shape_of) }
+
+  // An important item isn't left out while a smaller scale has room for it.
+  claim if succeeds { request.shrank_enough(result, kept, shape_of) }
 
   if items.find_where(item => not (item.weight.is_finite() and item.weight >= 0.0)) is some(item) {
     fail BadWeight { item }
   }
 
-  weights = items.map(item => item.weight)
-
-  // So what `lay_out` claims of its weights holds of the ones that the claims above name.
-  prove identical(weights, item_weights)
-  job.lay_out(items, weights, homes, caps, silhouette, edit rng, options, shape_of)
+  job.lay_out(cloud.Request.new(items, homes, caps, silhouette, options), edit rng, shape_of)
 }

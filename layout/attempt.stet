@@ -15,68 +15,67 @@ fn Job.attempt<T, E>(
   edit hopeless: Set<Size>,
   shape_of: fn(T, ItemSize, Int) -> Mask fails E,
 ) -> Attempt fails E {
-  proved require scale >= @options.min_size and @are_by_weight(by_weight, scale)
+  proved require scale >= @request.options.min_size and @are_by_weight(by_weight, scale)
   claim if succeeds and result is :done(cloud) {
-    lists_just(cloud, @order, @weights.size) and cloud.sizes_follow(@weights)
+    lists_just(cloud, @kept, @request.weights.size) and cloud.sizes_follow(@request.weights)
   }
 
   // The smallest scale never has to shrink, so the shrinking comes to an end.
   claim if succeeds and result is :must_shrink(setback) {
-    scale > setback.least_scale >= @options.min_size
+    scale > setback.least_scale >= @request.options.min_size
   }
 
-  claim if succeeds and @order.is_empty() { result is :done(_) }
+  claim if succeeds and @kept.is_empty() { result is :done(_) }
 
   // The first attempt finds out whether the first item can be drawn, if that has the first turn.
   claim if succeeds and result is :first_cannot_be_drawn {
-    scale == @scales[0] and @turns.first() == 0
+    scale == @request.scales[0] and @turns.first() == 0
   }
 
-  claim if succeeds and scale == @scales[0] and @turns.first() == 0 {
-    (result is :first_cannot_be_drawn) == not @can_draw(0, shape_of)
-  }
-
-  claim if succeeds and result is :done(cloud) {
-    every left in cloud.left_out { @order.has(left.item) }
+  claim if succeeds and scale == @request.scales[0] and @turns.first() == 0 {
+    (result is :first_cannot_be_drawn) == not @request.can_be_drawn(@kept[0], shape_of)
   }
 
   claim if succeeds and result is :done(cloud) {
-    are_apart(cloud.placed) and are_inside(cloud.placed, @silhouette)
-  }
-
-  claim if succeeds and result is :done(cloud) { are_spaced(cloud.placed, @options.padding) }
-  claim if succeeds and result is :done(cloud) {
-    every placed in cloud.placed { is_as_drawn(placed, @items, @options.rotations, shape_of) }
+    every left in cloud.left_out { @kept.has(left.item) }
   }
 
   claim if succeeds and result is :done(cloud) {
-    cloud.scale == scale
-      and has_no_repeats(cloud)
-      and cloud.has_sizes(@order, @weights, @homes, @caps, @options)
+    are_apart(cloud.placed) and are_inside(cloud.placed, @request.silhouette)
   }
 
   claim if succeeds and result is :done(cloud) {
-    are_pins_kept(cloud.placed, @homes, @silhouette, @options.rotations)
+    are_spaced(cloud.placed, @request.options.padding)
   }
 
   claim if succeeds and result is :done(cloud) {
-    are_homes_followed(cloud.placed, @items, @weights, @homes, @silhouette, @options, shape_of)
+    every placed in cloud.placed { @request.is_as_drawn(placed, shape_of) }
   }
 
   claim if succeeds and result is :done(cloud) {
-    cloud.had_no_room_for(@order, @items, @weights, @homes, @caps, @silhouette, @options, shape_of)
+    cloud.scale == scale and has_no_repeats(cloud) and @request.has_sizes(cloud, @kept)
+  }
+
+  claim if succeeds and result is :done(cloud) { @request.are_pins_kept(cloud.placed) }
+
+  claim if succeeds and result is :done(cloud) {
+    @request.are_homes_followed(cloud.placed, shape_of)
+  }
+
+  claim if succeeds and result is :done(cloud) {
+    @request.leaves_out_fairly(cloud, @kept, shape_of)
   }
 
   claim if succeeds and @are_hopeless(old hopeless, scale, shape_of) {
     @are_hopeless(hopeless, scale, shape_of)
   }
 
-  claim if succeeds and result is :done(cloud) and scale > @options.min_size {
+  claim if succeeds and result is :done(cloud) and scale > @request.options.min_size {
     every left in cloud.left_out {
-      every rank, item in @order {
+      every rank, item in @kept {
         if item == left.item
             and left.reason is :no_room
-            and matters(rank, @order, @weights, @homes, @caps, cloud.placed, scale, @options) {
+            and @request.matters(rank, @kept, cloud.placed, scale) {
           hopeless.has(rank)
         }
       }
@@ -85,29 +84,27 @@ fn Job.attempt<T, E>(
 
   var sizes = @plan_by_trial(scale, by_weight, shape_of)
   spec start = sizes
-  var board = Board.new(@silhouette, @options.padding), left_out = List<LeftOut>()
+  var board = Board.new(@request.silhouette, @request.options.padding), left_out = List<LeftOut>()
   for turn, rank in @turns {
     invariant board.placed.size + left_out.size == turn
     invariant sizes.planned == start.planned and identical(sizes.misfits, start.misfits)
-    invariant sizes.ceilings.size == @order.size
+    invariant sizes.ceilings.size == @kept.size
       and @are_ceilings(sizes.ceilings, board.placed, scale)
-    invariant every other in 0..@weights.size {
+    invariant every other in 0..@request.weights.size {
       times_listed(other, board.placed, left_out)
-        == @turns[..turn].count(done => @order.get(done) == other)
+        == @turns[..turn].count(done => @kept.get(done) == other)
     }
 
     invariant every placed in board.placed {
       any earlier in @turns[..turn] {
-        placed.item == @order[earlier] and placed.size == sizes.current(earlier)
+        placed.item == @kept[earlier] and placed.size == sizes.current(earlier)
       }
     }
 
-    invariant every placed in board.placed {
-      is_as_drawn(placed, @items, @options.rotations, shape_of)
-    }
+    invariant every placed in board.placed { @request.is_as_drawn(placed, shape_of) }
 
     invariant every left in left_out {
-      any earlier in @turns[..turn] { left.item == @order[earlier] }
+      any earlier in @turns[..turn] { left.item == @kept[earlier] }
     }
 
     invariant every j in 0..board.placed.size {
@@ -119,16 +116,13 @@ fn Job.attempt<T, E>(
     }
 
     invariant every left in left_out {
-      every earlier, other in @order {
+      every earlier, other in @kept {
         if other == left.item {
-          had_no_room(
+          @request.had_no_room(
+            other,
             left.reason,
-            @items[other].value,
-            home_at(other, @homes),
             sizes.current(earlier),
-            placed_before(other, board.placed, @weights, @homes),
-            @silhouette,
-            @options,
+            @request.placed_before(other, board.placed),
             shape_of,
           )
         }
@@ -136,35 +130,35 @@ fn Job.attempt<T, E>(
     }
 
     invariant every left in left_out {
-      every earlier, other in @order {
+      every earlier, other in @kept {
         if other == left.item
             and left.reason is :no_room
-            and scale > @options.min_size
-            and is_important(earlier, sizes.current(earlier), @options) {
+            and scale > @request.options.min_size
+            and is_important(earlier, sizes.current(earlier), @request.options) {
           hopeless.has(earlier)
         }
       }
     }
 
-    invariant are_pins_kept(board.placed, @homes, @silhouette, @options.rotations)
-    invariant are_homes_followed(
-      board.placed, @items, @weights, @homes, @silhouette, @options, shape_of,
-    )
+    invariant @request.are_pins_kept(board.placed)
+    invariant @request.are_homes_followed(board.placed, shape_of)
 
     invariant if @are_hopeless(old hopeless, scale, shape_of) {
       @are_hopeless(hopeless, scale, shape_of)
     }
 
-    invariant if turn > 0 and @turns[0] == 0 and scale == @scales[0] { @can_draw(0, shape_of) }
+    invariant if turn > 0 and @turns[0] == 0 and scale == @request.scales[0] {
+      @request.can_be_drawn(@kept[0], shape_of)
+    }
 
-    (item, size) = (@order[rank], sizes.current(rank))
+    (item, size) = (@kept[rank], sizes.current(rank))
 
     // All that's on the board had an earlier turn, so the board is what this item has to fit among.
-    prove every placed in board.placed { has_turn_before(placed.item, item, @weights, @homes) }
-    prove every left in left_out { has_turn_before(left.item, item, @weights, @homes) }
-    prove placed_before(item, board.placed, @weights, @homes) == board.placed
-    prove every other in 0..@order.size {
-      if @order[other] == item { other == rank }
+    prove every placed in board.placed { @request.has_turn_before(placed.item, item) }
+    prove every left in left_out { @request.has_turn_before(left.item, item) }
+    prove @request.placed_before(item, board.placed) == board.placed
+    prove every other in 0..@kept.size {
+      if @kept[other] == item { other == rank }
     }
 
     spec before = board.placed
@@ -174,11 +168,10 @@ fn Job.attempt<T, E>(
     reason = sizes.misfit(rank) else @place_item(edit board, rank, size, shape_of) else {
       // This item came after the others, so it wasn't in their way.
       prove every left in left_out {
-        placed_before(left.item, board.placed, @weights, @homes)
-          == placed_before(left.item, before, @weights, @homes)
+        @request.placed_before(left.item, board.placed) == @request.placed_before(left.item, before)
       }
 
-      proof one_more_turn(before, board.placed, self, shape_of)
+      proof one_more_turn(before, board.placed, @request, shape_of)
 
       spec earlier_sizes = sizes
       @hold_down_lighter(edit sizes, rank)
@@ -186,13 +179,14 @@ fn Job.attempt<T, E>(
       continue
     }
 
-    wants_room =
-      reason is :no_room and is_important(rank, size, @options) and scale > @options.min_size
+    wants_room = reason is :no_room
+      and is_important(rank, size, @request.options)
+      and scale > @request.options.min_size
 
     // Important or not, the first item has to fit at some scale, since it sets the others' sizes.
-    is_first_try = turn == 0 and rank == 0 and scale == @scales[0]
+    is_first_try = turn == 0 and rank == 0 and scale == @request.scales[0]
     if is_first_try or (wants_room and not hopeless.has(rank)) {
-      match @least_scale_for(rank, @weights[@order[0]], scale - 1, shape_of) {
+      match @least_scale_for(rank, @request.weights[@kept[0]], scale - 1, shape_of) {
         none if is_first_try => return :first_cannot_be_drawn
         none => hopeless.add(rank)
         some(least_scale) => if wants_room {
@@ -205,15 +199,15 @@ fn Job.attempt<T, E>(
     left_out.push(LeftOut { item, reason })
   }
 
-  prove every rank in 0..@order.size {
-    @may_have_size(sizes.current(rank), rank, board.placed, scale)
+  prove every rank in 0..@kept.size {
+    @request.may_have_size(sizes.current(rank), rank, @kept, board.placed, scale)
   } by {
     right_size(self, sizes, rank, board.placed, scale)
   }
 
-  prove every rank in 0..@order.size {
-    if matters(rank, @order, @weights, @homes, @caps, board.placed, scale, @options) {
-      is_important(rank, sizes.current(rank), @options)
+  prove every rank in 0..@kept.size {
+    if @request.matters(rank, @kept, board.placed, scale) {
+      is_important(rank, sizes.current(rank), @request.options)
     }
   } by {
     right_size(self, sizes, rank, board.placed, scale)

@@ -5,9 +5,10 @@ part promises
 import ./board { Placement, has_room }
 import ./home { Home, home_at, is_pin, may_face, pin_of }
 import ./mask { Mask }
-import ./scales { scales_of }
+import ./scales { first_scale, scales_of }
 import ./sizing {
-  Growth, ItemSize, cap_at, goes_before, heaviest_first, is_within_cap, size_by_formula, with_cap,
+  Growth, ItemSize, cap_at, goes_before, heaviest_first, is_ranking, is_within_cap, size_by_formula,
+  with_cap,
 }
 
 // `value` is whatever your drawing function needs, such as a word or the name of an icon.
@@ -37,6 +38,43 @@ pub data Options {
   // and take longer.
   shrink_percent: ShrinkPercent = 5,
 } where not rotations.is_empty() and (max_size else min_size) >= min_size
+
+// All that the caller gave, apart from the random numbers and the drawing function, and three lists
+// that follow from it. `order` has the items' indexes with the heaviest first.
+pub type Request<T> {
+  pub readonly items: [Item<T>],
+  pub readonly homes: [Home?],
+  pub readonly caps: [Int?],
+  pub readonly silhouette: read Mask,
+  pub readonly options: read Options,
+  pub readonly weights: List<F64>,
+  pub readonly order: List<Size>,
+  pub readonly scales: List<ItemSize>,
+}
+  claim @weights.size == @items.size and every weight in @weights { weight.is_finite() }
+  claim is_ranking(@order, @weights)
+  claim @scales.first() == first_scale(@silhouette, @options)
+  claim @scales.last() == @options.min_size
+  claim every scale in @scales { @options.min_size <= scale <= @scales[0] }
+  claim every at in 1..@scales.size { @scales[at] < @scales[at - 1] }
+
+pub fn Request.new<T>(
+  items: [Item<T>],
+  homes: [Home?],
+  caps: [Int?],
+  silhouette: Mask,
+  options: Options,
+) -> Request<T> {
+  proved require every item in items { item.weight.is_finite() }
+  claim identical(result.items, items) and result.homes == homes and result.caps == caps
+  claim result.silhouette == silhouette and result.options == options
+  claim identical(result.weights, items.map(item => item.weight))
+  claim result.scales == scales_of(silhouette, options)
+
+  weights = items.map(item => item.weight)
+  (order, scales) = (heaviest_first(weights), scales_of(silhouette, options))
+  Request { items, homes, caps, silhouette, options, weights, order, scales }
+}
 
 // An item is `blank` if the drawing function gave it no cells, as it might for a space.
 pub type Reason = no_room | blank

@@ -27,7 +27,12 @@ fn Sizes.misfit(self, rank: Size) -> Reason? {
 fn Job.by_weight_at(self, scale: ItemSize) -> List<ItemSize> {
   claim @are_by_weight(result, scale)
 
-  scale_weights(@order.map(item => @weights[item]), @options.growth, scale, @options.min_size)
+  scale_weights(
+    @kept.map(item => @request.weights[item]),
+    @request.options.growth,
+    scale,
+    @request.options.min_size,
+  )
 }
 
 // Returns the sizes before anything is placed, which may take some drawing. A pinned item has its
@@ -40,9 +45,9 @@ fn Job.plan_by_trial<T, E>(
   take by_weight: List<ItemSize>,
   shape_of: fn(T, ItemSize, Int) -> Mask fails E,
 ) -> Sizes fails E {
-  proved require scale >= @options.min_size and @are_by_weight(by_weight, scale)
+  proved require scale >= @request.options.min_size and @are_by_weight(by_weight, scale)
   claim if succeeds {
-    result.planned.size == @order.size and result.ceilings.size == @order.size
+    result.planned.size == @kept.size and result.ceilings.size == @kept.size
   }
 
   claim if succeeds { @is_plan(result.planned, result.misfits, scale) }
@@ -53,44 +58,44 @@ fn Job.plan_by_trial<T, E>(
   var misfits = Map<Size, Reason>(), held_to = scale, heavier: Size = 0
   spec capped_sizes = planned
   prove every rank in 0..capped_sizes.size { capped_sizes[rank] == @capped_size(rank, scale) }
-  for pin in 0..@order.size {
-    invariant planned.size == @order.size and heavier <= pin and held_to >= @options.min_size
-    invariant every rank in 0..@order.size {
-      @options.min_size <= planned[rank] <= capped_sizes[rank]
+  for pin in 0..@kept.size {
+    invariant planned.size == @kept.size and heavier <= pin and held_to >= @request.options.min_size
+    invariant every rank in 0..@kept.size {
+      @request.options.min_size <= planned[rank] <= capped_sizes[rank]
         and (planned[rank] == capped_sizes[rank] or @is_held_ahead(planned[rank], rank, scale))
     }
 
-    invariant every done in 0..pin { not is_pin(@home(done)) or @clears(done, planned, misfits) }
+    invariant every done in 0..pin { not @is_pinned(done) or @clears(done, planned, misfits) }
 
     invariant every rank in 0..heavier {
-      is_pin(@home(rank)) or misfits.has(rank) or held_to <= capped_sizes[rank]
+      @is_pinned(rank) or misfits.has(rank) or held_to <= capped_sizes[rank]
     }
 
-    invariant every next in pin..@order.size {
-      if is_pin(@home(next)) {
+    invariant every next in pin..@kept.size {
+      if @is_pinned(next) {
         held_to >= by_weight[next] or @is_held_ahead(held_to, next, scale)
       }
     }
 
-    if not has_pin(@order[pin], @homes) { continue }
+    if not has_pin(@kept[pin], @request.homes) { continue }
 
     held_to = min(held_to, by_weight[pin])
-    while @weights[@order[heavier]] > @weights[@order[pin]] {
-      invariant heavier <= pin and @options.min_size <= held_to <= by_weight[pin]
+    while @request.weights[@kept[heavier]] > @request.weights[@kept[pin]] {
+      invariant heavier <= pin and @request.options.min_size <= held_to <= by_weight[pin]
 
       // A misfit was tried at its capped size, since only a pin is planned at less.
       invariant @are_misfits(misfits, capped_sizes, shape_of)
-      invariant every rank, _ in misfits { rank < @order.size and not is_pin(@home(rank)) }
-      invariant every done in 0..pin { not is_pin(@home(done)) or @clears(done, planned, misfits) }
+      invariant every rank, _ in misfits { rank < @kept.size and not @is_pinned(rank) }
+      invariant every done in 0..pin { not @is_pinned(done) or @clears(done, planned, misfits) }
       invariant every rank in 0..heavier {
-        is_pin(@home(rank)) or misfits.has(rank) or held_to <= capped_sizes[rank]
+        @is_pinned(rank) or misfits.has(rank) or held_to <= capped_sizes[rank]
       }
 
       invariant held_to == by_weight[pin] or @is_held_ahead(held_to, pin, scale)
       decreases pin - heavier
 
-      if planned[heavier] < held_to and not has_pin(@order[heavier], @homes) {
-        var alone = Board.new(@silhouette, 0)
+      if planned[heavier] < held_to and not has_pin(@kept[heavier], @request.homes) {
+        var alone = Board.new(@request.silhouette, 0)
         match @place_item(edit alone, heavier, planned[heavier], shape_of) {
           some(reason) => misfits[heavier] = reason
           none => held_to = planned[heavier]
@@ -108,19 +113,19 @@ fn Job.plan_by_trial<T, E>(
 
 // Keeps the items that are lighter than the one at `rank`, which has been placed, to its size.
 fn Job.hold_down_lighter(self, edit sizes: Sizes, rank: Size) {
-  proved require rank < @order.size and sizes.planned.size == @order.size
-  proved require sizes.ceilings.size == @order.size and never_rise(sizes.ceilings)
+  proved require rank < @kept.size and sizes.planned.size == @kept.size
+  proved require sizes.ceilings.size == @kept.size and never_rise(sizes.ceilings)
   claim sizes.planned == old sizes.planned and identical(sizes.misfits, old sizes.misfits)
   claim @lowers(old sizes.ceilings, sizes.ceilings, rank, (old sizes).current(rank))
 
   size = sizes.current(rank)
   if size == sizes.ceilings[rank] { return }
 
-  weight = @weights[@order[rank]]
-  first = @order.partition_point(item => @weights[item] >= weight)
-  prove every other in 0..@order.size { (other >= first) == @outweighs(rank, other) }
-  for lighter in first..@order.size {
-    invariant every other in 0..@order.size {
+  weight = @request.weights[@kept[rank]]
+  first = @kept.partition_point(item => @request.weights[item] >= weight)
+  prove every other in 0..@kept.size { (other >= first) == @outweighs(rank, other) }
+  for lighter in first..@kept.size {
+    invariant every other in 0..@kept.size {
       sizes.ceilings[other]
         == if first <= other < lighter {
           min((old sizes.ceilings)[other], size)

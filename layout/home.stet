@@ -84,6 +84,9 @@ pub spec fn Home.counted_rotation(self, allowed: [Int]) -> Int {
   allowed[allowed.find_where(rotation => faces_same_way(rotation, @rotation)) else 0]
 }
 
+// This older name stays because an importer's claims may use it.
+pub spec fn Home.angle(self, allowed: [Int]) -> Int { @counted_rotation(allowed) }
+
 spec fn faces_same_way(a: Int, b: Int) -> Bool { (a - b) % 360 == 0 }
 
 // The only cell that an item's middle may be on, if it's pinned.

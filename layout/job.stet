@@ -8,58 +8,44 @@ import random
 import ./board {
   Board, Placement, Target, are_apart, are_inside, are_spaced, fits_at, has_room, is_free,
 }
-import ./cloud {
-  Cloud, Item, LeftOut, Options, Reason, can_be_drawn, capped_size, fits_alone, fits_nowhere,
-  are_homes_followed, is_nearest_its_home, full_size, had_no_room, has_turn_before, is_always_blank,
-  is_as_drawn, is_heavier, is_set_aside_as, may_have_size, are_pins_kept, is_on_its_pin, mask_of,
-  matters, never_fits, placed_before, set_aside_count, size_by_weight, times_listed,
-}
-import ./home { Home, has_pin, home_at, home_of, is_pin, may_face, pin_of }
+import ./cloud { Cloud, LeftOut, Options, Reason, Request, full_size, mask_of, times_listed }
+import ./home { Home, has_pin, home_at, home_of, may_face, pin_of }
 import ./mask { Cell, Mask }
-import ./scales { first_scale, scales_of }
 import ./search { Route }
 import ./sizing {
-  ItemSize, cap_at, capped, heaviest_first, is_listed_before, is_ranked, is_ranking, is_within_cap,
-  size_by_formula, share_of_scale, scale_weights, with_cap,
+  ItemSize, cap_at, capped, is_listed_before, is_ranked, is_within_cap, scale_weights,
+  share_of_scale, size_by_formula, with_cap,
 }
 import ./spiral { Heading }
 
-// What stays the same from one attempt to the next. `order` and `choices` are for the items that
+// What stays the same from one attempt to the next. `kept` and `choices` are for the items that
 // haven't been set aside, with the heaviest first. An item's rank is its index in those, and
 // `turns` has the ranks in the order that they're placed.
 type Job<T> {
-  items: [Item<T>],
-  weights: [F64],
-  homes: [Home?],
-  caps: [Int?],
-  silhouette: read Mask,
-  options: read Options,
+  request: read Request<T>,
   route: read Route,
-  scales: [ItemSize],
-  order: [Size],
+  kept: [Size],
   choices: List<Choices>,
   turns: List<Size>,
 }
-  claim @scales.last() == @options.min_size
-  claim every scale in @scales { @options.min_size <= scale <= @scales[0] }
-  claim every at in 1..@scales.size { @scales[at] < @scales[at - 1] }
-  claim every weight in @weights { weight.is_finite() }
-  claim @items.size == @weights.size and is_ranked(@order, @weights)
-  claim @silhouette.is_within(@route.bounds)
-  claim not @silhouette.is_blank() and @choices.size == @order.size
+  claim is_ranked(@kept, @request.weights) and are_turns(@turns, @kept, @request)
+  claim @request.silhouette.is_within(@route.bounds) and not @request.silhouette.is_blank()
+  claim @choices.size == @kept.size
   claim every rank, choice in @choices {
-    choice.suit(home_at(@order[rank], @homes), @silhouette, @options.rotations)
+    choice.suit(
+      home_at(@kept[rank], @request.homes),
+      @request.silhouette,
+      @request.options.rotations,
+    )
   }
 
-  claim are_turns(@turns, @order, @weights, @homes)
-
 // Returns the ranks of these items with the pinned ones first, and otherwise in order.
-fn turns_of(order: [Size], weights: ProofOnly<[F64]>, homes: [Home?]) -> List<Size> {
-  proved require is_ranked(order, weights)
-  claim are_turns(result, order, weights, homes)
+fn turns_of<T>(kept: [Size], request: Request<T>) -> List<Size> {
+  proved require is_ranked(kept, request.weights)
+  claim are_turns(result, kept, request)
 
-  var turns = List.filled_by(order.size, rank => Size(rank))
-  turns.sort_with((a, b) => has_pin(order[a], homes) and not has_pin(order[b], homes))
+  var turns = List.filled_by(kept.size, rank => Size(rank))
+  turns.sort_with((a, b) => has_pin(kept[a], request.homes) and not has_pin(kept[b], request.homes))
   turns
 }
 
@@ -89,5 +75,5 @@ fn Choices.random(rotations: [Int], edit rng: random.Rng) -> Choices {
 }
 
 fn Job.capped(self, rank: Size, size: ItemSize) -> ItemSize {
-  capped(size, @order[rank], @caps, @options.min_size)
+  capped(size, @kept[rank], @request.caps, @request.options.min_size)
 }

@@ -5,60 +5,60 @@ part of job
 // Shrinks the scale until an attempt succeeds. Returns none if the first item can't be drawn.
 fn Job.run<T, E>(self, shape_of: fn(T, ItemSize, Int) -> Mask fails E) -> Cloud? fails E {
   claim if succeeds {
-    (result is none) == (not @order.is_empty() and not @can_draw(0, shape_of))
+    (result is none) == (not @kept.is_empty() and not @request.can_be_drawn(@kept[0], shape_of))
   }
 
   claim if succeeds and result is some(cloud) {
-    lists_just(cloud, @order, @weights.size) and cloud.sizes_follow(@weights)
+    lists_just(cloud, @kept, @request.weights.size) and cloud.sizes_follow(@request.weights)
   }
 
   claim if succeeds and result is some(cloud) {
     are_apart(cloud.placed)
-      and are_inside(cloud.placed, @silhouette)
-      and are_spaced(cloud.placed, @options.padding)
+      and are_inside(cloud.placed, @request.silhouette)
+      and are_spaced(cloud.placed, @request.options.padding)
   }
 
   claim if succeeds and result is some(cloud) {
-    every placed in cloud.placed { is_as_drawn(placed, @items, @options.rotations, shape_of) }
+    every placed in cloud.placed { @request.is_as_drawn(placed, shape_of) }
   }
 
   claim if succeeds and result is some(cloud) {
-    cloud.is_in_order(@weights) and cloud.has_sizes(@order, @weights, @homes, @caps, @options)
+    cloud.is_in_order(@request.weights) and @request.has_sizes(cloud, @kept)
   }
 
   claim if succeeds and result is some(cloud) {
-    every left in cloud.left_out { @order.has(left.item) }
+    every left in cloud.left_out { @kept.has(left.item) }
+  }
+
+  claim if succeeds and result is some(cloud) { @request.leaves_out_fairly(cloud, @kept, shape_of) }
+
+  claim if succeeds and result is some(cloud) { @request.shrank_enough(cloud, @kept, shape_of) }
+
+  claim if succeeds and result is some(cloud) { @request.are_pins_kept(cloud.placed) }
+
+  claim if succeeds and result is some(cloud) {
+    @request.are_homes_followed(cloud.placed, shape_of)
   }
 
   claim if succeeds and result is some(cloud) {
-    cloud.had_no_room_for(@order, @items, @weights, @homes, @caps, @silhouette, @options, shape_of)
+    @request.options.min_size <= cloud.scale <= @request.scales[0]
   }
 
-  claim if succeeds and result is some(cloud) {
-    cloud.shrank_enough(
-      @order, @items, @weights, @homes, @caps, @scales, @silhouette, @options, shape_of,
-    )
+  claim if succeeds and @kept.is_empty() {
+    result is some(cloud) and cloud.scale == @request.scales[0]
   }
-
-  claim if succeeds and result is some(cloud) {
-    are_pins_kept(cloud.placed, @homes, @silhouette, @options.rotations)
-  }
-
-  claim if succeeds and result is some(cloud) {
-    are_homes_followed(cloud.placed, @items, @weights, @homes, @silhouette, @options, shape_of)
-  }
-
-  claim if succeeds and result is some(cloud) { @options.min_size <= cloud.scale <= @scales[0] }
-  claim if succeeds and @order.is_empty() { result is some(cloud) and cloud.scale == @scales[0] }
 
   // An attempt only shows whether the first item can be drawn if no pin has its turn earlier.
-  if not @order.is_empty() and @turns[0] != 0 and not @is_drawable(0, shape_of) { return none }
+  if not @kept.is_empty() and @turns[0] != 0 and not @is_drawable(0, shape_of) { return none }
 
   var hopeless = Set<Size>(), setback: Setback? = none
-  for at, scale in @scales {
-    invariant at < @scales.size and @are_hopeless(hopeless, @scales[at], shape_of)
-    invariant if at > 0 or (not @order.is_empty() and @turns[0] != 0) { @can_draw(0, shape_of) }
-    invariant if setback is some(last) { at > 0 and last.least_scale >= @options.min_size }
+  for at, scale in @request.scales {
+    invariant at < @request.scales.size and @are_hopeless(hopeless, @request.scales[at], shape_of)
+    invariant if at > 0 or (not @kept.is_empty() and @turns[0] != 0) {
+      @request.can_be_drawn(@kept[0], shape_of)
+    }
+
+    invariant if setback is some(last) { at > 0 and last.least_scale >= @request.options.min_size }
 
     by_weight = @by_weight_at(scale)
     if setback is some(last) and @would_repeat(last, scale, by_weight) { continue }
@@ -66,11 +66,11 @@ fn Job.run<T, E>(self, shape_of: fn(T, ItemSize, Int) -> Mask fails E) -> Cloud?
     match @attempt(scale, by_weight, edit hopeless, shape_of) {
       :done(cloud) => {
         spec by_turn = cloud
-        sorted = in_weight_order(cloud, @weights)
-        proof same_listing(by_turn, sorted, @order, @weights)
+        sorted = in_weight_order(cloud, @request.weights)
+        proof same_listing(by_turn, sorted, @kept, @request.items.size)
         proof same_sizes(by_turn, sorted, self)
-        proof same_gaps(by_turn, sorted, @silhouette, @options.padding)
-        proof same_turns(by_turn, sorted.placed, sorted.left_out, self, shape_of)
+        proof same_gaps(by_turn, sorted, @request.silhouette, @request.options.padding)
+        proof same_turns(by_turn, sorted.placed, sorted.left_out, @kept, @request, shape_of)
         return sorted
       }
       :first_cannot_be_drawn => return none

@@ -3,32 +3,38 @@
 part of job
 
 spec fn Job.capped_size(self, rank: Int, scale: ItemSize) -> ItemSize {
-  require 0 <= rank < @order.size
+  require 0 <= rank < @kept.size
 
-  capped_size(rank, @order, @weights, @caps, scale, @options)
+  @request.capped_size(rank, @kept, scale)
+}
+
+spec fn Job.is_pinned(self, rank: Int) -> Bool {
+  require 0 <= rank < @kept.size
+
+  @request.is_pinned(@kept[rank])
 }
 
 spec fn Job.outweighs(self, rank: Int, other: Int) -> Bool {
-  require 0 <= rank < @order.size, 0 <= other < @order.size
+  require 0 <= rank < @kept.size, 0 <= other < @kept.size
 
-  is_heavier(@order[rank], @order[other], @weights)
+  @request.is_heavier(@kept[rank], @kept[other])
 }
 
 // The item is pinned, and this is the capped size of a heavier one that isn't.
 spec fn Job.is_held_ahead(self, size: Int, rank: Int, scale: ItemSize) -> Bool {
-  require 0 <= rank < @order.size
+  require 0 <= rank < @kept.size
 
-  is_pin(@home(rank)) and any later in 0..@order.size {
-    @outweighs(later, rank) and not is_pin(@home(later)) and size == @capped_size(later, scale)
+  @is_pinned(rank) and any later in 0..@kept.size {
+    @outweighs(later, rank) and not @is_pinned(later) and size == @capped_size(later, scale)
   }
 }
 
 // A pin's planned size is no more than that of any heavier item that may be placed after it.
 spec fn Job.clears(self, pin: Int, planned: [ItemSize], misfits: Map<Size, Reason>) -> Bool {
-  require 0 <= pin < @order.size, planned.size == @order.size
+  require 0 <= pin < @kept.size, planned.size == @kept.size
 
-  every later in 0..@order.size {
-    if @outweighs(later, pin) and not is_pin(@home(later)) and not misfits.has(later) {
+  every later in 0..@kept.size {
+    if @outweighs(later, pin) and not @is_pinned(later) and not misfits.has(later) {
       planned[pin] <= planned[later]
     }
   }
@@ -42,10 +48,10 @@ spec fn Job.is_plan(
 ) -> Bool {
   opaque
 
-  planned.size == @order.size and every rank in 0..@order.size {
-    @options.min_size <= planned[rank] <= @capped_size(rank, scale)
+  planned.size == @kept.size and every rank in 0..@kept.size {
+    @request.options.min_size <= planned[rank] <= @capped_size(rank, scale)
       and (planned[rank] == @capped_size(rank, scale) or @is_held_ahead(planned[rank], rank, scale))
-      and (not is_pin(@home(rank)) or @clears(rank, planned, misfits))
+      and (not @is_pinned(rank) or @clears(rank, planned, misfits))
   }
 }
 
@@ -55,12 +61,10 @@ spec fn Job.are_misfits<T, E>(
   sizes: [ItemSize],
   shape_of: fn(T, ItemSize, Int) -> Mask fails E,
 ) -> Bool {
-  sizes.size == @order.size and every rank in 0..@order.size {
+  sizes.size == @kept.size and every rank in 0..@kept.size {
     if misfits.get(rank) is some(reason) {
-      value = @items[@order[rank]].value
-      @fits_nowhere(rank, sizes[rank], [], 0, shape_of)
-        and (reason is :blank)
-          == is_always_blank(value, @home(rank), sizes[rank], @options.rotations, shape_of)
+      @request.fits_nowhere(@kept[rank], sizes[rank], [], 0, shape_of)
+        and (reason is :blank) == @request.is_always_blank(@kept[rank], sizes[rank], shape_of)
     }
   }
 }
@@ -74,9 +78,9 @@ spec fn never_rise(sizes: [ItemSize]) -> Bool {
 spec fn Job.are_by_weight(self, sizes: [ItemSize], scale: ItemSize) -> Bool {
   opaque
 
-  sizes.size == @order.size and never_rise(sizes) and every rank in 0..@order.size {
-    @options.min_size <= sizes[rank] <= scale
-      and sizes[rank] == size_by_weight(rank, @order, @weights, scale, @options)
+  sizes.size == @kept.size and never_rise(sizes) and every rank in 0..@kept.size {
+    @request.options.min_size <= sizes[rank] <= scale
+      and sizes[rank] == @request.size_by_weight(rank, @kept, scale)
   }
 }
 
@@ -85,15 +89,15 @@ spec fn Job.are_by_weight(self, sizes: [ItemSize], scale: ItemSize) -> Bool {
 spec fn Job.are_ceilings(self, ceilings: [ItemSize], placed: [Placement], scale: ItemSize) -> Bool {
   opaque
 
-  ceilings.size == @order.size and never_rise(ceilings) and every rank in 0..@order.size {
-    (item, ceiling) = (@order[rank], ceilings[rank])
-    by_weight = size_by_weight(rank, @order, @weights, scale, @options)
-    @options.min_size <= ceiling <= by_weight
+  ceilings.size == @kept.size and never_rise(ceilings) and every rank in 0..@kept.size {
+    (item, ceiling) = (@kept[rank], ceilings[rank])
+    by_weight = @request.size_by_weight(rank, @kept, scale)
+    @request.options.min_size <= ceiling <= by_weight
       and (every other in placed {
-        if is_heavier(other.item, item, @weights) { ceiling <= other.size }
+        if @request.is_heavier(other.item, item) { ceiling <= other.size }
       })
       and (ceiling == by_weight or any other in placed {
-        is_heavier(other.item, item, @weights) and ceiling == other.size
+        @request.is_heavier(other.item, item) and ceiling == other.size
       })
   }
 }
@@ -102,9 +106,9 @@ spec fn Job.are_ceilings(self, ceilings: [ItemSize], placed: [Placement], scale:
 spec fn Job.lowers(self, before: [ItemSize], after: [ItemSize], rank: Int, size: Int) -> Bool {
   opaque
 
-  require 0 <= rank < @order.size
+  require 0 <= rank < @kept.size
 
-  before.size == @order.size and after.size == @order.size and every other in 0..@order.size {
+  before.size == @kept.size and after.size == @kept.size and every other in 0..@kept.size {
     after[other] == if @outweighs(rank, other) { min(before[other], size) } else { before[other] }
   }
 }
@@ -116,16 +120,20 @@ proof fn right_size<T>(
   placed: [Placement],
   scale: ItemSize,
 ) {
-  require rank < job.order.size, job.is_plan(sizes.planned, sizes.misfits, scale)
+  require rank < job.kept.size, job.is_plan(sizes.planned, sizes.misfits, scale)
   require job.are_ceilings(sizes.ceilings, placed, scale)
-  claim job.may_have_size(sizes.current(rank), rank, placed, scale)
-  claim is_within_cap(sizes.current(rank), job.cap(rank), job.options.min_size)
+  claim job.request.may_have_size(sizes.current(rank), rank, job.kept, placed, scale)
+  claim is_within_cap(
+    sizes.current(rank),
+    cap_at(job.kept[rank], job.request.caps),
+    job.request.options.min_size,
+  )
   claim every other in placed {
-    if is_heavier(other.item, job.order[rank], job.weights) { sizes.current(rank) <= other.size }
+    if job.request.is_heavier(other.item, job.kept[rank]) { sizes.current(rank) <= other.size }
   }
 
   claim if rank == 0 and placed.is_empty() { sizes.current(rank) == job.capped_size(0, scale) }
-  claim never_rise(sizes.ceilings) and sizes.current(rank) >= job.options.min_size
+  claim never_rise(sizes.ceilings) and sizes.current(rank) >= job.request.options.min_size
 }
 
 // An item that has no room by itself has none among others.
@@ -136,34 +144,24 @@ proof fn still_no_room<T, E>(
   placed: [Placement],
   shape_of: fn(T, ItemSize, Int) -> Mask fails E,
 ) {
-  require rank < job.order.size,
-    sizes.planned.size == job.order.size,
-    sizes.ceilings.size == job.order.size
+  require rank < job.kept.size,
+    sizes.planned.size == job.kept.size,
+    sizes.ceilings.size == job.kept.size
 
-  spec (value, size, padding) =
-    (job.items[job.order[rank]].value, sizes.current(rank), job.options.padding)
+  spec (size, padding) = (sizes.current(rank), job.request.options.padding)
   claim if job.are_misfits(sizes.misfits, sizes.planned, shape_of)
       and sizes.misfit(rank) is some(reason) {
-    job.fits_nowhere(rank, size, placed, padding, shape_of)
-      and had_no_room(
-        reason,
-        value,
-        job.home(rank),
-        size,
-        placed,
-        job.silhouette,
-        job.options,
-        shape_of,
-      )
+    job.request.fits_nowhere(job.kept[rank], size, placed, padding, shape_of)
+      and job.request.had_no_room(job.kept[rank], reason, size, placed, shape_of)
   }
 
-  spec pin = pin_of(job.home(rank), job.silhouette)
+  spec pin = pin_of(home_at(job.kept[rank], job.request.homes), job.request.silhouette)
   prove every mask: Mask {
-    if has_room(mask, pin, job.silhouette, placed, padding) {
-      has_room(mask, pin, job.silhouette, [], 0)
+    if has_room(mask, pin, job.request.silhouette, placed, padding) {
+      has_room(mask, pin, job.request.silhouette, [], 0)
     }
   } by {
-    room_alone_too(mask, pin, job.silhouette, placed, padding)
+    room_alone_too(mask, pin, job.request.silhouette, placed, padding)
   }
 }
 
@@ -202,22 +200,15 @@ proof fn one_more_size<T>(
 
   require job.is_plan(earlier.planned, earlier.misfits, scale), later.planned == earlier.planned
   require job.are_ceilings(earlier.ceilings, before, scale), earlier.misfit(rank) is none
-  require after == before + [last], last.item == job.order[rank], last.size == earlier.current(rank)
+  require after == before + [last], last.item == job.kept[rank], last.size == earlier.current(rank)
   require job.lowers(earlier.ceilings, later.ceilings, rank, last.size)
 
-  claim later.ceilings.size == job.order.size and job.are_ceilings(later.ceilings, after, scale)
+  claim later.ceilings.size == job.kept.size and job.are_ceilings(later.ceilings, after, scale)
   claim every done in job.turns[..turn + 1] { later.current(done) == earlier.current(done) }
 }
 
-proof fn sizes_keep_caps(
-  cloud: Cloud,
-  order: [Size],
-  weights: [F64],
-  homes: [Home?],
-  caps: [Int?],
-  options: Options,
-) {
-  require every item in order { item < weights.size }
-  require cloud.has_sizes(order, weights, homes, caps, options)
-  claim cloud.keeps_caps(caps, options.min_size)
+proof fn sizes_keep_caps<T>(cloud: Cloud, kept: [Size], request: Request<T>) {
+  require every item in kept { item < request.items.size }
+  require request.has_sizes(cloud, kept)
+  claim cloud.keeps_caps(request.caps, request.options.min_size)
 }

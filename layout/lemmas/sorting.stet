@@ -2,19 +2,19 @@
 
 part of job
 
-proof fn same_listing(before: Cloud, after: Cloud, order: [Size], weights: [F64]) {
+proof fn same_listing(before: Cloud, after: Cloud, kept: [Size], count: Size) {
   require reorders(after, before)
   claim every placed in after.placed { before.placed.has(placed) }
   claim every left in after.left_out { before.left_out.has(left) }
-  claim if lists_just(before, order, weights.size) { lists_just(after, order, weights.size) }
+  claim if lists_just(before, kept, count) { lists_just(after, kept, count) }
 }
 
 proof fn same_sizes<T>(before: Cloud, after: Cloud, job: Job<T>) {
   require reorders(after, before)
-  claim every rank in 0..job.order.size {
+  claim every rank in 0..job.kept.size {
     every size: Int {
-      job.may_have_size(size, rank, before.placed, before.scale)
-        == job.may_have_size(size, rank, after.placed, after.scale)
+      job.request.may_have_size(size, rank, job.kept, before.placed, before.scale)
+        == job.request.may_have_size(size, rank, job.kept, after.placed, after.scale)
     }
   }
 }
@@ -54,82 +54,55 @@ proof fn same_turns<T, E>(
   before: Cloud,
   placements: List<Placement>,
   left_out: List<LeftOut>,
-  job: Job<T>,
+  kept: [Size],
+  request: Request<T>,
   shape_of: fn(T, ItemSize, Int) -> Mask fails E,
 ) {
   spec after = Cloud { placed: placements, left_out, scale: before.scale }
 
-  require reorders(after, before)
+  require reorders(after, before), every item in kept { item < request.items.size }
 
-  spec (items, weights, homes, room, options) =
-    (job.items, job.weights, job.homes, job.silhouette, job.options)
-  claim if before.had_no_room_for(
-    job.order, items, weights, homes, job.caps, room, options, shape_of,
-  ) {
-    after.had_no_room_for(job.order, items, weights, homes, job.caps, room, options, shape_of)
+  claim if request.leaves_out_fairly(before, kept, shape_of) {
+    request.leaves_out_fairly(after, kept, shape_of)
   }
 
-  claim if are_homes_followed(before.placed, items, weights, homes, room, options, shape_of) {
-    are_homes_followed(after.placed, items, weights, homes, room, options, shape_of)
+  claim if request.are_homes_followed(before.placed, shape_of) {
+    request.are_homes_followed(after.placed, shape_of)
   }
 
   prove every left in after.left_out {
-    every item in job.order {
+    every item in kept {
       every size: ItemSize {
-        (value, home) = (items[item].value, home_at(item, homes))
-        if had_no_room(
-          left.reason,
-          value,
-          home,
-          size,
-          placed_before(item, before.placed, weights, homes),
-          room,
-          options,
-          shape_of,
-        ) {
-          had_no_room(
-            left.reason,
-            value,
-            home,
-            size,
-            placed_before(item, after.placed, weights, homes),
-            room,
-            options,
-            shape_of,
-          )
+        (a, b) =
+          (request.placed_before(item, before.placed), request.placed_before(item, after.placed))
+        if request.had_no_room(item, left.reason, size, a, shape_of) {
+          request.had_no_room(item, left.reason, size, b, shape_of)
         }
       }
     }
   } by {
     same_lack_of_room(
+      item,
       left.reason,
-      items[item].value,
-      home_at(item, homes),
       size,
-      placed_before(item, before.placed, weights, homes),
-      placed_before(item, after.placed, weights, homes),
-      room,
-      options,
+      request.placed_before(item, before.placed),
+      request.placed_before(item, after.placed),
+      request,
       shape_of,
     )
   }
 
   prove every at in 0..after.placed.size {
     placed = after.placed[at]
-    if are_homes_followed(before.placed, items, weights, homes, room, options, shape_of) {
-      placed.item < items.size
-        and is_nearest_its_home(
-          placed,
-          items[placed.item].value,
-          home_at(placed.item, homes),
-          placed_before(placed.item, after.placed, weights, homes),
-          room,
-          options,
-          shape_of,
-        )
+    if request.are_homes_followed(before.placed, shape_of) {
+      request.is_nearest_its_home(
+        placed,
+        request.placed_before(placed.item, after.placed),
+        shape_of,
+      )
     }
   } by {
-    same_place(before.placed, after.placed, after.placed[at], job, shape_of)
+    same_place(before.placed, after.placed, after.placed[at], request, shape_of)
   }
 }
 
@@ -137,36 +110,16 @@ proof fn same_place<T, E>(
   a: [Placement],
   b: [Placement],
   placed: Placement,
-  job: Job<T>,
+  request: Request<T>,
   shape_of: fn(T, ItemSize, Int) -> Mask fails E,
 ) {
-  spec (items, weights, homes, room, options) =
-    (job.items, job.weights, job.homes, job.silhouette, job.options)
+  spec (in_a, in_b) = (request.placed_before(placed.item, a), request.placed_before(placed.item, b))
 
-  require is_permutation(b, a), a.has(placed)
-  require are_homes_followed(a, items, weights, homes, room, options, shape_of)
+  require is_permutation(b, a), a.has(placed), request.are_homes_followed(a, shape_of)
 
-  claim placed.item < items.size
-    and is_nearest_its_home(
-      placed,
-      items[placed.item].value,
-      home_at(placed.item, homes),
-      placed_before(placed.item, b, weights, homes),
-      room,
-      options,
-      shape_of,
-    )
+  claim request.is_nearest_its_home(placed, in_b, shape_of)
 
-  same_following(
-    placed,
-    items[placed.item].value,
-    home_at(placed.item, homes),
-    placed_before(placed.item, a, weights, homes),
-    placed_before(placed.item, b, weights, homes),
-    room,
-    options,
-    shape_of,
-  )
+  same_following(placed, in_a, in_b, request, shape_of)
 }
 
 proof fn same_room(
@@ -196,20 +149,20 @@ proof fn same_room(
 }
 
 proof fn same_lack_of_room<T, E>(
+  item: Size,
   reason: Reason,
-  value: T,
-  home: Home?,
   size: ItemSize,
   a: [Placement],
   b: [Placement],
-  silhouette: Mask,
-  options: Options,
+  request: Request<T>,
   shape_of: fn(T, ItemSize, Int) -> Mask fails E,
 ) {
-  require is_permutation(b, a),
-    had_no_room(reason, value, home, size, a, silhouette, options, shape_of)
-  claim had_no_room(reason, value, home, size, b, silhouette, options, shape_of)
+  require is_permutation(b, a), item < request.items.size
+  require request.had_no_room(item, reason, size, a, shape_of)
+  claim request.had_no_room(item, reason, size, b, shape_of)
 
+  spec (value, home) = (request.items[item].value, home_at(item, request.homes))
+  spec (silhouette, options) = (request.silhouette, request.options)
   spec pin = pin_of(home, silhouette)
   prove every rotation in options.rotations {
     if not silhouette.is_blank()
@@ -226,24 +179,22 @@ proof fn same_lack_of_room<T, E>(
 
 proof fn same_following<T, E>(
   placed: Placement,
-  value: T,
-  home: Home?,
   a: [Placement],
   b: [Placement],
-  silhouette: Mask,
-  options: Options,
+  request: Request<T>,
   shape_of: fn(T, ItemSize, Int) -> Mask fails E,
 ) {
-  require is_permutation(b, a),
-    is_nearest_its_home(placed, value, home, a, silhouette, options, shape_of)
-  claim is_nearest_its_home(placed, value, home, b, silhouette, options, shape_of)
+  require is_permutation(b, a), request.is_nearest_its_home(placed, a, shape_of)
+  claim request.is_nearest_its_home(placed, b, shape_of)
 
+  spec (silhouette, options) = (request.silhouette, request.options)
   same_room(placed.mask, none, a, b, silhouette, options.padding)
-  if home is some(place)
-      and not place.is_pinned
-      and mask_of(value, placed.size, place.counted_rotation(options.rotations), shape_of)
-        is some(mask) {
-    same_room(mask, none, a, b, silhouette, options.padding)
-    same_room(mask, place.cell(silhouette), a, b, silhouette, options.padding)
+  if placed.item < request.items.size and home_at(placed.item, request.homes) is some(home) {
+    spec (value, rotation) =
+      (request.items[placed.item].value, home.counted_rotation(options.rotations))
+    if not home.is_pinned and mask_of(value, placed.size, rotation, shape_of) is some(mask) {
+      same_room(mask, none, a, b, silhouette, options.padding)
+      same_room(mask, home.cell(silhouette), a, b, silhouette, options.padding)
+    }
   }
 }

@@ -2,10 +2,10 @@
 
 part of job
 
-// The cloud lists the items in `order`, and no others of the `count` that there are.
-spec fn lists_just(cloud: Cloud, order: [Size], count: Int) -> Bool {
-  cloud.placed.size + cloud.left_out.size == order.size and every item in 0..count {
-    times_listed(item, cloud.placed, cloud.left_out) == order.count(listed => listed == item)
+// The cloud lists the items in `kept`, and no others of the `count` that there are.
+spec fn lists_just(cloud: Cloud, kept: [Size], count: Int) -> Bool {
+  cloud.placed.size + cloud.left_out.size == kept.size and every item in 0..count {
+    times_listed(item, cloud.placed, cloud.left_out) == kept.count(listed => listed == item)
   }
 }
 
@@ -28,18 +28,28 @@ spec fn Choices.suit(self, home: Home?, silhouette: Mask, allowed: [Int]) -> Boo
     }
 }
 
-// `turns` has each index of `order` once, in the order of their items' turns.
-spec fn are_turns(turns: [Size], order: [Size], weights: [F64], homes: [Home?]) -> Bool {
-  turns.size == order.size
-    and (every rank in turns { rank < order.size })
+// `turns` has each rank once, in the order of their items' turns.
+spec fn are_turns<T>(turns: [Size], kept: [Size], request: Request<T>) -> Bool {
+  turns.size == kept.size
+    and (every rank in turns { rank < kept.size })
     and (every j in 0..turns.size {
-      every i in 0..j {
-        has_turn_before(order[turns[i]], order[turns[j]], weights, homes)
-      }
+      every i in 0..j { request.has_turn_before(kept[turns[i]], kept[turns[j]]) }
     })
-    and every item in 0..weights.size {
-      turns.count(rank => order.get(rank) == item) == order.count(listed => listed == item)
+    and every item in 0..request.items.size {
+      turns.count(rank => kept.get(rank) == item) == kept.count(listed => listed == item)
     }
+}
+
+// Whether the value has no cells at this size, at any of these rotations.
+spec fn has_no_cells<T, E>(
+  value: T,
+  size: ItemSize,
+  rotations: [Int],
+  shape_of: fn(T, ItemSize, Int) -> Mask fails E,
+) -> Bool {
+  every rotation in rotations {
+    mask_of(value, size, rotation, shape_of) is some(mask) and mask.is_blank()
+  }
 }
 
 // This is the other cloud, with its lists in any order.
@@ -59,105 +69,15 @@ spec fn has_no_repeats(cloud: Cloud) -> Bool {
     }
 }
 
-spec fn Job.home(self, rank: Int) -> Home? {
-  require 0 <= rank < @order.size
-
-  home_at(@order[rank], @homes)
-}
-
-spec fn Job.cap(self, rank: Int) -> Int? {
-  require 0 <= rank < @order.size
-
-  cap_at(@order[rank], @caps)
-}
-
-spec fn Job.may_have_size(
-  self,
-  size: Int,
-  rank: Int,
-  placed: [Placement],
-  scale: ItemSize,
-) -> Bool {
-  require 0 <= rank < @order.size
-
-  may_have_size(size, rank, @order, @weights, @homes, @caps, placed, scale, @options)
-}
-
-spec fn Job.fits_nowhere<T, E>(
-  self,
-  rank: Int,
-  size: ItemSize,
-  placed: [Placement],
-  padding: Int,
-  shape_of: fn(T, ItemSize, Int) -> Mask fails E,
-) -> Bool {
-  require 0 <= rank < @order.size
-
-  value = @items[@order[rank]].value
-  fits_nowhere(value, @home(rank), size, @options.rotations, @silhouette, placed, padding, shape_of)
-}
-
-spec fn Job.fits_alone<T, E>(
-  self,
-  rank: Int,
-  size: ItemSize,
-  shape_of: fn(T, ItemSize, Int) -> Mask fails E,
-) -> Bool {
-  require 0 <= rank < @order.size
-
-  value = @items[@order[rank]].value
-  fits_alone(value, @home(rank), size, @options.rotations, @silhouette, shape_of)
-}
-
-spec fn Job.never_fits<T, E>(
-  self,
-  rank: Int,
-  heaviest: F64,
-  scale: Int,
-  shape_of: fn(T, ItemSize, Int) -> Mask fails E,
-) -> Bool {
-  require 0 <= rank < @order.size
-
-  (value, weight) = (@items[@order[rank]].value, @weights[@order[rank]])
-  never_fits(
-    value,
-    @home(rank),
-    @cap(rank),
-    weight,
-    heaviest,
-    @scales,
-    scale,
-    @silhouette,
-    @options,
-    shape_of,
-  )
-}
-
-spec fn Job.can_draw<T, E>(
-  self,
-  rank: Int,
-  shape_of: fn(T, ItemSize, Int) -> Mask fails E,
-) -> Bool {
-  require 0 <= rank < @order.size
-
-  can_be_drawn(
-    @items[@order[rank]].value,
-    @home(rank),
-    @cap(rank),
-    @scales,
-    @silhouette,
-    @options,
-    shape_of,
-  )
-}
-
 spec fn Job.are_hopeless<T, E>(
   self,
   ranks: Set<Size>,
   scale: ItemSize,
   shape_of: fn(T, ItemSize, Int) -> Mask fails E,
 ) -> Bool {
-  every rank in 0..@order.size {
-    if ranks.has(rank) { @never_fits(rank, @weights[@order[0]], scale, shape_of) }
+  every rank in 0..@kept.size {
+    if ranks.has(rank) {
+      @request.never_fits(@kept[rank], @request.weights[@kept[0]], scale, shape_of)
+    }
   }
 }
