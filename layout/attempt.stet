@@ -186,7 +186,7 @@ fn Job.attempt<T, E>(
     // Important or not, the first item has to fit at some scale, since it sets the others' sizes.
     is_first_try = turn == 0 and rank == 0 and scale == @request.scales[0]
     if is_first_try or (wants_room and not hopeless.has(rank)) {
-      match @least_scale_for(rank, @request.weights[@kept[0]], scale - 1, shape_of) {
+      match @least_scale_for(rank, @request.weights[@kept[0]], scale, shape_of) {
         none if is_first_try => return :first_cannot_be_drawn
         none => hopeless.add(rank)
         some(least_scale) => if wants_room {

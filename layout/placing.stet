@@ -94,9 +94,10 @@ fn Job.place_item<T, E>(
   reason
 }
 
-// Returns the least scale up to `largest` that has room for an item with the silhouette to itself,
-// when sizes are measured from the weight `heaviest`. If there's none, shrinking for the item would
-// only flatten the rest of the cloud, as one long sentence among survey answers would.
+// Returns the least scale that has room for an item with the silhouette to itself, when sizes are
+// measured from the weight `heaviest`. It tries those that are less than `below`, or all if that's
+// none. If none has room, shrinking for the item would only flatten the rest of the cloud, as one
+// long sentence among survey answers would.
 //
 // No one size can answer that, since a hollow shape may clear an obstacle that a smaller one hits,
 // and a thin one may vanish. The smallest comes first, as it's quick to draw and nearly always
@@ -105,46 +106,42 @@ fn Job.least_scale_for<T, E>(
   self,
   rank: Size,
   heaviest: F64,
-  largest: Int,
+  below: ItemSize?,
   shape_of: fn(T, ItemSize, Int) -> Mask fails E,
 ) -> ItemSize? fails E {
   proved require rank < @kept.size
+  spec item = @kept[rank]
   claim if succeeds {
-    (result is none) == @request.never_fits(@kept[rank], heaviest, largest + 1, shape_of)
+    (result is none) == @request.never_fits(item, heaviest, below, shape_of)
   }
 
-  claim if succeeds and result is some(scale) { @request.options.min_size <= scale <= largest }
-  claim if succeeds and result is not none and identical(heaviest, @request.weights[@kept[rank]]) {
-    @request.can_be_drawn(@kept[rank], shape_of)
+  claim if succeeds and result is some(scale) {
+    scale >= @request.options.min_size and if below is some(bound) { scale < bound }
+  }
+
+  claim if succeeds and result is not none and identical(heaviest, @request.weights[item]) {
+    @request.can_be_drawn(item, shape_of)
   }
 
   weight = @request.weights[@kept[rank]]
+  (growth, min_size) = (@request.options.growth, @request.options.min_size)
   var alone = Board.new(@request.silhouette, 0), last_size: ItemSize? = none
-  for at, smaller in reverse @request.scales {
-    invariant alone.placed.is_empty()
-      and alone.silhouette == @request.silhouette
-      and alone.padding == 0
-    invariant if last_size is some(size) {
-      @request.fits_nowhere(@kept[rank], size, [], 0, shape_of)
-    }
-
+  for at, scale in reverse @request.scales {
+    invariant alone.placed.is_empty() and alone.silhouette == @request.silhouette
+    invariant alone.padding == 0
+    invariant if last_size is some(size) { @request.fits_nowhere(item, size, [], 0, shape_of) }
     invariant every done in @request.scales[at..] {
-      share = size_by_formula(
-        weight, heaviest, @request.options.growth, done, @request.options.min_size, done,
-      )
-      size = with_cap(share, cap_at(@kept[rank], @request.caps), @request.options.min_size)
-      done > largest or @request.fits_nowhere(@kept[rank], size, [], 0, shape_of)
+      share = size_by_formula(weight, heaviest, growth, done, min_size, done)
+      size = with_cap(share, cap_at(item, @request.caps), min_size)
+      (below is some(bound) and done >= bound) or @request.fits_nowhere(item, size, [], 0, shape_of)
     }
 
-    by_weight = share_of_scale(
-      weight, heaviest, @request.options.growth, smaller, @request.options.min_size, smaller,
-    )
-    size = @capped(rank, by_weight)
-    if smaller > largest or size == last_size { continue }
+    size = @capped(rank, share_of_scale(weight, heaviest, growth, scale, min_size, scale))
+    if (below is some(bound) and scale >= bound) or size == last_size { continue }
 
     reason = @place_item(edit alone, rank, size, shape_of)
-    prove if reason is none { @request.fits_alone(@kept[rank], size, shape_of) }
-    if reason is none { return smaller }
+    prove if reason is none { @request.fits_alone(item, size, shape_of) }
+    if reason is none { return scale }
     last_size = size
   }
 

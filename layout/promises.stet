@@ -408,13 +408,13 @@ pub spec fn Request.matters<T>(
   }
 }
 
-// Whether the item wouldn't fit by itself at any of the scales that are less than `below`, when
-// sizes are measured from the weight `heaviest`.
+// Whether the item wouldn't fit by itself at any of the scales that are less than `below`, or at
+// any at all if that's none. Sizes are measured from the weight `heaviest`.
 pub spec fn Request.never_fits<T, E>(
   self,
   item: Int,
   heaviest: F64,
-  below: Int,
+  below: ItemSize?,
   shape_of: fn(T, ItemSize, Int) -> Mask fails E,
 ) -> Bool {
   opaque
@@ -425,6 +425,6 @@ pub spec fn Request.never_fits<T, E>(
   @silhouette.is_blank() or every scale in @scales {
     share = size_by_formula(@weights[item], heaviest, growth, scale, min_size, scale)
     size = with_cap(share, cap_at(item, @caps), min_size)
-    scale >= below or @fits_nowhere(item, size, [], 0, shape_of)
+    (below is some(bound) and scale >= bound) or @fits_nowhere(item, size, [], 0, shape_of)
   }
 }

@@ -118,7 +118,7 @@ fn Job.is_drawable<T, E>(self, rank: Size, shape_of: fn(T, ItemSize, Int) -> Mas
   proved require rank < @kept.size
   claim if succeeds { result == @request.can_be_drawn(@kept[rank], shape_of) }
 
-  @least_scale_for(rank, @request.weights[@kept[rank]], @request.scales[0], shape_of) is not none
+  @least_scale_for(rank, @request.weights[@kept[rank]], none, shape_of) is not none
 }
 
 // Lists items that are set aside, each with the reason that its shape gives at `scale`, or at its
