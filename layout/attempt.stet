@@ -15,9 +15,15 @@ fn Job.attempt<T, E>(
   edit hopeless: Set<Size>,
   shape_of: fn(T, ItemSize, Int) -> Mask fails E,
 ) -> Attempt fails E {
-  proved require scale >= @request.options.min_size and @are_by_weight(by_weight, scale)
+  proved require @request.options.min_size <= scale <= @request.scales[0]
+    and @are_by_weight(by_weight, scale)
   claim if succeeds and result is :done(cloud) {
-    lists_just(cloud, @kept, @request.weights.size) and cloud.sizes_follow(@request.weights)
+    @is_answer(cloud) and has_no_repeats(cloud) and cloud.scale == scale
+  }
+
+  claim if succeeds and @are_hopeless(old hopeless, scale, shape_of) {
+    @are_hopeless(hopeless, scale, shape_of)
+      and if result is :done(cloud) { is_fair(cloud, @kept, @request, shape_of) }
   }
 
   // The smallest scale never has to shrink, so the shrinking comes to an end.
@@ -34,52 +40,6 @@ fn Job.attempt<T, E>(
 
   claim if succeeds and scale == @request.scales[0] and @turns.first() == 0 {
     (result is :first_cannot_be_drawn) == not @request.can_be_drawn(@kept[0], shape_of)
-  }
-
-  claim if succeeds and result is :done(cloud) {
-    every left in cloud.left_out { @kept.has(left.item) }
-  }
-
-  claim if succeeds and result is :done(cloud) {
-    are_apart(cloud.placed) and are_inside(cloud.placed, @request.silhouette)
-  }
-
-  claim if succeeds and result is :done(cloud) {
-    are_spaced(cloud.placed, @request.options.padding)
-  }
-
-  claim if succeeds and result is :done(cloud) {
-    every placed in cloud.placed { @request.is_as_drawn(placed, shape_of) }
-  }
-
-  claim if succeeds and result is :done(cloud) {
-    cloud.scale == scale and has_no_repeats(cloud) and @request.has_sizes(cloud, @kept)
-  }
-
-  claim if succeeds and result is :done(cloud) { @request.are_pins_kept(cloud.placed) }
-
-  claim if succeeds and result is :done(cloud) {
-    @request.are_homes_followed(cloud.placed, shape_of)
-  }
-
-  claim if succeeds and result is :done(cloud) {
-    @request.leaves_out_fairly(cloud, @kept, shape_of)
-  }
-
-  claim if succeeds and @are_hopeless(old hopeless, scale, shape_of) {
-    @are_hopeless(hopeless, scale, shape_of)
-  }
-
-  claim if succeeds and result is :done(cloud) and scale > @request.options.min_size {
-    every left in cloud.left_out {
-      every rank, item in @kept {
-        if item == left.item
-            and left.reason is :no_room
-            and @request.matters(rank, @kept, cloud.placed, scale) {
-          hopeless.has(rank)
-        }
-      }
-    }
   }
 
   var sizes = @plan_by_trial(scale, by_weight, shape_of)

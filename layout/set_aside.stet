@@ -9,21 +9,16 @@ pub fn lay_out<T, E>(
 ) -> Cloud fails E {
   spec set_aside = request.set_aside_count(shape_of)
 
+  claim if succeeds { is_sound(result, request) }
   claim if succeeds {
-    result.lists_each_once(request.items.size) and result.sizes_follow(request.weights)
+    is_fair(result, request.order[set_aside..], request, shape_of)
   }
 
   claim if succeeds {
-    are_apart(result.placed) and are_inside(result.placed, request.silhouette)
-  }
-
-  claim if succeeds { are_spaced(result.placed, request.options.padding) }
-  claim if succeeds {
-    every placed in result.placed { request.is_as_drawn(placed, shape_of) }
+    result.lists_each_once(request.items.size) and result.is_in_order(request.weights)
   }
 
   claim if succeeds { result.keeps_caps(request.caps, request.options.min_size) }
-  claim if succeeds { result.is_in_order(request.weights) }
   claim if succeeds {
     any count in 0..=request.items.size { request.has_sizes_after(result, count) }
   }
@@ -35,20 +30,6 @@ pub fn lay_out<T, E>(
         request.is_set_aside_as(left, result.scale, shape_of)
       })
       and (set_aside < request.items.size or result.scale == request.scales[0])
-  }
-
-  claim if succeeds {
-    request.leaves_out_fairly(result, request.order[set_aside..], shape_of)
-  }
-
-  claim if succeeds {
-    request.shrank_enough(result, request.order[set_aside..], shape_of)
-  }
-
-  claim if succeeds { request.are_pins_kept(result.placed) }
-  claim if succeeds { request.are_homes_followed(result.placed, shape_of) }
-  claim if succeeds {
-    request.options.min_size <= result.scale <= request.scales[0]
   }
 
   (order, silhouette) = (request.order, request.silhouette)

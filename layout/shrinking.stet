@@ -9,41 +9,10 @@ fn Job.run<T, E>(self, shape_of: fn(T, ItemSize, Int) -> Mask fails E) -> Cloud?
   }
 
   claim if succeeds and result is some(cloud) {
-    lists_just(cloud, @kept, @request.weights.size) and cloud.sizes_follow(@request.weights)
+    @is_answer(cloud) and cloud.is_in_order(@request.weights)
   }
 
-  claim if succeeds and result is some(cloud) {
-    are_apart(cloud.placed)
-      and are_inside(cloud.placed, @request.silhouette)
-      and are_spaced(cloud.placed, @request.options.padding)
-  }
-
-  claim if succeeds and result is some(cloud) {
-    every placed in cloud.placed { @request.is_as_drawn(placed, shape_of) }
-  }
-
-  claim if succeeds and result is some(cloud) {
-    cloud.is_in_order(@request.weights) and @request.has_sizes(cloud, @kept)
-  }
-
-  claim if succeeds and result is some(cloud) {
-    every left in cloud.left_out { @kept.has(left.item) }
-  }
-
-  claim if succeeds and result is some(cloud) { @request.leaves_out_fairly(cloud, @kept, shape_of) }
-
-  claim if succeeds and result is some(cloud) { @request.shrank_enough(cloud, @kept, shape_of) }
-
-  claim if succeeds and result is some(cloud) { @request.are_pins_kept(cloud.placed) }
-
-  claim if succeeds and result is some(cloud) {
-    @request.are_homes_followed(cloud.placed, shape_of)
-  }
-
-  claim if succeeds and result is some(cloud) {
-    @request.options.min_size <= cloud.scale <= @request.scales[0]
-  }
-
+  claim if succeeds and result is some(cloud) { is_fair(cloud, @kept, @request, shape_of) }
   claim if succeeds and @kept.is_empty() {
     result is some(cloud) and cloud.scale == @request.scales[0]
   }

@@ -2,6 +2,39 @@
 
 part of job
 
+// These two gather the promises that an attempt's cloud keeps all the way up to `arrange`, so that
+// the functions between needn't list them. The first has those that hold for any drawing function.
+pub spec fn is_sound<T>(cloud: Cloud, request: Request<T>) -> Bool {
+  are_apart(cloud.placed)
+    and are_inside(cloud.placed, request.silhouette)
+    and are_spaced(cloud.placed, request.options.padding)
+    and cloud.sizes_follow(request.weights)
+    and request.are_pins_kept(cloud.placed)
+    and request.options.min_size <= cloud.scale <= request.scales[0]
+}
+
+pub spec fn is_fair<T, E>(
+  cloud: Cloud,
+  kept: [Size],
+  request: Request<T>,
+  shape_of: fn(T, ItemSize, Int) -> Mask fails E,
+) -> Bool {
+  require every item in kept { item < request.items.size }
+
+  (every placed in cloud.placed { request.is_as_drawn(placed, shape_of) })
+    and request.are_homes_followed(cloud.placed, shape_of)
+    and request.leaves_out_fairly(cloud, kept, shape_of)
+    and request.shrank_enough(cloud, kept, shape_of)
+}
+
+// The cloud is sound, and has just this job's items, each at the size that it should have.
+spec fn Job.is_answer(self, cloud: Cloud) -> Bool {
+  is_sound(cloud, @request)
+    and @request.has_sizes(cloud, @kept)
+    and lists_just(cloud, @kept, @request.items.size)
+    and every left in cloud.left_out { @kept.has(left.item) }
+}
+
 // The cloud lists the items in `kept`, and no others of the `count` that there are.
 spec fn lists_just(cloud: Cloud, kept: [Size], count: Int) -> Bool {
   cloud.placed.size + cloud.left_out.size == kept.size and every item in 0..count {
