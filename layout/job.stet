@@ -2,7 +2,7 @@
 // pinned ones first, and starts again at a smaller scale if an important one fails.
 
 part set_aside, shrinking, attempt, holding, placing
-part lemmas/terms, lemmas/holding, lemmas/placing, lemmas/sorting
+part lemmas/terms, lemmas/set_aside, lemmas/sorting, lemmas/attempt, lemmas/holding, lemmas/placing
 
 import random
 import ./board {
@@ -38,6 +38,24 @@ type Job<T> {
       @request.options.rotations,
     )
   }
+
+// Takes the random numbers for each of the items in `kept`.
+fn Job.new<T>(request: Request<T>, route: Route, kept: [Size], edit rng: random.Rng) -> Job<T> {
+  proved require is_ranked(kept, request.weights)
+  proved require request.silhouette.is_within(route.bounds) and not request.silhouette.is_blank()
+  claim identical(result.request, request) and result.kept == kept
+
+  choices = kept.map(item => {
+    Choices.new(
+      home_of(item, request.homes),
+      request.silhouette,
+      request.options.rotations,
+      edit rng,
+    )
+  })
+
+  Job { request, route, kept, choices, turns: turns_of(kept, request) }
+}
 
 // Returns the ranks of these items with the pinned ones first, and otherwise in order.
 fn turns_of<T>(kept: [Size], request: Request<T>) -> List<Size> {

@@ -9,16 +9,11 @@ pub fn lay_out<T, E>(
 ) -> Cloud fails E {
   spec set_aside = request.set_aside_count(shape_of)
 
-  claim if succeeds { is_sound(result, request) }
+  claim if succeeds { is_complete(result, request) }
   claim if succeeds {
     is_fair(result, request.order[set_aside..], request, shape_of)
   }
 
-  claim if succeeds {
-    result.lists_each_once(request.items.size) and result.is_in_order(request.weights)
-  }
-
-  claim if succeeds { result.keeps_caps(request.caps, request.options.min_size) }
   claim if succeeds {
     any count in 0..=request.items.size { request.has_sizes_after(result, count) }
   }
@@ -44,8 +39,8 @@ pub fn lay_out<T, E>(
     return Cloud { placed: [], left_out, scale: request.scales[0] }
   }
 
-  // The heaviest item can nearly always be drawn, and the first attempt shows that at no cost. So
-  // nothing is set aside until a job has given up, and then its random numbers are taken back.
+  // Nothing is set aside until a job has found that its heaviest item can't be drawn, and then its
+  // random numbers are taken back.
   unspent = copy rng
   var first = 0
   loop {
@@ -53,28 +48,50 @@ pub fn lay_out<T, E>(
     invariant every item in order[..first] { not request.can_be_drawn(item, shape_of) }
     decreases order.size - first
 
-    kept = order[first..]
-    choices = kept.map(item => {
-      Choices.new(home_of(item, request.homes), silhouette, request.options.rotations, edit rng)
-    })
-
-    job = Job { request, route, kept, choices, turns: turns_of(kept, request) }
-    if job.run(shape_of) is some(cloud) {
-      in_front = leave_out(order[..first], request, cloud.scale, shape_of)
-      spec (rest, front) = (cloud, in_front)
-      whole = Cloud { ..cloud, left_out: in_front + cloud.left_out }
-      proof listed_in_front(rest, front, whole, request)
+    job = Job.new(request, route, order[first..], edit rng)
+    if job.first_attempt(shape_of) is some(outcome) {
       prove first == request.set_aside_count(shape_of)
-      prove request.shrank_enough(whole, kept, shape_of)
-      prove every left in front { not kept.has(left.item) }
-      prove request.has_sizes_after(whole, first)
-      proof sizes_keep_caps(whole, kept, request)
-      return whole
+      return with_set_aside(job.conclude(outcome, shape_of), first, request, shape_of)
     }
 
     first += job.next_drawable(shape_of)
     rng = unspent
   }
+}
+
+// Makes the attempt at the first scale, or returns none if the heaviest item can't be drawn. It
+// nearly always can, and if it has the first turn, that turn shows so with no extra drawing.
+fn Job.first_attempt<T, E>(self, shape_of: fn(T, ItemSize, Int) -> Mask fails E) -> Outcome?
+    fails E {
+  claim if succeeds {
+    (result is none) == (not @kept.is_empty() and not @request.can_be_drawn(@kept[0], shape_of))
+  }
+
+  claim if succeeds and @kept.is_empty() { result is not none }
+  claim if succeeds and result is some(outcome) { @is_outcome(outcome, @request.scales[0]) }
+  claim if succeeds and result is some(outcome) {
+    @is_fair_outcome(outcome, @request.scales[0], shape_of)
+  }
+
+  scale = @request.scales[0]
+  if @turns.first() != 0 {
+    // A pin may be in its way, so it's tried by itself.
+    if not @kept.is_empty() and not @is_drawable(0, shape_of) { return none }
+    return @finish(@begin(scale, @by_weight_at(scale), shape_of), 0, Set(), shape_of)
+  }
+
+  var attempt = @begin(scale, @by_weight_at(scale), shape_of)
+  proof right_size(self, attempt.sizes, 0, attempt.board.placed, scale)
+  proof first_or_smaller(self, shape_of)
+  if @take_turn(edit attempt, 0, shape_of) is some(reason) {
+    // Important or not, it has to fit at some scale, since it sets the others' sizes.
+    least_scale = try @least_scale_for(0, @request.weights[@kept[0]], scale, shape_of)
+    if @wants_room(attempt, 0, reason) {
+      return Outcome.must_shrink(@setback(attempt, 0, least_scale, Set()))
+    }
+  }
+
+  @finish(attempt, 1, Set(), shape_of)
 }
 
 // Returns the rank of the first item after the heaviest that can be drawn, or else the number of
@@ -100,6 +117,40 @@ fn Job.is_drawable<T, E>(self, rank: Size, shape_of: fn(T, ItemSize, Int) -> Mas
   claim if succeeds { result == @request.can_be_drawn(@kept[rank], shape_of) }
 
   @least_scale_for(rank, @request.weights[@kept[rank]], none, shape_of) is not none
+}
+
+// Returns the cloud of the other items, with the `count` heaviest listed as set aside.
+fn with_set_aside<T, E>(
+  take rest: Cloud,
+  count: Size,
+  request: Request<T>,
+  shape_of: fn(T, ItemSize, Int) -> Mask fails E,
+) -> Cloud fails E {
+  spec kept = request.order[count..]
+
+  proved require count <= request.order.size and not request.silhouette.is_blank()
+  proved require is_answer_for(rest, kept, request) and rest.is_in_order(request.weights)
+  claim if succeeds {
+    is_complete(result, request) and request.has_sizes_after(result, count)
+  }
+
+  claim if succeeds { result.scale == (old rest).scale }
+  claim if succeeds {
+    every left in result.left_out[..count] { request.is_set_aside_as(left, result.scale, shape_of) }
+  }
+
+  claim if succeeds and is_fair(old rest, kept, request, shape_of) {
+    is_fair(result, kept, request, shape_of)
+  }
+
+  set_aside = leave_out(request.order[..count], request, rest.scale, shape_of)
+  spec (before, front) = (rest, set_aside)
+  whole = Cloud { ..rest, left_out: set_aside + rest.left_out }
+  proof listed_in_front(before, front, whole, request)
+  prove every left in front { not kept.has(left.item) }
+  prove request.has_sizes_after(whole, count)
+  proof sizes_keep_caps(whole, kept, request)
+  whole
 }
 
 // Lists items that are set aside, each with the reason that its shape gives at `scale`, or at its

@@ -2,47 +2,63 @@
 
 part of job
 
-// Shrinks the scale until an attempt succeeds. Returns none if the first item can't be drawn.
-fn Job.run<T, E>(self, shape_of: fn(T, ItemSize, Int) -> Mask fails E) -> Cloud? fails E {
+// Returns the cloud that the first attempt gave, or else that a later one does.
+fn Job.conclude<T, E>(
+  self,
+  take first: Outcome,
+  shape_of: fn(T, ItemSize, Int) -> Mask fails E,
+) -> Cloud fails E {
+  proved require @is_outcome(first, @request.scales[0])
   claim if succeeds {
-    (result is none) == (not @kept.is_empty() and not @request.can_be_drawn(@kept[0], shape_of))
+    is_answer_for(result, @kept, @request) and result.is_in_order(@request.weights)
   }
 
-  claim if succeeds and result is some(cloud) {
-    @is_answer(cloud) and cloud.is_in_order(@request.weights)
+  claim if succeeds and @kept.is_empty() { result.scale == @request.scales[0] }
+  claim if succeeds and @is_fair_outcome(old first, @request.scales[0], shape_of) {
+    is_fair(result, @kept, @request, shape_of)
   }
 
-  claim if succeeds and result is some(cloud) { is_fair(cloud, @kept, @request, shape_of) }
-  claim if succeeds and @kept.is_empty() {
-    result is some(cloud) and cloud.scale == @request.scales[0]
+  cloud = match take first {
+    :done(done) => done
+    :must_shrink(setback) => @shrink(setback, shape_of)
   }
 
-  // An attempt only shows whether the first item can be drawn if no pin has its turn earlier.
-  if not @kept.is_empty() and @turns[0] != 0 and not @is_drawable(0, shape_of) { return none }
+  spec by_turn = cloud
+  sorted = in_weight_order(cloud, @request.weights)
+  proof same_listing(by_turn, sorted, @kept, @request.items.size)
+  proof same_sizes(by_turn, sorted, self)
+  proof same_gaps(by_turn, sorted, @request.silhouette, @request.options.padding)
+  proof same_turns(by_turn, sorted.placed, sorted.left_out, @kept, @request, shape_of)
+  sorted
+}
 
-  var hopeless = Set<Size>(), setback: Setback? = none
-  for at, scale in @request.scales {
-    invariant at < @request.scales.size and @are_hopeless(hopeless, @request.scales[at], shape_of)
-    invariant if at > 0 or (not @kept.is_empty() and @turns[0] != 0) {
-      @request.can_be_drawn(@kept[0], shape_of)
+// Tries the scales after the first, until an attempt succeeds.
+fn Job.shrink<T, E>(
+  self,
+  take setback: Setback,
+  shape_of: fn(T, ItemSize, Int) -> Mask fails E,
+) -> Cloud fails E {
+  spec began_fairly = @are_hopeless((old setback).hopeless, @request.scales[0], shape_of)
+
+  proved require setback.least_scale >= @request.options.min_size
+  claim if succeeds {
+    is_answer_for(result, @kept, @request) and has_no_repeats(result)
+  }
+
+  claim if succeeds and began_fairly { is_fair(result, @kept, @request, shape_of) }
+
+  for at in 1..@request.scales.size {
+    invariant setback.least_scale >= @request.options.min_size
+    invariant if began_fairly {
+      @are_hopeless(setback.hopeless, @request.scales[at - 1], shape_of)
     }
 
-    invariant if setback is some(last) { at > 0 and last.least_scale >= @request.options.min_size }
-
+    scale = @request.scales[at]
     by_weight = @by_weight_at(scale)
-    if setback is some(last) and @would_repeat(last, scale, by_weight) { continue }
+    if @would_repeat(setback, scale, by_weight) { continue }
 
-    match @attempt(scale, by_weight, edit hopeless, shape_of) {
-      :done(cloud) => {
-        spec by_turn = cloud
-        sorted = in_weight_order(cloud, @request.weights)
-        proof same_listing(by_turn, sorted, @kept, @request.items.size)
-        proof same_sizes(by_turn, sorted, self)
-        proof same_gaps(by_turn, sorted, @request.silhouette, @request.options.padding)
-        proof same_turns(by_turn, sorted.placed, sorted.left_out, @kept, @request, shape_of)
-        return sorted
-      }
-      :first_cannot_be_drawn => return none
+    match @finish(@begin(scale, by_weight, shape_of), 0, setback.hopeless, shape_of) {
+      :done(cloud) => return cloud
       :must_shrink(latest) => setback = latest
     }
   }
@@ -51,8 +67,22 @@ fn Job.run<T, E>(self, shape_of: fn(T, ItemSize, Int) -> Mask fails E) -> Cloud?
 }
 
 // How an attempt came to shrink. `sizes` has the size at each turn that it took, and the last of
-// those found no room. `least_scale` is the least at which that item fits by itself.
-type Setback { sizes: List<ItemSize>, least_scale: ItemSize }
+// those found no room. `least_scale` is the least at which that item fits by itself. `hopeless` is
+// kept for the next attempt.
+type Setback { sizes: List<ItemSize>, least_scale: ItemSize, hopeless: Set<Size> }
+
+fn Job.setback(
+  self,
+  attempt: Attempt,
+  last_turn: Size,
+  least_scale: ItemSize,
+  take hopeless: Set<Size>,
+) -> Setback {
+  claim result.least_scale == least_scale and identical(result.hopeless, old hopeless)
+
+  sizes = @turns[..last_turn + 1].map(rank => attempt.sizes.current(rank))
+  Setback { sizes, least_scale, hopeless }
+}
 
 // Whether an attempt at a smaller scale would take the same turns, and have to shrink again.
 //

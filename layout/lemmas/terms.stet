@@ -4,7 +4,7 @@ part of job
 
 // These two gather the promises that an attempt's cloud keeps all the way up to `arrange`, so that
 // the functions between needn't list them. The first has those that hold for any drawing function.
-pub spec fn is_sound<T>(cloud: Cloud, request: Request<T>) -> Bool {
+spec fn is_sound<T>(cloud: Cloud, request: Request<T>) -> Bool {
   are_apart(cloud.placed)
     and are_inside(cloud.placed, request.silhouette)
     and are_spaced(cloud.placed, request.options.padding)
@@ -27,12 +27,22 @@ pub spec fn is_fair<T, E>(
     and request.shrank_enough(cloud, kept, shape_of)
 }
 
-// The cloud is sound, and has just this job's items, each at the size that it should have.
-spec fn Job.is_answer(self, cloud: Cloud) -> Bool {
-  is_sound(cloud, @request)
-    and @request.has_sizes(cloud, @kept)
-    and lists_just(cloud, @kept, @request.items.size)
-    and every left in cloud.left_out { @kept.has(left.item) }
+// The cloud is sound, and has just the items in `kept`, each at the size that it should have.
+spec fn is_answer_for<T>(cloud: Cloud, kept: [Size], request: Request<T>) -> Bool {
+  require every item in kept { item < request.items.size }
+
+  is_sound(cloud, request)
+    and request.has_sizes(cloud, kept)
+    and lists_just(cloud, kept, request.items.size)
+    and every left in cloud.left_out { kept.has(left.item) }
+}
+
+// The cloud is sound, keeps to the caps, and lists all the items in order.
+pub spec fn is_complete<T>(cloud: Cloud, request: Request<T>) -> Bool {
+  is_sound(cloud, request)
+    and cloud.keeps_caps(request.caps, request.options.min_size)
+    and cloud.lists_each_once(request.items.size)
+    and cloud.is_in_order(request.weights)
 }
 
 // The cloud lists the items in `kept`, and no others of the `count` that there are.
@@ -100,17 +110,4 @@ spec fn has_no_repeats(cloud: Cloud) -> Bool {
     and every j in 0..cloud.left_out.size {
       every i in 0..j { cloud.left_out[i].item != cloud.left_out[j].item }
     }
-}
-
-spec fn Job.are_hopeless<T, E>(
-  self,
-  ranks: Set<Size>,
-  scale: ItemSize,
-  shape_of: fn(T, ItemSize, Int) -> Mask fails E,
-) -> Bool {
-  every rank in 0..@kept.size {
-    if ranks.has(rank) {
-      @request.never_fits(@kept[rank], @request.weights[@kept[0]], scale, shape_of)
-    }
-  }
 }
