@@ -54,6 +54,7 @@ fn Job.shrink<T, E>(
     }
 
     scale = @request.scales[at]
+    proof still_hopeless(self, setback.hopeless, @request.scales[at - 1], scale, shape_of)
     by_weight = @by_weight_at(scale)
     if @would_repeat(setback, scale, by_weight) { continue }
 

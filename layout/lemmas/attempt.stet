@@ -155,6 +155,18 @@ spec fn Job.is_fair_outcome<T, E>(
   }
 }
 
+// An item that's hopeless at one scale is still so at a smaller one.
+proof fn still_hopeless<T, E>(
+  job: Job<T>,
+  ranks: Set<Size>,
+  scale: ItemSize,
+  smaller: ItemSize,
+  shape_of: fn(T, ItemSize, Int) -> Mask fails E,
+) {
+  require smaller <= scale
+  claim if job.are_hopeless(ranks, scale, shape_of) { job.are_hopeless(ranks, smaller, shape_of) }
+}
+
 // The next item's size keeps to its cap, and if it's a misfit, it has no room.
 proof fn next_turn<T, E>(
   job: Job<T>,
