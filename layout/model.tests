@@ -21,7 +21,8 @@ pub fn plain_capped(size: Int, item: Size, caps: [Int?], options: Options) -> In
 
 type Turn { item: Size, rotations: List<Int>, heading: Heading, home: Home? }
 
-// Returns the home that counts for an item, which is inside the silhouette and at an allowed angle.
+// Returns the home that counts for an item, which is inside the silhouette and at an allowed
+// rotation.
 pub fn plain_home(item: Size, homes: [Home?], silhouette: Mask, options: Options) -> Home? {
   if homes.is_empty() { return none }
   var home = try homes[item]
@@ -30,7 +31,7 @@ pub fn plain_home(item: Size, homes: [Home?], silhouette: Mask, options: Options
   if home.x < 0 { home.x = 0 }
   if home.y < 0 { home.y = 0 }
   if not options.rotations.has(home.rotation) {
-    alike = options.rotations.filter(angle => (i128(angle) - home.rotation) % 360 == 0)
+    alike = options.rotations.filter(rotation => (i128(rotation) - home.rotation) % 360 == 0)
     home.rotation = alike.first() else options.rotations[0]
   }
 
@@ -61,10 +62,10 @@ pub fn plain_cloud(
   var scale = largest_scale(silhouette, options)
   loop {
     left_out = set_aside.map(item => {
-      angles = angles_for(plain_home(item, homes, silhouette, options), options)
+      rotations = rotations_for(plain_home(item, homes, silhouette, options), options)
       size = plain_capped(scale, item, caps, options)
       is_blank = not cells_of(silhouette).is_empty()
-        and angles.all(angle => cells_of(shape_of(item, size, angle)).is_empty())
+        and rotations.all(rotation => cells_of(shape_of(item, size, rotation)).is_empty())
       LeftOut { item, reason: if is_blank { :blank } else { :no_room } }
     })
 
@@ -118,7 +119,7 @@ fn rank_in(order: [Size], item: Size) -> Int { order.find(item) else panic("it's
 
 pub fn is_pin(home: Home?) -> Bool { home?.is_pinned else false }
 
-fn angles_for(home: Home?, options: Options) -> List<Int> {
+fn rotations_for(home: Home?, options: Options) -> List<Int> {
   if home is some(pin) and pin.is_pinned { [pin.rotation] } else { options.rotations }
 }
 
@@ -147,8 +148,8 @@ pub fn plain_order(
   first = order.find_where(item => scales.any(scale => {
     home = plain_home(item, homes, silhouette, options)
     size = plain_capped(scale, item, caps, options)
-    angles_for(home, options)
-      .any(angle => not fits_for(home, silhouette, shape_of(item, size, angle)).is_empty())
+    rotations_for(home, options)
+      .any(rotation => not fits_for(home, silhouette, shape_of(item, size, rotation)).is_empty())
   })) else order.size
 
   (order[..first], order[first..])

@@ -26,7 +26,7 @@ test "the search agrees with trying every position" (room: Speckles, item: Speck
 }
 
 // With few obstacles, the probes miss them, and the full test has to find them.
-test "it agrees for wide shapes among pinholes" {
+test "the search agrees with trying every position for wide shapes among pinholes" {
   var rng = random.new(1), fitted = 0
   silhouette = Mask.rectangle(200, 50)
   for round in 0..30 {

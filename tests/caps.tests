@@ -133,7 +133,7 @@ test "a pin is held down by a heavier item whose turn is later" (seed: u16) {
   expect sizes_in(cloud) == [(0, 9), (1, 20), (2, 9)] and cloud.placed[2].home() == at(20, 20)
 }
 
-test "but not by one that doesn't fit by itself at its cap" (seed: u16) {
+test "a pin isn't held down by a heavier item that doesn't fit by itself at its cap" (seed: u16) {
   (shape, reason) = each((Shape.icon, Reason.blank), (Shape.bar, Reason.no_room))
   cloud = cloud_of(
     [entry(:square, 10), entry(shape, 9, cap: 8), entry(:square, 8, pin(10, 10))],
@@ -190,13 +190,15 @@ test "the scale shrinks past the caps of items that don't fit at them" (seed: u1
   expect cloud.placed[0].home() == at(4, 4) and cloud.placed[1].home() == at(13, 4)
 }
 
-test "it stops at the last scale at which the crowded item fits by itself" (seed: u16) {
+test "shrinking stops at the last scale at which a crowded capped item fits by itself" (seed: u16) {
   cloud = tight_pair(:icon, seed)
   expect cloud.scale == 10 and sizes_in(cloud) == [(0, 10)]
   expect cloud.left_out == [LeftOut { item: 1, reason: :no_room }]
 }
 
-test "it only shrinks for items that are capped at the minimum if all are important" (seed: u16) {
+test "the scale only shrinks for items that are capped at the minimum if all are important" (
+  seed: u16,
+) {
   (important, scale) = each((Important.above_min_size, 20), (Important.all, 10))
   cloud = tight_pair(:square, seed, Options { ..usual(), min_size: 10, important })
   expect cloud.scale == scale and sizes_in(cloud) == [(0, 10)]

@@ -33,7 +33,7 @@ test "equal capped discs take about as many drawings as they do from their cap" 
   expect drawings <= most
 }
 
-test "so do capped discs of several weights" {
+test "capped discs of several weights take few drawings from a high first scale" {
   (cloud, drawings) = discs(5, all_capped(), Options {})
   sizes = cloud.placed.map(placed => placed.size)
   expect cloud.scale == 36 and sizes.size == disc_count and sizes.max() == 32 and sizes.min() == 16
@@ -41,7 +41,7 @@ test "so do capped discs of several weights" {
   expect drawings <= 4_300
 }
 
-test "so do capped discs that run out of room before one that has no cap" {
+test "capped discs take few drawings if they run out of room before one that has no cap" {
   var caps = all_capped()
   caps[disc_count - 1] = none
   (cloud, drawings) = discs(1, caps, Options {})

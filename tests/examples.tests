@@ -1,7 +1,7 @@
 import random
 import wordcloud { BadWeight, Cloud, Important, Item, LeftOut, Mask, Options, Reason, arrange }
 import ./helpers/clouds {
-  Entry, at, cloud_and_drawings, cloud_of, entry, items_of, places_in, reasons_in, usual,
+  Entry, at, cloud_and_drawings, cloud_of, entry, items_of, places_in, reasons_in, sizes_in, usual,
 }
 import ./helpers/shapes { Shape, draw }
 
@@ -67,18 +67,18 @@ test "an item that has no room is left out, and a lighter one still gets a gap" 
   expect cloud.left_out == [LeftOut { item: 1, reason: :no_room }]
 }
 
-test "an item turns if that's the only way that it fits" (seed: u16) {
+test "an item is rotated if that's the only way that it fits" (seed: u16) {
   options = Options { ..fixed_size(2), rotations: [0, 0, 180, 90] }
   cloud = cloud_of([entry(:bar, 1)], seed, options, Mask.rectangle(2, 6))
   expect cloud.placed.map(placed => (placed.x, placed.y, placed.rotation)) == [(0, 0, 90)]
 }
 
-test "an item that's blank at one angle tries the others" (seed: u16) {
+test "an item that's blank at one rotation tries the others" (seed: u16) {
   options = Options { ..fixed_size(2), rotations: [0, 0, 0, 180, 90] }
   cloud = cloud_of([entry(:hairline, 1)], seed, options, Mask.rectangle(4, 4))
   expect cloud.placed.map(placed => placed.rotation) == [90]
 
-  // It isn't called blank if it has cells at any angle, whichever one it tries last.
+  // It isn't called blank if it has cells at any rotation, whichever one it tries last.
   cramped = cloud_of([entry(:hairline, 1)], seed, options, Mask.rectangle(3, 3))
   expect cramped.left_out == [LeftOut { item: 0, reason: :no_room }]
 }
@@ -93,7 +93,7 @@ test "a click at the ends of Int hits nothing" {
   expect not placed.occupies(far, 1) and not placed.occupies(1, far)
 }
 
-test "a repeated angle is chosen more often" {
+test "a repeated rotation is chosen more often" {
   options = Options { ..fixed_size(1), rotations: [0, 0, 0, 90] }
   cloud = cloud_of(List.filled(400, entry(:square, 1)), 1, options, Mask.rectangle(20, 20))
   expect cloud.placed.size == 400
@@ -238,7 +238,7 @@ test "shrinking stops at the minimum size" {
   expect cloud.scale == 3 and cloud.placed.size == 1 and cloud.left_out.size == 11
 }
 
-test "an item that could never fit doesn't shrink the others" {
+test "set-aside items don't shrink the scale, even if all items are important" {
   options = Options { min_size: 4, important: :all }
   cloud = cloud_of(
     [entry(:bar, 9), entry(:space, 9), entry(:square, 9)],
@@ -250,14 +250,21 @@ test "an item that could never fit doesn't shrink the others" {
   expect cloud.left_out.map(left => left.reason) == [Reason.no_room, :blank]
 }
 
-test "nor does one that fits the silhouette's rectangle, but never the silhouette" {
+test "the scale doesn't shrink for an important item that's blank, or could never fit" {
+  entries = [entry(:square, 9), entry(:bar, 9), entry(:space, 9)]
+  cloud = cloud_of(entries, 1, Options { min_size: 4, important: :all }, Mask.rectangle(10, 10))
+  expect cloud.scale == 10 and sizes_in(cloud) == [(0, 10)]
+  expect reasons_in(cloud) == [(1, :no_room), (2, :blank)]
+}
+
+test "the scale doesn't shrink for an item that fits the silhouette's rectangle, but never its shape" {
   ring = Mask.of(12, 12, (x, y) => min(x, y) < 2 or max(x, y) >= 10)
   cloud = cloud_of([entry(:frame, 9), entry(:square, 9)], 1, Options { min_size: 3 }, ring)
   expect cloud.scale == 12 and cloud.placed.map(placed => placed.item) == [0]
   expect cloud.left_out == [LeftOut { item: 1, reason: :no_room }]
 }
 
-test "nor does one that's too long at every size at which it has cells" {
+test "the scale doesn't shrink for an item that's too long at every size at which it has cells" {
   var rng = random.new(1)
   cloud = arrange(
     items_of([entry(:square, 1), entry(:bar, 1)]),
@@ -272,11 +279,11 @@ test "nor does one that's too long at every size at which it has cells" {
   expect cloud.scale == 30 and cloud.left_out == [LeftOut { item: 1, reason: :no_room }]
 }
 
-test "an item that could never fit is only checked once, however often the scale shrinks" {
+test "a set-aside item is drawn at most twice at any size, however often the scale shrinks" {
   (entries, options) = ([entry(:bar, 1), entry(:square, 1)], Options { min_size: 4, max_size: 40 })
   (cloud, drawings) = cloud_and_drawings(entries, 1, options, Mask.rectangle(10, 10))
 
-  // A size is drawn for that check, and again if an attempt gets down to it.
+  // A size is drawn to see if the item can be, and again if an attempt gets down to it.
   of_bar = drawings.filter(drawing => drawing.item == 0)
   expect cloud.scale == 10 and of_bar.all(drawing => of_bar.count(other => other == drawing) <= 2)
 }
@@ -313,7 +320,7 @@ test "a frame shrinks into a ring, though a frame of the minimum size wouldn't f
   expect cloud.scale == 98 and cloud.left_out.is_empty()
 }
 
-test "an item that only fits when it's turned still shrinks the scale" (seed: u16) {
+test "an item that only fits when it's rotated still shrinks the scale" (seed: u16) {
   options = Options { min_size: 2, max_size: 9, rotations: [0, 0, 0, 90] }
   expect cloud_of([entry(:bar, 1)], seed, options, Mask.rectangle(4, 30)).scale == 4
 }

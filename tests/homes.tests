@@ -17,7 +17,7 @@ test "a home outside the silhouette counts as the nearest cell in it" (seed: u16
   expect places_in(cloud_of([entry(:square, 10, at(most, least))], seed)) == [(0, 20, at(90, 10))]
 }
 
-test "so a far home doesn't pull an item to the silhouette's furthest tip" {
+test "a far home doesn't pull an item to the silhouette's furthest tip" {
   var room = Mask.empty(20, 20)
   room.set(0, 19)
   room.set(3, 0)
@@ -68,14 +68,14 @@ test "a home at 270 gives way to a rotation that fits, unless it's pinned" (seed
   expect pinned.scale == 7 and places_in(pinned) == [(0, 7, at(15, 10, -90))]
 }
 
-test "a rotation counts as itself, or else the first that's the same turn" (seed: u16) {
+test "a home's rotation counts as itself, or else the first that faces the same way" (seed: u16) {
   (given, counted) = each((270, 270), (-90, -90), (-450, 630), (90, 0))
   options = Options { ..usual(), rotations: [0, 630, -90, 270] }
   expect places_in(cloud_of([entry(:bar, 1, pin(50, 50, given))], seed, options))
     == [(0, 20, at(50, 50, counted))]
 }
 
-test "that holds for the largest and least rotations" (seed: u16) {
+test "the largest and least rotations count as ones that face the same way" (seed: u16) {
   (given, counted) = each((Int.max_value(), -353), (Int.min_value(), 352))
   var rng = random.new(seed)
   cloud = arrange(

@@ -8,7 +8,7 @@ import ./helpers/drawings { Drawing, arrange_logged, repeated_run }
 import ./helpers/shapes { Shape, VariedShape, draw, varied_shapes }
 
 type Outline = rectangle | ellipse | ring | islands | sieve
-type Turning = upright | two_ways | four_ways
+type Rotations = upright | two_ways | four_ways
 type Small = Int where 0 <= it <= 3
 type Headroom = Int where 0 <= it <= 20
 
@@ -22,7 +22,7 @@ data Case {
   headroom: Headroom?,
   shrink_percent: ShrinkPercent,
   growth: Growth,
-  turning: Turning,
+  rotations: Rotations,
   padding: Small,
   important: Important,
   seed: u16,
@@ -44,7 +44,7 @@ fn Case.options(self) -> Options {
     min_size: @min_size + 1,
     max_size: @headroom.map(headroom => @min_size + 1 + headroom),
     growth: @growth,
-    rotations: match @turning {
+    rotations: match @rotations {
       :upright => [0]
       :two_ways => [0, 0, 90]
       :four_ways => [0, 90, 180, -90]
@@ -84,7 +84,7 @@ fn Case.plain_cloud(self, homes: [Home?] = [], caps: [Int?] = []) -> Cloud {
 }
 
 // Gives most of the items homes, of which some are pinned, outside the silhouette or at an odd
-// angle.
+// rotation.
 fn Case.homes(self) -> List<Home?> {
   var rng = random.stream(@seed, 1), homes = List<Home?>()
   for _ in @weighted {
@@ -133,7 +133,7 @@ fn Case.size_of(self, kept: [Size], item: Size, scale: Int) -> Int {
 
 fn Case.has_room(self, free: Mask, item: Int, size: Int) -> Bool {
   @options().rotations
-    .any(angle => not every_fit(free, draw(@weighted[item].0, size, angle)).is_empty())
+    .any(rotation => not every_fit(free, draw(@weighted[item].0, size, rotation)).is_empty())
 }
 
 // The cells that are within the padding of any of these.
@@ -196,9 +196,7 @@ test "an item is only left out if it had no room, and shrinking couldn't help" (
   }
 }
 
-test "the cloud is the one that a plain layout gives" (case: Case) {
-  expect case.cloud() == case.plain_cloud()
-}
+test "a cloud is the plain layout's" (case: Case) { expect case.cloud() == case.plain_cloud() }
 
 // Generated cases tend to be tiny or roomy. These are crowded, so that the scale has to shrink.
 fn Case.crowded(seed: u16) -> Case {
@@ -214,7 +212,7 @@ fn Case.crowded(seed: u16) -> Case {
     headroom: if rng.below(2) == 0 { none } else { rng.below(12) },
     shrink_percent: one_of([5, 15, 30, 60], edit rng),
     growth: one_of(Growth.all, edit rng),
-    turning: one_of(Turning.all, edit rng),
+    rotations: one_of(Rotations.all, edit rng),
     padding: rng.below(4),
     important: one_of([Important.above_min_size, :heaviest(rng.below(5)), :all], edit rng),
     seed,
@@ -223,7 +221,7 @@ fn Case.crowded(seed: u16) -> Case {
 
 fn one_of<T: Copy>(choices: [T], edit rng: random.Rng) -> T { choices[rng.below(choices.size)] }
 
-test "so are crowded clouds, which end in each way that a cloud can" {
+test "crowded clouds are the plain layout's, and end in each way that a cloud can" {
   set_time_limit(120s)
 
   var unshrunk = 0, partly_shrunk = 0, fully_shrunk = 0, with_no_room = 0, with_blanks = 0
@@ -247,11 +245,11 @@ test "so are crowded clouds, which end in each way that a cloud can" {
   expect [unshrunk, partly_shrunk, fully_shrunk, with_no_room, with_blanks].all(count => count > 30)
 }
 
-test "with homes, the cloud is the one that a plain layout gives" (case: Case) {
+test "a cloud with homes is the plain layout's" (case: Case) {
   expect case.cloud(case.homes()) == case.plain_cloud(case.homes())
 }
 
-test "so are crowded clouds with homes" {
+test "crowded clouds with homes are the plain layout's" {
   set_time_limit(120s)
 
   for seed in 0..300 {
@@ -260,18 +258,18 @@ test "so are crowded clouds with homes" {
   }
 }
 
-// Each angle is some right angles and some full turns, so that many are the same turn.
+// Each rotation is some right angles and some full circles, so that many face the same way.
 test "a home gives the same cloud as one at the rotation that it counts as" (
   seed: u16,
   first: (Small, i8),
   others: List<(Small, i8)>,
-  full_turns: i32,
+  full_circles: i32,
 ) {
   case = Case.crowded(seed)
-  rotations = ([first] + others).map(((quarters, turns)) => 90 * quarters + 360 * Int(turns))
+  rotations = ([first] + others).map(((quarters, circles)) => 90 * quarters + 360 * Int(circles))
   options = Options { ..case.options(), rotations }
   given = case.homes().map(home => home.map(place => {
-    Home { ..place, rotation: place.rotation + 360 * Int(full_turns) }
+    Home { ..place, rotation: place.rotation + 360 * Int(full_circles) }
   }))
 
   counted = List.filled_by(given.size, item => plain_home(item, given, case.silhouette(), options))
@@ -311,7 +309,7 @@ test "an item with room at its home is there, and a pinned one is nowhere else" 
   _ = case.check_homes()
 }
 
-test "that holds in crowded clouds too" {
+test "in crowded clouds, an item with room at its home is there, and a pinned one is nowhere else" {
   set_time_limit(120s)
 
   var at_home = 0
@@ -343,7 +341,7 @@ test "an update with nothing changed gives the same cloud" (case: Case, seed: u1
   _ = case.check_update(case.homes(), seed, case.caps())
 }
 
-test "so does an update of a crowded cloud" {
+test "an update of a crowded cloud with nothing changed gives the same cloud" {
   set_time_limit(120s)
 
   var promised = 0
@@ -381,7 +379,7 @@ test "no item is drawn above its cap, or smaller than a lighter one" (case: Case
   _ = case.check_caps(case.homes())
 }
 
-test "nor in crowded clouds, where many are held down" {
+test "in crowded clouds, no item is drawn above its cap, or smaller than a lighter one" {
   set_time_limit(120s)
 
   has_homes = each(false, true)
@@ -431,7 +429,7 @@ test "no run of drawings is made over and over" (case: Case) {
   case.check_work(each([], case.homes()), each([], case.low_caps()))
 }
 
-test "nor in crowded clouds that start far above their caps" {
+test "no run of drawings is made over and over in crowded clouds that start far above their caps" {
   set_time_limit(120s)
 
   has_homes = each(false, true)

@@ -13,7 +13,7 @@ test "a heaviest item that's blank doesn't set the sizes" (seed: u16) {
   expect reasons_in(cloud) == [(0, :blank)]
 }
 
-test "nor does one that's too long ever to fit" (seed: u16) {
+test "a heaviest item that's too long ever to fit doesn't set the sizes" (seed: u16) {
   squares = [entry(:square, 10), entry(:square, 5), entry(:square, 1)]
   cloud = cloud_of([entry(:sentence, 1000)] + squares, seed)
   expect cloud.scale == 20 and sizes_in(cloud) == [(1, 20), (2, 10), (3, 4)]

@@ -9,7 +9,7 @@ import ./helpers/drawings { arrange_logged, repeated_run }
 const room_side = 6
 const max_size = 16
 
-// How an item looks at one size and angle. Two large ones don't fit together.
+// How an item looks at one size and rotation. Two large ones don't fit together.
 type Look = blank | small | large | too_long
 
 fn Look.mask(self) -> Mask {
@@ -23,7 +23,7 @@ fn Look.mask(self) -> Mask {
 
 fn Look.fits_alone(self) -> Bool { self is :small | :large }
 
-// An item has a look for each size, at each of the angles 0 and 1.
+// An item has a look for each size, at each of the rotations 0 and 1.
 data Fickle { looks: List<List<Look>> }
 
 fn Fickle.random(edit rng: random.Rng) -> Fickle {
@@ -41,7 +41,7 @@ fn Fickle.random(edit rng: random.Rng) -> Fickle {
   }
 }
 
-fn draw(fickle: Fickle, size: Int, angle: Int) -> Mask { fickle.looks[size][angle].mask() }
+fn draw(fickle: Fickle, size: Int, rotation: Int) -> Mask { fickle.looks[size][rotation].mask() }
 
 data Case { items: List<Item<Fickle>>, options: Options }
 
@@ -72,8 +72,8 @@ fn Case.cloud(self) -> Cloud {
 }
 
 fn Case.size_of(self, item: Size, scale: Int) -> Int {
-  (_, kept) = plain_order(@weights(), room(), @options, (other, size, angle) => {
-    draw(@items[other].value, size, angle)
+  (_, kept) = plain_order(@weights(), room(), @options, (other, size, rotation) => {
+    draw(@items[other].value, size, rotation)
   })
 
   plain_size(@weights(), kept, item, scale, @options)
@@ -111,7 +111,7 @@ fn Case.fits_below(self, item: Size, scale: Int) -> Bool {
   if scale == @options.min_size { return false }
   next = next_scale(scale, @options)
   looks = @items[item].value.looks[@size_of(item, next)]
-  @options.rotations.any(angle => looks[angle].fits_alone()) or @fits_below(item, next)
+  @options.rotations.any(rotation => looks[rotation].fits_alone()) or @fits_below(item, next)
 }
 
 test "no important item is given up on while a smaller scale has room for it" (seed: u16) {
@@ -166,11 +166,14 @@ test "heavier items that can't be drawn change nothing for the others" (seed: u1
   expect with_rng.next() == without_rng.next()
 }
 
-test "an item that fits at just one scale and angle isn't set aside" (seed: u16, is_first: Bool) {
+test "an item that fits at just one scale and rotation isn't set aside" (
+  seed: u16,
+  is_first: Bool,
+) {
   case = Case.of(seed).with_any_importance()
   var rng = random.stream(seed, 1), rare = case.misfit(edit rng)
-  (scales, angles) = (case.scales(), case.options.rotations)
-  rare.looks[scales[rng.below(scales.size)]][angles[rng.below(angles.size)]] = :small
+  (scales, rotations) = (case.scales(), case.options.rotations)
+  rare.looks[scales[rng.below(scales.size)]][rotations[rng.below(rotations.size)]] = :small
 
   dot = Fickle { looks: List.filled(max_size + 1, [Look.small, :small]) }
   var items: List<Item<Fickle>> = [
@@ -186,16 +189,18 @@ test "an item that fits at just one scale and angle isn't set aside" (seed: u16,
   expect cloud.placed.any(placed => placed.item == 0 and placed.size == case.options.min_size)
 }
 
-test "the cloud is the one that a plain layout gives" (seed: u16) {
+test "a cloud of fickle shapes is the plain layout's" (seed: u16) {
   case = Case.of(seed).with_any_importance()
   var rng = random.new(1)
   expect case.cloud()
-    == plain_cloud(case.weights(), room(), edit rng, case.options, (item, size, angle) => {
-      draw(case.items[item].value, size, angle)
+    == plain_cloud(case.weights(), room(), edit rng, case.options, (item, size, rotation) => {
+      draw(case.items[item].value, size, rotation)
     })
 }
 
-test "so is a cloud whose items have homes and pins, with or without caps" (seed: u16) {
+test "a cloud of fickle shapes with homes and pins is the plain layout's, with or without caps" (
+  seed: u16,
+) {
   case = Case.of(seed).with_any_importance()
   var rng = random.stream(seed, 1), homes = List<Home?>(), caps = List<Int?>()
   for _ in case.items {
@@ -218,14 +223,14 @@ test "so is a cloud whose items have homes and pins, with or without caps" (seed
     case.options,
     homes: homes,
     caps: caps,
-    shape_of: (item, size, angle) => { draw(case.items[item].value, size, angle) },
+    shape_of: (item, size, rotation) => { draw(case.items[item].value, size, rotation) },
   )
 
   expect arrange(case.items, room(), edit rng, draw, case.options, homes, caps) == expected
   expect rng.next() == plain_rng.next()
 }
 
-test "so is a cloud with low caps, and no run of its drawings is made over and over" {
+test "fickle shapes with low caps get the plain layout's cloud, with no run of drawings over and over" {
   set_time_limit(120s)
 
   for seed in 0..1_000 {
@@ -241,9 +246,15 @@ test "so is a cloud with low caps, and no run of its drawings is made over and o
     var plain_rng = copy rng
     (cloud, drawings) =
       arrange_logged(case.items, room(), edit rng, draw, case.options, homes, caps)
-    expected = plain_cloud(weights, room(), edit plain_rng, case.options, (item, size, angle) => {
-      draw(case.items[item].value, size, angle)
-    }, homes, caps)
+    expected = plain_cloud(
+      weights,
+      room(),
+      edit plain_rng,
+      case.options,
+      (item, size, rotation) => { draw(case.items[item].value, size, rotation) },
+      homes,
+      caps,
+    )
 
     expect (seed, cloud) == (seed, expected)
     expect (seed, repeated_run(drawings)) == (seed, none)
