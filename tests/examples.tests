@@ -257,7 +257,7 @@ test "the scale doesn't shrink for an important item that's blank, or could neve
   expect reasons_in(cloud) == [(1, :no_room), (2, :blank)]
 }
 
-test "the scale doesn't shrink for an item that fits the silhouette's rectangle, but never its shape" {
+test "the scale doesn't shrink for an item that fits the silhouette's bounds, but never its shape" {
   ring = Mask.of(12, 12, (x, y) => min(x, y) < 2 or max(x, y) >= 10)
   cloud = cloud_of([entry(:frame, 9), entry(:square, 9)], 1, Options { min_size: 3 }, ring)
   expect cloud.scale == 12 and cloud.placed.map(placed => placed.item) == [0]
