@@ -1,8 +1,9 @@
-// Checks the sizes of items that have caps. `cloud_of` also checks that none is drawn above its
-// cap.
+// Checks the sizes of items that have caps. Every cloud that the helpers make is also checked to
+// have no item drawn above its cap.
 import random
-import wordcloud { Cloud, Important, Item, LeftOut, Mask, Options, Reason, arrange }
+import wordcloud { Cloud, Home, Important, Item, LeftOut, Mask, Options, Reason, arrange }
 import ./helpers/clouds { at, cloud_of, entry, pin, places_in, reasons_in, sizes_in, usual }
+import ./helpers/generated { Case, Small }
 import ./helpers/shapes { Shape }
 
 test "the heaviest item still sets the sizes if it's capped" (seed: u16) {
@@ -203,4 +204,48 @@ test "the scale only shrinks for items that are capped at the minimum if all are
   cloud = tight_pair(:square, seed, Options { ..usual(), min_size: 10, important })
   expect cloud.scale == scale and sizes_in(cloud) == [(0, 10)]
   expect cloud.left_out == [LeftOut { item: 1, reason: :no_room }]
+}
+
+// Expects the cloud with caps to keep the rules about sizes, and to be the plain layout's. Returns
+// how many of its items are held down.
+fn Case.check_caps(self, homes: [Home?]) -> Int {
+  (caps, options, weights) = (@caps(), @options(), @weights())
+  largest = caps.map(cap => max(cap else Int.max_value(), options.min_size))
+
+  // This also checks each size that the drawing function is asked for.
+  cloud = @cloud(homes, caps)
+  for a in cloud.placed {
+    expect a.size <= largest[a.item]
+    expect cloud.placed.all(b => weights[a.item] <= weights[b.item] or a.size >= b.size)
+  }
+
+  expect cloud == @plain_cloud(homes, caps)
+  kept = @kept(homes, caps)
+  cloud.placed.count(
+    placed => placed.size < min(@size_of(kept, placed.item, cloud.scale), largest[placed.item])
+  )
+}
+
+test "no item is drawn above its cap, or smaller than a lighter one" (case: Case) {
+  _ = case.check_caps([])
+  _ = case.check_caps(case.homes())
+}
+
+test "in crowded clouds, no item is drawn above its cap, or smaller than a lighter one" {
+  set_time_limit(120s)
+
+  has_homes = each(false, true)
+  var held = 0
+  for seed in 0..600 {
+    case = Case.crowded(u16(seed))
+    held += case.check_caps(if has_homes { case.homes() } else { [] })
+  }
+
+  expect held > 30
+}
+
+test "caps that are all at least the first scale change nothing" (case: Case, more: Small) {
+  homes = each([], case.homes())
+  caps = case.weighted.map(_ => some(case.first_scale() + more))
+  expect case.cloud(homes, caps) == case.cloud(homes)
 }

@@ -1,7 +1,11 @@
-// Checks where items go when they have homes.
+// Checks where items go when they have homes or pins.
 import random
-import wordcloud { Cloud, Home, Item, LeftOut, Mask, Options, Placement, arrange }
-import ./helpers/clouds { Entry, at, cloud_of, entry, pin, places_in, reasons_in, usual }
+import wordcloud { Home, Item, LeftOut, Mask, Options, arrange }
+import /layout/model { is_pin, plain_home }
+import /layout/plain { middle_of }
+import /layout/samples { cells_of }
+import ./helpers/clouds { at, cloud_of, entry, pin, places_in, reasons_in, usual }
+import ./helpers/generated { Case, Small }
 import ./helpers/shapes { Shape, draw }
 
 test "an item's middle goes on its home, whatever blank margin its mask has" (seed: u16) {
@@ -101,22 +105,6 @@ test "an item takes the same random numbers with or without a home" (seed: u16) 
   expect with_rng.next() == without_rng.next()
 }
 
-test "an update keeps the cloud as it was, while items come and go" (seed: u16) {
-  var entries = List<Entry>()
-  for weight in reverse 1..=30 { entries.push(entry(:square, weight)) }
-  first = cloud_of(entries, seed)
-  expect first.scale == 20 and first.placed.size == 30
-
-  for placed in first.placed { entries[placed.item].home = placed.home() }
-  expect cloud_of(entries, Int(seed) + 1) == first
-
-  // The square of 12 makes way for a new one, which takes its index.
-  entries[18] = Entry { ..entry(:square, 0), weight: 0.5 }
-  updated = cloud_of(entries, Int(seed) + 2)
-  expect updated.placed[..29] == first.placed.filter(placed => placed.item != 18)
-  expect updated.placed[29].item == 18 and updated.placed[29].size == 4
-}
-
 test "a pinned item has its turn first, and is still listed by its weight" (seed: u16) {
   cloud = cloud_of([entry(:square, 10, at(50, 50)), entry(:square, 5, pin(50, 50))], seed)
   expect places_in(cloud) == [(0, 20, at(50, 35)), (1, 10, at(50, 50))]
@@ -210,12 +198,61 @@ test "in a silhouette with no cells, items with homes are left out" {
     == [LeftOut { item: 0, reason: :no_room }, LeftOut { item: 1, reason: :no_room }]
 }
 
-// A pattern has to list every field, so this would stop building if homes were kept in one of
-// these.
-test "a program from before homes can still take the records apart" {
-  Item { value, weight } = Item { value: Shape.square, weight: 1.0 }
-  Cloud { placed, left_out: _, scale: _ } =
-    cloud_of([Entry { shape: value, weight, home: none, cap: none }], 1)
-  Placement { item: _, x, y, size: _, rotation: _, mask: _ } = placed[0]
-  expect (x, y) == (40, 40)
+// Each rotation is some right angles and some full circles, so that many face the same way.
+test "a home gives the same cloud as one at the rotation that it counts as" (
+  seed: u16,
+  first: (Small, i8),
+  others: List<(Small, i8)>,
+  full_circles: i32,
+) {
+  case = Case.crowded(seed)
+  rotations = ([first] + others).map(((quarters, circles)) => 90 * quarters + 360 * Int(circles))
+  options = Options { ..case.options(), rotations }
+  given = case.homes().map(home => home.map(place => {
+    Home { ..place, rotation: place.rotation + 360 * Int(full_circles) }
+  }))
+
+  counted = List.filled_by(given.size, item => plain_home(item, given, case.silhouette(), options))
+  var rng = random.new(seed), other_rng = random.new(seed)
+  expect arrange(case.items(), case.silhouette(), edit rng, draw, options, given)
+    == arrange(case.items(), case.silhouette(), edit other_rng, draw, options, counted)
+}
+
+// Expects each item that had room at its home to be there, and returns how many did.
+fn Case.check_homes(self) -> Int {
+  (silhouette, homes) = (@silhouette(), @homes())
+  (cloud, kept) = (@cloud(homes), @kept(homes))
+  var taken = Set<(Int, Int)>(), at_home = 0
+  for item in kept.sorted_by(item => not is_pin(homes[item])) {
+    placement = cloud.placed.first_where(placed => placed.item == item)
+    cells = placement.map(placed => cells_of(placed.mask, placed.x, placed.y)) else []
+    if plain_home(item, homes, silhouette, @options()) is some(home) {
+      mask = draw(@weighted[item].0, @size_of(kept, item, cloud.scale), home.rotation)
+      (middle_x, middle_y) = middle_of(cells_of(mask)) else (0, 0)
+      wanted = cells_of(mask, home.x - middle_x, home.y - middle_y)
+      is_free = wanted.all(((x, y)) => silhouette.has(x, y) and not taken.has((x, y)))
+      if is_free and not wanted.is_empty() {
+        expect cells == wanted and placement?.rotation == home.rotation
+        at_home += 1
+      } else if home.is_pinned {
+        expect placement is none
+      }
+    }
+
+    taken.extend(@padded(cells))
+  }
+
+  at_home
+}
+
+test "an item with room at its home is there, and a pinned one is nowhere else" (case: Case) {
+  _ = case.check_homes()
+}
+
+test "in crowded clouds, an item with room at its home is there, and a pinned one is nowhere else" {
+  set_time_limit(120s)
+
+  var at_home = 0
+  for seed in 0..300 { at_home += Case.crowded(u16(seed)).check_homes() }
+  expect at_home > 50
 }

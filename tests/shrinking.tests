@@ -1,12 +1,152 @@
-// Checks when the scale shrinks and which items are set aside, for items whose shape at one size
-// says nothing about their shape at another. A hollow icon can miss an obstacle that a smaller one
-// hits, and a thin one can vanish.
+// Checks when the scale shrinks, and how far.
 import random
-import wordcloud { Home, Item, arrange }
-import /layout/model { next_scale, plain_cloud }
-import ./helpers/drawings { arrange_logged, repeated_run }
-import ./helpers/fickle {
-  Fickle, FickleCase, Look, draw_fickle, fickle_room, first_scale, room_side,
+import wordcloud { Important, LeftOut, Mask, Options, arrange }
+import /layout/model { next_scale }
+import ./helpers/clouds {
+  at, cloud_and_drawings, cloud_of, entry, items_of, places_in, reasons_in, sizes_in, usual,
+}
+import ./helpers/fickle { FickleCase, Look, first_scale }
+import ./helpers/shapes { Shape, draw }
+
+test "the whole scale shrinks until the important items fit" {
+  options = Options { min_size: 1, max_size: 40, growth: :linear, shrink_percent: 50 }
+  cloud = cloud_of([entry(:square, 1), entry(:square, 2)], 1, options, Mask.rectangle(24, 12))
+  expect cloud.scale == 10 and cloud.placed.map(placed => placed.size) == [10, 5]
+}
+
+test "each attempt takes `shrink_percent` off the scale, rounded up" {
+  (options, scales): (Options, List<Int>) = each(
+    (Options {}, [100, 95, 90, 85, 80, 76, 72]),
+    (Options { shrink_percent: 15 }, [100, 85, 72]),
+    (Options { shrink_percent: 60 }, [100, 40]),
+  )
+
+  from_100 = Options { ..options, max_size: 100 }
+  (cloud, drawings) = cloud_and_drawings([entry(:square, 1)], 1, from_100, Mask.rectangle(75, 75))
+  tried = drawings.map(drawing => drawing.size).filter(size => size > options.min_size)
+  expect tried == scales and cloud.scale == scales.last()
+}
+
+test "the scale shrinks for just the items that are important" {
+  (important, scale, placed) = each(
+    (Important.heaviest(0), 16, 0),
+    (Important.heaviest(1), 8, 1),
+    (Important.heaviest(2), 2, 3),
+    (Important.all, 2, 3),
+  )
+
+  // A square of 4 in the middle leaves no room for another.
+  options = Options { min_size: 1, max_size: 16, important, shrink_percent: 50 }
+  cloud = cloud_of(List.filled(3, entry(:square, 1)), 1, options, Mask.rectangle(8, 8))
+  expect cloud.scale == scale and cloud.placed.size == placed
+}
+
+test "by default, the scale doesn't shrink for an item that's at the minimum size" {
+  (entries, room) = ([entry(:square, 100), entry(:square, 1)], Mask.rectangle(10, 10))
+  cloud = cloud_of(entries, 1, Options { min_size: 2 }, room)
+  expect cloud.scale == 10 and cloud.left_out == [LeftOut { item: 1, reason: :no_room }]
+
+  // A square of 7 around the center, (5, 5), leaves two columns free at its left.
+  roomier = cloud_of(entries, 1, Options { min_size: 2, important: :all }, room)
+  expect roomier.scale == 7 and roomier.left_out.is_empty()
+}
+
+test "shrinking stops at the minimum size" {
+  options = Options { min_size: 3, important: :all, shrink_percent: each(1, 99) }
+  cloud = cloud_of(List.filled(12, entry(:square, 1)), 1, options, Mask.rectangle(7, 7))
+  expect cloud.scale == 3 and cloud.placed.size == 1 and cloud.left_out.size == 11
+}
+
+test "the scale doesn't shrink for an important item that's blank, or could never fit" {
+  entries = [entry(:square, 9), entry(:bar, 9), entry(:space, 9)]
+  cloud = cloud_of(entries, 1, Options { min_size: 4, important: :all }, Mask.rectangle(10, 10))
+  expect cloud.scale == 10 and sizes_in(cloud) == [(0, 10)]
+  expect reasons_in(cloud) == [(1, :no_room), (2, :blank)]
+}
+
+test "the scale doesn't shrink for an item that fits the silhouette's bounds, but never its shape" {
+  ring = Mask.of(12, 12, (x, y) => min(x, y) < 2 or max(x, y) >= 10)
+  cloud = cloud_of([entry(:frame, 9), entry(:square, 9)], 1, Options { min_size: 3 }, ring)
+  expect cloud.scale == 12 and cloud.placed.map(placed => placed.item) == [0]
+  expect cloud.left_out == [LeftOut { item: 1, reason: :no_room }]
+}
+
+test "the scale doesn't shrink for an item that's too long at every size at which it has cells" {
+  var rng = random.new(1)
+  cloud = arrange(
+    items_of([entry(:square, 1), entry(:bar, 1)]),
+    Mask.rectangle(100, 100),
+    edit rng,
+    (shape, size, rotation) => {
+      if shape is :bar { Mask.rectangle(40 * size, size / 5) } else { draw(shape, size, rotation) }
+    },
+    Options { min_size: 4, max_size: 30 },
+  )
+
+  expect cloud.scale == 30 and cloud.left_out == [LeftOut { item: 1, reason: :no_room }]
+}
+
+test "an item that never fits is only tried by itself once, however often the scale shrinks" (
+  seed: u16,
+) {
+  entries = [Shape.square, :bar, :square].map(shape => entry(shape, 1, at(0, 0)))
+  (cloud, drawings) = cloud_and_drawings(entries, seed, usual(), Mask.rectangle(10, 10))
+  expect cloud.scale == 5 and places_in(cloud) == [(0, 5, at(2, 2)), (2, 5, at(7, 2))]
+  expect reasons_in(cloud) == [(1, :no_room)]
+
+  // A size is drawn for that try, and again if an attempt gets down to it.
+  of_bar = drawings.filter(drawing => drawing.item == 1)
+  expect of_bar.size == 12 and of_bar.all(drawing => of_bar.count(other => other == drawing) <= 2)
+}
+
+test "shrinking for a lighter item can leave the heaviest blank" (seed: u16) {
+  (entries, room) =
+    ([entry(:icon, 10, at(0, 0)), entry(:square, 9, at(0, 0))], Mask.rectangle(16, 16))
+  options = Options { ..usual(), important: :all }
+  cloud = cloud_of(entries, seed, options, room)
+  expect cloud.scale == 9 and places_in(cloud) == [(1, 8, at(4, 4))]
+  expect reasons_in(cloud) == [(0, :blank)]
+
+  larger = cloud_of(entries, seed, Options { ..options, min_size: 10 }, room)
+  expect larger.scale == 10 and places_in(larger) == [(0, 10, at(5, 5))]
+  expect reasons_in(larger) == [(1, :no_room)]
+}
+
+test "a frame shrinks into a ring, though a frame of the minimum size wouldn't fit there" {
+  ring = Mask.of(100, 100, (x, y) => min(x, y) < 6 or max(x, y) >= 94)
+  cloud = cloud_of([entry(:frame, 1)], 1, Options { max_size: 110 }, ring)
+  expect cloud.scale == 98 and cloud.left_out.is_empty()
+}
+
+test "an item that only fits when it's rotated still shrinks the scale" (seed: u16) {
+  options = Options { min_size: 2, max_size: 9, rotations: [0, 0, 0, 90] }
+  expect cloud_of([entry(:bar, 1)], seed, options, Mask.rectangle(4, 30)).scale == 4
+}
+
+test "an icon that vanishes at the minimum size still gets room" {
+  var rng = random.new(1)
+  cloud = arrange(
+    items_of([entry(:square, 1)]),
+    Mask.rectangle(5, 5),
+    edit rng,
+    (shape, size, rotation) => draw(shape, size - 1, rotation),
+    Options { min_size: 1, max_size: 9 },
+  )
+
+  expect cloud.scale == 6 and cloud.placed.size == 1
+}
+
+test "the largest scale shrinks without overflow" {
+  var rng = random.new(1)
+  cloud = arrange(
+    items_of([entry(:square, 1)]),
+    Mask.rectangle(9, 9),
+    edit rng,
+    (shape, size, rotation) => draw(shape, min(size, 10), rotation),
+    Options { max_size: Int.max_value() },
+  )
+
+  expect cloud.scale == 9
 }
 
 // Whether the item would fit by itself at any of the scales that shrinking leads to from `scale`.
@@ -42,129 +182,4 @@ test "an item that no smaller scale has room for costs the others nothing" (seed
 
   (cloud, expected) = (case.cloud(), without.cloud())
   expect cloud.scale == expected.scale and cloud.placed == expected.placed
-}
-
-test "heavier items that can't be drawn change nothing for the others" (seed: u16) {
-  case = FickleCase.of(seed).with_any_importance()
-
-  // `indexes` says where each of the case's own items is in the longer list.
-  var rng = random.stream(seed, 1), items = copy case.items
-  var indexes = List.filled_by(items.size, index => Size(index))
-  for _ in 0..rng.between(1, 3) {
-    at = rng.between(0, items.size)
-    items.insert(at, Item { value: case.misfit(edit rng), weight: F64(rng.between(10, 99)) })
-    for edit index in indexes {
-      if index >= at { index += 1 }
-    }
-  }
-
-  var with_rng = copy rng, without_rng = copy rng
-  cloud = arrange(items, fickle_room(), edit with_rng, draw_fickle, case.options)
-  var expected = arrange(case.items, fickle_room(), edit without_rng, draw_fickle, case.options)
-  for edit placed in expected.placed { placed.item = indexes[placed.item] }
-  for edit left in expected.left_out { left.item = indexes[left.item] }
-
-  expect cloud.scale == expected.scale and cloud.placed == expected.placed
-  expect cloud.left_out[items.size - case.items.size..] == expected.left_out
-  expect with_rng.next() == without_rng.next()
-}
-
-test "an item that fits at just one scale and rotation isn't set aside" (
-  seed: u16,
-  is_first: Bool,
-) {
-  case = FickleCase.of(seed).with_any_importance()
-  var rng = random.stream(seed, 1), rare = case.misfit(edit rng)
-  (scales, rotations) = (case.scales(), case.options.rotations)
-  rare.looks[scales[rng.below(scales.size)]][rotations[rng.below(rotations.size)]] = :small
-
-  dot = Fickle { looks: List.filled(first_scale + 1, [Look.small, :small]) }
-  var items: List<Item<Fickle>> = [
-    Item { value: dot, weight: 0.0 },
-    Item { value: rare, weight: 1.0 },
-  ]
-  if not is_first {
-    items.push(Item { value: case.misfit(edit rng), weight: 2.0 })
-  }
-
-  // The dot would have the full scale if it came first.
-  cloud = FickleCase { ..case, items }.cloud()
-  expect cloud.placed.any(placed => placed.item == 0 and placed.size == case.options.min_size)
-}
-
-test "a cloud of fickle shapes is the plain layout's" (seed: u16) {
-  case = FickleCase.of(seed).with_any_importance()
-  var rng = random.new(1)
-  expect case.cloud()
-    == plain_cloud(
-      case.weights(),
-      fickle_room(),
-      edit rng,
-      case.options,
-      (item, size, rotation) => { draw_fickle(case.items[item].value, size, rotation) },
-    )
-}
-
-test "a cloud of fickle shapes with homes and pins is the plain layout's, with or without caps" (
-  seed: u16,
-) {
-  case = FickleCase.of(seed).with_any_importance()
-  var rng = random.stream(seed, 1), homes = List<Home?>(), caps = List<Int?>()
-  for _ in case.items {
-    (x, y) = (rng.below(room_side), rng.below(room_side))
-    home = Home { x, y, rotation: rng.below(2), is_pinned: rng.below(2) == 0 }
-    homes.push(if rng.below(4) > 0 { home } else { none })
-  }
-
-  if each(false, true) {
-    for _ in case.items {
-      caps.push(if rng.below(3) > 0 { rng.below(first_scale) } else { none })
-    }
-  }
-
-  var plain_rng = copy rng
-  expected = plain_cloud(
-    case.weights(),
-    fickle_room(),
-    edit plain_rng,
-    case.options,
-    homes: homes,
-    caps: caps,
-    shape_of: (item, size, rotation) => { draw_fickle(case.items[item].value, size, rotation) },
-  )
-
-  expect arrange(case.items, fickle_room(), edit rng, draw_fickle, case.options, homes, caps)
-    == expected
-  expect rng.next() == plain_rng.next()
-}
-
-test "fickle shapes with low caps get the plain layout's cloud, and repeat no run of drawings" {
-  set_time_limit(120s)
-
-  for seed in 0..1_000 {
-    var case = FickleCase.of(u16(seed)), rng = random.stream(seed, 1)
-    case.options.shrink_percent = 5
-    caps = case.items.map(_ => if rng.below(5) > 0 { some(rng.between(1, 8)) } else { none })
-    homes = case.items.map(_ => {
-      pin = Home { x: rng.between(2, 4), y: rng.between(2, 4), is_pinned: true }
-      if rng.below(3) == 0 { some(pin) } else { none }
-    })
-
-    weights = case.weights()
-    var plain_rng = copy rng
-    (cloud, drawings) =
-      arrange_logged(case.items, fickle_room(), edit rng, draw_fickle, case.options, homes, caps)
-    expected = plain_cloud(
-      weights,
-      fickle_room(),
-      edit plain_rng,
-      case.options,
-      (item, size, rotation) => { draw_fickle(case.items[item].value, size, rotation) },
-      homes,
-      caps,
-    )
-
-    expect (seed, cloud) == (seed, expected)
-    expect (seed, repeated_run(drawings)) == (seed, none)
-  }
 }
