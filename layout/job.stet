@@ -45,15 +45,9 @@ fn Job.new<T>(request: Request<T>, route: Route, kept: [Size], edit rng: random.
   proved require request.silhouette.is_within(route.bounds) and not request.silhouette.is_blank()
   claim identical(result.request, request) and result.kept == kept
 
-  choices = kept.map(item => {
-    Choices.new(
-      home_of(item, request.homes),
-      request.silhouette,
-      request.options.rotations,
-      edit rng,
-    )
-  })
-
+  (silhouette, rotations) = (request.silhouette, request.options.rotations[..])
+  choices =
+    kept.map(item => Choices.new(home_of(item, request.homes), silhouette, rotations, edit rng))
   Job { request, route, kept, choices, turns: turns_of(kept, request) }
 }
 

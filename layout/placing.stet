@@ -49,48 +49,38 @@ fn Job.place_item<T, E>(
   }
 
   (item, choices) = (@kept[rank], @choices[rank])
-  spec pin = pin_of(home_at(@kept[rank], @request.homes), @request.silhouette)
-  proof suits(
-    choices,
-    home_at(@kept[rank], @request.homes),
-    @request.silhouette,
-    @request.options.rotations,
-  )
+  spec (home, silhouette, allowed) =
+    (home_at(item, @request.homes), @request.silhouette, @request.options.rotations)
+  spec pin = pin_of(home, silhouette)
+  proof suits(choices, home, silhouette, allowed)
   var reason = Reason.blank
   for tried, rotation in choices.rotations {
     invariant identical(board, old board)
     invariant every earlier in choices.rotations[..tried] {
       mask_of(value, size, earlier, shape_of) is some(mask)
-        and not has_room(mask, pin, @request.silhouette, board.placed, board.padding)
+        and not has_room(mask, pin, silhouette, board.placed, board.padding)
     }
 
     invariant (reason is :blank) == has_no_cells(value, size, choices.rotations[..tried], shape_of)
 
     mask = shape_of(@request.items[item].value, size, rotation)
     if mask.count() == 0 { continue }
-    proof room_when_alone(mask, pin, @request.silhouette, board.placed, board.padding)
-    prove if home_at(@kept[rank], @request.homes) is some(place)
+    proof room_when_alone(mask, pin, silhouette, board.placed, board.padding)
+    prove if home is some(place)
         and not place.is_pinned
-        and rotation != place.counted_rotation(@request.options.rotations) {
-      mask_of(value, size, place.counted_rotation(@request.options.rotations), shape_of)
-          is some(first)
-        and not has_room(
-          first,
-          place.cell(@request.silhouette),
-          @request.silhouette,
-          board.placed,
-          board.padding,
-        )
+        and rotation != place.counted_rotation(allowed) {
+      mask_of(value, size, place.counted_rotation(allowed), shape_of) is some(first)
+        and not has_room(first, place.cell(silhouette), silhouette, board.placed, board.padding)
     } by {
-      room_somewhere(@request.silhouette, board.placed, board.padding)
+      room_somewhere(silhouette, board.placed, board.padding)
     }
 
     if board.place(item, size, rotation, mask, @route, choices.target) { return none }
     reason = :no_room
   }
 
-  prove @request.fits_nowhere(@kept[rank], size, board.placed, board.padding, shape_of)
-  prove (reason is :blank) == @request.is_always_blank(@kept[rank], size, shape_of)
+  prove @request.fits_nowhere(item, size, board.placed, board.padding, shape_of)
+  prove (reason is :blank) == @request.is_always_blank(item, size, shape_of)
   reason
 }
 

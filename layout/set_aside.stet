@@ -2,6 +2,7 @@
 
 part of job
 
+// Returns the request's cloud. `arrange` spells out what's promised of it, one rule at a time.
 pub fn lay_out<T, E>(
   request: Request<T>,
   edit rng: random.Rng,

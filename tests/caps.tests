@@ -222,7 +222,8 @@ fn Case.check_caps(self, homes: [Home?]) -> Int {
   expect cloud == @plain_cloud(homes, caps)
   kept = @kept(homes, caps)
   cloud.placed.count(
-    placed => placed.size < min(@size_of(kept, placed.item, cloud.scale), largest[placed.item])
+    placed => placed.size
+      < min(@expected_size(kept, placed.item, cloud.scale), largest[placed.item])
   )
 }
 

@@ -227,7 +227,7 @@ fn Case.check_homes(self) -> Int {
     placement = cloud.placed.first_where(placed => placed.item == item)
     cells = placement.map(placed => cells_of(placed.mask, placed.x, placed.y)) else []
     if plain_home(item, homes, silhouette, @options()) is some(home) {
-      mask = draw(@weighted[item].0, @size_of(kept, item, cloud.scale), home.rotation)
+      mask = draw(@weighted[item].0, @expected_size(kept, item, cloud.scale), home.rotation)
       (middle_x, middle_y) = middle_of(cells_of(mask)) else (0, 0)
       wanted = cells_of(mask, home.x - middle_x, home.y - middle_y)
       is_free = wanted.all(((x, y)) => silhouette.has(x, y) and not taken.has((x, y)))

@@ -29,7 +29,7 @@ test "each item is listed once, and its size follows its weight" (case: Case) {
   expect listed.sorted() == List.filled_by(case.weighted.size, item => Size(item))
 
   for rank, placed in cloud.placed {
-    expect placed.size == case.size_of(kept, placed.item, cloud.scale)
+    expect placed.size == case.expected_size(kept, placed.item, cloud.scale)
     for later in cloud.placed[rank + 1..] {
       expect case.weighted[later.item].1 <= case.weighted[placed.item].1
       expect later.size <= placed.size
@@ -47,7 +47,7 @@ test "an item is only left out if it had no room, and shrinking couldn't help" (
       continue
     }
 
-    size = case.size_of(kept, item, cloud.scale)
+    size = case.expected_size(kept, item, cloud.scale)
     free =
       Mask.of(case.width, case.height, (x, y) => silhouette.has(x, y) and not taken.has((x, y)))
     expect not case.has_room(free, item, size)

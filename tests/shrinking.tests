@@ -153,7 +153,7 @@ test "the largest scale shrinks without overflow" {
 fn FickleCase.fits_below(self, item: Size, scale: Int) -> Bool {
   if scale == @options.min_size { return false }
   next = next_scale(scale, @options)
-  looks = @items[item].value.looks[@size_of(item, next)]
+  looks = @items[item].value.looks[@expected_size(item, next)]
   @options.rotations.any(rotation => looks[rotation].fits_alone()) or @fits_below(item, next)
 }
 
@@ -161,7 +161,7 @@ test "no important item is given up on while a smaller scale has room for it" (s
   case = FickleCase.of(seed)
   cloud = case.cloud()
   for left in cloud.left_out {
-    size = case.size_of(left.item, cloud.scale)
+    size = case.expected_size(left.item, cloud.scale)
     if left.reason is :no_room
         and (case.options.important is :all or size > case.options.min_size) {
       expect not case.fits_below(left.item, cloud.scale)
@@ -173,8 +173,9 @@ test "an item that no smaller scale has room for costs the others nothing" (seed
   case = FickleCase.of(seed)
   var without = copy case
   for index, edit item in without.items {
-    fits_at_first =
-      case.items[index].value.looks[case.size_of(index, first_scale)].any(look => look.fits_alone())
+    fits_at_first = case.items[index].value.looks[case.expected_size(index, first_scale)].any(
+      look => look.fits_alone()
+    )
     if not fits_at_first and not case.fits_below(index, first_scale) {
       item.value.looks = List.filled(first_scale + 1, [Look.blank, :blank])
     }

@@ -2,8 +2,8 @@
 
 part of job
 
-// These two gather the promises that an attempt's cloud keeps all the way up to `arrange`, so that
-// the functions between needn't list them. The first has those that hold for any drawing function.
+// This and `is_fair` gather the promises that an attempt's cloud keeps all the way up to `arrange`,
+// so that the functions between needn't list them. These hold for any drawing function.
 spec fn is_sound<T>(cloud: Cloud, request: Request<T>) -> Bool {
   are_apart(cloud.placed)
     and are_inside(cloud.placed, request.silhouette)
@@ -13,6 +13,7 @@ spec fn is_sound<T>(cloud: Cloud, request: Request<T>) -> Bool {
     and request.options.min_size <= cloud.scale <= request.scales[0]
 }
 
+// These ask what the drawing function returns, so they only apply to one that has no effects.
 pub spec fn is_fair<T, E>(
   cloud: Cloud,
   kept: [Size],

@@ -71,7 +71,7 @@ pub fn FickleCase.cloud(self) -> Cloud {
   arrange(@items, fickle_room(), edit rng, draw_fickle, @options)
 }
 
-pub fn FickleCase.size_of(self, item: Size, scale: Int) -> Int {
+pub fn FickleCase.expected_size(self, item: Size, scale: Int) -> Int {
   (_, kept) = plain_order(@weights(), fickle_room(), @options, (other, size, rotation) => {
     draw_fickle(@items[other].value, size, rotation)
   })

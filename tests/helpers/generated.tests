@@ -132,7 +132,7 @@ pub fn Case.kept(self, homes: [Home?] = [], caps: [Int?] = []) -> List<Size> {
   ).1
 }
 
-pub fn Case.size_of(self, kept: [Size], item: Size, scale: Int) -> Int {
+pub fn Case.expected_size(self, kept: [Size], item: Size, scale: Int) -> Int {
   plain_size(@weights(), kept, item, scale, @options())
 }
 
