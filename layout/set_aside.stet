@@ -149,7 +149,6 @@ fn with_set_aside<T, E>(
   whole = Cloud { ..rest, left_out: set_aside + rest.left_out }
   proof listed_in_front(before, front, whole, request)
   prove every left in front { not kept.has(left.item) }
-  prove request.has_sizes_after(whole, count)
   proof sizes_keep_caps(whole, kept, request)
   whole
 }

@@ -48,7 +48,6 @@ fn Job.shrink<T, E>(
   claim if succeeds and began_fairly { is_fair(result, @kept, @request, shape_of) }
 
   for at in 1..@request.scales.size {
-    invariant setback.least_scale >= @request.options.min_size
     invariant if began_fairly {
       @are_hopeless(setback.hopeless, @request.scales[at - 1], shape_of)
     }

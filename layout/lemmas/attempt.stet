@@ -184,7 +184,6 @@ proof fn next_turn<T, E>(
     request.had_no_room(item, reason, size, placed, shape_of)
   }
 
-  right_size(job, sizes, rank, placed, attempt.scale)
   still_no_room(job, sizes, rank, placed, shape_of)
 }
 
@@ -274,9 +273,6 @@ proof fn one_more_turn<T, E>(
   }
 
   prove identical(request.placed_before(last.item, after), before)
-  prove every placed in before {
-    identical(request.placed_before(placed.item, after), request.placed_before(placed.item, before))
-  }
 }
 
 // Once every item has had its turn, the attempt is a cloud that keeps the promises.
@@ -299,15 +295,5 @@ proof fn all_turns_taken<T, E>(
 
   prove every rank in 0..job.kept.size {
     request.may_have_size(sizes.current(rank), rank, job.kept, placed, scale)
-  } by {
-    right_size(job, sizes, rank, placed, scale)
-  }
-
-  prove every rank in 0..job.kept.size {
-    if request.matters(rank, job.kept, placed, scale) {
-      is_important(rank, sizes.current(rank), request.options)
-    }
-  } by {
-    right_size(job, sizes, rank, placed, scale)
   }
 }
